@@ -99,7 +99,7 @@ pub fn Batch.worst_lead(self, party: Party) -> Int {
 // All that's taken on trust: a batch ends with no more votes than ballots, and a report that isn't
 // suspicious is right as far as it goes.
 pub spec fn Batch.could_end_as(self, ending: Votes) -> Bool {
-  if ending.total() > @issued { return false }
+  if ending.harbor + ending.upland > @issued { return false }
   report = @report else return true
   if @is_suspicious() { return true }
   if report.stage != :partial { return ending == report.votes }
