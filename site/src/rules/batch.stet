@@ -1,5 +1,6 @@
 // A batch is one district's ballots of one type. Its clerk reports a running total for it, so a
 // batch holds just one report, and has nowhere to add a second.
+import json { Json }
 import ./votes { Ballots, Party, Share, Votes }
 
 // A report is suspicious if it's 18 points or more from how its batch usually votes.
@@ -20,6 +21,7 @@ pub data Report { revision: Int, stage: Stage, votes: Votes }
 
 // What the editor has decided about the batch's current report.
 pub type Ruling = undecided | kept | set_aside
+pub Ruling is Json
 
 pub type Suspicion = too_many_votes | odd_swing
 

@@ -1,6 +1,7 @@
 // Small batches and reports, for the tests of the rules.
 import ./batch { Batch, Report, Stage }
 import ./count { Count }
+import ./race { Race, Seat }
 import ./votes { Ballots, Share, Votes }
 
 pub fn report(
@@ -20,3 +21,11 @@ pub fn count_of(reports: [Report], size: Size = 4) -> Count {
   for batch, filed in reports { _ = count.receive(batch, filed) }
   count
 }
+
+pub fn race_of(reports: [Report], size: Size = 4) -> Race {
+  seat = Seat { name: "Tern Bay", harbor_candidate: "Ada Holt", upland_candidate: "Ben Usher" }
+  Race(seat, count_of(reports, size: size))
+}
+
+// Harbor leads by 600 with 2,000 out, so Upland needs 65%.
+pub fn likely_race() -> Race { race_of([report(650, 350), report(650, 350)]) }

@@ -1,0 +1,112 @@
+// One race. Reports change it through `receive`, and the editor through `decide`.
+import json { Json }
+import ./batch { Report, Ruling }
+import ./call { Call, Minute, strength_of }
+import ./count { Count }
+import ./votes { Party }
+
+pub data Seat { name: Text, harbor_candidate: Text, upland_candidate: Text }
+
+pub type Decision = call(Party) | retract | stand_by | wait | rule(batch: Size, ruling: Ruling)
+pub Decision is Json
+
+// Why a race needs the editor, with the most urgent first.
+pub table Reason | label: Str {
+  weakened       | "Call weakened"
+  suspicious     | "Suspicious update"
+  certain        | "Certain"
+  likely         | "Likely"
+  shaky          | "Shaky lead"
+}
+
+// `is_waiting` keeps the race out of the queue until its count next changes.
+pub type Race {
+  pub readonly seat: Seat,
+  pub readonly count: Count,
+  pub readonly call: Call? = none,
+  pub readonly is_waiting: Bool = false,
+}
+
+pub fn Race.new(seat: Seat, count: Count) -> Race {
+  claim result.call is none
+
+  Race { seat, count }
+}
+
+pub fn Race.candidate(self, party: Party) -> Str {
+  if party == :harbor { @seat.harbor_candidate } else { @seat.upland_candidate }
+}
+
+pub fn Race.called_for(self) -> Party? { @call?.party }
+
+// Returns false if the report is a repeat, or has been overtaken.
+pub fn Race.receive(edit self, batch: Size, report: Report) -> Bool {
+  require batch < @count.batches.size
+  claim @called_for() == old @called_for()
+
+  if not @count.receive(batch, report) { return false }
+  @is_waiting = false
+  if @call is some(made) { @call = made.strengthened_by(@count) }
+  true
+}
+
+pub fn Race.allows(self, decision: Decision) -> Bool {
+  match decision {
+    :call(party) => @call is none and @count.lead(party) > 0
+    :retract => @call is not none
+    :stand_by => @call is some(made) and made.has_weakened(@count) and not made.is_beaten(@count)
+    :wait => @reason() is some(:certain | :likely | :shaky) and not @count.is_final()
+    :rule(batch, ruling) => {
+      found = @count.batches.get(batch) else return false
+      found.report is not none and found.ruling != ruling
+    }
+  }
+}
+
+// Returns false, and changes nothing, if the decision isn't allowed.
+pub fn Race.decide(edit self, decision: Decision, minute: Minute) -> Bool {
+  claim result == old @allows(decision)
+  claim if not result { self == old self }
+  claim if result and decision is :call(party) { @called_for() == party }
+  claim if result and decision is :retract { @call is none }
+  claim if decision is not :call(_) | :retract { @called_for() == old @called_for() }
+
+  if not @allows(decision) { return false }
+  match decision {
+    :call(party) => @call = Call { party, minute, best: strength_of(party, @count) }
+    :retract => @call = none
+    :stand_by => if edit @call is some(made) { made.best = strength_of(made.party, @count) }
+    :wait => {}
+    :rule(batch, ruling) => @count.rule(batch, ruling)
+  }
+
+  @is_waiting = decision is :wait
+  true
+}
+
+pub fn Race.has_weakened_call(self) -> Bool { @call is some(made) and made.has_weakened(@count) }
+
+// Returns the first batch whose suspicious report the editor hasn't ruled on.
+pub fn Race.batch_to_rule_on(self) -> Size? {
+  @count.batches.find_where(batch => batch.needs_ruling())
+}
+
+// Returns none if the race doesn't need the editor.
+pub fn Race.reason(self) -> Reason? {
+  claim (result == Reason.weakened) == @has_weakened_call()
+  claim if result == Reason.certain { @count.lead(:harbor).abs() > @count.most_out() }
+
+  // A lead of a sixth of what's out is never overlooked.
+  spec is_large = @count.lead(:harbor).abs() * 6 > @count.most_out()
+  claim if is_large and @call is none and not @is_waiting { result is not none }
+
+  if @has_weakened_call() { return Reason.weakened }
+  if @batch_to_rule_on() is not none { return Reason.suspicious }
+  if @call is not none or @is_waiting { return none }
+  match @count.outlook() {
+    :certain => Reason.certain
+    :likely => Reason.likely
+    :shaky => Reason.shaky
+    :no_votes | :open | :tied => none
+  }
+}

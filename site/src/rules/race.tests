@@ -1,0 +1,66 @@
+import ./samples { likely_race, race_of, report }
+
+fn called_race() -> Race {
+  var race = likely_race()
+  _ = race.decide(:call(:harbor), 30)
+  race
+}
+
+test "only the leader can be called, and only once" {
+  var race = likely_race()
+  expect not race.decide(:call(:upland), 30) and not race.decide(:retract, 30)
+  expect race.decide(:call(:harbor), 30) and race.reason() is none
+  expect not race.decide(:call(:harbor), 31) and race.call?.minute == 30
+  expect race.decide(:retract, 32) and race.reason() == Reason.likely
+}
+
+test "a wait lasts until a new report, and a repeat isn't new" {
+  var race = likely_race()
+  expect race.decide(:wait, 30) and race.reason() is none
+  expect not race.receive(0, report(650, 350)) and race.reason() is none
+  expect race.receive(2, report(500, 500)) and race.reason() == Reason.likely
+}
+
+test "there's nothing to wait for in a final count" {
+  expect not race_of([report(600, 400)], size: 1).allows(:wait)
+}
+
+test "a call weakens when the other side needs 3 points less" {
+  var race = called_race()
+  expect race.receive(1, report(591, 409, stage: :corrected, revision: 2))
+  expect race.count.needed_share(:upland) == 621 and race.reason() is none
+  expect race.receive(1, report(590, 410, stage: :corrected, revision: 3))
+  expect race.reason() == Reason.weakened and race.called_for() == Party.harbor
+}
+
+test "a call that grew stronger is measured from its best" {
+  var race = called_race()
+  expect race.receive(2, report(500, 500))
+  expect race.receive(2, report(400, 600, stage: :corrected, revision: 2))
+  expect race.count.needed_share(:upland) == 700 and race.reason() == Reason.weakened
+}
+
+test "losing a suspicious boost doesn't weaken a call" {
+  var race = called_race()
+  expect race.receive(2, report(900, 100)) and race.reason() == Reason.suspicious
+  expect race.decide(:rule(2, :set_aside), 40) and race.reason() is none
+}
+
+test "a call that the editor stands by comes back if it weakens again" {
+  var race = called_race()
+  expect race.receive(1, report(500, 500, stage: :corrected, revision: 2))
+  expect race.decide(:stand_by, 40) and race.reason() is none and race.call?.minute == 30
+  expect race.receive(2, report(340, 660)) and race.reason() == Reason.weakened
+}
+
+test "a beaten call stays until the editor retracts it" {
+  var race = called_race()
+  expect race.receive(2, report(330, 670)) and race.receive(3, report(330, 670))
+  expect race.called_for() == Party.harbor and race.reason() == Reason.weakened
+  expect not race.decide(:stand_by, 50) and not race.decide(:wait, 50)
+  expect race.decide(:retract, 50) and race.reason() == Reason.certain
+}
+
+test "a batch with no report can't be ruled on" {
+  expect not likely_race().allows(:rule(each(2, 4), :set_aside))
+}
