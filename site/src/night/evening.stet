@@ -1,0 +1,99 @@
+// A night in progress. The clock brings reports, and the editor makes decisions.
+import json { Json }
+import ../rules/call { Minute }
+import ../rules/race { Decision, Race }
+import ../rules/votes { Ballots, Party }
+import ./script { Dispatch, Script }
+
+// One of the editor's decisions. A night can be played again from these.
+pub data Move { minute: Minute, race: Size, decision: Decision }
+pub Move is Json
+
+// How a race stood just after its count changed.
+pub data Point { minute: Minute, harbor_lead: Int, out: Ballots, is_certain: Bool }
+
+// The first `delivered` of the dispatches have arrived. Each race has a trail of its points.
+pub type Evening {
+  pub readonly minute: Minute = 0,
+  pub readonly races: List<Race>,
+  pub readonly trails: List<List<Point>>,
+  pub readonly moves: List<Move> = [],
+  dispatches: List<Dispatch>,
+  delivered: Size = 0,
+}
+
+pub fn Evening.new(script: Script) -> Evening {
+  trails: List<List<Point>> = script.races.map(race => [point_of(race, 0)])
+  Evening { races: script.races, trails, dispatches: script.dispatches }
+}
+
+// Returns the evening as it was at `minute`, after these moves.
+pub fn replay(script: Script, moves: [Move], minute: Minute) -> Evening {
+  var evening = Evening(script)
+  for move in moves {
+    evening.run_until(move.minute)
+    _ = evening.decide(move.race, move.decision)
+  }
+
+  evening.run_until(minute)
+  evening
+}
+
+fn point_of(race: Race, minute: Minute) -> Point {
+  count = race.count
+  is_certain = count.outlook() == :certain
+  Point { minute, harbor_lead: count.lead(:harbor), out: count.most_out(), is_certain }
+}
+
+pub fn Evening.is_over(self) -> Bool { @delivered >= @dispatches.size }
+
+pub fn Evening.arrived(self) -> [Dispatch] { @dispatches[..@delivered] }
+
+spec fn have_same_calls(a: [Race], b: [Race]) -> Bool {
+  a.size == b.size and every id in 0..a.size { a[id].called_for() == b[id].called_for() }
+}
+
+// Lets one minute pass. The clock stops at the last report.
+pub fn Evening.tick(edit self) {
+  claim have_same_calls(@races, old @races)
+
+  if @is_over() { return }
+  @minute += 1
+  while @dispatches.get(@delivered) is some(next) and next.minute <= @minute {
+    if @races[next.race].receive(next.batch, next.report) {
+      @trails[next.race].push(point_of(@races[next.race], @minute))
+    }
+
+    @delivered += 1
+  }
+}
+
+pub fn Evening.run_until(edit self, minute: Minute) {
+  claim have_same_calls(@races, old @races)
+
+  while @minute < minute and not @is_over() { @tick() }
+}
+
+// Runs until some race needs the editor for a new reason.
+pub fn Evening.skip_ahead(edit self) {
+  claim have_same_calls(@races, old @races)
+
+  while not @is_over() {
+    before = @races.map(race => race.reason())
+    @tick()
+    for id, race in @races {
+      if race.reason() is some(reason) and before[id] != reason { return }
+    }
+  }
+}
+
+// Returns false if there's no such race, or it doesn't allow the decision.
+pub fn Evening.decide(edit self, race: Size, decision: Decision) -> Bool {
+  claim @races.size == old @races.size
+  claim every other in 0..@races.size { other == race or @races[other] == (old @races)[other] }
+
+  if race >= @races.size or not @races[race].decide(decision, @minute) { return false }
+  @moves.push(Move { minute: @minute, race, decision })
+  if decision is :rule(_, _) { @trails[race].push(point_of(@races[race], @minute)) }
+  true
+}

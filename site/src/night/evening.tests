@@ -1,0 +1,47 @@
+import ../rules/queue { queue_of }
+import ../rules/samples { race_of, report }
+import ./script { script_for }
+
+// One race, which is close at 10, likely for Harbor at 20, and won by Upland at 30.
+fn reversal() -> Script {
+  dispatches: List<Dispatch> = [
+    Dispatch { minute: 10, race: 0, batch: 0, report: report(510, 490) },
+    Dispatch { minute: 20, race: 0, batch: 1, report: report(600, 400) },
+    Dispatch { minute: 30, race: 0, batch: 2, report: report(350, 650) },
+  ]
+  Script { races: [race_of([], size: 3)], dispatches }
+}
+
+test "reports arrive on their minute, and the clock stops at the last" {
+  var evening = Evening(reversal())
+  evening.run_until(9)
+  expect evening.arrived().is_empty()
+  evening.tick()
+  expect evening.arrived().size == 1
+  evening.run_until(1000)
+  expect evening.is_over() and evening.minute == 30
+  expect evening.trails[0].map(point => (point.harbor_lead, point.out))
+    == [(0, 3000), (20, 2000), (220, 1000), (-80, 0)]
+}
+
+test "skipping ahead stops when a race needs the editor" {
+  var evening = Evening(reversal())
+  evening.skip_ahead()
+  expect evening.minute == 20
+}
+
+test "a decision that's refused isn't recorded" {
+  var evening = Evening(reversal())
+  expect not evening.decide(0, :call(:harbor)) and not evening.decide(1, :wait)
+  expect evening.moves.is_empty()
+}
+
+test "any night can be played again from its moves" (night: u8, steps: List<(u8, Decision)>) {
+  var evening = Evening(script_for(night))
+  for (race, decision) in steps {
+    evening.run_until(evening.minute + race % 40)
+    _ = evening.decide(queue_of(evening.races).first()?.race else (race % 16), decision)
+  }
+
+  expect replay(script_for(night), evening.moves, evening.minute) == evening
+}
