@@ -1,0 +1,38 @@
+import icons { Icon }
+import ../desk { Pace }
+import ./words { clock_time }
+
+pub view Masthead() {
+  live is_over = desk.tonight.is_over()
+
+  <header>
+    <h1>"Call It " <span>"or Wait"</span></h1>
+    <p class="clock" class.on-air={desk.is_running and not @is_over}>
+      <time>{clock_time(desk.tonight.minute)}</time>
+      <span class="lamp">
+        if @is_over { "Final" } else if desk.is_running { "Live" } else { "Paused" }
+      </span>
+    </p>
+    if not @is_over { <ClockControls/> }
+  </header>
+}
+
+view ClockControls() {
+  <div class="controls">
+    <button class="run" class.primary={not desk.is_running} on.click={desk.toggle_clock()}>
+      if desk.is_running {
+        <Icon name={icons.pause}/>"Pause"
+      } else {
+        <Icon name={icons.play}/>"Go live"
+      }
+    </button>
+    <div class="segmented" role="group" aria-label="Speed">
+      for pace in Pace.all {
+        <button aria-pressed={pace == desk.pace} on.click={desk.set_pace(pace)}>
+          {pace.label}
+        </button>
+      }
+    </div>
+    <button on.click={desk.skip_ahead()}><Icon name={icons.skip_forward}/>"Skip ahead"</button>
+  </div>
+}

@@ -1,0 +1,26 @@
+// How times, shares and parties are written on the page.
+import ../rules/call { Minute }
+import ../rules/votes { Party, Share }
+
+const polls_close_hour = 20
+
+pub fn clock_time(minute: Minute) -> Text {
+  hour = (polls_close_hour + minute / 60) % 24
+  half = if hour < 12 { "AM" } else { "PM" }
+  "{(hour + 11) % 12 + 1}:{(minute % 60).zero_pad(2)} {half}"
+}
+
+expect clock_time(5) == "8:05 PM"
+expect clock_time(240) == "12:00 AM"
+expect clock_time(301) == "1:01 AM"
+
+pub fn percent(share: Share) -> Text { "{share / 10}.{share % 10}%" }
+
+expect percent(605) == "60.5%"
+
+// Returns the class that gives an element its party's color.
+pub table party_class(party: Party?) -> Literal {
+  some(:harbor) => "harbor"
+  some(:upland) => "upland"
+  none          => "nobody"
+}
