@@ -17,11 +17,33 @@
   --font-display: "Avenir Next Condensed", Bahnschrift, "Arial Narrow", "Liberation Sans Narrow", sans-serif-condensed, sans-serif;
 }
 
-body { background: var(--night); font-variant-numeric: tabular-nums }
+/* The studio is always dark, so the look's surfaces are given its navy. */
+:root, .dark {
+  --background: var(--night);
+  --card: var(--panel);
+  --popover: var(--raised);
+  --muted: var(--raised);
+  --secondary: #22304f;
+  --accent: #2d3d61;
+  --border: var(--line);
+  --muted-foreground: #a3b0c9;
+}
+
+body { font-variant-numeric: tabular-nums }
 
 .harbor { --party: var(--harbor) }
 .upland { --party: var(--upland) }
 .nobody { --party: #66779a }
+
+.tone-no_votes, .tone-open, .tone-tied { --tone: #a7b4cf }
+.tone-shaky { --tone: #d0b0ff }
+.tone-likely { --tone: #c4ecb0 }
+.tone-certain { --tone: #4ee6a0 }
+.tone-suspicious { --tone: #ffdb5c }
+.tone-weakened { --tone: #ff7189 }
+
+@keyframes arrive { from { opacity: 0; translate: 0 -6px } }
+@media (prefers-reduced-motion: reduce) { * { animation: none !important; transition: none !important } }
 
 .studio { display: grid; grid-template-columns: minmax(0, 1fr); gap: 14px; max-width: 1560px; margin: 0 auto; padding: 0 20px 32px }
 .floor { display: grid; grid-template-columns: 250px minmax(0, 1fr) 300px; gap: 14px; align-items: start }

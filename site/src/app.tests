@@ -1,25 +1,67 @@
-import test_tabs { css, open_tab, wait }
+import test_tabs { css, wait }
+import ./editor { choose, run_for, shown, sit_down }
 
 with test_tabs
 
 test "the clock runs only while the desk is live, at the chosen speed" {
-  tab = open_tab("/")
+  tab = sit_down()
   wait(10s)
-  expect tab.texts(css(".clock > *")) == ["10:00 PM", "Paused"]
+  expect shown(tab, ".clock > *") == ["10:00 PM", "Paused"]
   tab.click("Go live")
   wait(10s)
-  expect tab.texts(css(".clock > *")) == ["10:05 PM", "Live"]
+  expect shown(tab, ".clock > *") == ["10:05 PM", "Live"]
   tab.click("5×")
   wait(4s)
   tab.click("Pause")
   wait(10s)
-  expect tab.texts(css(".clock > *")) == ["10:15 PM", "Paused"]
+  expect shown(tab, ".clock > *") == ["10:15 PM", "Paused"]
 }
 
 test "left alone, every race ends certain and none is called" {
-  tab = open_tab("/")
+  tab = sit_down()
   tab.click("Go live")
   wait(10m)
-  expect tab.texts(css(".clock > *")) == ["12:52 AM", "Final"]
+  expect shown(tab, ".clock > *") == ["12:52 AM", "Final"]
   expect tab.count(css(".hexagon small", text: "Certain")) == 15
+}
+
+test "the shift starts at the top of the queue" {
+  tab = sit_down()
+  expect shown(tab, ".queue h2") == ["Needs you · 3"]
+  expect shown(tab, ".entry strong") == ["Dunmarsh", "Old Alder", "The Ness"]
+  expect shown(tab, "li:last-child > .entry > *")
+    == ["Likely", "The Ness", "Dara Moreau +2,958", "13,998 could remain"]
+  expect shown(tab, ".race h2") == ["Dunmarsh"]
+}
+
+test "a race shows its votes, and what the trailing candidate needs" {
+  tab = sit_down()
+  tab.click(css("li:last-child > .entry"))
+  expect shown(tab, ".outlook") == ["Likely"]
+  expect shown(tab, ".candidate strong") == ["Jonah Bellamy", "Dara Moreau"]
+  expect shown(tab, ".candidate .votes") == ["12,213", "15,171"]
+  expect shown(tab, ".candidate .share") == ["44.6%", "55.4%"]
+  expect shown(tab, ".need h3, .need p") == [
+    "Jonah Bellamy needs",
+    "60.6%",
+    "That's 8,478 of the 13,998 ballots that could remain, to close a gap of 2,958.",
+    "On past form and tonight's swing, they'd get about 45.0%.",
+  ]
+  expect tab.attribute(css(".gauge .needed"), "style") == "left: 60.6%;"
+  expect tab.attribute(css(".gauge .expected"), "style") == "width: 45%;"
+}
+
+test "a race that the editor picked stays open while others join the queue" {
+  tab = sit_down()
+  choose(tab, "Open Skarrow")
+  run_for(tab, 1)
+  expect shown(tab, ".entry strong").has("Kingsmead")
+  expect shown(tab, ".race h2") == ["Skarrow"]
+}
+
+test "skipping ahead stops at the next race to come up" {
+  tab = sit_down()
+  choose(tab, "Skip ahead")
+  expect shown(tab, ".clock time") == ["10:01 PM"]
+  expect shown(tab, ".entry strong") == ["Dunmarsh", "Old Alder", "Kingsmead", "The Ness"]
 }

@@ -1,6 +1,7 @@
 // The page's state: the night, its clock, and which race is open.
 import ./night/evening { replay }
 import ./night/script { script_for }
+import ./rules/queue { queue_of }
 
 const first_night = 4
 
@@ -17,7 +18,13 @@ pub table Pace | label: Str | minute: Duration {
 pub var tonight = replay(script_for(first_night), [], shift_start)
 pub var pace = Pace.steady
 pub var is_running = false
-pub var open_race: Size? = none
+pub var open_race: Size = 0
+
+// The editor picked the open race, so the queue shouldn't replace it.
+var is_browsing = false
+
+pub live entries = queue_of(@tonight.races)
+pub live current = @tonight.races[@open_race]
 
 task run_clock {
   run while @is_running and not @tonight.is_over()
@@ -33,6 +40,26 @@ pub fn toggle_clock() { @is_running = not @is_running }
 
 pub fn set_pace(chosen: Pace) { @pace = chosen }
 
-pub fn skip_ahead() { @tonight.skip_ahead() }
+pub fn skip_ahead() {
+  @tonight.skip_ahead()
+  open_next()
+}
 
-pub fn open(race: Size) { @open_race = race }
+pub fn open(race: Size) {
+  @open_race = race
+  @is_browsing = true
+}
+
+pub fn open_next() {
+  @is_browsing = false
+  if @entries.first() is some(entry) { @open_race = entry.race }
+}
+
+task open_first_race { open_next() }
+
+// A race that needs the editor takes the place of one that doesn't.
+task follow_queue {
+  run while not @is_browsing and @current.reason() is none and not @entries.is_empty()
+
+  open_next()
+}

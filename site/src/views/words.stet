@@ -1,5 +1,6 @@
 // How times, shares and parties are written on the page.
 import ../rules/call { Minute }
+import ../rules/race { Race }
 import ../rules/votes { Party, Share }
 
 const polls_close_hour = 20
@@ -23,4 +24,10 @@ pub table party_class(party: Party?) -> Literal {
   some(:harbor) => "harbor"
   some(:upland) => "upland"
   none          => "nobody"
+}
+
+// Such as "Ada Holt +1,204".
+pub fn lead_line(race: Race) -> Text {
+  leader = race.count.leader() else return "Nobody leads"
+  "{race.candidate(leader)} +{race.count.lead(leader).with_commas()}"
 }

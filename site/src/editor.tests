@@ -1,0 +1,24 @@
+// What the page tests share. They all play night 4, and their figures were worked out by hand from
+// its reports.
+import test_tabs { BrowserTab, css, open_tab, wait }
+
+pub fn sit_down() -> BrowserTab {
+  tab = open_tab("/")
+  wait(1s)
+  tab
+}
+
+// Clicks, and takes a second to read what comes up.
+pub fn choose(tab: BrowserTab, label: Str) {
+  tab.click(label)
+  wait(1s)
+}
+
+pub fn run_for(tab: BrowserTab, minutes: Int) {
+  tab.click("Go live")
+  wait(2s * minutes)
+  if tab.is_visible("Pause") { tab.click("Pause") }
+  wait(1s)
+}
+
+pub fn shown(tab: BrowserTab, selector: Str) -> List<Text> { tab.texts(css(selector)) }
