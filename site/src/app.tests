@@ -65,3 +65,66 @@ test "skipping ahead stops at the next race to come up" {
   expect shown(tab, ".clock time") == ["10:01 PM"]
   expect shown(tab, ".entry strong") == ["Dunmarsh", "Old Alder", "Kingsmead", "The Ness"]
 }
+
+test "setting a report aside takes out its votes, until its correction replaces it" {
+  tab = sit_down()
+  expect tab.has_text(css(".prompt"), "It has 4,509 votes, but only 3,021 ballots were issued.")
+  expect shown(tab, ".candidate .votes") == ["5,066", "10,381"]
+  choose(tab, "Set it aside")
+  expect tab.has_text(css(".prompt"), "It gives Harbor 33.1%, where 56.5% is usual.")
+  choose(tab, "Open Dunmarsh")
+  expect shown(tab, ".candidate .votes") == ["3,655", "7,283"]
+  expect shown(tab, ".caveat") == ["These figures leave out 1 report that you set aside."]
+  run_for(tab, 33)
+  expect shown(tab, ".candidate .votes") == ["10,132", "16,357"]
+  expect shown(tab, ".caveat").is_empty()
+}
+
+test "a correction isn't added to a report that was kept" {
+  tab = sit_down()
+  choose(tab, "Keep it in")
+  expect shown(tab, ".prompt h3") == ["Amir Pryce has a big lead that may not last"]
+  run_for(tab, 33)
+  expect shown(tab, ".candidate .votes") == ["10,132", "16,357"]
+}
+
+test "a race that's told to wait comes back with its next report" {
+  tab = sit_down()
+  choose(tab, "Open The Ness")
+  choose(tab, "Wait")
+  run_for(tab, 11)
+  expect not shown(tab, ".entry strong").has("The Ness")
+  run_for(tab, 1)
+  expect shown(tab, ".entry strong").has("The Ness")
+}
+
+test "a double click decides only what the editor saw" {
+  tab = sit_down()
+  tab.click("Set it aside")
+  wait(each(0ms, 300ms))
+  tab.click("Set it aside")
+  expect shown(tab, ".entry strong") == ["Old Alder", "The Ness"]
+}
+
+test "once the queue is clear, the next race comes up by itself" {
+  tab = sit_down()
+  for label in ["Set it aside", "Set it aside", "Call it for Dara Moreau"] { choose(tab, label) }
+  expect tab.has_text(css(".queue"), "The queue is clear.")
+  expect shown(tab, ".prompt h3") == ["You called it for Dara Moreau at 10:00 PM"]
+  expect shown(tab, ".hexagon.called.upland strong") == ["The Ness"]
+  run_for(tab, 1)
+  expect shown(tab, ".race h2") == ["Kingsmead"]
+}
+
+test "a call that weakens comes back first, and stands until the editor retracts it" {
+  tab = sit_down()
+  choose(tab, "Open Ironvale")
+  choose(tab, "Call it for Sam Lindqvist")
+  run_for(tab, 138)
+  expect shown(tab, ".entry strong")[0] == "Ironvale"
+  expect shown(tab, ".entry .reason")[0] == "Call weakened"
+  expect shown(tab, ".hexagon.called.upland > *") == ["Ironvale", "Weakened"]
+  choose(tab, "Open Ironvale")
+  choose(tab, "Retract the call")
+  expect shown(tab, ".hexagon.called").is_empty()
+}

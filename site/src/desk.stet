@@ -2,6 +2,7 @@
 import ./night/evening { replay }
 import ./night/script { script_for }
 import ./rules/queue { queue_of }
+import ./rules/race { Decision }
 
 const first_night = 4
 
@@ -23,8 +24,12 @@ pub var open_race: Size = 0
 // The editor picked the open race, so the queue shouldn't replace it.
 var is_browsing = false
 
+// The choices have only just changed, so a press was probably meant for the ones before.
+pub var is_settling = false
+
 pub live entries = queue_of(@tonight.races)
 pub live current = @tonight.races[@open_race]
+pub live choices = @current.choices()
 
 task run_clock {
   run while @is_running and not @tonight.is_over()
@@ -62,4 +67,18 @@ task follow_queue {
   run while not @is_browsing and @current.reason() is none and not @entries.is_empty()
 
   open_next()
+}
+
+task settle {
+  restart on @open_race, @choices
+
+  @is_settling = true
+  await sleep(500ms)
+  @is_settling = false
+}
+
+// Decides the open race. It stays open if it has another question, unless a call has weakened.
+pub fn decide(decision: Decision) {
+  if @is_settling or not @tonight.decide(@open_race, decision) { return }
+  if @current.reason() is none or @entries[0].reason == :weakened { open_next() }
 }

@@ -110,3 +110,15 @@ pub fn Race.reason(self) -> Reason? {
     :no_votes | :open | :tied => none
   }
 }
+
+// Returns the decisions to put to the editor, which answer the race's most urgent question.
+pub fn Race.choices(self) -> List<Decision> {
+  var choices: List<Decision> = [:retract, :stand_by]
+  if not @has_weakened_call() and @batch_to_rule_on() is some(batch) {
+    choices = [:rule(batch, :set_aside), :rule(batch, :kept)]
+  } else if @call is none and @count.leader() is some(leader) {
+    choices = [:call(leader), :wait]
+  }
+
+  choices.filter(decision => @allows(decision))
+}

@@ -3,6 +3,7 @@ import icons { Icon }
 import ../rules/race { Race }
 import ../rules/votes { Party }
 import ./need_gauge { NeedGauge }
+import ./prompt { Prompt }
 import ./words { party_class, percent }
 
 pub view RacePanel(race: Race) {
@@ -16,6 +17,7 @@ pub view RacePanel(race: Race) {
         {@outlook.label}
       </span>
     </header>
+    <Prompt race={race}/>
     <div class="candidates">
       for party in Party.all { <Candidate race={race} party={party}/> }
     </div>

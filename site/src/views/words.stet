@@ -1,4 +1,5 @@
 // How times, shares and parties are written on the page.
+import ../rules/batch { Batch }
 import ../rules/call { Minute }
 import ../rules/race { Race }
 import ../rules/votes { Party, Share }
@@ -30,4 +31,9 @@ pub table party_class(party: Party?) -> Literal {
 pub fn lead_line(race: Race) -> Text {
   leader = race.count.leader() else return "Nobody leads"
   "{race.candidate(leader)} +{race.count.lead(leader).with_commas()}"
+}
+
+// Such as "Dockside, mail".
+pub fn batch_name(batch: Batch) -> Text {
+  "{batch.district}, {batch.ballot_type.label.lower_ascii()}"
 }

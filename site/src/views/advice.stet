@@ -1,0 +1,103 @@
+// What the desk tells the editor about a race.
+import ../rules/batch { Batch }
+import ../rules/call { Call }
+import ../rules/race { Race }
+import ../rules/votes { Party, whole }
+import ./words { batch_name, clock_time, percent }
+
+pub data Advice { headline: Text, detail: Text }
+
+pub fn advice_on(race: Race) -> Advice {
+  if race.call is some(made) and race.has_weakened_call() { return on_weakened_call(race, made) }
+  if race.batch_to_rule_on() is some(batch) { return on_suspicious(race.count.batches[batch]) }
+  if race.call is some(made) { return on_call(race, made) }
+  if race.count.leader() is some(leader) { return on_lead(race, leader) }
+  detail = match race.count.outlook() {
+    :no_votes => "No votes have been counted."
+    :tied => "The count has ended in a tie."
+    else => "The candidates are level."
+  }
+
+  Advice { headline: "There's nobody to call it for", detail }
+}
+
+fn on_lead(race: Race, leader: Party) -> Advice {
+  (name, rival) = (race.candidate(leader), race.candidate(leader.rival()))
+  match race.count.outlook() {
+    :certain => Advice {
+      headline: "{name} can't be caught",
+      detail: "The lead is bigger than all the ballots that could remain.",
+    }
+    :likely => Advice {
+      headline: "{name} is likely, but not certain",
+      detail: "{rival} could still catch up, but only by doing far better than expected.",
+    }
+    :shaky => Advice {
+      headline: "{name} has a big lead that may not last",
+      detail: if race.count.has_suspicious() {
+        "A clerk is still checking a suspicious report."
+      } else {
+        "{rival} is expected to get enough of what's left, or close to it."
+      },
+    }
+    else => Advice {
+      headline: "Too soon to say",
+      detail: "The lead is small against what's still out, so a call now would be a gamble.",
+    }
+  }
+}
+
+fn on_suspicious(batch: Batch) -> Advice {
+  votes = batch.report?.votes else panic("only a report can be suspicious")
+  problem = if batch.suspicion() is some(:odd_swing) and votes.share(:harbor) is some(share) {
+    "It gives Harbor {percent(share)}, where {percent(batch.usual)} is usual."
+  } else {
+    "It has {votes.total().with_commas()} votes, but only {batch.issued.with_commas()} ballots were issued."
+  }
+
+  Advice {
+    headline: "{batch_name(batch)}: this report looks wrong",
+    detail: "{problem} Set it aside to leave it out of the count while the clerk checks.",
+  }
+}
+
+fn on_call(race: Race, made: Call) -> Advice {
+  Advice {
+    headline: "You called it for {race.candidate(made.party)} at {clock_time(made.minute)}",
+    detail: if race.count.is_certain_for(made.party) {
+      "The count has made it certain."
+    } else {
+      "If the call weakens, it comes back to the top of the queue."
+    },
+  }
+}
+
+fn on_weakened_call(race: Race, made: Call) -> Advice {
+  state = if made.is_beaten(race.count) { "is wrong" } else { "has weakened" }
+  Advice {
+    headline: "Your call for {race.candidate(made.party)} {state}",
+    detail: how_it_weakened(race, made),
+  }
+}
+
+fn how_it_weakened(race: Race, made: Call) -> Text {
+  rival = race.candidate(made.party.rival())
+  deficit = -race.count.lead(made.party)
+  if race.count.outlook() == :tied { return "The count has ended in a tie." }
+  if made.is_beaten(race.count) {
+    return "{rival} leads by {deficit.with_commas()}, and can't be caught."
+  }
+
+  if deficit > 0 { return "{rival} now leads by {deficit.with_commas()}." }
+  if deficit == 0 { return "{rival} has drawn level." }
+
+  needed = race.count.needed_share(made.party.rival())
+    else return "A suspicious report has put it in doubt."
+  before = if made.best.rival_needs == whole {
+    "100% or more"
+  } else {
+    percent(made.best.rival_needs)
+  }
+
+  "{rival} now needs {percent(needed)} of what could remain, down from {before}."
+}

@@ -1,0 +1,44 @@
+// The question about the open race, and the buttons that answer it.
+import ../desk
+import ../rules/race { Decision, Race }
+import ./advice { advice_on }
+import ./words { party_class }
+
+pub view Prompt(race: Race) {
+  live advice = advice_on(race)
+  live set_aside = race.count.batches.count(batch => batch.is_set_aside())
+
+  <section class="prompt tone-{race.reason()?.name else "open"}">
+    <div>
+      <h3>{@advice.headline}</h3>
+      <p>{@advice.detail}</p>
+      if @set_aside > 0 {
+        <p class="caveat">
+          "These figures leave out {@set_aside.with_noun("report", "reports")} that you set aside."
+        </p>
+      }
+    </div>
+    <div class="choices {party_class(race.count.leader())}" class.settling={desk.is_settling}>
+      for place, decision in desk.choices key place {
+        <button
+          class.call={decision is :call(_)}
+          class.urged={place == 0 and race.reason() is not none}
+          on.click={desk.decide(decision)}
+        >
+          {label_of(decision, race)}
+        </button>
+      }
+    </div>
+  </section>
+}
+
+pub fn label_of(decision: Decision, race: Race) -> Text {
+  match decision {
+    :call(party) => "Call it for {race.candidate(party)}"
+    :wait => "Wait"
+    :retract => "Retract the call"
+    :stand_by => "Stand by it"
+    :rule(_, :set_aside) => "Set it aside"
+    :rule(_, _) => "Keep it in"
+  }
+}
