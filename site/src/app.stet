@@ -1,12 +1,16 @@
+import widgets/toasts
+import widgets/tooltips
 import ./desk
 import ./views/masthead { Masthead }
 import ./views/queue_panel { QueuePanel }
 import ./views/race_panel { RacePanel }
 import ./views/seat_map { SeatMap }
+import ./views/tally_board { TallyBoard }
 
 view Page() {
   <div class="studio dark">
     <Masthead/>
+    <TallyBoard races={desk.tonight.races}/>
     <main class="floor">
       <QueuePanel/>
       <RacePanel race={desk.current}/>
@@ -14,5 +18,7 @@ view Page() {
         <SeatMap/>
       </div>
     </main>
+    <toasts.ToastList/>
+    <tooltips.Tooltips/>
   </div>
 }

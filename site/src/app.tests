@@ -128,3 +128,42 @@ test "a call that weakens comes back first, and stands until the editor retracts
   choose(tab, "Retract the call")
   expect shown(tab, ".hexagon.called").is_empty()
 }
+
+test "calls build the tally, and a retraction takes its seat back" {
+  tab = sit_down()
+  for label in [
+    "Open The Ness",
+    "Call it for Dara Moreau",
+    "Open Skarrow",
+    "Call it for Kaia Kovac",
+    "Open Ashcombe",
+    "Call it for Bea Varga",
+  ] {
+    choose(tab, label)
+  }
+
+  expect shown(tab, ".total strong") == ["1", "2"]
+  expect shown(tab, ".headline") == ["8 seats win the Aldermere Assembly · 12 uncalled"]
+  run_for(tab, 71)
+  expect shown(tab, ".total small") == ["1 certain", "1 certain"]
+  expect tab.count(css(".seat.harbor.certain:first-child")) == 1
+  expect tab.count(css(".seat.upland:not(.certain)")) == 1
+  choose(tab, "Skarrow, called for Upland")
+  choose(tab, "Retract the call")
+  expect shown(tab, ".total strong") == ["1", "1"]
+}
+
+test "the editor is warned of a weakened call, and can stand by it" {
+  tab = sit_down()
+  choose(tab, "Open Old Alder")
+  run_for(tab, 76)
+  choose(tab, "Call it for Tess Abara")
+  run_for(tab, 1)
+  expect tab.is_visible("Your call in Old Alder has weakened.")
+  expect tab.count(css(".seat.weakened")) == 1
+  choose(tab, "Old Alder, called for Upland")
+  expect shown(tab, ".prompt h3, .prompt p")
+    == ["Your call for Tess Abara has weakened", "Elio Okafor now leads by 181."]
+  choose(tab, "Stand by it")
+  expect tab.count(css(".seat.weakened")) == 0 and shown(tab, ".total strong") == ["0", "1"]
+}

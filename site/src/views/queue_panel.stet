@@ -1,3 +1,4 @@
+import widgets/toasts
 import ../desk
 import ../rules/queue { Entry }
 import ../rules/race { Race }
@@ -21,6 +22,12 @@ pub view QueuePanel() {
 }
 
 view QueueCard(entry: Entry, race: Race) {
+  task warn_of_weakened_call {
+    run while entry.reason == :weakened
+
+    toasts.show("Your call in {race.seat.name} has weakened.", kind: :warning)
+  }
+
   <button
     class="plain entry tone-{entry.reason.name} {party_class(race.count.leader())}"
     aria-current={desk.open_race == entry.race}

@@ -1,0 +1,53 @@
+// The seat tally, as the viewers see it.
+import icons { Icon }
+import ../desk
+import ../rules/race { Race }
+import ../rules/tally
+import ../rules/votes { Party }
+import ./words { party_class }
+
+pub view TallyBoard(races: [Race]) {
+  live winner = tally.called_majority(races)
+
+  <section class="panel tally" aria-label="Seat tally">
+    <PartyTotal races={races} party={:harbor}/>
+    <div class="chamber">
+      <p class="headline {party_class(@winner)}" class.won={@winner is not none} role="status">
+        if @winner is some(party) {
+          "Your desk calls the Assembly for {party.label}"
+        } else {
+          "{tally.majority(races)} seats win the Aldermere Assembly · {tally.seats_uncalled(races)} uncalled"
+        }
+      </p>
+      <div class="seats">
+        for id in tally.seating(races) { <Seat id={id} race={races[id]}/> }
+      </div>
+    </div>
+    <PartyTotal races={races} party={:upland}/>
+  </section>
+}
+
+view PartyTotal(races: [Race], party: Party) {
+  <div class="total {party_class(party)}">
+    <strong>"{tally.seats_called(races, party)}"</strong>
+    <span>{party.label}<small>"{tally.seats_certain(races, party)} certain"</small></span>
+  </div>
+}
+
+view Seat(id: Size, race: Race) {
+  if race.called_for() is some(party) {
+    <button
+      class="plain seat {party_class(party)}"
+      class.certain={race.count.is_certain_for(party)}
+      class.weakened={race.has_weakened_call()}
+      aria-label="{race.seat.name}, called for {party.label}"
+      data-tip={race.seat.name}
+      on.click={desk.open(id)}
+    >
+      if race.count.is_certain_for(party) { <Icon name={icons.lock}/> }
+      if race.has_weakened_call() { <Icon name={icons.trending_down}/> }
+    </button>
+  } else {
+    <div class="seat"></div>
+  }
+}
