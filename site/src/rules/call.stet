@@ -2,14 +2,14 @@
 import ./count { Count }
 import ./votes { Party, Share, whole }
 
-// A call has weakened once the other side needs 3 points less than it did.
-pub const weakening = 30
+// A call has weakened once its footing slips, or the other side needs 3 points less than it did.
+const weakening = 30
 
 // Time is in minutes since the polls closed.
 pub type Minute = Int
 
 // These are in order, from the worst to the best.
-pub type Footing = beaten | not_ahead | ahead | certain
+pub type Footing = beaten | not_ahead | ahead | favored | certain
 
 // `rival_needs` is the whole when no share of what's out would be enough.
 pub data Strength { footing: Footing, rival_needs: Share }
@@ -21,6 +21,7 @@ pub fn strength_of(party: Party, count: Count) -> Strength {
 
 fn footing_of(party: Party, count: Count) -> Footing {
   if count.is_certain_for(party) { return :certain }
+  if count.favors(party) { return :favored }
   if count.lead(party) > 0 { return :ahead }
   if count.is_final() or count.is_certain_for(party.rival()) { :beaten } else { :not_ahead }
 }
@@ -42,7 +43,7 @@ pub fn Call.is_beaten(self, count: Count) -> Bool { footing_of(@party, count) ==
 
 pub fn Call.has_weakened(self, count: Count) -> Bool {
   claim if count.is_certain_for(@party.rival()) { result }
-  claim if @best.footing is :ahead | :certain and count.lead(@party) <= 0 { result }
+  claim if @best.footing is :ahead | :favored | :certain and count.lead(@party) <= 0 { result }
 
   now = strength_of(@party, count)
   has_slipped = Int(now.footing) < Int(@best.footing)

@@ -3,10 +3,10 @@ import ./batch { Batch, Report, Ruling }
 import ./votes { Ballots, Party, Share, Votes, share_to_catch_up, whole }
 
 // A lead is large once the trailing candidate needs 58% of what could remain.
-pub const large_need = 580
+const large_need = 580
 
 // It's likely to hold if that's also 6 points more than they're expected to get.
-pub const safe_cushion = 60
+const safe_cushion = 60
 
 pub table Outlook | label: Str {
   no_votes        | "No votes yet"
@@ -90,6 +90,14 @@ pub fn Count.is_certain_for(self, party: Party) -> Bool {
   @lead(party) > @most_out() and @batches.sum(batch => batch.worst_lead(party)) > 0
 }
 
+// Taken at face value, the party has a large lead that what's out isn't expected to threaten.
+pub fn Count.favors(self, party: Party) -> Bool {
+  if @lead(party) <= 0 { return false }
+  needed = @needed_share(party.rival()) else return true
+  expected = @expected_share(party.rival()) else panic("a lead can't be caught with no ballots out")
+  needed >= large_need and needed - expected >= safe_cushion
+}
+
 pub fn Count.outlook(self) -> Outlook {
   claim if result == :certain { @lead(:harbor).abs() > @most_out() }
   claim (result == :certain) == (any party: Party { @is_certain_for(party) })
@@ -99,13 +107,8 @@ pub fn Count.outlook(self) -> Outlook {
   if @votes().total() == 0 { return :no_votes }
   leader = @leader() else return :open
   if @is_certain_for(leader) { return :certain }
-
-  // A lead that can't be caught, and yet isn't certain, rests on a suspicious report.
-  needed = @needed_share(leader.rival()) else return :shaky
-  if needed < large_need { return :open }
-  expected =
-    @expected_share(leader.rival()) else panic("a lead can only be caught while ballots are out")
-  if needed - expected >= safe_cushion and not @has_suspicious() { :likely } else { :shaky }
+  if @needed_share(leader.rival()) is some(needed) and needed < large_need { return :open }
+  if @favors(leader) and not @has_suspicious() { :likely } else { :shaky }
 }
 
 // The harm to rule out: however each batch ends, a candidate who was certain has won.

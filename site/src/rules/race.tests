@@ -64,3 +64,10 @@ test "a beaten call stays until the editor retracts it" {
 test "a batch with no report can't be ruled on" {
   expect not likely_race().allows(:rule(each(2, 4), :set_aside))
 }
+
+test "a call that's no longer likely has weakened, however little it moved" {
+  var race = race_of([report(580, 420), report(580, 420)])
+  expect race.reason() == Reason.likely and race.decide(:call(:harbor), 30)
+  expect race.receive(1, report(570, 430, stage: :corrected, revision: 2))
+  expect race.reason() == Reason.weakened
+}

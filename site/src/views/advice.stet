@@ -93,6 +93,10 @@ fn how_it_weakened(race: Race, made: Call) -> Text {
 
   needed = race.count.needed_share(made.party.rival())
     else return "A suspicious report has put it in doubt."
+  if needed >= made.best.rival_needs {
+    return "{rival} needs {percent(needed)} of what could remain, and is now in with a chance of it."
+  }
+
   before = if made.best.rival_needs == whole {
     "100% or more"
   } else {
