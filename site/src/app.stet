@@ -6,6 +6,7 @@ import ./views/queue_panel { QueuePanel }
 import ./views/race_panel { RacePanel }
 import ./views/seat_map { SeatMap }
 import ./views/tally_board { TallyBoard }
+import ./views/wire { Wire }
 
 view Page() {
   <div class="studio dark">
@@ -16,6 +17,7 @@ view Page() {
       <RacePanel race={desk.current}/>
       <div class="sidebar">
         <SeatMap/>
+        <Wire/>
       </div>
     </main>
     <toasts.ToastList/>

@@ -167,3 +167,37 @@ test "the editor is warned of a weakened call, and can stand by it" {
   choose(tab, "Stand by it")
   expect tab.count(css(".seat.weakened")) == 0 and shown(tab, ".total strong") == ["0", "1"]
 }
+
+test "the returns show each batch's report, or what could be in it" {
+  tab = sit_down()
+  expect shown(tab, ".returns tbody tr:first-child .batch > :is(span, small)") == [
+    "1,411 – 3,098",
+    "Suspicious",
+    "Up to 5,441 out",
+    "Usually 53.0% Upland",
+    "Up to 2,906 out",
+    "Usually 60.0% Harbor",
+  ]
+  expect shown(tab, ".returns tbody tr:last-child .batch > :is(span, small)")
+    == ["494 – 1,234", "Complete", "826 – 2,257", "Complete", "200 – 396", "Up to 1,497 more"]
+}
+
+test "any report can be set aside from the returns, and restored" {
+  tab = sit_down()
+  choose(tab, "Open The Ness")
+  choose(tab, "Set aside Three Wells, polling day")
+  expect shown(tab, ".candidate .votes") == ["10,757", "12,658"]
+  expect shown(tab, ".aside small") == ["Set aside, 4,268 out"]
+  expect shown(tab, ".outlook") == ["Too soon"]
+  choose(tab, "Restore Three Wells, polling day")
+  expect shown(tab, ".candidate .votes") == ["12,213", "15,171"]
+}
+
+test "the wire has the newest report first" {
+  tab = sit_down()
+  expect shown(tab, ".wire li:first-child > *")
+    == ["Port Ives", "Upland +133", "New Meadows, polling day", "10:00 PM"]
+  run_for(tab, 33)
+  expect shown(tab, ".wire li:first-child > *")
+    == ["Dunmarsh Corrected", "Upland +138", "College Hill, early", "10:33 PM"]
+}

@@ -1,6 +1,7 @@
 // The page's state: the night, its clock, and which race is open.
 import ./night/evening { replay }
 import ./night/script { script_for }
+import ./rules/batch { Ruling }
 import ./rules/queue { queue_of }
 import ./rules/race { Decision }
 
@@ -81,4 +82,9 @@ task settle {
 pub fn decide(decision: Decision) {
   if @is_settling or not @tonight.decide(@open_race, decision) { return }
   if @current.reason() is none or @entries[0].reason == :weakened { open_next() }
+}
+
+// Rules on any report in the open race, which stays open so that the editor sees the effect.
+pub fn rule_on(batch: Size, ruling: Ruling) {
+  if not @is_settling and @tonight.decide(@open_race, :rule(batch, ruling)) { @is_browsing = true }
 }

@@ -14,7 +14,12 @@ pub table BallotType | label: Str {
 
 // Every stage but `partial` covers the whole batch. The last two mean that the clerk has gone back
 // and checked an earlier report.
-pub type Stage = partial | complete | corrected | confirmed
+pub table Stage | label: Str {
+  partial       | "Partial"
+  complete      | "Complete"
+  corrected     | "Corrected"
+  confirmed     | "Confirmed"
+}
 
 // A later report for the same batch has a higher `revision`.
 pub data Report { revision: Int, stage: Stage, votes: Votes }

@@ -4,6 +4,7 @@ import ../rules/race { Race }
 import ../rules/votes { Party }
 import ./need_gauge { NeedGauge }
 import ./prompt { Prompt }
+import ./returns_table { ReturnsTable }
 import ./words { party_class, percent }
 
 pub view RacePanel(race: Race) {
@@ -24,6 +25,7 @@ pub view RacePanel(race: Race) {
     <div class="evidence">
       <NeedGauge race={race}/>
     </div>
+    <ReturnsTable batches={race.count.batches}/>
   </article>
 }
 
