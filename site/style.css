@@ -18,7 +18,7 @@
 }
 
 /* The studio is always dark, so the look's surfaces are given its navy. */
-:root, .dark {
+.dark {
   --background: var(--night);
   --card: var(--panel);
   --popover: var(--raised);
@@ -29,6 +29,7 @@
   --muted-foreground: #a3b0c9;
 }
 
+html, body { background: var(--night) }
 body { font-variant-numeric: tabular-nums }
 
 .harbor { --party: var(--harbor) }

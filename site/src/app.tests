@@ -201,3 +201,16 @@ test "the wire has the newest report first" {
   expect shown(tab, ".wire li:first-child > *")
     == ["Dunmarsh Corrected", "Upland +138", "College Hill, early", "10:33 PM"]
 }
+
+// At 10:00 the lead of 2,958 is 19.0 below the middle, and the 13,998 out are 41.2 to each side.
+test "the chart draws the open race" {
+  tab = sit_down()
+  choose(tab, "Open The Ness")
+  expect (tab.attribute(css(".chart .lead"), "points") else "").ends_with(" 154.0,95.0")
+  expect (tab.attribute(css(".chart .band"), "points") else "").contains(" 154.0,34.8 154.0,117.2 ")
+  choose(tab, "Call it for Dara Moreau")
+  choose(tab, "Open The Ness")
+  run_for(tab, 10)
+  expect tab.attribute(css(".chart .call"), "x1") == "154"
+  expect tab.attribute(css(".chart circle"), "cx") == "164"
+}

@@ -1,7 +1,9 @@
 // The open race.
 import icons { Icon }
+import ../desk
 import ../rules/race { Race }
 import ../rules/votes { Party }
+import ./lead_chart { LeadChart }
 import ./need_gauge { NeedGauge }
 import ./prompt { Prompt }
 import ./returns_table { ReturnsTable }
@@ -24,6 +26,7 @@ pub view RacePanel(race: Race) {
     </div>
     <div class="evidence">
       <NeedGauge race={race}/>
+      <LeadChart race={race} trail={desk.tonight.trails[desk.open_race]} now={desk.tonight.minute}/>
     </div>
     <ReturnsTable batches={race.count.batches}/>
   </article>
