@@ -1,4 +1,4 @@
-import test_tabs { css, wait }
+import test_tabs { BrowserTab, css, wait }
 import ./editor { choose, run_for, shown, sit_down }
 
 with test_tabs
@@ -213,4 +213,73 @@ test "the chart draws the open race" {
   run_for(tab, 10)
   expect tab.attribute(css(".chart .call"), "x1") == "154"
   expect tab.attribute(css(".chart circle"), "cx") == "164"
+}
+
+// The Ness is certain at 11:40, with a lead of 4,962 and 3,837 out. Ironvale flips at 12:18.
+test "the review scores early calls, and counts a wrong one even if it's retracted" {
+  tab = sit_down()
+  for label in [
+    "Open The Ness",
+    "Call it for Dara Moreau",
+    "Open Ironvale",
+    "Call it for Sam Lindqvist",
+  ] {
+    choose(tab, label)
+  }
+
+  run_for(tab, 200)
+  choose(tab, "See how you did")
+  expect shown(tab, ".review > header > *")
+    == ["Night 4 · Harbor won 9, Upland 6", "One call you'd like back"]
+  expect shown(tab, ".stats dd") == ["1 of 15", "100", "1", "-200"]
+  expect result_of(tab, "The Ness")
+    == ["Dara Moreau +5,268", "10:00 PM", "11:40 PM", "", "Right, 100 min early"]
+  expect result_of(tab, "Ironvale") == ["Femi Underhill +179", "10:00 PM", "12:18 AM", "", "Wrong"]
+  expect tab.attribute(css(".upland > .span"), "style") == "left: 0%; right: 42%;"
+
+  for label in [
+    "Ironvale, called for Upland",
+    "Retract the call",
+    "Call it for Femi Underhill",
+    "See how you did",
+  ] {
+    choose(tab, label)
+  }
+
+  expect shown(tab, ".stats dd") == ["2 of 15", "100", "1", "-200"]
+  expect result_of(tab, "Ironvale").last() == "Right, after a wrong call"
+}
+
+fn result_of(tab: BrowserTab, seat: Str) -> List<Text> {
+  row = shown(tab, ".results tbody strong").find(seat) else panic("no row for {seat}")
+  shown(tab, ".results tbody tr:nth-child({row + 1}) > *")[1..]
+}
+
+test "setting a true report aside doesn't change who really won" {
+  tab = sit_down()
+  run_for(tab, 200)
+  for label in [
+    "Open Old Alder",
+    "Set aside Market Cross, mail",
+    "Call it for Tess Abara",
+    "See how you did",
+  ] {
+    choose(tab, label)
+  }
+
+  expect result_of(tab, "Old Alder").last() == "Wrong"
+}
+
+test "calling every race wins the Assembly, and brings up the review" {
+  tab = sit_down()
+  run_for(tab, 200)
+  for _ in 0..15 {
+    tab.click(css(".choices .call"))
+    wait(2s)
+  }
+
+  expect shown(tab, ".total strong") == ["9", "6"]
+  expect shown(tab, ".headline") == ["Your desk calls the Assembly for Harbor"]
+  expect shown(tab, ".review h2") == ["Never wrong, seldom first"]
+  expect shown(tab, ".stats dd") == ["15 of 15", "0", "0", "0"]
 }

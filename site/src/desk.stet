@@ -8,7 +8,7 @@ import ./rules/race { Decision }
 const first_night = 4
 
 // The editor's shift starts at 10 PM, when there's enough in to work with.
-const shift_start = 120
+pub const shift_start = 120
 
 // `minute` is how long one of the night's minutes lasts.
 pub table Pace | label: Str | minute: Duration {
@@ -17,9 +17,11 @@ pub table Pace | label: Str | minute: Duration {
   frantic      | "5×"       | 400ms
 }
 
+pub var night = first_night
 pub var tonight = replay(script_for(first_night), [], shift_start)
 pub var pace = Pace.steady
 pub var is_running = false
+pub var is_reviewing = false
 pub var open_race: Size = 0
 
 // The editor picked the open race, so the queue shouldn't replace it.
@@ -28,6 +30,7 @@ var is_browsing = false
 // The choices have only just changed, so a press was probably meant for the ones before.
 pub var is_settling = false
 
+pub live returns = script_for(@night)
 pub live entries = queue_of(@tonight.races)
 pub live current = @tonight.races[@open_race]
 pub live choices = @current.choices()
@@ -53,6 +56,7 @@ pub fn skip_ahead() {
 
 pub fn open(race: Size) {
   @open_race = race
+  @is_reviewing = false
   @is_browsing = true
 }
 
@@ -87,4 +91,14 @@ pub fn decide(decision: Decision) {
 // Rules on any report in the open race, which stays open so that the editor sees the effect.
 pub fn rule_on(batch: Size, ruling: Ruling) {
   if not @is_settling and @tonight.decide(@open_race, :rule(batch, ruling)) { @is_browsing = true }
+}
+
+pub fn toggle_review() { @is_reviewing = not @is_reviewing }
+
+// The pause lets the editor see their last call land in the tally.
+task review_when_done {
+  run while @tonight.is_over() and @entries.is_empty()
+
+  await sleep(2s)
+  @is_reviewing = true
 }

@@ -13,7 +13,13 @@ pub view Masthead() {
         if @is_over { "Final" } else if desk.is_running { "Live" } else { "Paused" }
       </span>
     </p>
-    if not @is_over { <ClockControls/> }
+    if @is_over {
+      <button class.primary={not desk.is_reviewing} on.click={desk.toggle_review()}>
+        if desk.is_reviewing { "Back to the desk" } else { "See how you did" }
+      </button>
+    } else {
+      <ClockControls/>
+    }
   </header>
 }
 
