@@ -283,3 +283,52 @@ test "calling every race wins the Assembly, and brings up the review" {
   expect shown(tab, ".review h2") == ["Never wrong, seldom first"]
   expect shown(tab, ".stats dd") == ["15 of 15", "0", "0", "0"]
 }
+
+test "a reload keeps the time, the calls and what's set aside" {
+  tab = sit_down()
+  for label in ["Set it aside", "Open The Ness", "Call it for Dara Moreau", "Go live"] {
+    choose(tab, label)
+  }
+
+  wait(9s)
+  tab.reload()
+  expect shown(tab, ".clock > *") == ["10:05 PM", "Paused"]
+  expect shown(tab, ".total strong") == ["0", "1"]
+  choose(tab, "Open Dunmarsh")
+  expect shown(tab, ".candidate .votes") == ["3,655", "7,283"]
+}
+
+test "two tabs work the same night, and lose neither's calls" {
+  (first, second) = (sit_down(), sit_down())
+  for label in ["Go live", "Open The Ness", "Call it for Dara Moreau"] { choose(first, label) }
+  for label in ["Open Ashcombe", "Call it for Bea Varga"] { choose(second, label) }
+  wait(10s)
+  expect shown(first, ".total strong") == ["1", "1"]
+    and shown(second, ".total strong") == ["1", "1"]
+  expect shown(first, ".clock > *") == shown(second, ".clock > *")
+}
+
+test "a save that can't be read starts the first night" {
+  tab = sit_down()
+  choose(tab, "Skip ahead")
+  tab.store(:local, "night", "not a night")
+  tab.reload()
+  expect shown(tab, ".clock time") == ["10:00 PM"]
+}
+
+test "a new night clears the calls, unless it's canceled" {
+  tab = sit_down()
+  for label in ["Open The Ness", "Call it for Dara Moreau", "New night"] { choose(tab, label) }
+  tab.type("Night number", "")
+  expect tab.is_disabled("Start")
+  choose(tab, "Cancel")
+  expect shown(tab, ".total strong") == ["0", "1"]
+
+  choose(tab, "New night")
+  tab.type("Night number", "11")
+  choose(tab, "Start")
+  tab.reload()
+  expect shown(tab, ".total strong") == ["0", "0"]
+  choose(tab, "New night")
+  expect tab.has_text(css("dialog"), "You're on night 11.")
+}

@@ -1,5 +1,7 @@
 // The page's state: the night, its clock, and which race is open.
-import ./night/evening { replay }
+import json { Json }
+import storage
+import ./night/evening { Evening, Move, replay }
 import ./night/script { script_for }
 import ./rules/batch { Ruling }
 import ./rules/queue { queue_of }
@@ -17,8 +19,16 @@ pub table Pace | label: Str | minute: Duration {
   frantic      | "5×"       | 400ms
 }
 
-pub var night = first_night
-pub var tonight = replay(script_for(first_night), [], shift_start)
+// A night is saved as its number and the editor's moves, from which the rest can be played again.
+data Saved { night: Int = first_night, minute: Int = shift_start, moves: List<Move> = [] }
+Saved is Json
+
+fn Saved.evening(self) -> Evening { replay(script_for(@night), @moves, @minute) }
+
+live saved = storage.slot("night", Saved {}, on.outside_change: load())
+
+pub var night = @saved.value.night
+pub var tonight = @saved.value.evening()
 pub var pace = Pace.steady
 pub var is_running = false
 pub var is_reviewing = false
@@ -35,6 +45,26 @@ pub live entries = queue_of(@tonight.races)
 pub live current = @tonight.races[@open_race]
 pub live choices = @current.choices()
 
+fn save() {
+  @saved.set(Saved { night: @night, minute: @tonight.minute, moves: @tonight.moves })
+}
+
+// Another tab has moved on, so this one stops its clock and follows.
+fn load() { take_up(@saved.value) }
+
+fn take_up(progress: Saved) {
+  @night = progress.night
+  @tonight = progress.evening()
+  @is_running = false
+  @is_reviewing = @is_reviewing and @tonight.is_over()
+}
+
+pub fn start_night(number: Int) {
+  take_up(Saved { night: number })
+  save()
+  open_next()
+}
+
 task run_clock {
   run while @is_running and not @tonight.is_over()
   restart on @pace
@@ -42,15 +72,19 @@ task run_clock {
   loop {
     await sleep(@pace.minute)
     @tonight.tick()
+    save()
   }
 }
 
 pub fn toggle_clock() { @is_running = not @is_running }
 
+pub fn pause() { @is_running = false }
+
 pub fn set_pace(chosen: Pace) { @pace = chosen }
 
 pub fn skip_ahead() {
   @tonight.skip_ahead()
+  save()
   open_next()
 }
 
@@ -82,15 +116,22 @@ task settle {
   @is_settling = false
 }
 
+// Returns false if the decision was refused, or came too soon to have been meant.
+fn record(decision: Decision) -> Bool {
+  if @is_settling or not @tonight.decide(@open_race, decision) { return false }
+  save()
+  true
+}
+
 // Decides the open race. It stays open if it has another question, unless a call has weakened.
 pub fn decide(decision: Decision) {
-  if @is_settling or not @tonight.decide(@open_race, decision) { return }
+  if not record(decision) { return }
   if @current.reason() is none or @entries[0].reason == :weakened { open_next() }
 }
 
 // Rules on any report in the open race, which stays open so that the editor sees the effect.
 pub fn rule_on(batch: Size, ruling: Ruling) {
-  if not @is_settling and @tonight.decide(@open_race, :rule(batch, ruling)) { @is_browsing = true }
+  if record(:rule(batch, ruling)) { @is_browsing = true }
 }
 
 pub fn toggle_review() { @is_reviewing = not @is_reviewing }

@@ -1,5 +1,6 @@
 import icons { Icon }
 import ../desk { Pace }
+import ./new_night { NewNight }
 import ./words { clock_time }
 
 pub view Masthead() {
@@ -20,6 +21,7 @@ pub view Masthead() {
     } else {
       <ClockControls/>
     }
+    <div class="controls"><NewNight/></div>
   </header>
 }
 

@@ -1,0 +1,44 @@
+import widgets/dialog
+import ../desk
+
+// A suggested night's number is short enough to tell a friend.
+const most_suggested = 9999
+
+pub view NewNight() {
+  var is_asking = false
+
+  <button
+    class={if desk.is_reviewing { "primary" } else { "ghost" }}
+    on.click={
+      desk.pause()
+      @is_asking = true
+    }
+  >
+    "New night"
+  </button>
+  if @is_asking { <NightDialog on.close={@is_asking = false}/> }
+}
+
+view NightDialog(on.close) {
+  var number: Int? = 1 + Random.below(most_suggested)
+
+  fn start() {
+    desk.start_night(@number else return)
+    on.close()
+  }
+
+  <dialog.Dialog aria-label="Start a new night" on.close={on.close()}>
+    <form on.submit={start()}>
+      <h2>"Start a new night"</h2>
+      <p>"You're on night {desk.night}. Starting another clears your calls."</p>
+      <label>"Night number" <input inputmode="numeric" value={edit @number}/></label>
+      <p class="muted">
+        "A number always brings the same returns, so a friend can work the same night."
+      </p>
+      <footer>
+        <button class="primary" disabled={@number is none}>"Start"</button>
+        <button type="button" on.click={on.close()}>"Cancel"</button>
+      </footer>
+    </form>
+  </dialog.Dialog>
+}
