@@ -48,7 +48,7 @@ body { font-variant-numeric: tabular-nums }
 
 .studio { display: grid; grid-template-columns: minmax(0, 1fr); gap: 14px; max-width: 1560px; margin: 0 auto; padding: 0 20px 32px }
 .floor { display: grid; grid-template-columns: 250px minmax(0, 1fr) 300px; gap: 14px; align-items: start }
-.sidebar { display: grid; gap: 14px; align-items: start }
+.inbox, .sidebar { display: grid; gap: 14px; align-items: start }
 
 .panel { min-width: 0; padding: 16px; border: 1px solid var(--line); border-radius: 12px; background: var(--panel) }
 .eyebrow { margin: 0 0 10px; color: var(--muted-foreground); font-size: 0.75rem; font-weight: 700; letter-spacing: 0.09em; text-transform: uppercase }
@@ -60,6 +60,6 @@ body { font-variant-numeric: tabular-nums }
 
 @media (max-width: 800px) {
   .studio { padding-inline: 10px }
-  .floor, .sidebar { grid-template-columns: minmax(0, 1fr) }
+  .floor, .inbox, .sidebar { grid-template-columns: minmax(0, 1fr) }
   .panel { padding: 12px }
 }

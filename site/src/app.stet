@@ -1,6 +1,9 @@
+import widgets/shortcuts
 import widgets/toasts
 import widgets/tooltips
 import ./desk
+import ./views/briefing { Briefing }
+import ./views/commands
 import ./views/masthead { Masthead }
 import ./views/queue_panel { QueuePanel }
 import ./views/race_panel { RacePanel }
@@ -10,7 +13,15 @@ import ./views/tally_board { TallyBoard }
 import ./views/wire { Wire }
 
 view Page() {
-  <div class="studio dark">
+  var listener = shortcuts.Listener()
+
+  // A key that's held down mustn't go on to decide the next race.
+  fn press(key: KeyEvent) {
+    if key.repeat { return }
+    if @listener.press(key, commands.available) is some(order) { commands.run(order) }
+  }
+
+  <div class="studio dark" on.keydown={press(event)}>
     <Masthead/>
     <TallyBoard races={desk.tonight.races}/>
     if desk.is_reviewing { <ReviewPanel/> } else { <Floor/> }
@@ -21,7 +32,10 @@ view Page() {
 
 view Floor() {
   <main class="floor">
-    <QueuePanel/>
+    <div class="inbox">
+      <Briefing/>
+      <QueuePanel/>
+    </div>
     <RacePanel race={desk.current}/>
     <div class="sidebar">
       <SeatMap/>

@@ -332,3 +332,34 @@ test "a new night clears the calls, unless it's canceled" {
   choose(tab, "New night")
   expect tab.has_text(css("dialog"), "You're on night 11.")
 }
+
+test "the desk can be worked from the keyboard" {
+  tab = sit_down()
+
+  // The first key does nothing, since a suspicious report has to be ruled on before a call.
+  for key in ["c", "s", "k", "c", "n", "w"] {
+    tab.press(key)
+    wait(1s)
+  }
+
+  expect shown(tab, ".hexagon.called strong") == ["The Ness"]
+  expect shown(tab, ".clock time") == ["10:01 PM"] and shown(tab, ".entry").is_empty()
+}
+
+test "a key steps down the queue, and goes round" {
+  tab = sit_down()
+  for seat in ["Old Alder", "The Ness", "Dunmarsh"] {
+    tab.press("j")
+    expect shown(tab, ".race h2") == [seat]
+  }
+}
+
+test "the help stops the clock, and keeps keys from the desk" {
+  tab = sit_down()
+  tab.press("p")
+  choose(tab, "How it works")
+  tab.press("s")
+  wait(10s)
+  choose(tab, "Got it")
+  expect shown(tab, ".clock > *") == ["10:00 PM", "Paused"] and shown(tab, ".entry").size == 3
+}

@@ -71,9 +71,15 @@ task run_clock {
 
   loop {
     await sleep(@pace.minute)
-    @tonight.tick()
-    save()
+    pass_minute()
   }
+}
+
+fn pass_minute() {
+  claim Evening.decide never called
+
+  @tonight.tick()
+  save()
 }
 
 pub fn toggle_clock() { @is_running = not @is_running }
@@ -97,6 +103,13 @@ pub fn open(race: Size) {
 pub fn open_next() {
   @is_browsing = false
   if @entries.first() is some(entry) { @open_race = entry.race }
+}
+
+// Opens the race below the open one in the queue, and goes round at the end.
+pub fn step_down_queue() {
+  if @entries.is_empty() { return }
+  place = @entries.find_where(entry => entry.race == @open_race) else -1
+  open(@entries[(place + 1) % @entries.size].race)
 }
 
 task open_first_race { open_next() }

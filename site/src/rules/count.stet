@@ -3,7 +3,7 @@ import ./batch { Batch, Report, Ruling }
 import ./votes { Ballots, Party, Share, Votes, share_to_catch_up, whole }
 
 // A lead is large once the trailing candidate needs 58% of what could remain.
-const large_need = 580
+pub const large_need = 580
 
 // It's likely to hold if that's also 6 points more than they're expected to get.
 const safe_cushion = 60

@@ -2,7 +2,8 @@
 import ../desk
 import ../rules/race { Decision, Race }
 import ./advice { advice_on }
-import ./words { party_class }
+import ./commands { key_for }
+import ./words { label_of, party_class }
 
 pub view Prompt(race: Race) {
   live advice = advice_on(race)
@@ -23,6 +24,7 @@ pub view Prompt(race: Race) {
         <button
           class.call={decision is :call(_)}
           class.urged={place == 0 and race.reason() is not none}
+          aria-keyshortcuts={key_for(decision)}
           on.click={desk.decide(decision)}
         >
           {label_of(decision, race)}
@@ -30,15 +32,4 @@ pub view Prompt(race: Race) {
       }
     </div>
   </section>
-}
-
-pub fn label_of(decision: Decision, race: Race) -> Text {
-  match decision {
-    :call(party) => "Call it for {race.candidate(party)}"
-    :wait => "Wait"
-    :retract => "Retract the call"
-    :stand_by => "Stand by it"
-    :rule(_, :set_aside) => "Set it aside"
-    :rule(_, _) => "Keep it in"
-  }
 }

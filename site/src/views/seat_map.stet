@@ -23,11 +23,17 @@ view Hexagon(id: Size, race: Race) {
     aria-label="Open {race.seat.name}"
     aria-description={description(race)}
     aria-current={desk.open_race == id}
-    on.click={desk.open(id)}
+    on.click={go_to(id)}
   >
     <strong>{race.seat.name}</strong>
     <small>{status(race)}</small>
   </button>
+}
+
+// In a narrow window the map is below the open race, which may be out of sight.
+fn go_to(race: Size) {
+  desk.open(race)
+  if Window.matches_media("(max-width: 1200px)") { Window.scroll_to("race") }
 }
 
 fn status(race: Race) -> Str {

@@ -1,7 +1,7 @@
-// How times, shares and parties are written on the page.
+// How times, shares, parties and decisions are written on the page.
 import ../rules/batch { Batch }
 import ../rules/call { Minute }
-import ../rules/race { Race }
+import ../rules/race { Decision, Race }
 import ../rules/votes { Party, Share }
 
 const polls_close_hour = 20
@@ -36,4 +36,15 @@ pub fn lead_line(race: Race) -> Text {
 // Such as "Dockside, mail".
 pub fn batch_name(batch: Batch) -> Text {
   "{batch.district}, {batch.ballot_type.label.lower_ascii()}"
+}
+
+pub fn label_of(decision: Decision, race: Race) -> Text {
+  match decision {
+    :call(party) => "Call it for {race.candidate(party)}"
+    :wait => "Wait"
+    :retract => "Retract the call"
+    :stand_by => "Stand by it"
+    :rule(_, :set_aside) => "Set it aside"
+    :rule(_, _) => "Keep it in"
+  }
 }

@@ -1,0 +1,69 @@
+// What a new editor needs to know.
+import widgets/dialog
+import widgets/shortcuts
+import ../desk
+import ../night/review { wrong_call_penalty }
+import ../rules/count { large_need }
+import ./commands
+
+pub view Briefing() {
+  <section class="panel briefing">
+    <h2 class="eyebrow">"You're the editor"</h2>
+    <p>
+      "A race joins the queue when its count might be decisive. "
+      "Call it as early as you dare, but don't be wrong."
+    </p>
+    <Help/>
+  </section>
+}
+
+view Help() {
+  var is_open = false
+
+  <button
+    class="link"
+    on.click={
+      desk.pause()
+      @is_open = true
+    }
+  >
+    "How it works"
+  </button>
+  if @is_open {
+    <dialog.Dialog aria-label="How it works" on.close={@is_open = false}>
+      <h2>"How it works"</h2>
+      <Glossary/>
+      <p>
+        "A right call earns a point for each minute before the race is certain. "
+        "A wrong one costs {wrong_call_penalty}, even if you retract it."
+      </p>
+      <shortcuts.Sheet commands={commands.always}/>
+      <footer><button class="primary" on.click={@is_open = false}>"Got it"</button></footer>
+    </dialog.Dialog>
+  }
+}
+
+view Glossary() {
+  <dl class="glossary">
+    <dt class="tone-certain">"Certain"</dt>
+    <dd>
+      "The lead exceeds the most ballots that could remain, and no suspicious report could undo it."
+    </dd>
+    <dt class="tone-likely">"Likely"</dt>
+    <dd>
+      "The other side needs at least {large_need / 10}% of what's out, and is expected to fall well short."
+    </dd>
+    <dt class="tone-shaky">"Shaky lead"</dt>
+    <dd>
+      "The lead is large, but what's out threatens it, or a report is in doubt. Mail comes in last, and leans Harbor."
+    </dd>
+    <dt class="tone-suspicious">"Suspicious"</dt>
+    <dd>
+      "A report has too many votes, or an odd swing. Its clerk will confirm or correct it, and that replaces it."
+    </dd>
+    <dt class="tone-weakened">"Weakened"</dt>
+    <dd>
+      "One of your calls has lost ground. It comes back first, and stays in the tally until you retract it."
+    </dd>
+  </dl>
+}

@@ -1,0 +1,39 @@
+// The keyboard shortcuts.
+import widgets/shortcuts { Command, Keys }
+import ../desk
+import ../rules/race { Decision }
+import ./words { label_of }
+
+pub type Order = decide(Decision) | toggle_clock | skip_ahead | step_down_queue
+
+pub live available: List<Command<Order>> = if desk.is_reviewing { [] } else { @decisions + always }
+
+live decisions: List<Command<Order>> = desk.choices.map(decision => Command {
+  id: Order.decide(decision),
+  label: label_of(decision, desk.current),
+  keys: key_for(decision),
+})
+
+pub const always: List<Command<Order>> = [
+  Command { id: Order.toggle_clock, label: "Go live, or pause", keys: "p" },
+  Command { id: Order.skip_ahead, label: "Skip ahead", keys: "n" },
+  Command { id: Order.step_down_queue, label: "Open the next race in the queue", keys: "j" },
+]
+
+pub table key_for(decision: Decision) -> Keys {
+  :call(_)             => "c"
+  :wait                => "w"
+  :retract             => "r"
+  :stand_by            => "b"
+  :rule(_, :set_aside) => "s"
+  :rule(_, _)          => "k"
+}
+
+pub fn run(order: Order) {
+  match order {
+    :decide(decision) => desk.decide(decision)
+    :toggle_clock => desk.toggle_clock()
+    :skip_ahead => desk.skip_ahead()
+    :step_down_queue => desk.step_down_queue()
+  }
+}
