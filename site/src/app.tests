@@ -92,6 +92,8 @@ test "a race that's told to wait comes back with its next report" {
   tab = sit_down()
   choose(tab, "Open The Ness")
   choose(tab, "Wait")
+  choose(tab, "Open The Ness")
+  expect shown(tab, ".caveat") == ["You're waiting for its next report."]
   run_for(tab, 11)
   expect not shown(tab, ".entry strong").has("The Ness")
   run_for(tab, 1)

@@ -91,6 +91,11 @@ pub fn Batch.suspicion(self) -> Suspicion? {
 
 pub fn Batch.is_suspicious(self) -> Bool { @suspicion() is not none }
 
+pub fn Batch.has_report_due(self) -> Bool {
+  report = @report else return true
+  report.stage == :partial or @is_suspicious()
+}
+
 pub fn Batch.needs_ruling(self) -> Bool { @is_suspicious() and @ruling == :undecided }
 
 // Returns the party's lead in this batch if everything in doubt goes against it. A suspicious

@@ -34,7 +34,9 @@ pub fn Count.most_out(self) -> Ballots { @batches.sum(batch => batch.most_out())
 
 pub fn Count.has_suspicious(self) -> Bool { @batches.any(batch => batch.is_suspicious()) }
 
-// Nothing more is due: every ballot is counted, and no clerk has a report to check.
+pub fn Count.has_report_due(self) -> Bool { @batches.any(batch => batch.has_report_due()) }
+
+// Every ballot is counted, and no clerk has a report to check.
 pub fn Count.is_final(self) -> Bool { @most_out() == 0 and not @has_suspicious() }
 
 // Returns false, and changes nothing, if the batch already has this report or a later one.

@@ -55,7 +55,7 @@ pub fn Race.allows(self, decision: Decision) -> Bool {
     :call(party) => @call is none and @count.lead(party) > 0
     :retract => @call is not none
     :stand_by => @call is some(made) and made.has_weakened(@count) and not made.is_beaten(@count)
-    :wait => @reason() is some(:certain | :likely | :shaky) and not @count.is_final()
+    :wait => @reason() is some(:certain | :likely | :shaky) and @count.has_report_due()
     :rule(batch, ruling) => {
       found = @count.batches.get(batch) else return false
       found.report is not none and found.ruling != ruling

@@ -25,6 +25,12 @@ test "there's nothing to wait for in a final count" {
   expect not race_of([report(600, 400)], size: 1).allows(:wait)
 }
 
+test "nor is there when all that's out is a complete report that was set aside" {
+  var race = race_of([report(650, 350), report(500, 500)], size: 2)
+  expect race.decide(:rule(1, :set_aside), 30) and race.reason() == Reason.likely
+  expect not race.allows(:wait)
+}
+
 test "a call weakens when the other side needs 3 points less" {
   var race = called_race()
   expect race.receive(1, report(591, 409, stage: :corrected, revision: 2))
