@@ -38,7 +38,7 @@ body { font-variant-numeric: tabular-nums }
 
 .tone-no_votes, .tone-open, .tone-tied { --tone: #a7b4cf }
 .tone-shaky { --tone: #d0b0ff }
-.tone-likely { --tone: #c4ecb0 }
+.tone-likely { --tone: #eef2fb }
 .tone-certain { --tone: #4ee6a0 }
 .tone-suspicious { --tone: #ffdb5c }
 .tone-weakened { --tone: #ff7189 }

@@ -365,3 +365,17 @@ test "the help stops the clock, and keeps keys from the desk" {
   choose(tab, "Got it")
   expect shown(tab, ".clock > *") == ["10:00 PM", "Paused"] and shown(tab, ".entry").size == 3
 }
+
+test "the desk fits a phone, a tablet and a laptop" {
+  set_time_limit(120s)
+  tab = sit_down()
+  for width in [360, 820, 1280] {
+    tab.resize(width, 800)
+    expect not tab.overflows_horizontally(css("html"))
+  }
+}
+
+test "clicking at random breaks nothing" {
+  set_time_limit(120s)
+  sit_down().run_random_steps(150)
+}

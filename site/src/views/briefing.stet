@@ -7,7 +7,7 @@ import ../rules/count { large_need }
 import ./commands
 
 pub view Briefing() {
-  <section class="panel briefing">
+  <section class="panel briefing" class.under-way={not desk.tonight.moves.is_empty()}>
     <h2 class="eyebrow">"You're the editor"</h2>
     <p>
       "A race joins the queue when its count might be decisive. "

@@ -9,7 +9,7 @@ p { margin: 2px 0 0; color: var(--muted-foreground); font-size: 0.8rem }
 .call { stroke: white; stroke-dasharray: 2 3 }
 circle { fill: var(--party); stroke: white; stroke-width: 1.5 }
 
-text { fill: var(--muted-foreground); font-size: 10px; text-anchor: end }
+text { fill: var(--muted-foreground); font-size: 11.5px; text-anchor: end }
 .hour { text-anchor: middle }
 .side { fill: var(--party); font-weight: 700 }
 .call-label { fill: white }

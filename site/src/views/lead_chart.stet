@@ -12,7 +12,7 @@ pub view LeadChart(race: Race, trail: [Point], now: Minute) {
   live scale = Scale { minutes: max(usual_night, now), ballots: trail[0].out }
 
   <section class="chart {party_class(race.count.leader())}">
-    <h3 class="eyebrow">"The lead, against what could remain"</h3>
+    <h3 class="eyebrow">"The lead, and what's out"</h3>
     <svg
       viewBox="0 0 360 166"
       role="img"
@@ -20,8 +20,8 @@ pub view LeadChart(race: Race, trail: [Point], now: Minute) {
     >
       <polygon class="band" points={@scale.band(trail, now)}/>
       <Axes scale={@scale}/>
-      <text class="side harbor" x={plot.right} y="12">"{race.candidate(:harbor)} leads"</text>
-      <text class="side upland" x={plot.right} y="146">"{race.candidate(:upland)} leads"</text>
+      <text class="side harbor" x={plot.right} y="12">"{race.candidate(:harbor)} ↑"</text>
+      <text class="side upland" x={plot.right} y="146">"{race.candidate(:upland)} ↓"</text>
       if race.call is some(made) {
         <line class="call" x1={@scale.x(made.minute)} x2={@scale.x(made.minute)} y1="18" y2="134"/>
         <text class="call-label" x={@scale.x(made.minute) - 4.0} y="26">"Your call"</text>
@@ -29,7 +29,7 @@ pub view LeadChart(race: Race, trail: [Point], now: Minute) {
       <polyline class="lead" points={@scale.lead_line(trail, now)}/>
       <circle cx={@scale.x(now)} cy={@scale.y(race.count.lead(:harbor))} r="4.5"/>
     </svg>
-    <p>"A lead inside the gray can still be overturned."</p>
+    <p>"The gray is the ballots that could remain. A lead inside it can still be overturned."</p>
   </section>
 }
 

@@ -11,6 +11,7 @@ time { font: 700 1.5rem/1 var(--font-display) }
 .run { min-width: 6.2rem }
 
 @media (max-width: 800px) {
-  header { position: static; gap: 8px 12px }
-  h1, time { font-size: 1.2rem }
+  header { position: static; gap: 8px }
+  .controls, header > button { order: 1 }
+  h1, time { font-size: 1.1rem }
 }

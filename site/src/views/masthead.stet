@@ -21,7 +21,7 @@ pub view Masthead() {
     } else {
       <ClockControls/>
     }
-    <div class="controls"><NewNight/></div>
+    <div><NewNight/></div>
   </header>
 }
 

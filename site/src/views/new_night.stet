@@ -1,3 +1,4 @@
+import icons { Icon }
 import widgets/dialog
 import ../desk
 
@@ -8,13 +9,14 @@ pub view NewNight() {
   var is_asking = false
 
   <button
+    aria-label="New night"
     class={if desk.is_reviewing { "primary" } else { "ghost" }}
     on.click={
       desk.pause()
       @is_asking = true
     }
   >
-    "New night"
+    <Icon name={icons.moon_star}/><span class="wide-only">"New night"</span>
   </button>
   if @is_asking { <NightDialog on.close={@is_asking = false}/> }
 }

@@ -53,7 +53,7 @@ pub view ReviewPanel() {
     </header>
     <dl class="stats">
       <div>
-        <dt>"Called right"</dt><dd>"{@graded.right_calls()} of {@graded.outcomes.size}"</dd>
+        <dt>"Right in the end"</dt><dd>"{@graded.right_calls()} of {@graded.outcomes.size}"</dd>
       </div>
       <div>
         <dt>"Minutes ahead of certainty"</dt><dd>{@graded.minutes_ahead().with_commas()}</dd>

@@ -10,5 +10,5 @@
 .called { background: var(--party); color: var(--night) }
 .called::before { background: var(--party) }
 
-strong { font: 700 0.8rem/1.1 var(--font-display) }
+strong { font: 700 condensed 0.77rem/1.1 var(--font-display) }
 small { color: inherit; font-size: 0.64rem; opacity: 0.85 }
