@@ -16,7 +16,7 @@ pub view NewNight() {
       @is_asking = true
     }
   >
-    <Icon name={icons.moon_star}/><span class="wide-only">"New night"</span>
+    <Icon name={icons.calendar_plus}/><span class="wide-only">"New night"</span>
   </button>
   if @is_asking { <NightDialog on.close={@is_asking = false}/> }
 }
