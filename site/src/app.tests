@@ -34,6 +34,13 @@ test "the shift starts at the top of the queue" {
   expect shown(tab, ".race h2") == ["Dunmarsh"]
 }
 
+test "the map tints each race for its leader" {
+  tab = sit_down()
+  expect shown(tab, ".hexagon.harbor strong")
+    == ["High Fell", "Ashcombe", "Eastmoor", "Larkfield", "Old Alder", "Wyeford"]
+  expect tab.count(css(".hexagon.upland")) == 9
+}
+
 test "a race shows its votes, and what the trailing candidate needs" {
   tab = sit_down()
   tab.click(css("li:last-child > .entry"))
@@ -47,6 +54,7 @@ test "a race shows its votes, and what the trailing candidate needs" {
     "That's 8,478 of the 13,998 ballots that could remain, to close a gap of 2,958.",
     "On past form and tonight's swing, they'd get about 45.0%.",
   ]
+  expect tab.attribute(css(".harbor > .bar > div"), "style") == "width: 44.6%;"
   expect tab.attribute(css(".gauge .needed"), "style") == "left: 60.6%;"
   expect tab.attribute(css(".gauge .expected"), "style") == "width: 45%;"
 }
@@ -170,6 +178,23 @@ test "the editor is warned of a weakened call, and can stand by it" {
   expect tab.count(css(".seat.weakened")) == 0 and shown(tab, ".total strong") == ["0", "1"]
 }
 
+test "a weakened call comes up next, even if the open race has another question" {
+  tab = sit_down()
+  for label in [
+    "Open The Ness",
+    "Call it for Dara Moreau",
+    "Open Ironvale",
+    "Call it for Sam Lindqvist",
+  ] {
+    choose(tab, label)
+  }
+
+  run_for(tab, 138)
+  choose(tab, "Open The Ness")
+  choose(tab, "Retract the call")
+  expect shown(tab, ".entry strong").has("The Ness") and shown(tab, ".race h2") == ["Ironvale"]
+}
+
 test "the returns show each batch's report, or what could be in it" {
   tab = sit_down()
   expect shown(tab, ".returns tbody tr:first-child .batch > :is(span, small)") == [
@@ -215,6 +240,11 @@ test "the chart draws the open race" {
   run_for(tab, 10)
   expect tab.attribute(css(".chart .call"), "x1") == "154"
   expect tab.attribute(css(".chart circle"), "cx") == "164"
+  expect (tab.attribute(css(".chart circle"), "cy") else "").starts_with("94.95")
+
+  // Without this report the lead is 1,901, which is 15.2 below the middle.
+  choose(tab, "Set aside Three Wells, polling day")
+  expect (tab.attribute(css(".chart .lead"), "points") else "").ends_with(" 164.0,91.2")
 }
 
 // The Ness is certain at 11:40, with a lead of 4,962 and 3,837 out. Ironvale flips at 12:18.
