@@ -42,7 +42,7 @@ The brief leaves these open, so they're this page's choices.
 | A large lead | The trailing candidate needs 58% or more of what could remain, to draw level. |
 | Likely | The lead is large, that need is 6 points or more above their expected share, and no report is suspicious. Any other large lead that isn't certain is shaky. |
 | Suspicious | A report has more votes than ballots, or is 18 points or more from usual and its clerk hasn't checked it. |
-| Weakened | Since its best, the other side needs 3 points less, or the call has slipped from certain, likely or ahead. Standing by a call resets its best, but you can't stand by a beaten one. |
+| Weakened | Since its best, the other side needs 3 points less, or the call has slipped from certain, likely or ahead. What a call gains from a suspicious report joins its best once you keep that report, and the race is in the queue until you rule on it. Standing by a call resets its best, but you can't stand by a beaten one. |
 | A hasty press | For half a second after the open race or its choices change, decisions are ignored. |
 
 ## What's proved

@@ -1,5 +1,5 @@
 import test_tabs { BrowserTab, css, wait }
-import ./editor { choose, run_for, shown, sit_down }
+import ./editor { choose, run_for, shown, sit_down, start_night }
 
 with test_tabs
 
@@ -176,6 +176,25 @@ test "the editor is warned of a weakened call, and can stand by it" {
     == ["Your call for Tess Abara has weakened", "Elio Okafor now leads by 181."]
   choose(tab, "Stand by it")
   expect tab.count(css(".seat.weakened")) == 0 and shown(tab, ".total strong") == ["0", "1"]
+}
+
+test "a call comes back from a best that it reached while a report was set aside" {
+  tab = sit_down()
+  start_night(tab, 11)
+  choose(tab, "Open The Ness")
+  tab.click(css(".choices .call"))
+  choose(tab, "The Ness, called for Harbor")
+  run_for(tab, 10)
+  choose(tab, "Set it aside")
+  choose(tab, "Open The Ness")
+  run_for(tab, 19)
+  expect shown(tab, ".clock time, .need .figure") == ["10:29 PM", "55.2%"]
+  expect tab.count(css(".seat.weakened")) == 0
+  run_for(tab, 11)
+  expect shown(tab, ".clock time, .need .figure") == ["10:40 PM", "51.9%"]
+  expect shown(tab, "li:first-child > .entry > :is(.reason, strong)")
+    == ["Call weakened", "The Ness"]
+  expect tab.has_text(css(".prompt"), "now needs 51.9% of what could remain, down from 55.2%.")
 }
 
 test "a weakened call comes up next, even if the open race has another question" {

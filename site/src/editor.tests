@@ -1,5 +1,5 @@
-// What the page tests share. They all play night 4, and their figures were worked out by hand from
-// its reports.
+// What the page tests share. They play night 4 unless they start another, and their figures were
+// worked out by hand from its reports.
 import test_tabs { BrowserTab, css, open_tab, wait }
 
 pub fn sit_down() -> BrowserTab {
@@ -12,6 +12,12 @@ pub fn sit_down() -> BrowserTab {
 pub fn choose(tab: BrowserTab, label: Str) {
   tab.click(label)
   wait(1s)
+}
+
+pub fn start_night(tab: BrowserTab, number: Int) {
+  choose(tab, "New night")
+  tab.type("Night number", "{number}")
+  choose(tab, "Start")
 }
 
 pub fn run_for(tab: BrowserTab, minutes: Int) {

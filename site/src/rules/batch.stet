@@ -98,6 +98,10 @@ pub fn Batch.has_report_due(self) -> Bool {
 
 pub fn Batch.needs_ruling(self) -> Bool { @is_suspicious() and @ruling == :undecided }
 
+pub fn Batch.without_unruled(self) -> Batch {
+  if @needs_ruling() { Batch { ..self, ruling: :set_aside } } else { self }
+}
+
 // Returns the party's lead in this batch if everything in doubt goes against it. A suspicious
 // report stays in doubt until its clerk answers, even if the editor keeps it in the count.
 pub fn Batch.worst_lead(self, party: Party) -> Int {

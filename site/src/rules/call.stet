@@ -19,6 +19,16 @@ pub fn strength_of(party: Party, count: Count) -> Strength {
   Strength { footing: footing_of(party, count), rival_needs }
 }
 
+fn weaker_of(a: Strength, b: Strength) -> Strength {
+  footing = if Int(a.footing) < Int(b.footing) { a.footing } else { b.footing }
+  Strength { footing, rival_needs: min(a.rival_needs, b.rival_needs) }
+}
+
+fn stronger_of(a: Strength, b: Strength) -> Strength {
+  footing = if Int(a.footing) > Int(b.footing) { a.footing } else { b.footing }
+  Strength { footing, rival_needs: max(a.rival_needs, b.rival_needs) }
+}
+
 fn footing_of(party: Party, count: Count) -> Footing {
   if count.is_certain_for(party) { return :certain }
   if count.favors(party) { return :favored }
@@ -26,17 +36,17 @@ fn footing_of(party: Party, count: Count) -> Footing {
   if count.is_final() or count.is_certain_for(party.rival()) { :beaten } else { :not_ahead }
 }
 
-// `best` is the strongest that the call has been since the editor made it, or last stood by it.
+// `best` has the best footing, and the most that the rival has needed, since the editor made the
+// call or last stood by it. The two may come from different moments.
 pub data Call { party: Party, minute: Minute, best: Strength }
 
-// Returns the call with its high-water mark raised to the count's. A suspicious report doesn't
-// raise it, or its correction would look like a weakening.
+// Returns the call with its best raised to the count's. What it gains from a suspicious report
+// doesn't count until the editor keeps that, or setting it aside would look like a weakening.
 pub fn Call.strengthened_by(self, count: Count) -> Call {
   claim result.party == @party and result.minute == @minute
 
-  now = strength_of(@party, count)
-  is_stronger = Int(now.footing) >= Int(@best.footing) and now.rival_needs >= @best.rival_needs
-  if is_stronger and not count.has_suspicious() { Call { ..self, best: now } } else { self }
+  now = weaker_of(strength_of(@party, count), strength_of(@party, count.without_unruled()))
+  Call { ..self, best: stronger_of(@best, now) }
 }
 
 pub fn Call.is_beaten(self, count: Count) -> Bool { footing_of(@party, count) == :beaten }

@@ -64,6 +64,11 @@ pub fn Count.rule(edit self, batch: Size, ruling: Ruling) {
   @batches[batch].rule(ruling)
 }
 
+// Returns the count as it would be if every suspicious report that awaits a ruling were set aside.
+pub fn Count.without_unruled(self) -> Count {
+  Count { batches: @batches.map(batch => batch.without_unruled()) }
+}
+
 // Returns the share of what could remain that the party needs to draw level, if any would do.
 pub fn Count.needed_share(self, party: Party) -> Share? {
   share_to_catch_up(-@lead(party), @most_out())

@@ -77,7 +77,10 @@ pub fn Race.decide(edit self, decision: Decision, minute: Minute) -> Bool {
     :retract => @call = none
     :stand_by => if edit @call is some(made) { made.best = strength_of(made.party, @count) }
     :wait => {}
-    :rule(batch, ruling) => @count.rule(batch, ruling)
+    :rule(batch, ruling) => {
+      @count.rule(batch, ruling)
+      if @call is some(made) { @call = made.strengthened_by(@count) }
+    }
   }
 
   @is_waiting = decision is :wait

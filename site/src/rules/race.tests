@@ -1,4 +1,4 @@
-import ./samples { likely_race, race_of, report }
+import ./samples { likely_race, race_of, report, thousand_ballots }
 
 fn called_race() -> Race {
   var race = likely_race()
@@ -75,5 +75,59 @@ test "a call that's no longer likely has weakened, however little it moved" {
   var race = race_of([report(580, 420), report(580, 420)])
   expect race.reason() == Reason.likely and race.decide(:call(:harbor), 30)
   expect race.receive(1, report(570, 430, stage: :corrected, revision: 2))
+  expect race.reason() == Reason.weakened
+}
+
+// Harbor is called with a lead of 600, and batch 2 then reports more votes than ballots.
+fn race_in_doubt() -> Race {
+  var race = race_of([report(650, 350), report(650, 350)], size: 6)
+  _ = race.decide(:call(:harbor), 30)
+  _ = race.receive(2, report(600, 600))
+  race
+}
+
+test "a call's best keeps rising after a suspicious report is set aside or kept" {
+  var race = race_in_doubt()
+  expect race.decide(:rule(2, each(Ruling.set_aside, :kept)), 40)
+  expect race.receive(3, report(670, 330)) and race.reason() is none
+  expect race.receive(3, report(500, 500, stage: :corrected, revision: 2))
+  expect race.reason() == Reason.weakened
+}
+
+// Without the suspicious report, Upland needs 57.5%, then 65.7% and then 60.0%.
+test "other reports raise a call's best while a suspicious one awaits a ruling" {
+  var race = race_in_doubt()
+  expect race.receive(3, report(670, 330))
+  expect race.receive(3, report(500, 500, stage: :corrected, revision: 2))
+  expect race.reason() == Reason.suspicious
+  expect race.decide(:rule(2, :set_aside), 40) and race.reason() == Reason.weakened
+}
+
+test "a suspicious boost counts toward a call's best once the editor keeps it" {
+  var race = called_race()
+  expect race.receive(2, report(900, 100)) and race.decide(:rule(2, :kept), 40)
+  expect race.receive(2, report(500, 500, stage: :corrected, revision: 2))
+  expect race.count.needed_share(:upland) == 800 and race.reason() == Reason.weakened
+}
+
+test "a call's best is raised by restoring a report, as by a new one" {
+  var race = race_of([report(650, 350), report(650, 350), report(550, 450)], size: 5)
+  expect race.decide(:rule(2, :set_aside), 20) and race.decide(:call(:harbor), 30)
+  expect race.decide(:rule(2, :kept), 40) and race.count.needed_share(:upland) == 675
+  expect race.decide(:rule(2, :set_aside), 50) and race.count.needed_share(:upland) == 600
+  expect race.reason() == Reason.weakened
+}
+
+test "a call that turned likely while the other side's need dipped has weakened once it isn't" {
+  batches = [thousand_ballots(usual: 600), thousand_ballots(usual: 420)]
+  var race = Race(likely_race().seat, Count { batches })
+  expect race.receive(0, report(600, 400)) and race.decide(:call(:harbor), 30)
+  expect race.count.needed_share(:upland) == 600 and race.count.outlook() == :shaky
+
+  // A smaller lead from fewer votes is a bigger swing, so Upland is expected to get less.
+  expect race.receive(0, report(390, 200, stage: :corrected, revision: 2))
+  expect race.count.needed_share(:upland) == 595 and race.count.outlook() == :likely
+  expect race.reason() is none
+  expect race.receive(0, report(600, 400, stage: :corrected, revision: 3))
   expect race.reason() == Reason.weakened
 }
