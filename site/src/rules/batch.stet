@@ -1,6 +1,7 @@
 // A batch is one district's ballots of one type. Its clerk reports a running total for it, so a
 // batch holds just one report, and has nowhere to add a second.
 import json { Json }
+import ./certainty { could_remain, is_in_doubt, safe_lead, votes_in }
 import ./votes { Ballots, Party, Share, Votes }
 
 // A report is suspicious if it's 18 points or more from how its batch usually votes.
@@ -69,6 +70,7 @@ fn Batch.standing_report(self) -> Report? {
 
 pub fn Batch.counted(self) -> Votes {
   claim if @is_set_aside() { result.total() == 0 }
+  claim result.harbor == votes_in(self, :harbor) and result.upland == votes_in(self, :upland)
 
   @standing_report()?.votes else Votes {}
 }
@@ -76,6 +78,7 @@ pub fn Batch.counted(self) -> Votes {
 // Returns the most ballots that could remain to be counted.
 pub fn Batch.most_out(self) -> Ballots {
   claim if @is_set_aside() or @report is none { result == @issued }
+  claim result == could_remain(self)
 
   report = @standing_report() else return @issued
   if report.stage == :partial { max(0, @issued - report.votes.total()) } else { 0 }
@@ -89,7 +92,11 @@ pub fn Batch.suspicion(self) -> Suspicion? {
   if (share - @usual).abs() >= suspicious_swing { Suspicion.odd_swing } else { none }
 }
 
-pub fn Batch.is_suspicious(self) -> Bool { @suspicion() is not none }
+pub fn Batch.is_suspicious(self) -> Bool {
+  claim result == is_in_doubt(self)
+
+  @suspicion() is not none
+}
 
 pub fn Batch.has_report_due(self) -> Bool {
   report = @report else return true
@@ -105,6 +112,7 @@ pub fn Batch.without_unruled(self) -> Batch {
 // Returns the party's lead in this batch if everything in doubt goes against it. A suspicious
 // report stays in doubt until its clerk answers, even if the editor keeps it in the count.
 pub fn Batch.worst_lead(self, party: Party) -> Int {
+  claim result == safe_lead(self, party)
   claim every ending: Votes {
     if @could_end_as(ending) { result <= ending.lead(party) }
   }

@@ -1,5 +1,6 @@
 // A call, and whether it has weakened.
 import ./count { Count }
+import ./certainty { is_beyond_reach, is_in_doubt, undoubted_lead_is_safe }
 import ./votes { Party, Share, whole }
 
 // A call has weakened once its footing slips, or the other side needs 3 points less than it did.
@@ -49,7 +50,18 @@ pub fn Call.strengthened_by(self, count: Count) -> Call {
   Call { ..self, best: stronger_of(@best, now) }
 }
 
-pub fn Call.is_beaten(self, count: Count) -> Bool { footing_of(@party, count) == :beaten }
+// The page says that a beaten call is wrong, and that its rival can't be caught.
+pub fn Call.is_beaten(self, count: Count) -> Bool {
+  spec is_final_tie =
+    count.lead(@party) == 0 and count.most_out() == 0 and not count.has_suspicious()
+  claim result == (is_beyond_reach(count.batches, @party.rival()) or is_final_tie)
+
+  proof if every batch in count.batches { not is_in_doubt(batch) } {
+    undoubted_lead_is_safe(count.batches, @party.rival())
+  }
+
+  footing_of(@party, count) == :beaten
+}
 
 pub fn Call.has_weakened(self, count: Count) -> Bool {
   claim if count.is_certain_for(@party.rival()) { result }

@@ -1,5 +1,6 @@
 // One race's count, and how decisive it is.
 import ./batch { Batch, Report, Ruling }
+import ./certainty { could_remain, is_beyond_reach, is_in_doubt, votes_in }
 import ./votes { Ballots, Party, Share, Votes, share_to_catch_up, whole }
 
 // A lead is large once the trailing candidate needs 58% of what could remain.
@@ -20,6 +21,9 @@ pub table Outlook | label: Str {
 pub data Count { batches: List<Batch> }
 
 pub fn Count.votes(self) -> Votes {
+  claim result.harbor == @batches.sum(batch => votes_in(batch, :harbor))
+  claim result.upland == @batches.sum(batch => votes_in(batch, :upland))
+
   Votes {
     harbor: @batches.sum(batch => batch.counted().harbor),
     upland: @batches.sum(batch => batch.counted().upland),
@@ -30,9 +34,17 @@ pub fn Count.lead(self, party: Party) -> Int { @votes().lead(party) }
 
 pub fn Count.leader(self) -> Party? { @votes().leader() }
 
-pub fn Count.most_out(self) -> Ballots { @batches.sum(batch => batch.most_out()) }
+pub fn Count.most_out(self) -> Ballots {
+  claim result == @batches.sum(could_remain)
 
-pub fn Count.has_suspicious(self) -> Bool { @batches.any(batch => batch.is_suspicious()) }
+  @batches.sum(batch => batch.most_out())
+}
+
+pub fn Count.has_suspicious(self) -> Bool {
+  claim result == (any batch in @batches { is_in_doubt(batch) })
+
+  @batches.any(batch => batch.is_suspicious())
+}
 
 pub fn Count.has_report_due(self) -> Bool { @batches.any(batch => batch.has_report_due()) }
 
@@ -94,6 +106,8 @@ fn Count.swing(self) -> Int {
 }
 
 pub fn Count.is_certain_for(self, party: Party) -> Bool {
+  claim result == is_beyond_reach(@batches, party)
+
   @lead(party) > @most_out() and @batches.sum(batch => batch.worst_lead(party)) > 0
 }
 
@@ -108,6 +122,7 @@ pub fn Count.favors(self, party: Party) -> Bool {
 pub fn Count.outlook(self) -> Outlook {
   claim if result == :certain { @lead(:harbor).abs() > @most_out() }
   claim (result == :certain) == (any party: Party { @is_certain_for(party) })
+  claim (result == :certain) == (any party: Party { is_beyond_reach(@batches, party) })
   claim if result == :likely { not @has_suspicious() }
 
   if @is_final() and @leader() is none { return :tied }

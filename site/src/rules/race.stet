@@ -3,6 +3,7 @@ import json { Json }
 import ./batch { Report, Ruling }
 import ./call { Call, Minute, strength_of }
 import ./count { Count }
+import ./certainty { is_beyond_reach }
 import ./votes { Party }
 
 pub data Seat { name: Text, harbor_candidate: Text, upland_candidate: Text }
@@ -89,6 +90,12 @@ pub fn Race.decide(edit self, decision: Decision, minute: Minute) -> Bool {
 
 pub fn Race.has_weakened_call(self) -> Bool { @call is some(made) and made.has_weakened(@count) }
 
+pub fn Race.has_certain_call(self) -> Bool {
+  claim result == (@call is some(made) and is_beyond_reach(@count.batches, made.party))
+
+  @call is some(made) and @count.is_certain_for(made.party)
+}
+
 // Returns the first batch whose suspicious report the editor hasn't ruled on.
 pub fn Race.batch_to_rule_on(self) -> Size? {
   @count.batches.find_where(batch => batch.needs_ruling())
@@ -98,6 +105,9 @@ pub fn Race.batch_to_rule_on(self) -> Size? {
 pub fn Race.reason(self) -> Reason? {
   claim (result == Reason.weakened) == @has_weakened_call()
   claim if result == Reason.certain { @count.lead(:harbor).abs() > @count.most_out() }
+  claim if result == Reason.certain {
+    any party: Party { is_beyond_reach(@count.batches, party) }
+  }
 
   // A lead of a sixth of what's out is never overlooked.
   spec is_large = @count.lead(:harbor).abs() * 6 > @count.most_out()

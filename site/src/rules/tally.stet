@@ -1,14 +1,21 @@
 // The seat tally, which only calls can build.
 import ./race { Race }
+import ./certainty { is_beyond_reach }
 import ./votes { Party }
 
 pub fn seats_called(races: [Race], party: Party) -> Size {
+  claim result == races.count(race => race.call is some(made) and made.party == party)
+
   races.count(race => race.called_for() == party)
 }
 
 // Returns how many of the party's called seats are certain for it.
 pub fn seats_certain(races: [Race], party: Party) -> Size {
-  races.count(race => race.called_for() == party and race.count.is_certain_for(party))
+  claim result == races.count(
+    race => race.called_for() == party and is_beyond_reach(race.count.batches, party)
+  )
+
+  races.count(race => race.called_for() == party and race.has_certain_call())
 }
 
 pub fn seats_uncalled(races: [Race]) -> Size {
@@ -38,6 +45,6 @@ pub fn seating(races: [Race]) -> List<Size> {
 
 fn place_of(race: Race) -> Int {
   party = race.called_for() else return 0
-  distance = if race.count.is_certain_for(party) { 2 } else { 1 }
+  distance = if race.has_certain_call() { 2 } else { 1 }
   if party == :harbor { -distance } else { distance }
 }

@@ -2,12 +2,24 @@
 import ../rules/batch { Batch }
 import ../rules/call { Call }
 import ../rules/race { Race }
+import ../rules/certainty { is_beyond_reach }
 import ../rules/votes { Party, whole }
 import ./words { batch_name, clock_time, percent }
+
+const lead_is_certain = "The lead is bigger than all the ballots that could remain."
+const call_is_certain = "The count has made it certain."
 
 pub data Advice { headline: Text, detail: Text }
 
 pub fn advice_on(race: Race) -> Advice {
+  claim if result.detail == lead_is_certain {
+    any party: Party { is_beyond_reach(race.count.batches, party) }
+  }
+
+  claim if result.detail == call_is_certain {
+    race.call is some(made) and is_beyond_reach(race.count.batches, made.party)
+  }
+
   if race.call is some(made) and race.has_weakened_call() { return on_weakened_call(race, made) }
   if race.batch_to_rule_on() is some(batch) { return on_suspicious(race.count.batches[batch]) }
   if race.call is some(made) { return on_call(race, made) }
@@ -24,10 +36,7 @@ pub fn advice_on(race: Race) -> Advice {
 fn on_lead(race: Race, leader: Party) -> Advice {
   (name, rival) = (race.candidate(leader), race.candidate(leader.rival()))
   match race.count.outlook() {
-    :certain => Advice {
-      headline: "{name} can't be caught",
-      detail: "The lead is bigger than all the ballots that could remain.",
-    }
+    :certain => Advice { headline: "{name} can't be caught", detail: lead_is_certain }
     :likely => Advice {
       headline: "{name} is likely, but not certain",
       detail: "{rival} could still catch up, but only by doing far better than expected.",
@@ -64,8 +73,8 @@ fn on_suspicious(batch: Batch) -> Advice {
 fn on_call(race: Race, made: Call) -> Advice {
   Advice {
     headline: "You called it for {race.candidate(made.party)} at {clock_time(made.minute)}",
-    detail: if race.count.is_certain_for(made.party) {
-      "The count has made it certain."
+    detail: if race.has_certain_call() {
+      call_is_certain
     } else {
       "If the call weakens, it comes back to the top of the queue."
     },

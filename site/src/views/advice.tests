@@ -22,3 +22,13 @@ test "the advice follows a call as it falls apart" {
   expect advice_on(race).headline == "Your call for Ada Holt is wrong"
   expect advice_on(race).detail == "Ben Usher leads by 200, and can't be caught."
 }
+
+test "a call isn't said to be certain while it's likely, or rests on a suspicious report" {
+  var race = likely_race()
+  unsure = "If the call weakens, it comes back to the top of the queue."
+  expect race.decide(:call(:harbor), 65) and advice_on(race).detail == unsure
+  expect race.receive(2, report(900, 100)) and race.decide(:rule(2, :kept), 70)
+  expect race.count.lead(:harbor) > race.count.most_out() and advice_on(race).detail == unsure
+  expect race.receive(2, report(900, 100, stage: :confirmed, revision: 2))
+  expect advice_on(race).detail == "The count has made it certain."
+}

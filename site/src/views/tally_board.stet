@@ -38,13 +38,13 @@ view Seat(id: Size, race: Race) {
   if race.called_for() is some(party) {
     <button
       class="plain seat {party_class(party)}"
-      class.certain={race.count.is_certain_for(party)}
+      class.certain={race.has_certain_call()}
       class.weakened={race.has_weakened_call()}
       aria-label="{race.seat.name}, called for {party.label}"
       data-tip={race.seat.name}
       on.click={desk.open(id)}
     >
-      if race.count.is_certain_for(party) { <Icon name={icons.lock}/> }
+      if race.has_certain_call() { <Icon name={icons.lock}/> }
       if race.has_weakened_call() { <Icon name={icons.trending_down}/> }
     </button>
   } else {
