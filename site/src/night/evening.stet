@@ -1,6 +1,7 @@
 // A night in progress. The clock brings reports, and the editor makes decisions.
 import json { Json }
 import ../rules/call { Minute }
+import ../rules/certainty { could_remain, is_beyond_reach, lead_in }
 import ../rules/race { Decision, Race }
 import ../rules/votes { Ballots, Party }
 import ./script { Dispatch, Script }
@@ -21,6 +22,18 @@ pub type Evening {
   dispatches: List<Dispatch>,
   delivered: Size = 0,
 }
+  // The chart and the review read the trails, so each has to end with how its race stands now.
+  claim @trails.size == @races.size
+  claim every id in 0..@races.size {
+    @trails[id].last() is some(point) and describes(point, @races[id])
+  }
+
+spec fn describes(point: Point, race: Race) -> Bool {
+  batches = race.count.batches
+  point.harbor_lead == lead_in(batches, :harbor)
+    and point.out == batches.sum(could_remain)
+    and point.is_certain == (is_beyond_reach(batches, :harbor) or is_beyond_reach(batches, :upland))
+}
 
 pub fn Evening.new(script: Script) -> Evening {
   trails: List<List<Point>> = script.races.map(race => [point_of(race, 0)])
@@ -40,6 +53,8 @@ pub fn replay(script: Script, moves: [Move], minute: Minute) -> Evening {
 }
 
 fn point_of(race: Race, minute: Minute) -> Point {
+  claim describes(result, race) and result.minute == minute
+
   count = race.count
   is_certain = count.outlook() == :certain
   Point { minute, harbor_lead: count.lead(:harbor), out: count.most_out(), is_certain }

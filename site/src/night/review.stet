@@ -28,6 +28,26 @@ pub fn review_of(played: Evening, script: Script) -> Review {
 }
 
 fn outcome_of(race: Size, played: Evening, truth: Evening) -> Outcome {
+  // A race is certain at the first point of its trail that says so, and only that earns points.
+  spec trail = truth.trails[race]
+  claim (result.certain_at is none) == (every point in trail { not point.is_certain })
+  claim if result.certain_at is some(minute) {
+    any first in 0..trail.size {
+      trail[first].is_certain
+        and trail[first].minute == minute
+        and every earlier in 0..first { not trail[earlier].is_certain }
+    }
+  }
+
+  claim if played.races[race].call is some(made)
+      and truth.races[race].count.lead(made.party) > 0
+      and result.certain_at is some(minute)
+      and made.minute < minute {
+    result.minutes_ahead == minute - made.minute
+  } else {
+    result.minutes_ahead == 0
+  }
+
   count = truth.races[race].count
   winner = count.leader()
   certain_at = first_certain(truth.trails[race])

@@ -1,0 +1,86 @@
+// A slow, plain model of a night's counts, written from README.md. It keeps every report that has
+// arrived, and calls none of the rules' code.
+import ../rules/batch { Report }
+import ../rules/call { Minute }
+import ../rules/votes { Party }
+import ./script { Dispatch, Script }
+
+data Sheet { issued: Int, usual: Int, reports: List<Report> = [], is_set_aside: Bool = false }
+
+fn Sheet.newest(self) -> Report? { @reports.max_by(report => report.revision) }
+
+fn Sheet.votes(self, party: Party) -> Int {
+  report = @newest() else return 0
+  if @is_set_aside { return 0 }
+  if party == :harbor { report.votes.harbor } else { report.votes.upland }
+}
+
+fn Sheet.out(self) -> Int {
+  if not @is_set_aside and @newest() is some(report) and report.stage != :partial { return 0 }
+  max(0, @issued - @votes(:harbor) - @votes(:upland))
+}
+
+fn Sheet.is_suspicious(self) -> Bool {
+  report = @newest() else return false
+  total = report.votes.harbor + report.votes.upland
+  if total > @issued { return true }
+  if total == 0 or report.stage is :corrected | :confirmed { return false }
+  ((F64(report.votes.harbor * 1000) / F64(total)).round() - F64(@usual)).abs() >= 180.0
+}
+
+// `certain_at` is when each race was first certain.
+pub type Ledger {
+  sheets: List<List<Sheet>>,
+  to_come: List<Dispatch>,
+  pub readonly certain_at: List<Minute?>,
+}
+
+pub fn Ledger.new(script: Script) -> Ledger {
+  sheets: List<List<Sheet>> = script.races.map(race => race.count.batches.map(batch => Sheet {
+    issued: batch.issued,
+    usual: batch.usual,
+  }))
+
+  Ledger { sheets, to_come: script.dispatches, certain_at: List.filled(script.races.size, none) }
+}
+
+pub fn Ledger.run_until(edit self, minute: Minute) {
+  for dispatch in @to_come.filter(dispatch => dispatch.minute <= minute) {
+    edit sheet = @sheets[dispatch.race][dispatch.batch]
+    if sheet.reports.all(held => held.revision < dispatch.report.revision) {
+      sheet.reports.push(dispatch.report)
+      sheet.is_set_aside = false
+    }
+
+    if @certain_at[dispatch.race] is none and @certain_winner(dispatch.race) is not none {
+      @certain_at[dispatch.race] = dispatch.minute
+    }
+  }
+
+  @to_come.retain(dispatch => dispatch.minute > minute)
+}
+
+pub fn Ledger.votes(self, race: Size, party: Party) -> Int {
+  @sheets[race].sum(sheet => sheet.votes(party))
+}
+
+pub fn Ledger.out(self, race: Size) -> Int { @sheets[race].sum(sheet => sheet.out()) }
+
+// The rival is handed all that could remain, and then every suspicious batch as well.
+pub fn Ledger.certain_winner(self, race: Size) -> Party? {
+  sheets = @sheets[race]
+  for (party, rival) in [(Party.harbor, Party.upland), (Party.upland, Party.harbor)] {
+    fewest = sheets.sum(sheet => if sheet.is_suspicious() { 0 } else { sheet.votes(party) })
+    rivals_most = sheets.sum(sheet => if sheet.is_suspicious() {
+      sheet.issued
+    } else {
+      sheet.votes(rival) + sheet.out()
+    })
+
+    if @votes(race, party) > @votes(race, rival) + @out(race) and fewest > rivals_most {
+      return party
+    }
+  }
+
+  none
+}
