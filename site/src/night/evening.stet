@@ -27,6 +27,26 @@ pub type Evening {
   claim every id in 0..@races.size {
     @trails[id].last() is some(point) and describes(point, @races[id])
   }
+  // Each batch holds just one of the reports that have arrived for it, and none of them is newer.
+  claim @delivered <= @dispatches.size
+  claim every id, race in @races {
+    every place, batch in race.count.batches {
+      if batch.report is some(report) {
+        any i in 0..@delivered {
+          @dispatches[i].race == id
+            and @dispatches[i].batch == place
+            and @dispatches[i].report == report
+        }
+      }
+    }
+  }
+  claim every i in 0..@delivered { is_taken_in(@dispatches[i], @races) }
+
+spec fn is_taken_in(dispatch: Dispatch, races: [Race]) -> Bool {
+  race = races.get(dispatch.race) else return false
+  batch = race.count.batches.get(dispatch.batch) else return false
+  batch.report is some(held) and held.revision >= dispatch.report.revision
+}
 
 spec fn describes(point: Point, race: Race) -> Bool {
   batches = race.count.batches
@@ -36,12 +56,17 @@ spec fn describes(point: Point, race: Race) -> Bool {
 }
 
 pub fn Evening.new(script: Script) -> Evening {
+  require script.is_unplayed()
+  claim result.races == script.races and result.dispatches == script.dispatches
+
   trails: List<List<Point>> = script.races.map(race => [point_of(race, 0)])
   Evening { races: script.races, trails, dispatches: script.dispatches }
 }
 
 // Returns the evening as it was at `minute`, after these moves.
 pub fn replay(script: Script, moves: [Move], minute: Minute) -> Evening {
+  require script.is_unplayed()
+
   var evening = Evening(script)
   for move in moves {
     evening.run_until(move.minute)
@@ -71,6 +96,21 @@ spec fn have_same_calls(a: [Race], b: [Race]) -> Bool {
 // Lets one minute pass. The clock stops at the last report.
 pub fn Evening.tick(edit self) {
   claim have_same_calls(@races, old @races)
+
+  // The reports that it delivers are the next ones, and it stops only at one that isn't due.
+  claim @dispatches == old @dispatches and @delivered >= old @delivered
+  claim every i in old @delivered..@delivered { @dispatches[i].minute <= @minute }
+  claim if @dispatches.get(@delivered) is some(next) {
+    @minute == old @minute + 1 and next.minute > @minute
+  }
+
+  // A batch is left alone, or else has a newer report, which is counted whatever was ruled before.
+  claim every id, race in old @races {
+    every place, was in race.count.batches {
+      @races[id].count.batches.get(place) is some(now)
+        and (now == was or (now.report is some(report) and now == was.after(report)))
+    }
+  }
 
   if @is_over() { return }
   @minute += 1

@@ -1,3 +1,4 @@
+import ../rules/batch { Ruling }
 import ../rules/queue { queue_of }
 import ../rules/samples { race_of, report }
 import ./script { script_for }
@@ -22,6 +23,19 @@ test "reports arrive on their minute, and the clock stops at the last" {
   expect evening.is_over() and evening.minute == 30
   expect evening.trails[0].map(point => (point.harbor_lead, point.out))
     == [(0, 3000), (20, 2000), (220, 1000), (-80, 0)]
+}
+
+test "a correction replaces its report, whatever was ruled, and neither can come twice" {
+  (slip, correction) = (report(800, 100), report(480, 420, stage: :corrected, revision: 2))
+  dispatches: List<Dispatch> = [(10, slip), (20, correction), (20, correction), (30, slip)].map(
+    ((minute, filed)) => Dispatch { minute, race: 0, batch: 0, report: filed }
+  )
+  var evening = Evening(Script { races: [race_of([], size: 2)], dispatches })
+  evening.run_until(10)
+  _ = evening.decide(0, :rule(0, each(Ruling.undecided, :kept, :set_aside)))
+  evening.run_until(30)
+  expect evening.races[0].count.votes() == correction.votes
+  expect evening.trails[0].last()?.harbor_lead == 60 and evening.trails[0].last()?.out == 1000
 }
 
 test "skipping ahead stops when a race needs the editor" {

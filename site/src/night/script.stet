@@ -21,6 +21,12 @@ pub data Dispatch { minute: Minute, race: Size, batch: Size, report: Report }
 // The races as the polls close, and every report to come, in order.
 pub data Script { races: List<Race>, dispatches: List<Dispatch> }
 
+pub fn Script.is_unplayed(self) -> Bool { @races.all(is_unplayed) }
+
+fn is_unplayed(race: Race) -> Bool {
+  race.call is none and race.count.batches.all(batch => batch.report is none)
+}
+
 // What the desk doesn't know yet about a batch.
 data Plan { batch: Batch, truth: Votes, due: Minute }
 
@@ -34,9 +40,13 @@ table habit_of(ballot_type: BallotType) -> Habit {
 }
 
 pub fn script_for(night: Int) -> Script {
+  claim result.is_unplayed()
+
   var rng = random.new(night), races = List<Race>(), dispatches = List<Dispatch>()
   seat_edges = rng.sample(edges, places.size)
   for race, seat in seats(edit rng) {
+    invariant every earlier in races { is_unplayed(earlier) }
+
     plans = plan_race(edit rng, seat_edges[race])
     races.push(Race(seat, Count { batches: plans.map(plan => plan.batch) }))
     for batch, plan in plans {
@@ -63,6 +73,8 @@ fn seats(edit rng: Rng) -> List<Seat> {
 
 // Each type of ballot has a swing of its own, so the early returns can mislead about the mail.
 fn plan_race(edit rng: Rng, edge: Int) -> List<Plan> {
+  claim every plan in result { plan.batch.report is none }
+
   var plans = List<Plan>()
   swings = BallotType.all.map(_ => rng.between(-45, 45))
   for district in District.all {

@@ -46,6 +46,13 @@ pub fn Batch.new(district: Str, ballot_type: BallotType, issued: Ballots, usual:
   Batch { district, ballot_type, issued, usual }
 }
 
+// Rule 2 of README.md, for claims. A first or newer report takes the place of the one that's held,
+// and no ruling carries over to it. Any other changes nothing.
+pub spec fn Batch.after(self, report: Report) -> Batch {
+  if @report is some(held) and report.revision <= held.revision { return self }
+  Batch { ..self, report, ruling: :undecided }
+}
+
 // Takes the report in place of the earlier one. Returns false, and changes nothing, if it's a
 // repeat or has been overtaken.
 pub fn Batch.receive(edit self, report: Report) -> Bool {
@@ -59,6 +66,8 @@ pub fn Batch.receive(edit self, report: Report) -> Bool {
   @ruling = :undecided
   true
 }
+
+pub spec fn Batch.ruled(self, ruling: Ruling) -> Batch { Batch { ..self, ruling } }
 
 pub fn Batch.rule(edit self, ruling: Ruling) { @ruling = ruling }
 

@@ -51,6 +51,13 @@ pub fn Count.has_report_due(self) -> Bool { @batches.any(batch => batch.has_repo
 // Every ballot is counted, and no clerk has a report to check.
 pub fn Count.is_final(self) -> Bool { @most_out() == 0 and not @has_suspicious() }
 
+// This is the `earlier` count once the report has come, with no other batch touched.
+pub spec fn Count.has_taken(self, earlier: Count, batch: Size, report: Report) -> Bool {
+  @batches.size == earlier.batches.size and every id, was in earlier.batches {
+    @batches[id] == if id == batch { was.after(report) } else { was }
+  }
+}
+
 // Returns false, and changes nothing, if the batch already has this report or a later one.
 pub fn Count.receive(edit self, batch: Size, report: Report) -> Bool {
   require batch < @batches.size
@@ -66,6 +73,7 @@ pub fn Count.receive(edit self, batch: Size, report: Report) -> Bool {
   }
 
   claim if not result { self == old self }
+  claim @has_taken(old self, batch, report)
 
   @batches[batch].receive(report)
 }

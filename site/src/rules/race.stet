@@ -44,6 +44,9 @@ pub fn Race.called_for(self) -> Party? { @call?.party }
 pub fn Race.receive(edit self, batch: Size, report: Report) -> Bool {
   require batch < @count.batches.size
   claim @called_for() == old @called_for()
+  claim @count.has_taken(old @count, batch, report)
+  claim result == (@count != old @count)
+  claim if not result { self == old self }
 
   if not @count.receive(batch, report) { return false }
   @is_waiting = false
@@ -71,6 +74,18 @@ pub fn Race.decide(edit self, decision: Decision, minute: Minute) -> Bool {
   claim if result and decision is :call(party) { @called_for() == party }
   claim if result and decision is :retract { @call is none }
   claim if decision is not :call(_) | :retract { @called_for() == old @called_for() }
+
+  // No decision touches a report, and only a ruling says whether one is counted.
+  claim @count.batches.size == old @count.batches.size
+  claim every id, was in old @count.batches {
+    ruling = if result and decision is :rule(batch, given) and batch == id {
+      given
+    } else {
+      was.ruling
+    }
+
+    @count.batches[id] == was.ruled(ruling)
+  }
 
   if not @allows(decision) { return false }
   match decision {
