@@ -22,6 +22,10 @@ pub type Evening {
   dispatches: List<Dispatch>,
   delivered: Size = 0,
 }
+  // A race's call is just what the editor last said of it, and only `decide` adds to what they
+  // said.
+  claim every id, race in @races { is_as_decided(race, last_word(@moves, id)) }
+  claim every method except [decide] { @moves == old @moves }
   // The chart and the review read the trails, so each has to end with how its race stands now.
   claim @trails.size == @races.size
   claim every id in 0..@races.size {
@@ -42,6 +46,21 @@ pub type Evening {
   }
   claim every i in 0..@delivered { is_taken_in(@dispatches[i], @races) }
 
+// Returns the latest move that called the race or retracted its call.
+spec fn last_word(moves: [Move], race: Int) -> Move? {
+  latest = moves.last() else return none
+  if latest.race == race and latest.decision is :call(_) | :retract { return latest }
+  last_word(moves[..moves.size - 1], race)
+}
+
+spec fn is_as_decided(race: Race, word: Move?) -> Bool {
+  if word is some(move) and move.decision is :call(party) {
+    race.call is some(made) and made.party == party and made.minute == move.minute
+  } else {
+    race.call is none
+  }
+}
+
 spec fn is_taken_in(dispatch: Dispatch, races: [Race]) -> Bool {
   race = races.get(dispatch.race) else return false
   batch = race.count.batches.get(dispatch.batch) else return false
@@ -58,6 +77,7 @@ spec fn describes(point: Point, race: Race) -> Bool {
 pub fn Evening.new(script: Script) -> Evening {
   require script.is_unplayed()
   claim result.races == script.races and result.dispatches == script.dispatches
+  claim result.moves.is_empty()
 
   trails: List<List<Point>> = script.races.map(race => [point_of(race, 0)])
   Evening { races: script.races, trails, dispatches: script.dispatches }
@@ -66,6 +86,12 @@ pub fn Evening.new(script: Script) -> Evening {
 // Returns the evening as it was at `minute`, after these moves.
 pub fn replay(script: Script, moves: [Move], minute: Minute) -> Evening {
   require script.is_unplayed()
+
+  // It tries every move, and makes none of its own.
+  claim Evening.decide.calls.size == moves.size
+  claim every made in result.moves {
+    any given in moves { given.race == made.race and given.decision == made.decision }
+  }
 
   var evening = Evening(script)
   for move in moves {
@@ -146,6 +172,12 @@ pub fn Evening.skip_ahead(edit self) {
 pub fn Evening.decide(edit self, race: Size, decision: Decision) -> Bool {
   claim @races.size == old @races.size
   claim every other in 0..@races.size { other == race or @races[other] == (old @races)[other] }
+  claim result == (race < @races.size and (old @races)[race].allows(decision))
+  claim if result {
+    @moves == old @moves + [Move { minute: @minute, race, decision }]
+  }
+
+  claim if not result { self == old self }
 
   if race >= @races.size or not @races[race].decide(decision, @minute) { return false }
   @moves.push(Move { minute: @minute, race, decision })

@@ -59,3 +59,19 @@ test "any night can be played again from its moves" (night: u8, steps: List<(u8,
 
   expect replay(script_for(night), evening.moves, evening.minute) == evening
 }
+
+test "a beaten call is still there when its night is played again" {
+  moves = [Move { minute: 20, race: 0, decision: :call(:harbor) }]
+  evening = replay(reversal(), moves, 30)
+  expect evening.races[0].count.is_certain_for(:upland)
+  expect evening.races[0].called_for() == Party.harbor and evening.moves == moves
+}
+
+test "a call that a ruling made possible is played again after that ruling" {
+  var evening = Evening(reversal())
+  evening.run_until(30)
+  expect not evening.decide(0, :call(:harbor))
+  expect evening.decide(0, :rule(2, :set_aside)) and evening.decide(0, :call(:harbor))
+  expect evening.decide(0, :rule(2, :kept))
+  expect replay(reversal(), evening.moves, 30) == evening
+}

@@ -43,7 +43,7 @@ pub fn Race.called_for(self) -> Party? { @call?.party }
 // Returns false if the report is a repeat, or has been overtaken.
 pub fn Race.receive(edit self, batch: Size, report: Report) -> Bool {
   require batch < @count.batches.size
-  claim @called_for() == old @called_for()
+  claim @called_for() == old @called_for() and @call?.minute == old @call?.minute
   claim @count.has_taken(old @count, batch, report)
   claim result == (@count != old @count)
   claim if not result { self == old self }
