@@ -1,10 +1,14 @@
-import widgets/shortcuts
 import widgets/toasts
 import widgets/tooltips
 import ./desk
+import ./night/evening { Evening, replay }
+import ./night/review { review_of }
+import ./rules/race { Race }
 import ./views/briefing { Briefing }
-import ./views/commands
+import ./views/commands { Keyboard }
 import ./views/masthead { Masthead }
+import ./views/new_night
+import ./views/prompt { DecisionButton }
 import ./views/queue_panel { QueuePanel }
 import ./views/race_panel { RacePanel }
 import ./views/review_panel { ReviewPanel }
@@ -12,22 +16,25 @@ import ./views/seat_map { SeatMap }
 import ./views/tally_board { TallyBoard }
 import ./views/wire { Wire }
 
+// Only the editor makes or retracts a call. These cover every handler and task, so a decision can
+// only come from its button or its key, or be played again from the save.
+claim never uses Race.decide except [Evening.decide]
+claim never uses Evening.decide except [desk.decide, desk.rule_on, replay]
+claim never uses desk.decide except [DecisionButton, Keyboard]
+
+// Nor can the calls be changed by swapping the night for another, or by writing over the save.
+claim never uses Evening.new except [desk.saved_evening, desk.load, desk.start_night, review_of]
+claim never uses desk.start_night except [new_night.NewNight]
+claim never uses Storage.set except [desk.save]
+
 view Page() {
-  var listener = shortcuts.Listener()
-
-  // A key that's held down mustn't go on to decide the next race.
-  fn press(key: KeyEvent) {
-    if key.repeat { return }
-    if @listener.press(key, commands.available) is some(order) { commands.run(order) }
-  }
-
-  <div class="studio dark" on.keydown={press(event)}>
+  <Keyboard>
     <Masthead/>
     <TallyBoard races={desk.tonight.races}/>
     if desk.is_reviewing { <ReviewPanel/> } else { <Floor/> }
     <toasts.ToastList/>
     <tooltips.Tooltips/>
-  </div>
+  </Keyboard>
 }
 
 view Floor() {

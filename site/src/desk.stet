@@ -23,12 +23,16 @@ pub table Pace | label: Str | minute: Duration {
 data Saved { night: Int = first_night, minute: Int = shift_start, moves: List<Move> = [] }
 Saved is Json
 
-fn Saved.evening(self) -> Evening { replay(script_for(@night), @moves, @minute) }
+fn Saved.evening(self) -> Evening {
+  claim before replay(_, moves, minute) { moves == @moves and minute == @minute }
+
+  replay(script_for(@night), @moves, @minute)
+}
 
 live saved = storage.slot("night", Saved {}, on.outside_change: load())
 
 pub var night = @saved.value.night
-pub var tonight = @saved.value.evening()
+pub var tonight = saved_evening()
 pub var pace = Pace.steady
 pub var is_running = false
 pub var is_reviewing = false
@@ -44,6 +48,11 @@ pub live returns = script_for(@night)
 pub live entries = queue_of(@tonight.races)
 pub live current = @tonight.races[@open_race]
 pub live choices = @current.choices()
+
+// A reload would bring back the night just as it is.
+tested claim @saved.value.night == @night and saved_evening() == @tonight
+
+fn saved_evening() -> Evening { @saved.value.evening() }
 
 fn save() {
   @saved.set(Saved { night: @night, minute: @tonight.minute, moves: @tonight.moves })
@@ -131,6 +140,9 @@ task settle {
 
 // Returns false if the decision was refused, or came too soon to have been meant.
 fn record(decision: Decision) -> Bool {
+  claim Evening.decide.calls.size <= 1
+  claim before Evening.decide(_, race, made) { race == old @open_race and made == decision }
+
   if @is_settling or not @tonight.decide(@open_race, decision) { return false }
   save()
   true
@@ -138,12 +150,17 @@ fn record(decision: Decision) -> Bool {
 
 // Decides the open race. It stays open if it has another question, unless a call has weakened.
 pub fn decide(decision: Decision) {
+  claim Evening.decide.calls.size <= 1
+  claim before Evening.decide(_, race, made) { race == old @open_race and made == decision }
+
   if not record(decision) { return }
   if @current.reason() is none or @entries[0].reason == :weakened { open_next() }
 }
 
 // Rules on any report in the open race, which stays open so that the editor sees the effect.
 pub fn rule_on(batch: Size, ruling: Ruling) {
+  claim before Evening.decide(_, _, made) { made == :rule(batch, ruling) }
+
   if record(:rule(batch, ruling)) { @is_browsing = true }
 }
 

@@ -6,7 +6,7 @@ import ./words { label_of }
 
 pub type Order = decide(Decision) | toggle_clock | skip_ahead | step_down_queue
 
-pub live available: List<Command<Order>> = if desk.is_reviewing { [] } else { @decisions + always }
+live available: List<Command<Order>> = if desk.is_reviewing { [] } else { @decisions + always }
 
 live decisions: List<Command<Order>> = desk.choices.map(decision => Command {
   id: Order.decide(decision),
@@ -29,11 +29,26 @@ pub table key_for(decision: Decision) -> Keys {
   :rule(_, _)          => "k"
 }
 
-pub fn run(order: Order) {
+fn run(order: Order) {
+  claim before desk.decide(decision) { order == :decide(decision) }
+
   match order {
     :decide(decision) => desk.decide(decision)
     :toggle_clock => desk.toggle_clock()
     :skip_ahead => desk.skip_ahead()
     :step_down_queue => desk.step_down_queue()
   }
+}
+
+// The studio, which hears every key. It may decide a race (see app.stet), so keep it to that.
+pub view Keyboard(children: view()) {
+  var listener = shortcuts.Listener()
+
+  // A key that's held down mustn't go on to decide the next race.
+  fn press(key: KeyEvent) {
+    if key.repeat { return }
+    if @listener.press(key, @available) is some(order) { run(order) }
+  }
+
+  <div class="studio dark" on.keydown={press(event)}>children()</div>
 }

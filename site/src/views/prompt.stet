@@ -22,15 +22,20 @@ pub view Prompt(race: Race) {
     </div>
     <div class="choices {party_class(race.count.leader())}" class.settling={desk.is_settling}>
       for place, decision in desk.choices key place {
-        <button
-          class.call={decision is :call(_)}
-          class.urged={place == 0 and race.reason() is not none}
-          aria-keyshortcuts={key_for(decision)}
-          on.click={desk.decide(decision)}
-        >
-          {label_of(decision, race)}
-        </button>
+        <DecisionButton race={race} decision={decision} is_first={place == 0}/>
       }
     </div>
   </section>
+}
+
+// This may decide a race (see app.stet), so keep it to the one handler.
+pub view DecisionButton(race: Race, decision: Decision, is_first: Bool) {
+  <button
+    class.call={decision is :call(_)}
+    class.urged={is_first and race.reason() is not none}
+    aria-keyshortcuts={key_for(decision)}
+    on.click={desk.decide(decision)}
+  >
+    {label_of(decision, race)}
+  </button>
 }
