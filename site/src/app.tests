@@ -359,6 +359,45 @@ test "two tabs work the same night, and lose neither's calls" {
   expect shown(first, ".clock > *") == shown(second, ".clock > *")
 }
 
+test "a tab that hasn't heard of another's call doesn't write over it" {
+  tab = sit_down()
+  run_for(tab, 1)
+  before_call = tab.stored(:local, "night")
+  for label in ["Open The Ness", "Call it for Dara Moreau"] { choose(tab, label) }
+  after_call = tab.stored(:local, "night")
+  tab.store(:local, "night", before_call)
+  choose(tab, "Open Ashcombe")
+  expect shown(tab, ".hexagon.called").is_empty()
+
+  tab.store(:local, "night", after_call, is_heard: false)
+  choose(tab, each("Go live", "Skip ahead", "Call it for Bea Varga"))
+  wait(5s)
+  expect shown(tab, ".hexagon.called.upland strong") == ["The Ness"]
+  tab.reload()
+  expect shown(tab, ".hexagon.called.upland strong") == ["The Ness"]
+}
+
+test "calls stay on the page when they can't be saved" {
+  tab = sit_down()
+  run_for(tab, 1)
+  tab.set_storage_full(true)
+  for label in [
+    "Open The Ness",
+    "Call it for Dara Moreau",
+    "Open Ashcombe",
+    "Call it for Bea Varga",
+  ] {
+    choose(tab, label)
+  }
+
+  run_for(tab, 5)
+  expect shown(tab, ".clock time, .hexagon.called strong") == ["10:06 PM", "Ashcombe", "The Ness"]
+  tab.set_storage_full(false)
+  run_for(tab, 1)
+  tab.reload()
+  expect shown(tab, ".clock time, .hexagon.called strong") == ["10:07 PM", "Ashcombe", "The Ness"]
+}
+
 test "a save that can't be read starts the first night" {
   tab = sit_down()
   choose(tab, "Skip ahead")

@@ -7,6 +7,7 @@ import ./rules/batch { Ruling }
 import ./rules/queue { queue_of }
 import ./rules/race { Decision }
 
+const save_key = "night"
 const first_night = 4
 
 // The editor's shift starts at 10 PM, when there's enough in to work with.
@@ -29,7 +30,7 @@ fn Saved.evening(self) -> Evening {
   replay(script_for(@night), @moves, @minute)
 }
 
-live saved = storage.slot("night", Saved {}, on.outside_change: load())
+live saved = storage.slot(save_key, Saved {}, on.outside_change: load())
 
 pub var night = @saved.value.night
 pub var tonight = saved_evening()
@@ -43,6 +44,9 @@ var is_browsing = false
 
 // The choices have only just changed, so a press was probably meant for the ones before.
 pub var is_settling = false
+
+// Another tab has saved, and this one has yet to follow it.
+var is_behind = false
 
 pub live returns = script_for(@night)
 pub live entries = queue_of(@tonight.races)
@@ -60,6 +64,22 @@ fn save() {
 
 // Another tab has moved on, so this one stops its clock and follows.
 fn load() { take_up(@saved.value) }
+
+// Returns false if another tab has saved something that this one hasn't heard of. That may be a
+// call, which saving would erase, so this tab then catches up in place of what it was about to do.
+fn is_up_to_date() -> Bool {
+  if @saved.has_failed { return true }
+  stored = Storage.get(:local, save_key) else return true
+  @is_behind = json.try_decode<Saved>(stored) is some(latest) and latest != @saved.value
+  not @is_behind
+}
+
+task catch_up {
+  run while @is_behind
+
+  @saved.read_again()
+  @is_behind = false
+}
 
 fn take_up(progress: Saved) {
   @night = progress.night
@@ -87,6 +107,7 @@ task run_clock {
 fn pass_minute() {
   claim Evening.decide never called
 
+  if not is_up_to_date() { return }
   @tonight.tick()
   save()
 }
@@ -98,6 +119,7 @@ pub fn pause() { @is_running = false }
 pub fn set_pace(chosen: Pace) { @pace = chosen }
 
 pub fn skip_ahead() {
+  if not is_up_to_date() { return }
   @tonight.skip_ahead()
   save()
   open_next()
@@ -143,7 +165,8 @@ fn record(decision: Decision) -> Bool {
   claim Evening.decide.calls.size <= 1
   claim before Evening.decide(_, race, made) { race == old @open_race and made == decision }
 
-  if @is_settling or not @tonight.decide(@open_race, decision) { return false }
+  if @is_settling or not is_up_to_date() { return false }
+  if not @tonight.decide(@open_race, decision) { return false }
   save()
   true
 }
