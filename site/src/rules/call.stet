@@ -1,7 +1,7 @@
 // A call, and whether it has weakened.
 import ./count { Count }
 import ./certainty { is_beyond_reach, is_in_doubt, undoubted_lead_is_safe }
-import ./votes { Party, Share, whole }
+import ./votes { Party, Share, share_to_catch_up, whole }
 
 // A call has weakened once its footing slips, or the other side needs 3 points less than it did.
 const weakening = 30
@@ -15,7 +15,15 @@ pub type Footing = beaten | not_ahead | ahead | favored | certain
 // `rival_needs` is the whole when no share of what's out would be enough.
 pub data Strength { footing: Footing, rival_needs: Share }
 
+pub spec fn Strength.is_at_least(self, other: Strength) -> Bool {
+  Int(@footing) >= Int(other.footing) and @rival_needs >= other.rival_needs
+}
+
 pub fn strength_of(party: Party, count: Count) -> Strength {
+  claim result.rival_needs == (share_to_catch_up(count.lead(party), count.most_out()) else whole)
+  claim (result.footing == :certain) == is_beyond_reach(count.batches, party)
+  claim (result.footing is :ahead | :favored | :certain) == (count.lead(party) > 0)
+
   rival_needs = count.needed_share(party.rival()) else whole
   Strength { footing: footing_of(party, count), rival_needs }
 }
@@ -45,6 +53,12 @@ pub data Call { party: Party, minute: Minute, best: Strength }
 // doesn't count until the editor keeps that, or setting it aside would look like a weakening.
 pub fn Call.strengthened_by(self, count: Count) -> Call {
   claim result.party == @party and result.minute == @minute
+  claim result.best.is_at_least(@best)
+
+  // It's never raised above what the editor could see, which would bring a sound call back.
+  spec seen = strength_of(@party, count)
+  claim result.best.rival_needs <= max(@best.rival_needs, seen.rival_needs)
+  claim Int(result.best.footing) <= max(Int(@best.footing), Int(seen.footing))
 
   now = weaker_of(strength_of(@party, count), strength_of(@party, count.without_unruled()))
   Call { ..self, best: stronger_of(@best, now) }
@@ -66,6 +80,11 @@ pub fn Call.is_beaten(self, count: Count) -> Bool {
 pub fn Call.has_weakened(self, count: Count) -> Bool {
   claim if count.is_certain_for(@party.rival()) { result }
   claim if @best.footing is :ahead | :favored | :certain and count.lead(@party) <= 0 { result }
+  spec today = strength_of(@party, count)
+  claim result
+    == (today.footing == :beaten
+      or Int(today.footing) < Int(@best.footing)
+      or @best.rival_needs - today.rival_needs >= 30)
 
   now = strength_of(@party, count)
   has_slipped = Int(now.footing) < Int(@best.footing)

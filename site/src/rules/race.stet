@@ -1,9 +1,9 @@
 // One race. Reports change it through `receive`, and the editor through `decide`.
 import json { Json }
-import ./batch { Report, Ruling }
+import ./batch { Batch, Report, Ruling }
 import ./call { Call, Minute, strength_of }
 import ./count { Count }
-import ./certainty { is_beyond_reach }
+import ./certainty { is_beyond_reach, is_in_doubt }
 import ./votes { Party }
 
 pub data Seat { name: Text, harbor_candidate: Text, upland_candidate: Text }
@@ -27,6 +27,18 @@ pub type Race {
   pub readonly call: Call? = none,
   pub readonly is_waiting: Bool = false,
 }
+  // A call's best keeps up with the count, at least while no report awaits a ruling.
+  claim if @call is some(made) and every batch in @count.batches { not awaits_ruling(batch) } {
+    if strength_of(made.party, @count) returns now { made.best.is_at_least(now) }
+  }
+
+spec fn awaits_ruling(batch: Batch) -> Bool { is_in_doubt(batch) and batch.ruling == :undecided }
+
+// The `later` call has forgotten nothing of the `earlier` one's best.
+spec fn keeps_best(earlier: Call?, later: Call?) -> Bool {
+  was = earlier else return true
+  later is some(now) and now.best.is_at_least(was.best)
+}
 
 pub fn Race.new(seat: Seat, count: Count) -> Race {
   claim result.call is none
@@ -45,6 +57,7 @@ pub fn Race.receive(edit self, batch: Size, report: Report) -> Bool {
   require batch < @count.batches.size
   claim @called_for() == old @called_for() and @call?.minute == old @call?.minute
   claim @count.has_taken(old @count, batch, report)
+  claim keeps_best(old @call, @call)
   claim result == (@count != old @count)
   claim if not result { self == old self }
 
@@ -74,6 +87,7 @@ pub fn Race.decide(edit self, decision: Decision, minute: Minute) -> Bool {
   claim if result and decision is :call(party) { @called_for() == party }
   claim if result and decision is :retract { @call is none }
   claim if decision is not :call(_) | :retract { @called_for() == old @called_for() }
+  claim if decision is not :retract | :stand_by { keeps_best(old @call, @call) }
 
   // No decision touches a report, and only a ruling says whether one is counted.
   claim @count.batches.size == old @count.batches.size
@@ -124,6 +138,8 @@ pub fn Race.reason(self) -> Reason? {
     any party: Party { is_beyond_reach(@count.batches, party) }
   }
 
+  claim if any batch in @count.batches { awaits_ruling(batch) } { result is not none }
+
   // A lead of a sixth of what's out is never overlooked.
   spec is_large = @count.lead(:harbor).abs() * 6 > @count.most_out()
   claim if is_large and @call is none and not @is_waiting { result is not none }
@@ -149,4 +165,18 @@ pub fn Race.choices(self) -> List<Decision> {
   }
 
   choices.filter(decision => @allows(decision))
+}
+
+// The harm to rule out: a call loses ground, and the editor isn't told. By the claims of `receive`
+// and `decide`, a race keeps its call's best until the editor retracts it or stands by it.
+pub proof fn lost_ground_comes_back(earlier: Race, later: Race, party: Party) {
+  require earlier.called_for() == party and later.called_for() == party
+  require keeps_best(earlier.call, later.call)
+  require every batch in earlier.count.batches { not awaits_ruling(batch) }
+
+  spec was = strength_of(party, earlier.count)
+  spec now = strength_of(party, later.count)
+  claim if was.rival_needs - now.rival_needs >= 30 or Int(now.footing) < Int(was.footing) {
+    later.reason() == Reason.weakened
+  }
 }
