@@ -5,7 +5,7 @@ import ../rules/call { Minute }
 import ../rules/votes { Party }
 import ./script { Dispatch, Script }
 
-data Sheet { issued: Int, usual: Int, reports: List<Report> = [], is_set_aside: Bool = false }
+data Sheet { issued: Int, usual: Int, reports: List<Report> = [], is_set_aside: Bool = false, is_ruled: Bool = false }
 
 fn Sheet.newest(self) -> Report? { @reports.max_by(report => report.revision) }
 
@@ -50,6 +50,7 @@ pub fn Ledger.run_until(edit self, minute: Minute) {
     if sheet.reports.all(held => held.revision < dispatch.report.revision) {
       sheet.reports.push(dispatch.report)
       sheet.is_set_aside = false
+      sheet.is_ruled = false
     }
 
     if @certain_at[dispatch.race] is none and @certain_winner(dispatch.race) is not none {
@@ -58,6 +59,15 @@ pub fn Ledger.run_until(edit self, minute: Minute) {
   }
 
   @to_come.retain(dispatch => dispatch.minute > minute)
+}
+
+pub fn Ledger.rule(edit self, race: Size, batch: Size, is_set_aside: Bool) {
+  @sheets[race][batch].is_set_aside = is_set_aside
+  @sheets[race][batch].is_ruled = true
+}
+
+pub fn Ledger.batch_to_rule_on(self, race: Size) -> Size? {
+  @sheets[race].find_where(sheet => sheet.is_suspicious() and not sheet.is_ruled)
 }
 
 pub fn Ledger.votes(self, race: Size, party: Party) -> Int {

@@ -1,0 +1,205 @@
+// Works the page, and after each step reads it back against a plain model. Every call has to be one
+// that the editor made, and every place that says "certain" has to be right.
+import random { Rng }
+import test_tabs { BrowserTab, css, wait }
+import ./editor { choose, run_for, shown, sit_down, start_night }
+import ./night/ledger { Ledger }
+import ./night/script { Script, script_for }
+import ./rules/votes { Party }
+import ./views/words { batch_name, clock_time }
+
+with test_tabs
+
+// `calls` changes only when the editor presses a button that says it calls or retracts.
+data Audit { tab: BrowserTab, script: Script, ledger: Ledger, calls: List<Party?> }
+
+fn Audit.new(night: Int) -> Audit {
+  (tab, script) = (sit_down(), script_for(night))
+  start_night(tab, night)
+  var audit = Audit { tab, script, ledger: Ledger(script), calls: List.filled(15, none) }
+  audit.check()
+  audit
+}
+
+fn Audit.name(self, race: Size) -> Text { @script.races[race].seat.name }
+
+fn Audit.open_race(self) -> Size {
+  name = shown(@tab, ".race h2")[0]
+  @script.races.find_where(race => race.seat.name == name) else panic("no race is called {name}")
+}
+
+fn Audit.is_over(self) -> Bool { shown(@tab, ".lamp") == ["Final"] }
+
+fn Audit.has_certain_call(self, race: Size) -> Bool {
+  @calls[race] is not none and @calls[race] == @ledger.certain_winner(race)
+}
+
+// Presses one of the open race's buttons, and takes its label's word for what that does.
+fn Audit.answer(edit self, label: Str) {
+  race = @open_race()
+  for party in Party.all {
+    if label == "Call it for {@script.races[race].candidate(party)}" { @calls[race] = party }
+  }
+
+  if label == "Retract the call" { @calls[race] = none }
+  if label is "Set it aside" | "Keep it in" and @ledger.batch_to_rule_on(race) is some(batch) {
+    @ledger.rule(race, batch, label == "Set it aside")
+  }
+
+  choose(@tab, label)
+}
+
+fn Audit.set_aside_or_restore(edit self, batch: Size) {
+  race = @open_race()
+  name = batch_name(@script.races[race].count.batches[batch])
+  verb = if @tab.is_visible("Restore {name}") { "Restore" } else { "Set aside" }
+  if not @tab.is_visible("{verb} {name}") { return }
+  @ledger.rule(race, batch, verb == "Set aside")
+  choose(@tab, "{verb} {name}")
+}
+
+// Keeps the race's suspicious reports, and then calls it for whoever leads.
+fn Audit.call_rashly(edit self, race: Size) {
+  choose(@tab, "Open {@name(race)}")
+  while @tab.is_visible("Keep it in") {
+    @answer("Keep it in")
+    choose(@tab, "Open {@name(race)}")
+  }
+
+  if shown(@tab, ".choices .call").first() is some(label) {
+    @answer(label)
+    choose(@tab, "Open {@name(race)}")
+  }
+}
+
+fn Audit.follow_clock(edit self) {
+  time = shown(@tab, ".clock time")[0]
+  for minute in 0..600 {
+    if clock_time(minute) == time { @ledger.run_until(minute) }
+  }
+}
+
+fn Audit.check(edit self) {
+  @follow_clock()
+  @check_tally()
+  @check_map_and_queue()
+  @check_open_race()
+}
+
+fn Audit.check_tally(self) {
+  races: List<Size> = List.filled_by(15, race => race)
+  called = Party.all.map(party => races.filter(race => @calls[race] == party))
+  expect shown(@tab, ".total strong") == called.map(seats => "{seats.size}")
+  expect shown(@tab, ".total small")
+    == called.map(seats => "{seats.count(race => @has_certain_call(race))} certain")
+  for race, call in @calls {
+    party = call else continue
+    seat = ".seat[aria-label='{@name(race)}, called for {party.label}']"
+    classes = (@tab.attribute(css(seat), "class") else "").words().list()
+    expect classes.has("certain") == @has_certain_call(race)
+    padlocks = @tab.count(css("{seat} svg")) - classes.count(name => name == "weakened")
+    expect padlocks == if @has_certain_call(race) { 1 } else { 0 }
+  }
+}
+
+fn Audit.check_map_and_queue(self) {
+  statuses = shown(@tab, ".hexagon small")
+  (queued, reasons) = (shown(@tab, ".entry strong"), shown(@tab, ".entry .reason"))
+  for race, call in @calls {
+    is_certain = call is none and @ledger.certain_winner(race) is not none
+    expect (statuses[race] == "Certain") == is_certain
+    expect (statuses[race] is "Called" | "Weakened") == (call is not none)
+    if queued.find(@name(race)) is some(place) and reasons[place] == "Certain" { expect is_certain }
+  }
+}
+
+fn Audit.check_open_race(self) {
+  race = @open_race()
+  expect shown(@tab, ".candidate .votes")
+    == Party.all.map(party => @ledger.votes(race, party).with_commas())
+
+  is_certain = @ledger.certain_winner(race) is not none
+  expect (shown(@tab, ".outlook") == ["Certain"]) == is_certain
+  expect (@tab.count(css(".outlook svg")) == 1) == is_certain
+  if @tab.has_text(css(".prompt"), "can't be caught") {
+    expect is_certain and not @has_certain_call(race)
+  }
+
+  expect @tab.has_text(css(".prompt"), "The count has made it certain.")
+    == (@has_certain_call(race) and @ledger.batch_to_rule_on(race) is none)
+}
+
+// How a race stands against its call. The last two are where "certain" is easily said wrongly.
+type Standing = uncalled | unsure | certain | certain_for_rival | certain_but_for_doubt
+
+fn Audit.standing(self, race: Size) -> Standing {
+  party = @calls[race] else return :uncalled
+  if @ledger.certain_winner(race) is some(winner) {
+    return if winner == party { :certain } else { :certain_for_rival }
+  }
+
+  lead = @ledger.votes(race, party) - @ledger.votes(race, party.rival())
+  if lead > @ledger.out(race) { :certain_but_for_doubt } else { :unsure }
+}
+
+test "an editor who calls everything at once keeps every call, and is never misled" {
+  set_time_limit(4m)
+  var audit = Audit(22), seen = Set<(Size, Standing)>()
+  for race in 0..15 { audit.call_rashly(race) }
+  while not audit.is_over() {
+    choose(audit.tab, "Skip ahead")
+    audit.follow_clock()
+    for race in 0..15 {
+      if seen.add((race, audit.standing(race))) {
+        audit.call_rashly(race)
+        audit.check()
+      }
+    }
+  }
+
+  audit.tab.reload()
+  audit.check()
+  for standing in [Standing.unsure, :certain, :certain_for_rival, :certain_but_for_doubt] {
+    expect seen.any(((_, met)) => met == standing)
+  }
+}
+
+type Step =
+  | skip_ahead
+  | go_live
+  | open
+  | call_rashly
+  | answer
+  | set_aside_or_restore
+  | step_down_queue
+  | cancel_new_night
+  | reload
+
+fn Audit.take(edit self, step: Step, edit rng: Rng) {
+  match step {
+    :skip_ahead => @tab.press("n")
+    :go_live => if not @is_over() { run_for(@tab, rng.between(1, 60)) }
+    :open => @tab.click("Open {@name(rng.below(15))}")
+    :call_rashly => @call_rashly(rng.below(15))
+    :answer => if rng.choice(shown(@tab, ".choices button")) is some(label) { @answer(label) }
+    :set_aside_or_restore => @set_aside_or_restore(rng.below(12))
+    :step_down_queue => @tab.press("j")
+    :cancel_new_night => for label in ["New night", "Cancel"] { @tab.click(label) }
+    :reload => @tab.reload()
+  }
+
+  wait(1s)
+}
+
+// A session takes seconds, so there are a few long ones in place of hundreds that are generated.
+test "whatever the editor does, the page agrees with a plain model" {
+  set_time_limit(4m)
+  night = each(4, 11, 31, 37_491)
+  var audit = Audit(night), rng = random.new(night)
+  for _ in 0..6 {
+    for step in rng.sample(Step.all, Step.all.size) {
+      audit.take(step, edit rng)
+      audit.check()
+    }
+  }
+}
