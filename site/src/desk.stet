@@ -160,7 +160,8 @@ task settle {
   @is_settling = false
 }
 
-// Returns false if the decision was refused, or came too soon to have been meant.
+// Returns false if the decision was refused, came too soon to have been meant, or was about a night
+// that another tab has since changed.
 fn record(decision: Decision) -> Bool {
   claim Evening.decide.calls.size <= 1
   claim before Evening.decide(_, race, made) { race == old @open_race and made == decision }

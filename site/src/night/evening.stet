@@ -22,8 +22,7 @@ pub type Evening {
   dispatches: List<Dispatch>,
   delivered: Size = 0,
 }
-  // A race's call is just what the editor last said of it, and only `decide` adds to what they
-  // said.
+  // A race's call is just the editor's last word on it, and only `decide` adds to their moves.
   claim every id, race in @races { is_as_decided(race, last_word(@moves, id)) }
   claim every method except [decide] { @moves == old @moves }
   // The chart and the review read the trails, so each has to end with how its race stands now.

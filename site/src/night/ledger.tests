@@ -5,7 +5,13 @@ import ../rules/call { Minute }
 import ../rules/votes { Party }
 import ./script { Dispatch, Script }
 
-data Sheet { issued: Int, usual: Int, reports: List<Report> = [], is_set_aside: Bool = false, is_ruled: Bool = false }
+data Sheet {
+  issued: Int,
+  usual: Int,
+  reports: List<Report> = [],
+  is_set_aside: Bool = false,
+  is_ruled: Bool = false,
+}
 
 fn Sheet.newest(self) -> Report? { @reports.max_by(report => report.revision) }
 

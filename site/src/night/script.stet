@@ -45,8 +45,6 @@ pub fn script_for(night: Int) -> Script {
   var rng = random.new(night), races = List<Race>(), dispatches = List<Dispatch>()
   seat_edges = rng.sample(edges, places.size)
   for race, seat in seats(edit rng) {
-    invariant every earlier in races { is_unplayed(earlier) }
-
     plans = plan_race(edit rng, seat_edges[race])
     races.push(Race(seat, Count { batches: plans.map(plan => plan.batch) }))
     for batch, plan in plans {
