@@ -42,40 +42,84 @@ The brief leaves these open, so they're this page's choices.
 | A large lead | The trailing candidate needs 58% or more of what could remain, to draw level. |
 | Likely | The lead is large, that need is 6 points or more above their expected share, and no report is suspicious. Any other large lead that isn't certain is shaky. |
 | Suspicious | A report has more votes than ballots, or is 18 points or more from usual and its clerk hasn't checked it. |
-| Weakened | Since its best, the other side needs 3 points less, or the call has slipped from certain, likely or ahead. What a call gains from a suspicious report joins its best once you keep that report, and the race is in the queue until you rule on it. Standing by a call resets its best, but you can't stand by a beaten one. |
+| Weakened | Since its best, the other side needs 3 points less, or the call has slipped from certain, likely or ahead. Here likely goes by the figures alone, whether or not a report is suspicious. A beaten call is always weakened. |
+| A call's best | It starts from the figures that you called on, and rises with every report and ruling. The one exception is what the call gains from a suspicious report, which counts only once you keep that report. The race is in the queue while it awaits your ruling. Standing by a call resets its best, but you can't stand by a beaten one. |
 | A hasty press | For half a second after the open race or its choices change, decisions are ignored. |
+| Two tabs | They share a night. A tab that finds a newer save stops its clock and follows it, and drops the press or the minute that found it. |
 
 ## What's proved
 
-These hold for every call of the functions in site/src/rules and site/src/night/evening.stet that
-returns. They aren't proved never to panic.
+These hold for every call that returns. Nothing is proved never to panic, and no proof says what a view
+draws.
 
-- A count is rated certain only when the lead exceeds the most ballots that could remain.
+**Certainty.** site/src/rules/certainty.stet states rule 1 from the reports alone, apart from the code.
+
+- The votes, the ballots that could remain and which reports are suspicious are as described above. A
+  report that's set aside counts for nothing, and all of its batch's ballots could remain.
+- A count is rated certain exactly when rule 1 holds. The queue gives Certain as a reason, and the
+  advice says that a lead or a call is certain, only then.
+- The tally counts a seat as certain exactly when rule 1 holds for the party that it's called for. A
+  call is beaten exactly when it holds for the rival, or the count has ended in a tie.
 - A certain candidate wins however the count ends, provided that no batch ends with more votes than
   ballots, and that reports which aren't suspicious are right as far as they go.
-- A batch takes a report exactly when it's the first or a newer one. The earlier report's votes then
-  leave the race's totals as the new ones go in. Any other report changes nothing.
-- A report that's set aside counts for nothing, and all of its batch's ballots could remain.
-- No report, tick of the clock or skip ahead makes, changes or retracts a call. Of the editor's
-  decisions, only calling and retracting do, and only in that race.
+- Each race's history ends with its present lead, what's out, and whether rule 1 holds. "Certain at" is
+  the first certain point of a history, and only a right call before it earns minutes. That a history
+  keeps its earlier points, and that the review reads the right one, are only tested.
+
+**Corrections.**
+
+- A batch, a count and a race each take a report exactly when it's the first or a newer one. The earlier
+  report's votes then leave the totals as the new ones go in, and no other batch changes.
+- All night, each batch holds one of the reports that have arrived for it, and none that has arrived is
+  newer. A tick delivers reports in order until one isn't due, and a newer one is counted whatever you
+  ruled before. No decision changes a report. That a clerk numbers a correction as newer is only tested.
+
+**Only the editor.**
+
+- Each race's call is just what your last call or retraction there says. No report, tick or skip ahead
+  adds to your moves, and a decision changes only its own race.
+- In the whole page, a new call or retraction can only come from two small views, the decision button
+  and the keyboard. A press makes at most the one decision that it sends, in the open race.
+- The page builds the night that it shows only from the save or by New night. One function writes the
+  save, and only when starting a night or after the check for another tab's.
+- A reload tries every saved move, and makes none of its own. That each is accepted again is only tested.
+
+These stop short of the code inside those two views and New night, and don't prevent desk.stet from
+putting back a copy of an earlier night. Those are left to the page tests. The claims about the page also
+rest on Stet's experimental model of one.
+
+**The queue and the tally.**
+
 - The ballots that a trailing candidate needs are the fewest that draw level, and the share is that
   number rounded up to a tenth of a percent.
 - An uncalled race whose lead is over a sixth of what could remain is in the queue, unless you're
-  waiting on it.
-- Weakened calls are in the queue, ahead of everything else. A call counts as weakened if its rival is
-  certain, or if it has lost the lead that it had at its recorded best.
+  waiting on it. So is any race with a suspicious report that awaits your ruling.
+- Weakened calls are in the queue, ahead of everything else. A call is weakened exactly when it's beaten,
+  or has slipped or lost 3 points since its recorded best.
+- That best is at least as good as every moment at which no report awaited a ruling, back to when you
+  made the call or stood by it. No report or ruling raises it above the count's own figures.
 - The called and uncalled seats add up to all the seats, and the Assembly is called exactly when one
   party has been called in more than half.
 
 ## What's only tested
 
-- All that the page shows, and that each button and key sends the right decision. The page tests read
-  back one night's figures, and compare them with answers worked out by hand.
-- Which reports are suspicious, the expected share, where likely ends and shaky begins, recording a
-  call's best, the other ways that it weakens, and the rest of the queue's order.
+- All that the page shows, and that each button and key sends the right decision. Most page tests compare
+  night 4's figures with answers worked out by hand. site/src/audit.tests works five nights against a
+  plain model, and reads back the calls, the open race's votes and each place on the desk that says certain.
+- That a reload brings back the same night. After every event in a page test, the save is played again
+  and compared with the night on the screen.
+- The expected share, where likely ends and shaky begins, how a call's best rises while a report awaits a
+  ruling, that standing by resets it, and the rest of the queue's order.
 - That the made-up nights end with every count final, and never overturn a certain race. Their clerks
   only make slips that get flagged. In a real count, an error that looked ordinary could overturn one.
-- The score, saving and replaying a night, and two tabs sharing one.
+- The score's total, and two tabs sharing a night.
+
+Two things are neither. A browser has no lock on its storage, so if two tabs save within a few
+milliseconds, one's move can be lost. And while storage is full, calls stay on the page but a reload
+loses them.
+
+The gauge and the chart take every counted report at face value. So a trailing candidate can need "More
+than remain" in a race that a suspicious report keeps from being certain.
 
 ## The code
 
