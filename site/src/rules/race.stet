@@ -40,6 +40,16 @@ spec fn keeps_best(earlier: Call?, later: Call?) -> Bool {
   later is some(now) and now.best.is_at_least(was.best)
 }
 
+// The race's call has no better a best than it had `earlier`, or than its count now shows.
+spec fn has_earned_best(race: Race, earlier: Call?) -> Bool {
+  was = earlier else return true
+  made = race.call else return true
+  if strength_of(made.party, race.count) returns now {
+    made.best.rival_needs <= max(was.best.rival_needs, now.rival_needs)
+      and Int(made.best.footing) <= max(Int(was.best.footing), Int(now.footing))
+  }
+}
+
 pub fn Race.new(seat: Seat, count: Count) -> Race {
   claim result.call is none
 
@@ -57,7 +67,7 @@ pub fn Race.receive(edit self, batch: Size, report: Report) -> Bool {
   require batch < @count.batches.size
   claim @called_for() == old @called_for() and @call?.minute == old @call?.minute
   claim @count.has_taken(old @count, batch, report)
-  claim keeps_best(old @call, @call)
+  claim keeps_best(old @call, @call) and has_earned_best(self, old @call)
   claim result == (@count != old @count)
   claim if not result { self == old self }
 
@@ -88,6 +98,7 @@ pub fn Race.decide(edit self, decision: Decision, minute: Minute) -> Bool {
   claim if result and decision is :retract { @call is none }
   claim if decision is not :call(_) | :retract { @called_for() == old @called_for() }
   claim if decision is not :retract | :stand_by { keeps_best(old @call, @call) }
+  claim has_earned_best(self, old @call)
 
   // No decision touches a report, and only a ruling says whether one is counted.
   claim @count.batches.size == old @count.batches.size

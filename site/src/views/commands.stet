@@ -30,6 +30,7 @@ pub table key_for(decision: Decision) -> Keys {
 }
 
 fn run(order: Order) {
+  claim desk.decide.calls.size <= 1
   claim before desk.decide(decision) { order == :decide(decision) }
 
   match order {
