@@ -59,6 +59,25 @@ test "a race shows its votes, and what the trailing candidate needs" {
   expect tab.attribute(css(".gauge .expected"), "style") == "width: 45%;"
 }
 
+// Foundry Row's clerk has swapped the columns of its mail, so its lead of 907 is really Marlowe's.
+test "a candidate isn't written off on the strength of a suspicious report" {
+  tab = sit_down()
+  run_for(tab, 146)
+  choose(tab, "Open Larkfield")
+  expect shown(tab, ".need h3, .need p") == [
+    "Yusuf Marlowe needs",
+    "A correction",
+    "The gap is 1,057, and 0 ballots could remain.",
+    "But the gap rests on a suspicious report, which a clerk is still checking.",
+  ]
+  expect tab.has_text(css(".chart"), "So can this one, which rests on a suspicious report.")
+
+  run_for(tab, 50)
+  expect shown(tab, ".need h3, .need p")
+    == ["Rosa Sato needs", "More than remain", "The gap is 757, and 0 ballots could remain."]
+  expect not tab.has_text(css(".chart"), "suspicious")
+}
+
 test "a race that the editor picked stays open while others join the queue" {
   tab = sit_down()
   choose(tab, "Open Skarrow")
