@@ -121,6 +121,13 @@ fn Audit.check_open_race(self) {
   is_certain = @ledger.certain_winner(race) is not none
   expect (shown(@tab, ".outlook") == ["Certain"]) == is_certain
   expect (@tab.count(css(".outlook svg")) == 1) == is_certain
+
+  // The gauge and the chart say that a lead is safe in their own ways, so they're held to it too.
+  expect (shown(@tab, ".need .figure") == ["More than remain"]) == is_certain
+  is_outside_band =
+    (@ledger.votes(race, :harbor) - @ledger.votes(race, :upland)).abs() > @ledger.out(race)
+  expect @tab.has_text(css(".chart"), "suspicious") == (is_outside_band and not is_certain)
+
   if @tab.has_text(css(".prompt"), "can't be caught") {
     expect is_certain and not @has_certain_call(race)
   }
