@@ -42,6 +42,7 @@ The brief leaves these open, so they're this page's choices.
 | A large lead | The trailing candidate needs 58% or more of what could remain, to draw level. |
 | Likely | The lead is large, that need is 6 points or more above their expected share, and no report is suspicious. Any other large lead that isn't certain is shaky. |
 | Suspicious | A report has more votes than ballots, or is 18 points or more from usual and its clerk hasn't checked it. |
+| The gauge | It takes every counted report at face value, but says "More than remain" only of a certain race. If just a suspicious report keeps the race from being certain, the trailing candidate needs "A correction", and the chart warns of it too. |
 | Weakened | Since its best, the other side needs 3 points less, or the call has slipped from certain, likely or ahead. Here likely goes by the figures alone, whether or not a report is suspicious. A beaten call is always weakened. |
 | A call's best | It starts from the figures that you called on, and rises with every report and ruling. The one exception is what the call gains from a suspicious report, which counts only once you keep that report. The race is in the queue while it awaits your ruling. Standing by a call resets its best, but you can't stand by a beaten one. |
 | A hasty press | For half a second after the open race or its choices change, decisions are ignored. |
@@ -117,9 +118,6 @@ rest on Stet's experimental model of one.
 Two things are neither. A browser has no lock on its storage, so if two tabs save within a few
 milliseconds, one's move can be lost. And while storage is full, calls stay on the page but a reload
 loses them.
-
-The gauge and the chart take every counted report at face value. So a trailing candidate can need "More
-than remain" in a race that a suspicious report keeps from being certain.
 
 ## The code
 

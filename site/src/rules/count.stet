@@ -1,6 +1,6 @@
 // One race's count, and how decisive it is.
 import ./batch { Batch, Report, Ruling }
-import ./certainty { could_remain, is_beyond_reach, is_in_doubt, votes_in }
+import ./certainty { could_remain, is_beyond_reach, is_in_doubt, undoubted_lead_is_safe, votes_in }
 import ./votes { Ballots, Party, Share, Votes, share_to_catch_up, whole }
 
 // A lead is large once the trailing candidate needs 58% of what could remain.
@@ -91,6 +91,8 @@ pub fn Count.without_unruled(self) -> Count {
 
 // Returns the share of what could remain that the party needs to draw level, if any would do.
 pub fn Count.needed_share(self, party: Party) -> Share? {
+  claim (result is none) == (@lead(party.rival()) > @most_out())
+
   share_to_catch_up(-@lead(party), @most_out())
 }
 
@@ -117,6 +119,21 @@ pub fn Count.is_certain_for(self, party: Party) -> Bool {
   claim result == is_beyond_reach(@batches, party)
 
   @lead(party) > @most_out() and @batches.sum(batch => batch.worst_lead(party)) > 0
+}
+
+// The lead exceeds what could remain, but a suspicious report could still undo it.
+pub fn Count.rests_on_doubt(self) -> Bool {
+  spec is_certain = any party: Party { is_beyond_reach(@batches, party) }
+  claim result == (@lead(:harbor).abs() > @most_out() and not is_certain)
+  claim if result { @has_suspicious() }
+
+  proof if every batch in @batches { not is_in_doubt(batch) } {
+    undoubted_lead_is_safe(@batches, :harbor)
+    undoubted_lead_is_safe(@batches, :upland)
+  }
+
+  leader = @leader() else return false
+  @lead(leader) > @most_out() and not @is_certain_for(leader)
 }
 
 // Taken at face value, the party has a large lead that what's out isn't expected to threaten.

@@ -29,7 +29,10 @@ pub view LeadChart(race: Race, trail: [Point], now: Minute) {
       <polyline class="lead" points={@scale.lead_line(trail, now)}/>
       <circle cx={@scale.x(now)} cy={@scale.y(race.count.lead(:harbor))} r="4.5"/>
     </svg>
-    <p>"The gray is the ballots that could remain. A lead inside it can still be overturned."</p>
+    <p>
+      "The gray is the ballots that could remain. A lead inside it can still be overturned."
+      if race.count.rests_on_doubt() { " So can this one, which rests on a suspicious report." }
+    </p>
   </section>
 }
 

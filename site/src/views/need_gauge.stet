@@ -30,10 +30,18 @@ view Need(race: Race, trailer: Party) {
       <Gauge needed={needed} expected={expected}/>
     }
   } else {
-    <p class="figure">"More than remain"</p>
+    rests_on_doubt = race.count.rests_on_doubt()
+    <p class="figure">
+      if rests_on_doubt { "A correction" } else { "More than remain" }
+    </p>
     <p class="working">
       "The gap is {@deficit.with_commas()}, and {@out.with_commas()} ballots could remain."
     </p>
+    if rests_on_doubt {
+      <p class="working">
+        "But the gap rests on a suspicious report, which a clerk is still checking."
+      </p>
+    }
   }
 }
 
