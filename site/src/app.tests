@@ -396,6 +396,23 @@ test "a tab that hasn't heard of another's call doesn't write over it" {
   expect shown(tab, ".hexagon.called.upland strong") == ["The Ness"]
 }
 
+// A browser has no lock on its storage, so a tab's tick can land just after a call that it missed.
+test "a call outlasts another tab's tick in the same instant" {
+  tab = sit_down()
+  run_for(tab, 1)
+  before_tick = tab.stored(:local, "night")
+  run_for(tab, 1)
+  after_tick = tab.stored(:local, "night")
+  tab.store(:local, "night", before_tick, is_heard: false)
+  tab.reload()
+
+  for label in ["Open The Ness", "Call it for Dara Moreau"] { choose(tab, label) }
+  tab.store(:local, "night", after_tick)
+  expect shown(tab, ".clock time, .hexagon.called strong") == ["10:02 PM", "The Ness"]
+  tab.reload()
+  expect shown(tab, ".clock time, .hexagon.called strong") == ["10:02 PM", "The Ness"]
+}
+
 test "calls stay on the page when they can't be saved" {
   tab = sit_down()
   run_for(tab, 1)
