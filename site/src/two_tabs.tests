@@ -1,0 +1,67 @@
+// Two tabs share a night, and neither may undo what the editor did in the other.
+import test_tabs { BrowserTab, css, wait }
+import ./editor { choose, run_for, shown, sit_down, start_night }
+
+with test_tabs
+
+// All that the desk shows of the night, with The Ness open.
+fn desk_of(tab: BrowserTab) -> List<Text> {
+  choose(tab, "Open The Ness")
+  shown(tab, ".clock time, .hexagon, .entry, .prompt, .candidate")
+}
+
+fn decide_in_the_ness(tab: BrowserTab, labels: [Str]) {
+  for label in labels {
+    choose(tab, "Open The Ness")
+    choose(tab, label)
+  }
+}
+
+fn move_clock(tab: BrowserTab, is_skip: Bool) {
+  if is_skip { choose(tab, "Skip ahead") } else { run_for(tab, 1) }
+}
+
+const call = "Call it for Dara Moreau"
+
+test "no decision is undone by another tab's clock that missed it" {
+  set_time_limit(2m)
+  is_skip = each(false, true)
+  (earlier, racing): (List<Str>, List<Str>) = each(
+    ([], [call]),
+    ([], ["Wait"]),
+    ([], ["Set aside Three Wells, polling day", call]),
+    ([call], ["Retract the call"]),
+  )
+
+  tab = sit_down()
+  run_for(tab, 1)
+  decide_in_the_ness(tab, earlier)
+  start = tab.stored(:local, "night")
+  move_clock(tab, is_skip)
+  (others_save, others_time) = (tab.stored(:local, "night"), shown(tab, ".clock time"))
+
+  // What's right is what one tab shows if it decides, and then runs its own clock as far.
+  var desks = List<List<Text>>()
+  for is_raced in [false, true] {
+    tab.store(:local, "night", start, is_heard: false)
+    tab.reload()
+    decide_in_the_ness(tab, racing)
+    if is_raced { tab.store(:local, "night", others_save) }
+    while not is_raced and shown(tab, ".clock time") != others_time { run_for(tab, 1) }
+    desks.push(desk_of(tab))
+  }
+
+  expect desks[1] == desks[0]
+  tab.reload()
+  expect desk_of(tab) == desks[0]
+}
+
+test "a night that's started in one tab clears the calls in both, even if it's the same night" {
+  (first, second) = (sit_down(), sit_down())
+  decide_in_the_ness(first, [call])
+  start_night(second, each(4, 11))
+  run_for(second, 2)
+  for tab in [first, second] {
+    expect shown(tab, ".clock time, .hexagon.called") == ["10:02 PM"]
+  }
+}
