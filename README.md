@@ -46,7 +46,7 @@ The brief leaves these open, so they're this page's choices.
 | Weakened | Since its best, the other side needs 3 points less, or the call has slipped from certain, likely or ahead. Here likely goes by the figures alone, whether or not a report is suspicious. A beaten call is always weakened. |
 | A call's best | It starts from the figures that you called on, and rises with every report and ruling. The one exception is what the call gains from a suspicious report, which counts only once you keep that report. The race is in the queue while it awaits your ruling. Standing by a call resets its best, but you can't stand by a beaten one. |
 | A hasty press | For half a second after the open race or its choices change, decisions are ignored. |
-| Two tabs | They share a night. A tab that finds a newer save stops its clock and follows it, and drops the press or the minute that found it. |
+| Two tabs | They share a night. A tab that finds a newer save stops its clock and follows it, and drops the press or the minute that found it. If that save has only missed this tab's latest moves, they're put back. |
 
 ## What's proved
 
@@ -82,7 +82,9 @@ draws.
 - In the whole page, a new call or retraction can only come from two small views, the decision button
   and the keyboard. A press makes at most the one decision that it sends, in the open race.
 - The page builds the night that it shows only from the save or by New night. One function writes the
-  save, and only when starting a night or after the check for another tab's.
+  save, and only after taking up a night or checking for another tab's save.
+- Joining another tab's save to this tab's night loses none of that tab's moves, and none of this one's
+  unless that tab has moves of its own or has started a night. That a tab does join them is only tested.
 - A reload tries every saved move, and makes none of its own. That each is accepted again is only tested.
 
 These stop short of the code inside those two views and New night, and don't prevent desk.stet from
@@ -115,8 +117,8 @@ rest on Stet's experimental model of one.
   only make slips that get flagged. In a real count, an error that looked ordinary could overturn one.
 - The score's total, and two tabs sharing a night.
 
-Two things are neither. A browser has no lock on its storage, so if two tabs save within a few
-milliseconds, one's move can be lost. And while storage is full, calls stay on the page but a reload
+Two things are neither. A browser has no lock on its storage, so if two tabs each make a decision within
+a few milliseconds, one can be lost. And while storage is full, calls stay on the page but a reload
 loses them.
 
 ## The code

@@ -27,8 +27,7 @@ claim never uses Evening.new except [desk.saved_evening, desk.load, desk.start_n
 claim never uses desk.start_night except [new_night.NewNight]
 claim never uses Storage.set except [desk.save]
 
-// Unless it's starting a night, a tab first makes sure that it has heard of every other tab's
-// calls.
+// Unless it has just taken up a night, a tab first checks for another tab's calls.
 claim before desk.save() { desk.is_up_to_date returned true or desk.take_up returned _ }
 
 view Page() {

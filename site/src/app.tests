@@ -384,7 +384,8 @@ test "a tab that hasn't heard of another's call doesn't write over it" {
   before_call = tab.stored(:local, "night")
   for label in ["Open The Ness", "Call it for Dara Moreau"] { choose(tab, label) }
   after_call = tab.stored(:local, "night")
-  tab.store(:local, "night", before_call)
+  tab.store(:local, "night", before_call, is_heard: false)
+  tab.reload()
   choose(tab, "Open Ashcombe")
   expect shown(tab, ".hexagon.called").is_empty()
 

@@ -21,8 +21,27 @@ pub table Pace | label: Str | minute: Duration {
 }
 
 // A night is saved as its number and the editor's moves, from which the rest can be played again.
-data Saved { night: Int = first_night, minute: Int = shift_start, moves: List<Move> = [] }
+// `started` is when it was begun, in milliseconds, which tells two runs of one number apart.
+data Saved { night: Int = first_night, minute: Int = shift_start, moves: List<Move> = [], started: Int = 0 }
 Saved is Json
+
+// Returns what a tab with this progress should carry on from, once it has `found` another's save.
+// A browser has no lock on its storage, so that may have been written without the latest moves.
+fn Saved.joined(self, found: Saved) -> Saved {
+  spec is_same_run = found.night == @night and found.started == @started
+
+  // The other tab's night is followed, and none of its moves or minutes is lost.
+  claim result.night == found.night and result.started == found.started
+  claim result.moves.starts_with(found.moves) and result.minute >= found.minute
+
+  // Its clock can't take a move back, and no move carries over to a night that it has started.
+  claim if is_same_run and @moves.starts_with(found.moves) { result.moves == @moves }
+  claim if not is_same_run { result == found }
+
+  if found.night != @night or found.started != @started { return found }
+  if not @moves.starts_with(found.moves) { return found }
+  Saved { ..self, minute: max(@minute, found.minute) }
+}
 
 fn Saved.evening(self) -> Evening {
   claim before replay(_, moves, minute) { moves == @moves and minute == @minute }
@@ -33,6 +52,7 @@ fn Saved.evening(self) -> Evening {
 live saved = storage.slot(save_key, Saved {}, on.outside_change: load())
 
 pub var night = @saved.value.night
+var started = @saved.value.started
 pub var tonight = saved_evening()
 pub var pace = Pace.steady
 pub var is_running = false
@@ -58,12 +78,18 @@ tested claim @saved.value.night == @night and saved_evening() == @tonight
 
 fn saved_evening() -> Evening { @saved.value.evening() }
 
-fn save() {
-  @saved.set(Saved { night: @night, minute: @tonight.minute, moves: @tonight.moves })
+fn progress() -> Saved {
+  Saved { night: @night, minute: @tonight.minute, moves: @tonight.moves, started: @started }
 }
 
-// Another tab has moved on, so this one stops its clock and follows.
-fn load() { take_up(@saved.value) }
+fn save() { @saved.set(progress()) }
+
+// Another tab has moved on, so this one stops its clock and follows, and saves what that one missed.
+fn load() {
+  latest = @saved.found.map(found => progress().joined(found)) else Saved {}
+  take_up(latest)
+  if latest != @saved.value { save() }
+}
 
 // Returns false if another tab has saved something that this one hasn't heard of. That may be a
 // call, which saving would erase, so this tab then catches up in place of what it was about to do.
@@ -81,15 +107,16 @@ task catch_up {
   @is_behind = false
 }
 
-fn take_up(progress: Saved) {
-  @night = progress.night
-  @tonight = progress.evening()
+fn take_up(latest: Saved) {
+  @night = latest.night
+  @started = latest.started
+  @tonight = latest.evening()
   @is_running = false
   @is_reviewing = @is_reviewing and @tonight.is_over()
 }
 
 pub fn start_night(number: Int) {
-  take_up(Saved { night: number })
+  take_up(Saved { night: number, started: Clock.now().ms() })
   save()
   open_next()
 }
