@@ -435,6 +435,20 @@ test "calls stay on the page when they can't be saved" {
   expect shown(tab, ".clock time, .hexagon.called strong") == ["10:07 PM", "Ashcombe", "The Ness"]
 }
 
+test "a tab that once failed to save doesn't erase a call that another tab has saved" {
+  (first, second) = (sit_down(), sit_down())
+  first.set_storage_full(true)
+  run_for(first, 1)
+  first.set_storage_full(false)
+  for label in ["Open Ashcombe", "Call it for Bea Varga"] { choose(second, label) }
+  second.close()
+
+  choose(first, "Skip ahead")
+  expect shown(first, ".hexagon.called strong") == ["Ashcombe"]
+  first.reload()
+  expect shown(first, ".hexagon.called strong") == ["Ashcombe"]
+}
+
 test "a save that can't be read starts the first night" {
   tab = sit_down()
   choose(tab, "Skip ahead")
