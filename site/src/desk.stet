@@ -94,6 +94,8 @@ fn load() {
 // Returns false if another tab has saved something that this one hasn't heard of. That may be a
 // call, which saving would erase, so this tab then catches up in place of what it was about to do.
 fn is_up_to_date() -> Bool {
+  claim Storage.get(:local, save_key) called
+
   if @saved.has_failed { return true }
   stored = Storage.get(:local, save_key) else return true
   @is_behind = json.try_decode<Saved>(stored) is some(latest) and latest != @saved.value

@@ -1,6 +1,10 @@
 // Two tabs share a night, and neither may undo what the editor did in the other.
+import json { Json }
+import random
 import test_tabs { BrowserTab, css, wait }
 import ./editor { choose, run_for, shown, sit_down, start_night }
+import ./night/evening { Move }
+import ./night/names { places }
 
 with test_tabs
 
@@ -64,4 +68,54 @@ test "a night that's started in one tab clears the calls in both, even if it's t
   for tab in [first, second] {
     expect shown(tab, ".clock time, .hexagon.called") == ["10:02 PM"]
   }
+}
+
+data Stored { moves: List<Move> }
+Stored is Json
+
+fn stored_moves(tab: BrowserTab) -> List<Move> {
+  json.decode<Stored>(tab.stored(:local, "night") else return []).moves
+}
+
+type Step = decide | tick | skip_ahead | reload
+
+test "whichever tab acts, and whichever saves fail, a move that was saved stays saved" {
+  set_time_limit(4m)
+  var rng = random.new(each(1, 2, 3)), kept = List<Move>()
+  tabs = [sit_down(), sit_down()]
+  for _ in 0..24 {
+    tab = tabs[rng.below(2)]
+    tab.set_storage_full(rng.chance(0.3))
+    match rng.choice([Step.decide, :decide, :tick, :skip_ahead, :reload]) else :decide {
+      :decide => {
+        choose(tab, "Open {places[rng.below(places.size)].name}")
+        if rng.choice(shown(tab, ".choices button")) is some(label) { choose(tab, label) }
+      }
+      :tick => run_for(tab, 1)
+      :skip_ahead => choose(tab, "Skip ahead")
+      :reload => tab.reload()
+    }
+
+    tab.set_storage_full(false)
+    expect stored_moves(tab).starts_with(kept)
+    kept = stored_moves(tab)
+  }
+
+  // Once there's room again, both tabs can save, and they end on the same night.
+  for tab in [tabs[0], tabs[0], tabs[1], tabs[1]] { choose(tab, "Skip ahead") }
+  expect not kept.is_empty() and stored_moves(tabs[0]).starts_with(kept)
+  expect desk_of(tabs[0]) == desk_of(tabs[1])
+}
+
+test "what a tab couldn't save is kept, if another tab has only run its clock" {
+  (first, second) = (sit_down(), sit_down())
+  run_for(first, 1)
+  first.set_storage_full(true)
+  if each(false, true) { start_night(first, 4) }
+  decide_in_the_ness(first, [call])
+  first.set_storage_full(false)
+  run_for(second, 1)
+
+  for _ in 0..2 { choose(first, "Skip ahead") }
+  for tab in [first, second] { expect shown(tab, ".hexagon.called strong") == ["The Ness"] }
 }
