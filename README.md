@@ -115,11 +115,11 @@ rest on Stet's experimental model of one.
   ruling, that standing by resets it, and the rest of the queue's order.
 - That the made-up nights end with every count final, and never overturn a certain race. Their clerks
   only make slips that get flagged. In a real count, an error that looked ordinary could overturn one.
-- The score's total, and two tabs sharing a night.
+- The score's total, and two tabs sharing a night, even when their saves cross or fail.
 
 Two things are neither. A browser has no lock on its storage, so if two tabs each make a decision within
-a few milliseconds, one can be lost. And while storage is full, calls stay on the page but a reload
-loses them.
+a few milliseconds, one can be lost. And while storage is full, the page says so and keeps your calls,
+but they're lost if you reload, or decide something in another tab, before this one has saved again.
 
 ## The code
 

@@ -22,7 +22,13 @@ pub table Pace | label: Str | minute: Duration {
 
 // A night is saved as its number and the editor's moves, from which the rest can be played again.
 // `started` is when it was begun, in milliseconds, which tells two runs of one number apart.
-data Saved { night: Int = first_night, minute: Int = shift_start, moves: List<Move> = [], started: Int = 0 }
+data Saved {
+  night: Int = first_night,
+  minute: Int = shift_start,
+  moves: List<Move> = [],
+  started: Int = 0,
+}
+
 Saved is Json
 
 // Returns what a tab with this progress should carry on from, once it has `found` another's save.
@@ -78,15 +84,18 @@ tested claim @saved.value.night == @night and saved_evening() == @tonight
 
 fn saved_evening() -> Evening { @saved.value.evening() }
 
+fn stored() -> Saved? { json.try_decode<Saved>(try Storage.get(:local, save_key)) }
+
 fn progress() -> Saved {
   Saved { night: @night, minute: @tonight.minute, moves: @tonight.moves, started: @started }
 }
 
 fn save() { @saved.set(progress()) }
 
-// Another tab has moved on, so this one stops its clock and follows, and saves what that one missed.
+// Another tab has moved on, so this one stops its clock and follows, and saves what that one
+// missed.
 fn load() {
-  latest = @saved.found.map(found => progress().joined(found)) else Saved {}
+  latest = stored().map(found => progress().joined(found)) else Saved {}
   take_up(latest)
   if latest != @saved.value { save() }
 }
@@ -96,16 +105,19 @@ fn load() {
 fn is_up_to_date() -> Bool {
   claim Storage.get(:local, save_key) called
 
-  if @saved.has_failed { return true }
-  stored = Storage.get(:local, save_key) else return true
-  @is_behind = json.try_decode<Saved>(stored) is some(latest) and latest != @saved.value
+  found = stored() else return true
+
+  // A new night that couldn't be saved has yet to replace the one before it.
+  if @saved.has_failed and found.started < @started { return true }
+  @is_behind = @saved.value.joined(found) != @saved.value
   not @is_behind
 }
 
 task catch_up {
   run while @is_behind
 
-  @saved.read_again()
+  // After a failed save, the slot holds on to what it couldn't write, and hears no other tab.
+  if @saved.has_failed { load() } else { @saved.read_again() }
   @is_behind = false
 }
 
