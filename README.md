@@ -80,14 +80,15 @@ draws.
 - Each race's call is just what your last call or retraction there says. No report, tick or skip ahead
   adds to your moves, and a decision changes only its own race.
 - In the whole page, a new call or retraction can only come from two small views, the decision button
-  and the keyboard. A press makes at most the one decision that it sends, in the open race.
+  and the keyboard. A ruling can also come from its button in the returns. A press makes at most the one
+  decision that it sends, in the open race.
 - The page builds the night that it shows only from the save or by New night. One function writes the
   save, and only after taking up a night or checking for another tab's save.
 - Joining another tab's save to this tab's night loses none of that tab's moves, and none of this one's
   unless that tab has moves of its own or has started a night. That a tab does join them is only tested.
 - A reload tries every saved move, and makes none of its own. That each is accepted again is only tested.
 
-These stop short of the code inside those two views and New night, and don't prevent desk.stet from
+These stop short of the code inside those three views and New night, and don't prevent desk.stet from
 putting back a copy of an earlier night. Those are left to the page tests. The claims about the page also
 rest on Stet's experimental model of one.
 
@@ -101,6 +102,11 @@ rest on Stet's experimental model of one.
   or has slipped or lost 3 points since its recorded best.
 - That best is at least as good as every moment at which no report awaited a ruling, back to when you
   made the call or stood by it. No report or ruling raises it above the count's own figures.
+- A race waits only when you tell it to, only while a batch is unfinished or in doubt, and only until
+  its next report or your next decision.
+- You're offered only decisions that will be taken. A weakened call can always be retracted. Otherwise a
+  report that awaits a ruling can be set aside or kept. With none waiting, you can retract any call, or
+  call an uncalled race for its leader and nobody else.
 - The called and uncalled seats add up to all the seats, and the Assembly is called exactly when one
   party has been called in more than half.
 

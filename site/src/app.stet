@@ -11,6 +11,7 @@ import ./views/new_night
 import ./views/prompt { DecisionButton }
 import ./views/queue_panel { QueuePanel }
 import ./views/race_panel { RacePanel }
+import ./views/returns_table { RulingButton }
 import ./views/review_panel { ReviewPanel }
 import ./views/seat_map { SeatMap }
 import ./views/tally_board { TallyBoard }
@@ -21,6 +22,7 @@ import ./views/wire { Wire }
 claim never uses Race.decide except [Evening.decide]
 claim never uses Evening.decide except [desk.decide, desk.rule_on, replay]
 claim never uses desk.decide except [DecisionButton, Keyboard]
+claim never uses desk.rule_on except [RulingButton]
 
 // Nor can the calls be changed by swapping the night for another, or by writing over the save.
 claim never uses Evening.new except [desk.saved_evening, desk.load, desk.start_night, review_of]

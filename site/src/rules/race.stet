@@ -51,7 +51,7 @@ spec fn has_earned_best(race: Race, earlier: Call?) -> Bool {
 }
 
 pub fn Race.new(seat: Seat, count: Count) -> Race {
-  claim result.call is none
+  claim result.call is none and not result.is_waiting
 
   Race { seat, count }
 }
@@ -69,6 +69,7 @@ pub fn Race.receive(edit self, batch: Size, report: Report) -> Bool {
   claim @count.has_taken(old @count, batch, report)
   claim keeps_best(old @call, @call) and has_earned_best(self, old @call)
   claim result == (@count != old @count)
+  claim if result { not @is_waiting }
   claim if not result { self == old self }
 
   if not @count.receive(batch, report) { return false }
@@ -78,6 +79,13 @@ pub fn Race.receive(edit self, batch: Size, report: Report) -> Bool {
 }
 
 pub fn Race.allows(self, decision: Decision) -> Bool {
+  // A race isn't lost from the queue by waiting on a count that's finished.
+  claim if result and decision is :wait {
+    any batch in @count.batches {
+      batch.report is not some(report) or report.stage == :partial or is_in_doubt(batch)
+    }
+  }
+
   match decision {
     :call(party) => @call is none and @count.lead(party) > 0
     :retract => @call is not none
@@ -96,6 +104,7 @@ pub fn Race.decide(edit self, decision: Decision, minute: Minute) -> Bool {
   claim if not result { self == old self }
   claim if result and decision is :call(party) { @called_for() == party }
   claim if result and decision is :retract { @call is none }
+  claim if result { @is_waiting == (decision is :wait) }
   claim if decision is not :call(_) | :retract { @called_for() == old @called_for() }
   claim if decision is not :retract | :stand_by { keeps_best(old @call, @call) }
   claim has_earned_best(self, old @call)
@@ -168,6 +177,19 @@ pub fn Race.reason(self) -> Reason? {
 
 // Returns the decisions to put to the editor, which answer the race's most urgent question.
 pub fn Race.choices(self) -> List<Decision> {
+  // The editor is never left without an answer, and is offered only those that will be taken.
+  claim every decision in result { @allows(decision) }
+  claim if @has_weakened_call() { result.has(:retract) }
+  claim if not @has_weakened_call() and @batch_to_rule_on() is some(batch) {
+    result.has(:rule(batch, :set_aside)) and result.has(:rule(batch, :kept))
+  }
+
+  claim if @batch_to_rule_on() is none {
+    result.has(:retract) == (@call is not none) and every party: Party {
+      result.has(:call(party)) == (@call is none and @count.lead(party) > 0)
+    }
+  }
+
   var choices: List<Decision> = [:retract, :stand_by]
   if not @has_weakened_call() and @batch_to_rule_on() is some(batch) {
     choices = [:rule(batch, :set_aside), :rule(batch, :kept)]

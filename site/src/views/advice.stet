@@ -12,7 +12,7 @@ const call_is_certain = "The count has made it certain."
 pub data Advice { headline: Text, detail: Text }
 
 pub fn advice_on(race: Race) -> Advice {
-  claim if result.detail == lead_is_certain {
+  claim if result.detail == lead_is_certain or result.headline.ends_with(" be caught") {
     any party: Party { is_beyond_reach(race.count.batches, party) }
   }
 

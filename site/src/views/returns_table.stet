@@ -62,7 +62,8 @@ view Lean(usual: Share) {
   </small>
 }
 
-view RulingButton(id: Size, batch: Batch) {
+// This may rule on a report (see app.stet), so keep it to the one handler.
+pub view RulingButton(id: Size, batch: Batch) {
   live verb = if batch.is_set_aside() { "Restore" } else { "Set aside" }
 
   <button
