@@ -68,9 +68,9 @@ test "a candidate isn't written off on the strength of a suspicious report" {
     "Yusuf Marlowe needs",
     "A correction",
     "The gap is 1,057, and 0 ballots could remain.",
-    "But the gap rests on a suspicious report, which a clerk is still checking.",
+    "But a clerk is checking a suspicious report, which could close the gap.",
   ]
-  expect tab.has_text(css(".chart"), "So can this one, which rests on a suspicious report.")
+  expect tab.has_text(css(".chart"), "So can this one, until a suspicious report is checked.")
 
   run_for(tab, 50)
   expect shown(tab, ".need h3, .need p")

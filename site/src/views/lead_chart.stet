@@ -31,7 +31,7 @@ pub view LeadChart(race: Race, trail: [Point], now: Minute) {
     </svg>
     <p>
       "The gray is the ballots that could remain. A lead inside it can still be overturned."
-      if race.count.rests_on_doubt() { " So can this one, which rests on a suspicious report." }
+      if race.count.rests_on_doubt() { " So can this one, until a suspicious report is checked." }
     </p>
   </section>
 }

@@ -39,7 +39,7 @@ view Need(race: Race, trailer: Party) {
     </p>
     if rests_on_doubt {
       <p class="working">
-        "But the gap rests on a suspicious report, which a clerk is still checking."
+        "But a clerk is checking a suspicious report, which could close the gap."
       </p>
     }
   }
