@@ -224,7 +224,10 @@ pub fn decide(decision: Decision) {
 
 // Rules on any report in the open race, which stays open so that the editor sees the effect.
 pub fn rule_on(batch: Size, ruling: Ruling) {
-  claim before Evening.decide(_, _, made) { made == :rule(batch, ruling) }
+  claim Evening.decide.calls.size <= 1
+  claim before Evening.decide(_, race, made) {
+    race == old @open_race and made == :rule(batch, ruling)
+  }
 
   if record(:rule(batch, ruling)) { @is_browsing = true }
 }
