@@ -12,6 +12,21 @@ against the ballots still out, and shows the share that the trailing candidate w
 The page is written in Stet, and has no server. **Stet's pages are experimental,** and this one has
 been tried only in Chromium.
 
+## Open questions
+
+The brief doesn't settle these. Each says what the page does today.
+
+1. **Should a suspicious report be ruled on before the call that it weakens?** The call comes first. Its
+   prompt urges Retract and doesn't mention the report, though the table marks it and can set it aside.
+   On night 4, stand by a 10 PM call in Larkfield, and a clerk's slip asks you to retract it at 12:26.
+2. **Should losing a suspicious gain weaken a call, if you never ruled on the report?** It doesn't. The
+   other side's need can fall from 95% to 78% with no warning, unless it's 3 points below the call's best.
+   Counting the gain would bring back calls that are as sound as when you made them.
+3. **Should a complete, ordinary-looking report be trusted?** It is, so none of its ballots could remain.
+   The made-up clerks only make slips that get flagged, but a real one could overturn a certain race.
+4. **Should two tabs' decisions be merged?** They aren't. If each has one that the other lacks, which
+   takes full storage or two presses within milliseconds, the tab whose save stands wins.
+
 ## How to use it
 
 - **Go live** runs the clock, and **Skip ahead** jumps to the next race that needs you. A night takes
@@ -46,7 +61,7 @@ The brief leaves these open, so they're this page's choices.
 | Weakened | Since its best, the other side needs 3 points less, or the call has slipped from certain, likely or ahead. Here likely goes by the figures alone, whether or not a report is suspicious. A beaten call is always weakened. |
 | A call's best | It starts from the figures that you called on, and rises with every report and ruling. The one exception is what the call gains from a suspicious report, which counts only once you keep that report. The race is in the queue while it awaits your ruling. Standing by a call resets its best, but you can't stand by a beaten one. |
 | A hasty press | For half a second after the open race or its choices change, decisions are ignored. |
-| Two tabs | They share a night. A tab that finds a newer save stops its clock and follows it, and drops the press or the minute that found it. If that save has only missed this tab's latest moves, they're put back. |
+| Two tabs | They share a night. A tab that finds a newer save stops its clock and follows it, and drops the press or the minute that found it. If that save has only missed this tab's latest moves, they're put back. New night clears every tab's calls. |
 
 ## What's proved
 
@@ -61,6 +76,8 @@ draws.
   advice says that a lead or a call is certain, only then.
 - The tally counts a seat as certain exactly when rule 1 holds for the party that it's called for. A
   call is beaten exactly when it holds for the rival, or the count has ended in a tie.
+- The gauge's test for a lead in doubt picks out just those that exceed what could remain but aren't
+  certain, and each of those races has a suspicious report.
 - A certain candidate wins however the count ends, provided that no batch ends with more votes than
   ballots, and that reports which aren't suspicious are right as far as they go.
 - Each race's history ends with its present lead, what's out, and whether rule 1 holds. "Certain at" is
@@ -82,7 +99,7 @@ draws.
 - In the whole page, a new call or retraction can only come from two small views, the decision button
   and the keyboard. A ruling can also come from its button in the returns. A press makes at most the one
   decision that it sends, in the open race.
-- The page builds the night that it shows only from the save or by New night. One function writes the
+- The page builds the night that it shows only from a save or by New night. One function writes the
   save, and only after taking up a night or checking for another tab's save.
 - Joining another tab's save to this tab's night loses none of that tab's moves, and none of this one's
   unless that tab has moves of its own or has started a night. That a tab does join them is only tested.
@@ -104,7 +121,7 @@ rest on Stet's experimental model of one.
   made the call or stood by it. No report or ruling raises it above the count's own figures.
 - A race waits only when you tell it to, only while a batch is unfinished or in doubt, and only until
   its next report or your next decision.
-- You're offered only decisions that will be taken. A weakened call can always be retracted. Otherwise a
+- A race offers only decisions that it will take. A weakened call can always be retracted. Otherwise a
   report that awaits a ruling can be set aside or kept. With none waiting, you can retract any call, or
   call an uncalled race for its leader and nobody else.
 - The called and uncalled seats add up to all the seats, and the Assembly is called exactly when one
@@ -114,13 +131,14 @@ rest on Stet's experimental model of one.
 
 - All that the page shows, and that each button and key sends the right decision. Most page tests compare
   night 4's figures with answers worked out by hand. site/src/audit.tests works five nights against a
-  plain model, and reads back the calls, the open race's votes and each place on the desk that says certain.
+  plain model, and reads back the calls, the open race's votes and each place on the desk that says
+  certain, including the gauge and the chart.
 - That a reload brings back the same night. After every event in a page test, the save is played again
   and compared with the night on the screen.
 - The expected share, where likely ends and shaky begins, how a call's best rises while a report awaits a
   ruling, that standing by resets it, and the rest of the queue's order.
 - That the made-up nights end with every count final, and never overturn a certain race. Their clerks
-  only make slips that get flagged. In a real count, an error that looked ordinary could overturn one.
+  only make slips that get flagged.
 - The score's total, and two tabs sharing a night, even when their saves cross or fail.
 
 Two things are neither. A browser has no lock on its storage, so if two tabs each make a decision within
