@@ -1,5 +1,5 @@
 // Works the page, and after each step reads it back against a plain model. Every call has to be one
-// that the editor made, and every place that says "certain" has to be right.
+// that the editor made, every place that says "certain" has to be right, and so does each question.
 import random { Rng }
 import test_tabs { BrowserTab, css, wait }
 import ./editor { choose, run_for, shown, sit_down, start_night }
@@ -32,6 +32,10 @@ fn Audit.is_over(self) -> Bool { shown(@tab, ".lamp") == ["Final"] }
 
 fn Audit.has_certain_call(self, race: Size) -> Bool {
   @calls[race] is not none and @calls[race] == @ledger.certain_winner(race)
+}
+
+fn Audit.has_beaten_call(self, race: Size) -> Bool {
+  @calls[race] is some(party) and @ledger.has_lost(race, party)
 }
 
 // Presses one of the open race's buttons, and takes its label's word for what that does.
@@ -84,6 +88,7 @@ fn Audit.check(edit self) {
   @check_tally()
   @check_map_and_queue()
   @check_open_race()
+  @check_question()
 }
 
 fn Audit.check_tally(self) {
@@ -136,6 +141,42 @@ fn Audit.check_open_race(self) {
     == (@has_certain_call(race) and @ledger.batch_to_rule_on(race) is none)
 }
 
+data Question { is_weakened: Bool, is_beaten: Bool, has_report: Bool }
+
+// The model doesn't keep a call's best, so it takes the map's word that a call has weakened.
+fn Audit.question(self, race: Size) -> Question {
+  Question {
+    is_weakened: @calls[race] is not none and shown(@tab, ".hexagon small")[race] != "Called",
+    is_beaten: @has_beaten_call(race),
+    has_report: @ledger.batch_to_rule_on(race) is not none,
+  }
+}
+
+fn Audit.check_question(self) {
+  race = @open_race()
+  asked = @question(race)
+  choices = shown(@tab, ".choices button")
+  if asked.is_beaten {
+    expect choices == ["Retract the call"]
+  } else if asked.is_weakened and asked.has_report {
+    expect choices == ["Set it aside", "Keep it in", "Retract the call"]
+  } else if asked.is_weakened {
+    expect choices == ["Retract the call", "Stand by it"]
+  } else if asked.has_report {
+    expect choices == ["Set it aside", "Keep it in"]
+  }
+
+  if asked.is_weakened or asked.has_report { expect shown(@tab, ".urged") == [choices[0]] }
+  expect shown(@tab, ".prompt h3")[0].ends_with(" has weakened")
+    == (asked.is_weakened and not asked.is_beaten)
+
+  // The report that's named is the one that the buttons rule on.
+  for id, batch in @script.races[race].count.batches {
+    is_named = @tab.has_text(css(".prompt"), "{batch_name(batch)}: this report looks wrong")
+    expect is_named == (not asked.is_beaten and @ledger.batch_to_rule_on(race) == id)
+  }
+}
+
 // How a race stands against its call. The last two are where "certain" is easily said wrongly.
 type Standing = uncalled | unsure | certain | certain_for_rival | certain_but_for_doubt
 
@@ -169,6 +210,26 @@ test "an editor who calls everything at once keeps every call, and is never misl
   for standing in [Standing.unsure, :certain, :certain_for_rival, :certain_but_for_doubt] {
     expect seen.any(((_, met)) => met == standing)
   }
+}
+
+test "an editor who leaves reports unruled is asked the right question about each weakened call" {
+  set_time_limit(4m)
+  (night, is_beaten) = each((16, false), (65, true))
+  var audit = Audit(night), seen = Set<(Size, Question)>()
+  for race in 0..15 { audit.call_rashly(race) }
+  while not audit.is_over() {
+    choose(audit.tab, "Skip ahead")
+    audit.follow_clock()
+    for race in 0..15 {
+      asked = audit.question(race)
+      if asked.is_weakened and seen.add((race, asked)) {
+        choose(audit.tab, "Open {audit.name(race)}")
+        audit.check()
+      }
+    }
+  }
+
+  expect seen.any(((_, met)) => met == Question { is_weakened: true, is_beaten, has_report: true })
 }
 
 type Step =

@@ -100,3 +100,10 @@ pub fn Ledger.certain_winner(self, race: Size) -> Party? {
 
   none
 }
+
+// The party has lost if its rival is certain, or if the count has ended level.
+pub fn Ledger.has_lost(self, race: Size, party: Party) -> Bool {
+  is_final = @out(race) == 0 and not @sheets[race].any(sheet => sheet.is_suspicious())
+  is_level = @votes(race, :harbor) == @votes(race, :upland)
+  @certain_winner(race) == party.rival() or (is_final and is_level)
+}

@@ -147,6 +147,12 @@ pub fn Race.has_certain_call(self) -> Bool {
 
 // Returns the first batch whose suspicious report the editor hasn't ruled on.
 pub fn Race.batch_to_rule_on(self) -> Size? {
+  claim (result is none) == (every batch in @count.batches { not awaits_ruling(batch) })
+  claim if result is some(first) {
+    awaits_ruling(@count.batches[first])
+      and every earlier in 0..first { not awaits_ruling(@count.batches[earlier]) }
+  }
+
   @count.batches.find_where(batch => batch.needs_ruling())
 }
 
@@ -175,13 +181,28 @@ pub fn Race.reason(self) -> Reason? {
   }
 }
 
-// Returns the decisions to put to the editor, which answer the race's most urgent question.
+// Returns the decisions to put to the editor, which answer the race's most urgent question. The
+// first is the one that's urged.
 pub fn Race.choices(self) -> List<Decision> {
   // The editor is never left without an answer, and is offered only those that will be taken.
   claim every decision in result { @allows(decision) }
   claim if @has_weakened_call() { result.has(:retract) }
-  claim if not @has_weakened_call() and @batch_to_rule_on() is some(batch) {
-    result.has(:rule(batch, :set_aside)) and result.has(:rule(batch, :kept))
+
+  // A report that awaits a ruling is asked about first, unless the call is beaten whatever it says.
+  spec is_beaten = @call is some(made) and made.is_beaten(@count)
+  claim if is_beaten { result == [:retract] }
+  claim if not is_beaten and @batch_to_rule_on() is some(batch) {
+    result.starts_with([:rule(batch, :set_aside), :rule(batch, :kept)])
+      and result.size == (if @has_weakened_call() { 3 } else { 2 })
+  }
+
+  claim if not is_beaten and @has_weakened_call() and @batch_to_rule_on() is none {
+    result == [:retract, :stand_by]
+  }
+
+  // The harm to rule out: a clerk's slip talks the editor out of a call that may be sound.
+  claim if result.first() is some(:retract) and not is_beaten {
+    every batch in @count.batches { not awaits_ruling(batch) }
   }
 
   claim if @batch_to_rule_on() is none {
