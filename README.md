@@ -16,15 +16,12 @@ been tried only in Chromium.
 
 The brief doesn't settle these. Each says what the page does today.
 
-1. **Should a suspicious report be ruled on before the call that it weakens?** The call comes first. Its
-   prompt urges Retract and doesn't mention the report, though the table marks it and can set it aside.
-   On night 4, stand by a 10 PM call in Larkfield, and a clerk's slip asks you to retract it at 12:26.
-2. **Should losing a suspicious gain weaken a call, if you never ruled on the report?** It doesn't. The
+1. **Should losing a suspicious gain weaken a call, if you never ruled on the report?** It doesn't. The
    other side's need can fall from 95% to 78% with no warning, unless it's 3 points below the call's best.
    Counting the gain would bring back calls that are as sound as when you made them.
-3. **Should a complete, ordinary-looking report be trusted?** It is, so none of its ballots could remain.
+2. **Should a complete, ordinary-looking report be trusted?** It is, so none of its ballots could remain.
    The made-up clerks only make slips that get flagged, but a real one could overturn a certain race.
-4. **Should two tabs' decisions be merged?** They aren't. If each has one that the other lacks, which
+3. **Should two tabs' decisions be merged?** They aren't. If each has one that the other lacks, which
    takes full storage or two presses within milliseconds, the tab whose save stands wins.
 
 ## How to use it
@@ -35,6 +32,7 @@ The brief doesn't settle these. Each says what the page does today.
 - **Set aside** a suspicious update, or keep it. Some are a clerk's slip, and some are real. The table
   of returns can set aside or restore any report.
 - Calls build the seat tally. One that weakens comes back first, for you to **retract** or **stand by**.
+  If its race has a suspicious report, you're asked about that first.
 - At the end, a right call earns a point for each minute that it beat certainty by. A wrong one costs
   300, even if you retracted it.
 
@@ -49,6 +47,13 @@ browser. **New night** takes a number, and a number always brings the same retur
    batch going wholly the other way, even one that you kept.
 2. **A corrected report replaces the earlier one, and is never added to it.**
 3. **Only the editor makes or retracts a call.** A beaten call stays in the tally until you retract it.
+   No ruling does either.
+4. **A weakened call always comes first, and you can always retract it at once.**
+5. **You're never urged to retract a call that isn't beaten while a report in its race awaits your
+   ruling.** The prompt says how the call has weakened, names the report, and offers Set it aside, Keep
+   it in and Retract the call. Reports come one at a time, and the race stays open while its call is
+   weakened. Stand by it is offered once none awaits a ruling, though a saved night keeps one that was
+   made sooner. A beaten call offers only Retract the call.
 
 The brief leaves these open, so they're this page's choices.
 
@@ -121,9 +126,12 @@ rest on Stet's experimental model of one.
   made the call or stood by it. No report or ruling raises it above the count's own figures.
 - A race waits only when you tell it to, only while a batch is unfinished or in doubt, and only until
   its next report or your next decision.
-- A race offers only decisions that it will take. A weakened call can always be retracted. Otherwise a
-  report that awaits a ruling can be set aside or kept. With none waiting, you can retract any call, or
-  call an uncalled race for its leader and nobody else.
+- A race offers only decisions that it will take. A weakened call can always be retracted, and that's
+  the only choice for a beaten one. Otherwise the first report that awaits a ruling is asked about
+  first, and Retract is never the first choice while there's one. With none waiting, you can retract any
+  call, stand by a weakened one that isn't beaten, or call an uncalled race for its leader and nobody
+  else. That the first choice is the one that's urged, and what the prompt says of a report, are only
+  tested.
 - The called and uncalled seats add up to all the seats, and the Assembly is called exactly when one
   party has been called in more than half.
 

@@ -213,12 +213,15 @@ fn record(decision: Decision) -> Bool {
   true
 }
 
-// Decides the open race. It stays open if it has another question, unless a call has weakened.
+// Decides the open race. It stays open if it has another question, unless a call has weakened. A
+// weakened call keeps its turn through the rulings on its reports.
 pub fn decide(decision: Decision) {
   claim Evening.decide.calls.size <= 1
   claim before Evening.decide(_, race, made) { race == old @open_race and made == decision }
 
+  was_weakened = @current.has_weakened_call()
   if not record(decision) { return }
+  if was_weakened and @current.has_weakened_call() { return }
   if @current.reason() is none or @entries[0].reason == :weakened { open_next() }
 }
 

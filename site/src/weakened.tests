@@ -1,5 +1,5 @@
 // What the desk shows and asks once a call has weakened.
-import test_tabs { BrowserTab, css }
+import test_tabs { BrowserTab, css, wait }
 import ./editor { choose, run_for, shown, sit_down, start_night }
 
 with test_tabs
@@ -38,4 +38,105 @@ test "a weakened call asks about its suspicious report before urging a retractio
   before = tab.stored(:local, "night")
   tab.press("b")
   expect tab.stored(:local, "night") == before
+}
+
+test "setting the slip aside lets the call recover" {
+  tab = slip_in_port_ives()
+  choose(tab, "Set it aside")
+  expect not shown(tab, ".entry strong").has("Port Ives")
+  choose(tab, "Open Port Ives")
+  expect shown(tab, ".prompt h3") == ["You called it for Idris Nakano at 10:00 PM"]
+  expect shown(tab, ".need h3, .need .figure") == ["Cal Underhill needs", "61.7%"]
+}
+
+test "keeping the slip leaves the call to be retracted or stood by" {
+  tab = slip_in_port_ives()
+  choose(tab, "Keep it in")
+  expect first_card(tab) == ["Call weakened", "Port Ives"]
+  expect shown(tab, ".prompt h3, .prompt p, .choices button") == [
+    "Your call for Idris Nakano has weakened",
+    "Cal Underhill now needs 57.6% of what could remain, down from 61.7%.",
+    "Retract the call",
+    "Stand by it",
+  ]
+}
+
+test "the call can be retracted at once, which leaves its report to be ruled on" {
+  tab = slip_in_port_ives()
+  expect shown(tab, ".total strong") == ["0", "1"]
+  choose(tab, "Retract the call")
+  expect shown(tab, ".total strong") == ["0", "0"]
+  expect first_card(tab) == ["Suspicious update", "Port Ives"]
+}
+
+test "each of the three choices has its usual key" {
+  (key, label) = each(("s", "Set it aside"), ("k", "Keep it in"), ("r", "Retract the call"))
+  tab = slip_in_port_ives()
+  start = tab.stored(:local, "night")
+  tab.press(key)
+  by_key = tab.stored(:local, "night")
+
+  tab.store(:local, "night", start, is_heard: false)
+  tab.reload()
+  wait(1s)
+  choose(tab, label)
+  expect tab.stored(:local, "night") == by_key and by_key != start
+}
+
+test "several reports are put one at a time, and another weakened call doesn't cut in" {
+  tab = sit_down()
+  start_night(tab, 16)
+  has_other_call = each(false, true)
+  if has_other_call {
+    choose(tab, "Open Kingsmead")
+    tab.click(css(".choices .call"))
+  }
+
+  call_and_run(tab, "Port Ives", "Mara Nakano", 55)
+  expect shown(tab, ".doubt")[0].starts_with("Chapel End, polling day: ")
+  choose(tab, "Keep it in")
+  expect shown(tab, ".prompt h3") == ["Your call for Mara Nakano has weakened"]
+  expect shown(tab, ".doubt")[0].starts_with("Long Marsh, mail: ")
+  choose(tab, "Set it aside")
+  expect shown(tab, ".prompt p")[0] == "Petra Whitlock now leads by 108."
+  expect shown(tab, ".choices button") == ["Retract the call", "Stand by it"]
+  expect first_card(tab)
+    == ["Call weakened", if has_other_call { "Kingsmead" } else { "Port Ives" }]
+}
+
+test "a certain call that a report puts in doubt can stay weakened without it" {
+  tab = sit_down()
+  start_night(tab, 13)
+  run_for(tab, 130)
+  choose(tab, "Open The Ness")
+  expect shown(tab, ".clock time, .outlook") == ["12:10 AM", "Certain"]
+  call_and_run(tab, "The Ness", "Bea Sato", 47)
+  expect tab.has_text(css(".prompt"), "It has 4,110 votes, but only 3,177 ballots were issued.")
+  choose(tab, "Set it aside")
+  expect shown(tab, ".need h3, .need .figure") == ["Idris Abara needs", "85.0%"]
+  expect first_card(tab) == ["Call weakened", "The Ness"]
+  expect shown(tab, ".choices button") == ["Retract the call", "Stand by it"]
+}
+
+test "a double click on a ruling doesn't retract the call" {
+  tab = slip_in_port_ives()
+  tab.click("Keep it in")
+  wait(each(0ms, 300ms))
+  tab.click("Retract the call")
+  expect shown(tab, ".hexagon.called strong") == ["Port Ives"]
+}
+
+// An earlier version of the page wrote this save.
+test "a save opens with a Stand by that was made while a report awaited a ruling" {
+  call = `{"minute":120,"race":13,"decision":{"call":"upland"}}`
+  stand_by = `{"minute":124,"race":13,"decision":"stand_by"}`
+  start = `{"night":10,"minute":124,"moves":[` + "{call},{stand_by}"
+  tab = sit_down()
+  tab.store(:local, "night", start + `],"started":1803891602000}`, is_heard: false)
+  tab.reload()
+  expect shown(tab, ".clock time, .hexagon.called.upland > *")
+    == ["10:04 PM", "Port Ives", "Called"]
+  expect first_card(tab) == ["Suspicious update", "Port Ives"]
+  choose(tab, "Skip ahead")
+  expect (tab.stored(:local, "night") else "").contains("[{call},{stand_by}]")
 }

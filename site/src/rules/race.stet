@@ -78,6 +78,8 @@ pub fn Race.receive(edit self, batch: Size, report: Report) -> Bool {
   true
 }
 
+// This allows more than `choices` offers. A saved night may have a Stand by that was made while a
+// report awaited a ruling, and has to open with it.
 pub fn Race.allows(self, decision: Decision) -> Bool {
   // A race isn't lost from the queue by waiting on a count that's finished.
   claim if result and decision is :wait {
@@ -138,6 +140,8 @@ pub fn Race.decide(edit self, decision: Decision, minute: Minute) -> Bool {
 }
 
 pub fn Race.has_weakened_call(self) -> Bool { @call is some(made) and made.has_weakened(@count) }
+
+pub fn Race.has_beaten_call(self) -> Bool { @call is some(made) and made.is_beaten(@count) }
 
 pub fn Race.has_certain_call(self) -> Bool {
   claim result == (@call is some(made) and is_beyond_reach(@count.batches, made.party))
@@ -212,8 +216,9 @@ pub fn Race.choices(self) -> List<Decision> {
   }
 
   var choices: List<Decision> = [:retract, :stand_by]
-  if not @has_weakened_call() and @batch_to_rule_on() is some(batch) {
+  if not @has_beaten_call() and @batch_to_rule_on() is some(batch) {
     choices = [:rule(batch, :set_aside), :rule(batch, :kept)]
+    if @has_weakened_call() { choices.push(:retract) }
   } else if @call is none and @count.leader() is some(leader) {
     choices = [:call(leader), :wait]
   }

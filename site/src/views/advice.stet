@@ -9,7 +9,8 @@ import ./words { batch_name, clock_time, percent }
 const lead_is_certain = "The lead is bigger than all the ballots that could remain."
 const call_is_certain = "The count has made it certain."
 
-pub data Advice { headline: Text, detail: Text }
+// `doubt` is about a report that's to be ruled on, when the rest is about a weakened call.
+pub data Advice { headline: Text, detail: Text, doubt: Text? = none }
 
 pub fn advice_on(race: Race) -> Advice {
   claim if result.detail == lead_is_certain or result.headline.ends_with(" be caught") {
@@ -82,11 +83,13 @@ fn on_call(race: Race, made: Call) -> Advice {
 }
 
 fn on_weakened_call(race: Race, made: Call) -> Advice {
-  state = if made.is_beaten(race.count) { "is wrong" } else { "has weakened" }
-  Advice {
-    headline: "Your call for {race.candidate(made.party)} {state}",
-    detail: how_it_weakened(race, made),
-  }
+  call = "Your call for {race.candidate(made.party)}"
+  detail = how_it_weakened(race, made)
+  if made.is_beaten(race.count) { return Advice { headline: "{call} is wrong", detail } }
+
+  report = race.batch_to_rule_on().map(batch => on_suspicious(race.count.batches[batch]))
+  doubt = report.map(advice => "{advice.headline}. {advice.detail}")
+  Advice { headline: "{call} has weakened", detail, doubt }
 }
 
 fn how_it_weakened(race: Race, made: Call) -> Text {

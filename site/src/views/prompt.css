@@ -2,6 +2,7 @@
 .prompt > :first-child { flex: 1 1 280px }
 h3 { margin: 0 0 2px; color: var(--tone); font-size: 1.1rem }
 p { margin: 0; font-size: 0.9rem; line-height: 1.35 }
+.doubt { margin-top: 4px; color: var(--tone) }
 .caveat { color: var(--muted-foreground) }
 
 .choices { display: flex; flex-wrap: wrap; gap: 8px; transition: opacity 0.15s }

@@ -13,6 +13,7 @@ pub view Prompt(race: Race) {
     <div>
       <h3>{@advice.headline}</h3>
       <p>{@advice.detail}</p>
+      if @advice.doubt is some(doubt) { <p class="doubt tone-suspicious">{doubt}</p> }
       if race.is_waiting { <p class="caveat">"You're waiting for its next report."</p> }
       if @set_aside > 0 {
         <p class="caveat">
