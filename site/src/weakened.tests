@@ -140,3 +140,17 @@ test "a save opens with a Stand by that was made while a report awaited a ruling
   choose(tab, "Skip ahead")
   expect (tab.stored(:local, "night") else "").contains("[{call},{stand_by}]")
 }
+
+// Ironvale's last report, at 12:18 AM, gives it to Femi Underhill.
+test "a lost call is shown as wrong, without opening its race" {
+  tab = sit_down()
+  call_and_run(tab, "Ironvale", "Sam Lindqvist", 138)
+  expect first_card(tab) == ["Call wrong", "Ironvale"]
+  expect shown(tab, ".hexagon.called.upland > *") == ["Ironvale", "Wrong"]
+  expect tab.is_visible("Your call in Ironvale is wrong.")
+  expect not tab.is_visible("Your call in Ironvale has weakened.")
+  expect tab.attribute(css("button.seat"), "aria-label")
+    == "Ironvale, called for Upland, call wrong"
+  expect shown(tab, ".total strong") == ["0", "1"]
+  expect shown(tab, ".choices button") == ["Retract the call"]
+}
