@@ -10,6 +10,9 @@ import ./views/words { batch_name, clock_time }
 
 with test_tabs
 
+// One stroke of the icon on a wrong call's seat.
+const cross = "M18 6 6 18"
+
 // `calls` changes only when the editor presses a button that says it calls or retracts.
 data Audit { tab: BrowserTab, script: Script, ledger: Ledger, calls: List<Party?> }
 
@@ -99,11 +102,15 @@ fn Audit.check_tally(self) {
     == called.map(seats => "{seats.count(race => @has_certain_call(race))} certain")
   for race, call in @calls {
     party = call else continue
-    seat = ".seat[aria-label='{@name(race)}, called for {party.label}']"
+    verdict = if @has_beaten_call(race) { ", call wrong" } else { "" }
+    seat = ".seat[aria-label='{@name(race)}, called for {party.label}{verdict}']"
+    expect @tab.count(css(seat)) == 1
     classes = (@tab.attribute(css(seat), "class") else "").words().list()
     expect classes.has("certain") == @has_certain_call(race)
     padlocks = @tab.count(css("{seat} svg")) - classes.count(name => name == "weakened")
     expect padlocks == if @has_certain_call(race) { 1 } else { 0 }
+    is_crossed = @tab.count(css("{seat} path[d='{cross}']")) == 1
+    expect is_crossed == @has_beaten_call(race)
   }
 }
 
@@ -113,7 +120,12 @@ fn Audit.check_map_and_queue(self) {
   for race, call in @calls {
     is_certain = call is none and @ledger.certain_winner(race) is not none
     expect (statuses[race] == "Certain") == is_certain
-    expect (statuses[race] is "Called" | "Weakened") == (call is not none)
+    is_wrong = @has_beaten_call(race)
+    expect (statuses[race] is "Called" | "Weakened") == (call is not none and not is_wrong)
+    expect (statuses[race] == "Wrong") == is_wrong
+    card = queued.find(@name(race)).map(place => reasons[place])
+    expect (card == "Call wrong") == is_wrong
+    expect (card == "Call weakened") == (statuses[race] == "Weakened")
     if queued.find(@name(race)) is some(place) and reasons[place] == "Certain" { expect is_certain }
   }
 }
@@ -177,6 +189,21 @@ fn Audit.check_question(self) {
   }
 }
 
+// A toast comes when a call weakens, and when it's beaten, whether or not it had already weakened.
+fn Audit.skip_and_check_toasts(edit self) {
+  wait(5s)
+  before: List<Question> = List.filled_by(15, race => @question(race))
+  choose(@tab, "Skip ahead")
+  @follow_clock()
+  for race, was in before {
+    now = @question(race)
+    expect @tab.is_visible("Your call in {@name(race)} is wrong.")
+      == (now.is_beaten and not was.is_beaten)
+    expect @tab.is_visible("Your call in {@name(race)} has weakened.")
+      == (now.is_weakened and not was.is_weakened and not now.is_beaten)
+  }
+}
+
 // How a race stands against its call. The last two are where "certain" is easily said wrongly.
 type Standing = uncalled | unsure | certain | certain_for_rival | certain_but_for_doubt
 
@@ -212,14 +239,13 @@ test "an editor who calls everything at once keeps every call, and is never misl
   }
 }
 
-test "an editor who leaves reports unruled is asked the right question about each weakened call" {
+test "an editor who leaves reports unruled is told of each weakened call, and asked rightly" {
   set_time_limit(4m)
   (night, is_beaten) = each((16, false), (65, true))
   var audit = Audit(night), seen = Set<(Size, Question)>()
   for race in 0..15 { audit.call_rashly(race) }
   while not audit.is_over() {
-    choose(audit.tab, "Skip ahead")
-    audit.follow_clock()
+    audit.skip_and_check_toasts()
     for race in 0..15 {
       asked = audit.question(race)
       if asked.is_weakened and seen.add((race, asked)) {
