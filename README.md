@@ -64,6 +64,7 @@ The brief leaves these open, so they're this page's choices.
 | Suspicious | A report has more votes than ballots, or is 18 points or more from usual and its clerk hasn't checked it. |
 | The gauge | It takes every counted report at face value, but says "More than remain" only of a certain race. If just a suspicious report keeps the race from being certain, the trailing candidate needs "A correction", and the chart warns of it too. |
 | Weakened | Since its best, the other side needs 3 points less, or the call has slipped from certain, likely or ahead. Here likely goes by the figures alone, whether or not a report is suspicious. A beaten call is always weakened. |
+| Wrong | A beaten call: its rival is certain, or the count has ended in a tie. Its card, the map and a toast say so, even if it had already weakened, and its seat in the tally is crossed out and read as "call wrong". It's queued with the other weakened calls. |
 | A call's best | It starts from the figures that you called on, and rises with every report and ruling. The one exception is what the call gains from a suspicious report, which counts only once you keep that report. The race is in the queue while it awaits your ruling. Standing by a call resets its best, but you can't stand by a beaten one. |
 | A hasty press | For half a second after the open race or its choices change, decisions are ignored. |
 | Two tabs | They share a night. A tab that finds a newer save stops its clock and follows it, and drops the press or the minute that found it. If that save has only missed this tab's latest moves, they're put back. New night clears every tab's calls. |
@@ -138,9 +139,10 @@ rest on Stet's experimental model of one.
 ## What's only tested
 
 - All that the page shows, and that each button and key sends the right decision. Most page tests compare
-  night 4's figures with answers worked out by hand. site/src/audit.tests works five nights against a
+  night 4's figures with answers worked out by hand. site/src/audit.tests works seven nights against a
   plain model, and reads back the calls, the open race's votes and each place on the desk that says
-  certain, including the gauge and the chart.
+  certain, including the gauge and the chart. It does the same for each place that says a call is wrong,
+  and for what the prompt offers. The model takes the page's word for whether a call has weakened.
 - That a reload brings back the same night. After every event in a page test, the save is played again
   and compared with the night on the screen.
 - The expected share, where likely ends and shaky begins, how a call's best rises while a report awaits a

@@ -151,8 +151,8 @@ test "a call that weakens comes back first, and stands until the editor retracts
   choose(tab, "Call it for Sam Lindqvist")
   run_for(tab, 138)
   expect shown(tab, ".entry strong")[0] == "Ironvale"
-  expect shown(tab, ".entry .reason")[0] == "Call weakened"
-  expect shown(tab, ".hexagon.called.upland > *") == ["Ironvale", "Weakened"]
+  expect shown(tab, ".entry .reason")[0] == "Call wrong"
+  expect shown(tab, ".hexagon.called.upland > *") == ["Ironvale", "Wrong"]
   choose(tab, "Open Ironvale")
   choose(tab, "Retract the call")
   expect shown(tab, ".hexagon.called").is_empty()
@@ -190,6 +190,7 @@ test "the editor is warned of a weakened call, and can stand by it" {
   run_for(tab, 1)
   expect tab.is_visible("Your call in Old Alder has weakened.")
   expect tab.count(css(".seat.weakened")) == 1
+  expect shown(tab, ".hexagon.called.upland > *") == ["Old Alder", "Weakened"]
   choose(tab, "Old Alder, called for Upland")
   expect shown(tab, ".prompt h3, .prompt p")
     == ["Your call for Tess Abara has weakened", "Elio Okafor now leads by 181."]
@@ -308,7 +309,7 @@ test "the review scores early calls, and counts a wrong one even if it's retract
   expect tab.attribute(css(".upland > .span"), "style") == "left: 0%; right: 42%;"
 
   for label in [
-    "Ironvale, called for Upland",
+    "Ironvale, called for Upland, call wrong",
     "Retract the call",
     "Call it for Femi Underhill",
     "See how you did",

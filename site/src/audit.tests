@@ -10,8 +10,8 @@ import ./views/words { batch_name, clock_time }
 
 with test_tabs
 
-// One stroke of the icon on a wrong call's seat.
-const cross = "M18 6 6 18"
+// The strokes of the icon on a wrong call's seat.
+const cross = "M18 6 6 18M6 6l12 12"
 
 // `calls` changes only when the editor presses a button that says it calls or retracts.
 data Audit { tab: BrowserTab, script: Script, ledger: Ledger, calls: List<Party?> }

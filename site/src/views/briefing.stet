@@ -65,5 +65,9 @@ view Glossary() {
     <dd>
       "One of your calls has lost ground. It comes back first, and stays in the tally until you retract it."
     </dd>
+    <dt class="tone-weakened">"Wrong"</dt>
+    <dd>
+      "The candidate that you called can no longer win. All that's left is to retract the call."
+    </dd>
   </dl>
 }

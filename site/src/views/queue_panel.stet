@@ -22,10 +22,20 @@ pub view QueuePanel() {
 }
 
 view QueueCard(entry: Entry, race: Race) {
+  live is_wrong = race.has_beaten_call()
+
   task warn_of_weakened_call {
     run while entry.reason == :weakened
 
-    toasts.show("Your call in {race.seat.name} has weakened.", kind: :warning)
+    if not @is_wrong {
+      toasts.show("Your call in {race.seat.name} has weakened.", kind: :warning)
+    }
+  }
+
+  task warn_of_wrong_call {
+    run while @is_wrong
+
+    toasts.show("Your call in {race.seat.name} is wrong.", kind: :error)
   }
 
   <button
@@ -33,7 +43,9 @@ view QueueCard(entry: Entry, race: Race) {
     aria-current={desk.open_race == entry.race}
     on.click={desk.open(entry.race)}
   >
-    <span class="reason">{entry.reason.label}</span>
+    <span class="reason">
+      if @is_wrong { "Call wrong" } else { {entry.reason.label} }
+    </span>
     <strong>{race.seat.name}</strong>
     <span class="lead">{lead_line(race)}</span>
     <small>"{race.count.most_out().with_commas()} could remain"</small>

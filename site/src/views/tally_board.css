@@ -15,6 +15,7 @@
 button.seat { background: repeating-linear-gradient(135deg, var(--party) 0 5px, color-mix(in srgb, var(--party) 62%, var(--panel)) 5px 10px); color: var(--night); animation: flip 0.6s }
 button.certain { background: var(--party) }
 button.weakened { box-shadow: 0 0 0 2px var(--panel), 0 0 0 4px #ff7189; opacity: 0.8 }
+button.wrong { border: 2px solid var(--party); background: var(--night); color: white; opacity: 1 }
 
 @keyframes flip { from { scale: 1 0; filter: brightness(2) } }
 

@@ -35,17 +35,23 @@ view PartyTotal(races: [Race], party: Party) {
 }
 
 view Seat(id: Size, race: Race) {
+  live is_wrong = race.has_beaten_call()
+  live verdict = if @is_wrong { ", call wrong" } else { "" }
+
   if race.called_for() is some(party) {
     <button
       class="plain seat {party_class(party)}"
       class.certain={race.has_certain_call()}
       class.weakened={race.has_weakened_call()}
-      aria-label="{race.seat.name}, called for {party.label}"
+      class.wrong={@is_wrong}
+      aria-label="{race.seat.name}, called for {party.label}{@verdict}"
       data-tip={race.seat.name}
       on.click={desk.open(id)}
     >
       if race.has_certain_call() { <Icon name={icons.lock}/> }
-      if race.has_weakened_call() { <Icon name={icons.trending_down}/> }
+      if race.has_weakened_call() {
+        <Icon name={if @is_wrong { icons.x } else { icons.trending_down }}/>
+      }
     </button>
   } else {
     <div class="seat"></div>
