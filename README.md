@@ -142,7 +142,8 @@ rest on Stet's experimental model of one.
   night 4's figures with answers worked out by hand. site/src/audit.tests works seven nights against a
   plain model, and reads back the calls, the open race's votes and each place on the desk that says
   certain, including the gauge and the chart. It does the same for each place that says a call is wrong,
-  and for what the prompt offers. The model takes the page's word for whether a call has weakened.
+  for what the prompt offers, and for its note of the reports that you set aside. The model takes the
+  page's word for whether a call has weakened.
 - That a reload brings back the same night. After every event in a page test, the save is played again
   and compared with the night on the screen.
 - The expected share, where likely ends and shaky begins, how a call's best rises while a report awaits a

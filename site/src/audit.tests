@@ -135,6 +135,14 @@ fn Audit.check_open_race(self) {
   expect shown(@tab, ".candidate .votes")
     == Party.all.map(party => @ledger.votes(race, party).with_commas())
 
+  // Whatever the prompt asks, it says when those votes leave something out.
+  expect shown(@tab, ".caveat").filter(line => line.starts_with("These figures"))
+    == match @ledger.reports_set_aside(race) {
+      0 => List<Text>()
+      1 => ["These figures leave out 1 report that you set aside."]
+      several => ["These figures leave out {several} reports that you set aside."]
+    }
+
   is_certain = @ledger.certain_winner(race) is not none
   expect (shown(@tab, ".outlook") == ["Certain"]) == is_certain
   expect (@tab.count(css(".outlook svg")) == 1) == is_certain

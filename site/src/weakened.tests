@@ -40,13 +40,14 @@ test "a weakened call asks about its suspicious report before urging a retractio
   expect tab.stored(:local, "night") == before
 }
 
-test "setting the slip aside lets the call recover" {
+test "setting the slip aside lets the call recover, and the prompt says what's left out" {
   tab = slip_in_port_ives()
   choose(tab, "Set it aside")
   expect not shown(tab, ".entry strong").has("Port Ives")
   choose(tab, "Open Port Ives")
   expect shown(tab, ".prompt h3") == ["You called it for Idris Nakano at 10:00 PM"]
   expect shown(tab, ".need h3, .need .figure") == ["Cal Underhill needs", "61.7%"]
+  expect shown(tab, ".caveat") == ["These figures leave out 1 report that you set aside."]
 }
 
 test "keeping the slip leaves the call to be retracted or stood by" {

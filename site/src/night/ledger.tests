@@ -76,6 +76,10 @@ pub fn Ledger.batch_to_rule_on(self, race: Size) -> Size? {
   @sheets[race].find_where(sheet => sheet.is_suspicious() and not sheet.is_ruled)
 }
 
+pub fn Ledger.reports_set_aside(self, race: Size) -> Int {
+  @sheets[race].count(sheet => sheet.is_set_aside)
+}
+
 pub fn Ledger.votes(self, race: Size, party: Party) -> Int {
   @sheets[race].sum(sheet => sheet.votes(party))
 }
