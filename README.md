@@ -62,7 +62,7 @@ The brief leaves these open, so they're this page's choices.
 | A large lead | The trailing candidate needs 58% or more of what could remain, to draw level. |
 | Likely | The lead is large, that need is 6 points or more above their expected share, and no report is suspicious. Any other large lead that isn't certain is shaky. |
 | Suspicious | A report has more votes than ballots, or is 18 points or more from usual and its clerk hasn't checked it. |
-| The gauge | It takes every counted report at face value, but says "More than remain" only of a certain race. If just a suspicious report keeps the race from being certain, the trailing candidate needs "A correction", and the chart warns of it too. |
+| The gauge | It takes every counted report at face value, but says "More than remain" only of a certain race. If just a suspicious report keeps the race from being certain, the trailing candidate needs "A correction", and the chart warns of it too. Where somebody leads, the race's card in the queue gives the same need. |
 | Weakened | Since its best, the other side needs 3 points less, or the call has slipped from certain, likely or ahead. Here likely goes by the figures alone, whether or not a report is suspicious. A beaten call is always weakened. |
 | Wrong | A beaten call: its rival is certain, or the count has ended in a tie. Its card, the map and a toast say so, even if it had already weakened, and its seat in the tally is crossed out and read as "call wrong". It's queued with the other weakened calls. |
 | A call's best | It starts from the figures that you called on, and rises with every report and ruling. The one exception is what the call gains from a suspicious report, which counts only once you keep that report. The race is in the queue while it awaits your ruling. Standing by a call resets its best, but you can't stand by a beaten one. |
@@ -79,7 +79,8 @@ draws.
 - The votes, the ballots that could remain and which reports are suspicious are as described above. A
   report that's set aside counts for nothing, and all of its batch's ballots could remain.
 - A count is rated certain exactly when rule 1 holds. The queue gives Certain as a reason, and the
-  advice says that a lead or a call is certain, only then.
+  advice says that a lead or a call is certain, only then. The words for a card are "Rival needs more
+  than remain" exactly then.
 - The tally counts a seat as certain exactly when rule 1 holds for the party that it's called for. A
   call is beaten exactly when it holds for the rival, or the count has ended in a tie.
 - The gauge's test for a lead in doubt picks out just those that exceed what could remain but aren't
@@ -140,10 +141,9 @@ rest on Stet's experimental model of one.
 
 - All that the page shows, and that each button and key sends the right decision. Most page tests compare
   night 4's figures with answers worked out by hand. site/src/audit.tests works seven nights against a
-  plain model, and reads back the calls, the open race's votes and each place on the desk that says
-  certain, including the gauge and the chart. It does the same for each place that says a call is wrong,
-  for what the prompt offers, and for its note of the reports that you set aside. The model takes the
-  page's word for whether a call has weakened.
+  plain model, and reads back the calls, the open race's votes, the need on the gauge and on each card,
+  each place on the desk that says certain or wrong, what the prompt offers, and its note of the reports
+  that you set aside. The model takes the page's word for whether a call has weakened.
 - That a reload brings back the same night. After every event in a page test, the save is played again
   and compared with the night on the screen.
 - The expected share, where likely ends and shaky begins, how a call's best rises while a report awaits a

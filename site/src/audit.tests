@@ -26,10 +26,11 @@ fn Audit.new(night: Int) -> Audit {
 
 fn Audit.name(self, race: Size) -> Text { @script.races[race].seat.name }
 
-fn Audit.open_race(self) -> Size {
-  name = shown(@tab, ".race h2")[0]
+fn Audit.race_named(self, name: Str) -> Size {
   @script.races.find_where(race => race.seat.name == name) else panic("no race is called {name}")
 }
+
+fn Audit.open_race(self) -> Size { @race_named(shown(@tab, ".race h2")[0]) }
 
 fn Audit.is_over(self) -> Bool { shown(@tab, ".lamp") == ["Final"] }
 
@@ -128,6 +129,9 @@ fn Audit.check_map_and_queue(self) {
     expect (card == "Call weakened") == (statuses[race] == "Weakened")
     if queued.find(@name(race)) is some(place) and reasons[place] == "Certain" { expect is_certain }
   }
+
+  needs = queued.filter_map(name => @ledger.need(@race_named(name)))
+  expect shown(@tab, ".entry .rival") == needs.map(need => "Rival needs {need.lower_ascii()}")
 }
 
 fn Audit.check_open_race(self) {
@@ -149,6 +153,7 @@ fn Audit.check_open_race(self) {
 
   // The gauge and the chart say that a lead is safe in their own ways, so they're held to it too.
   expect (shown(@tab, ".need .figure") == ["More than remain"]) == is_certain
+  expect shown(@tab, ".need .figure").join("") == (@ledger.need(race) else "")
   is_outside_band =
     (@ledger.votes(race, :harbor) - @ledger.votes(race, :upland)).abs() > @ledger.out(race)
   expect @tab.has_text(css(".chart"), "suspicious") == (is_outside_band and not is_certain)

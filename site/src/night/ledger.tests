@@ -111,3 +111,13 @@ pub fn Ledger.has_lost(self, race: Size, party: Party) -> Bool {
   is_level = @votes(race, :harbor) == @votes(race, :upland)
   @certain_winner(race) == party.rival() or (is_final and is_level)
 }
+
+// Returns what the trailing candidate needs, in the gauge's words, or none if nobody trails.
+pub fn Ledger.need(self, race: Size) -> Text? {
+  (gap, out) = ((@votes(race, :harbor) - @votes(race, :upland)).abs(), @out(race))
+  if gap == 0 { return none }
+  if @certain_winner(race) is not none { return "More than remain" }
+  if gap > out { return "A correction" }
+  tenths = ((gap + out).ceil_div(2) * 1000).ceil_div(out)
+  "{tenths / 10}.{tenths % 10}%"
+}

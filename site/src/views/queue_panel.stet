@@ -2,7 +2,7 @@ import widgets/toasts
 import ../desk
 import ../rules/queue { Entry }
 import ../rules/race { Race }
-import ./words { lead_line, party_class }
+import ./words { lead_line, need_line, party_class }
 
 pub view QueuePanel() {
   <section class="panel queue" aria-label="Queue">
@@ -49,5 +49,6 @@ view QueueCard(entry: Entry, race: Race) {
     <strong>{race.seat.name}</strong>
     <span class="lead">{lead_line(race)}</span>
     <small>"{race.count.most_out().with_commas()} could remain"</small>
+    if need_line(race) is some(need) { <span class="rival">{need}</span> }
   </button>
 }

@@ -1,6 +1,7 @@
 // How times, shares, parties and decisions are written on the page.
 import ../rules/batch { Batch }
 import ../rules/call { Minute }
+import ../rules/certainty { is_beyond_reach }
 import ../rules/race { Decision, Race }
 import ../rules/votes { Party, Share }
 
@@ -31,6 +32,23 @@ pub table party_class(party: Party?) -> Literal {
 pub fn lead_line(race: Race) -> Text {
   leader = race.count.leader() else return "Nobody leads"
   "{race.candidate(leader)} +{race.count.lead(leader).with_commas()}"
+}
+
+// Such as "Rival needs 60.6%", which is the gauge's figure. It's none if nobody leads.
+pub fn need_line(race: Race) -> Text? {
+  claim (result == "Rival needs more than remain")
+    == (any party: Party { is_beyond_reach(race.count.batches, party) })
+
+  leader = try race.count.leader()
+  if race.count.needed_share(leader.rival()) is some(needed) {
+    return "Rival needs {percent(needed)}"
+  }
+
+  if race.count.rests_on_doubt() {
+    "Rival needs a correction"
+  } else {
+    "Rival needs more than remain"
+  }
 }
 
 // Such as "Dockside, mail".
