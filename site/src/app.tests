@@ -288,6 +288,7 @@ test "the wire has the newest report first" {
 test "the chart draws the open race" {
   tab = sit_down()
   choose(tab, "Open The Ness")
+  expect tab.has_text(css(".chart p"), "The scale is stretched near a tie")
   expect (tab.attribute(css(".chart .lead"), "points") else "").ends_with(" 154.0,95.0")
   expect (tab.attribute(css(".chart .band"), "points") else "").contains(" 154.0,34.8 154.0,117.2 ")
   choose(tab, "Call it for Dara Moreau")

@@ -32,6 +32,7 @@ pub view LeadChart(race: Race, trail: [Point], now: Minute) {
     <p>
       "The gray is the ballots that could remain. A lead inside it can still be overturned."
       if race.count.rests_on_doubt() { " So can this one, until a suspicious report is checked." }
+      " The scale is stretched near a tie, so that a small lead shows."
     </p>
   </section>
 }
