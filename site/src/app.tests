@@ -319,7 +319,8 @@ test "the review scores early calls, and counts a wrong one even if it's retract
   choose(tab, "See how you did")
   expect shown(tab, ".review > header > *")
     == ["Night 4 · Harbor won 9, Upland 6", "One call you'd like back"]
-  expect shown(tab, ".stats dd") == ["1 of 15", "100", "1", "-200"]
+  expect shown(tab, ".stats dd") == ["1 of 15", "100", "1", "−200"]
+  expect shown(tab, ".stats dt")[2] == "Wrong calls, at −300 each"
   expect result_of(tab, "The Ness")
     == ["Dara Moreau +5,268", "10:00 PM", "11:40 PM", "", "Right, 100 min early"]
   expect result_of(tab, "Ironvale") == ["Femi Underhill +179", "10:00 PM", "12:18 AM", "", "Wrong"]
@@ -334,7 +335,7 @@ test "the review scores early calls, and counts a wrong one even if it's retract
     choose(tab, label)
   }
 
-  expect shown(tab, ".stats dd") == ["2 of 15", "100", "1", "-200"]
+  expect shown(tab, ".stats dd") == ["2 of 15", "100", "1", "−200"]
   expect result_of(tab, "Ironvale").last() == "Right, after a wrong call"
 }
 

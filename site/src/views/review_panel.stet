@@ -5,7 +5,7 @@ import ../desk
 import ../night/review { Outcome, Review, review_of, wrong_call_penalty }
 import ../rules/call { Minute }
 import ../rules/race { Race }
-import ./words { clock_time, party_class }
+import ./words { clock_time, party_class, points }
 
 // The fields that the table sorts by.
 data ResultRow {
@@ -59,9 +59,9 @@ pub view ReviewPanel() {
         <dt>"Minutes ahead of certainty"</dt><dd>{@graded.minutes_ahead().with_commas()}</dd>
       </div>
       <div>
-        <dt>"Wrong calls, at −{wrong_call_penalty} each"</dt><dd>"{@graded.wrong_calls()}"</dd>
+        <dt>"Wrong calls, at {points(-wrong_call_penalty)} each"</dt><dd>"{@graded.wrong_calls()}"</dd>
       </div>
-      <div><dt>"Score"</dt><dd>{@graded.score().with_commas()}</dd></div>
+      <div><dt>"Score"</dt><dd>{points(@graded.score())}</dd></div>
     </dl>
     <Results races={desk.tonight.races} outcomes={@graded.outcomes}/>
   </main>

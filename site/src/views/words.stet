@@ -21,6 +21,12 @@ pub fn percent(share: Share) -> Text { "{share / 10}.{share % 10}%" }
 
 expect percent(605) == "60.5%"
 
+// A negative number gets a minus sign, and not a hyphen.
+pub fn points(number: Int) -> Text { number.with_commas().replace("-", "−") }
+
+expect points(-1200) == "−1,200"
+expect points(0) == "0"
+
 // Returns the class that gives an element its party's color.
 pub table party_class(party: Party?) -> Literal {
   some(:harbor) => "harbor"
