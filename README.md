@@ -12,18 +12,6 @@ against the ballots still out, and shows the share that the trailing candidate w
 The page is written in Stet, and has no server. **Stet's pages are experimental,** and this one has
 been tried only in Chromium.
 
-## Open questions
-
-The brief doesn't settle these. Each says what the page does today.
-
-1. **Should losing a suspicious gain weaken a call, if you never ruled on the report?** It doesn't. The
-   other side's need can fall from 95% to 78% with no warning, unless it's 3 points below the call's best.
-   Counting the gain would bring back calls that are as sound as when you made them.
-2. **Should a complete, ordinary-looking report be trusted?** It is, so none of its ballots could remain.
-   The made-up clerks only make slips that get flagged, but a real one could overturn a certain race.
-3. **Should two tabs' decisions be merged?** They aren't. If each has one that the other lacks, which
-   takes full storage or two presses within milliseconds, the tab whose save stands wins.
-
 ## How to use it
 
 - **Go live** runs the clock, and **Skip ahead** jumps to the next race that needs you. A night takes
@@ -51,11 +39,11 @@ browser. **New night** takes a number, and a number always brings the same retur
 4. **A weakened call always comes first, and you can always retract it at once.**
 5. **You're never urged to retract a call that isn't beaten while a report in its race awaits your
    ruling.** The prompt says how the call has weakened, names the report, and offers Set it aside, Keep
-   it in and Retract the call. Reports come one at a time, and the race stays open while its call is
-   weakened. Stand by it is offered once none awaits a ruling, though a saved night keeps one that was
-   made sooner. A beaten call offers only Retract the call.
+   it in and Retract the call. Reports come one at a time, and the race stays open after a ruling that
+   leaves its call weakened. Stand by it is offered once none awaits a ruling, though a saved night keeps
+   one that was made sooner. A beaten call offers only Retract the call.
 
-The brief leaves these open, so they're this page's choices.
+These are the finer rules.
 
 | | |
 |-|-|
@@ -68,6 +56,16 @@ The brief leaves these open, so they're this page's choices.
 | A call's best | It starts from the figures that you called on, and rises with every report and ruling. The one exception is what the call gains from a suspicious report, which counts only once you keep that report. The race is in the queue while it awaits your ruling. Standing by a call resets its best, but you can't stand by a beaten one. |
 | A hasty press | For half a second after the open race or its choices change, decisions are ignored. |
 | Two tabs | They share a night. A tab that finds a newer save stops its clock and follows it, and drops the press or the minute that found it. If that save has only missed this tab's latest moves, they're put back. New night clears every tab's calls. |
+
+## Limits
+
+- **What a call gains from a suspicious report counts only once you keep that report.** So losing such a
+  gain gives no warning: the other side's need can fall from 95% to 78%, and the call weakens only if
+  that's below its best by the rule above.
+- **A complete, ordinary-looking report is trusted,** so none of its ballots could remain. The made-up
+  clerks only make slips that get flagged, but a real one could overturn a certain race.
+- **Two tabs' conflicting decisions aren't merged.** If each has one that the other lacks, which takes
+  full storage or two presses within milliseconds, the tab whose save stands wins.
 
 ## What's proved
 
@@ -145,7 +143,8 @@ rest on Stet's experimental model of one.
   each place on the desk that says certain or wrong, what the prompt offers, and its note of the reports
   that you set aside. The model takes the page's word for whether a call has weakened.
 - That a reload brings back the same night. After every event in a page test, the save is played again
-  and compared with the night on the screen.
+  and compared with the night on the screen. One test opens an older save, with a Stand by that the desk
+  wouldn't offer now.
 - The expected share, where likely ends and shaky begins, how a call's best rises while a report awaits a
   ruling, that standing by resets it, and the rest of the queue's order.
 - That the made-up nights end with every count final, and never overturn a certain race. Their clerks
