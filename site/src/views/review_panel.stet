@@ -59,7 +59,8 @@ pub view ReviewPanel() {
         <dt>"Minutes ahead of certainty"</dt><dd>{@graded.minutes_ahead().with_commas()}</dd>
       </div>
       <div>
-        <dt>"Wrong calls, at {points(-wrong_call_penalty)} each"</dt><dd>"{@graded.wrong_calls()}"</dd>
+        <dt>"Wrong calls, at {points(-wrong_call_penalty)} each"</dt>
+        <dd>"{@graded.wrong_calls()}"</dd>
       </div>
       <div><dt>"Score"</dt><dd>{points(@graded.score())}</dd></div>
     </dl>
