@@ -14,15 +14,17 @@ been tried only in Chromium.
 
 ## How to use it
 
-- **Go live** runs the clock, and **Skip ahead** jumps to the next race that needs you. A night takes
-  about six minutes at 1×.
+- **Go live** runs the clock, and **Skip ahead** jumps to the next thing that needs you, or to a call
+  becoming wrong. A night takes about six minutes at 1×.
 - **Call** the open race for its leader, or **wait** for its next report. The map opens any race.
 - **Set aside** a suspicious update, or keep it. Some are a clerk's slip, and some are real. The table
   of returns can set aside or restore any report.
 - Calls build the seat tally. One that weakens comes back first, for you to **retract** or **stand by**.
   If its race has a suspicious report, you're asked about that first.
+- **The headline opens the Assembly,** which is a call of its own. It shows the outlook, what each party
+  needs, and the races from Harbor's safest to Upland's, where the eighth is the deciding seat.
 - At the end, a right call earns a point for each minute that it beat certainty by. A wrong one costs
-  300, even if you retracted it.
+  300, even if you retracted it. The Assembly counts three times as much.
 
 Each decision's key is on its button, and "How it works" lists the rest. The night is saved in your
 browser. **New night** takes a number, and a number always brings the same returns.
@@ -42,6 +44,12 @@ browser. **New night** takes a number, and a number always brings the same retur
    it in and Retract the call. Reports come one at a time, and the race stays open after a ruling that
    leaves its call weakened. Stand by it is offered once none awaits a ruling, though a saved night keeps
    one that was made sooner. A beaten call offers only Retract the call.
+6. **The Assembly is certain only when eight races are each certain for that party,** whatever you've
+   called.
+7. **Only the editor calls or retracts the Assembly.** That changes no seat's call, and no seat's call
+   changes it. Rule 4 covers its call too, which goes ahead of a race's. So does rule 5, for a report in
+   any race: the prompt urges "Rule on Kingsmead", which opens the first such race in the queue, and then
+   offers Retract the call.
 
 These are the finer rules.
 
@@ -50,12 +58,26 @@ These are the finer rules.
 | A large lead | The trailing candidate needs 58% or more of what could remain, to draw level. |
 | Likely | The lead is large, that need is 6 points or more above their expected share, and no report is suspicious. Any other large lead that isn't certain is shaky. |
 | Suspicious | A report has more votes than ballots, or is 18 points or more from usual and its clerk hasn't checked it. |
-| The gauge | It takes every counted report at face value, but says "More than remain" only of a certain race. If just a suspicious report keeps the race from being certain, the trailing candidate needs "A correction", and the chart warns of it too. Where somebody leads, the race's card in the queue gives the same need. |
+| The gauge | It takes every counted report at face value, but says "More than remain" only of a certain race. If just a suspicious report keeps the race from being certain, the trailing candidate needs "A correction", and the chart warns of it too. Where somebody leads, the race's card in the queue gives the same need, with the trailing candidate's surname. |
 | Weakened | Since its best, the other side needs 3 points less, or the call has slipped from certain, likely or ahead. Here likely goes by the figures alone, whether or not a report is suspicious. A beaten call is always weakened. |
 | Wrong | A beaten call: its rival is certain, or the count has ended in a tie. Its card, the map and a toast say so, even if it had already weakened, and its seat in the tally is crossed out and read as "call wrong". It's queued with the other weakened calls. |
 | A call's best | It starts from the figures that you called on, and rises with every report and ruling. The one exception is what the call gains from a suspicious report, which counts only once you keep that report. The race is in the queue while it awaits your ruling. Standing by a call resets its best, but you can't stand by a beaten one. |
 | A hasty press | For half a second after the open race or its choices change, decisions are ignored. |
 | Two tabs | They share a night. A tab that finds a newer save stops its clock and follows it, and drops the press or the minute that found it. If that save has only missed this tab's latest moves, they're put back. New night clears every tab's calls. |
+
+And these are the Assembly's.
+
+| | |
+|-|-|
+| Its outlook | Certain for a party when eight races are certain for it, else Likely when eight are certain or likely, else Shaky when eight are certain, likely or shaky. No majority when neither party can reach eight, and otherwise Too soon. It comes from the counts and your rulings. |
+| A party's need | Eight, less its certain seats. A seat is open if it's neither certain nor finally tied, and a party can't reach eight if it needs more than are open. |
+| Safest | By outlook, and then by the trailing candidate's need, with "a correction" highest. Races that nobody leads go between the parties, and equals keep the map's order on both sides. The eighth is marked "Deciding seat", and so is its card. |
+| Calling | You can call it for a party that leads in eight races, and retract at any time. The headline gives your call until you retract it, and adds when it's weakened or wrong. |
+| In the queue | Uncalled, it's there while Shaky, Likely or Certain, ahead of races with the same reason. Wait holds it until its outlook or party changes, or you call it, and isn't offered at Certain. |
+| Weakened | Its party is below its best step. The steps are Certain, Likely, Shaky, leading in eight, and less. Likely goes by the figures alone. |
+| Wrong | Its party can't reach eight. A wrong call is always weakened, and offers only Retract the call. |
+| Its best | It starts from the figures that you called on, and rises after each ruling and each minute's reports. What a race gains from a suspicious report counts only once you keep that report. Standing by the call resets it. |
+| The review | It has a line of its own, with 3 points for each minute before it was first certain, and −900 for each wrong call. Score includes it, and the title counts a wrong or missing call like a race's. The other figures are about the races. |
 
 ## Limits
 
