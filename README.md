@@ -99,7 +99,7 @@ draws.
 - The votes, the ballots that could remain and which reports are suspicious are as described above. A
   report that's set aside counts for nothing, and all of its batch's ballots could remain.
 - A count is rated certain exactly when rule 1 holds. The queue gives Certain as a reason, and the
-  advice says that a lead or a call is certain, only then. The words for a card are "Rival needs more
+  advice says that a lead or a call is certain, only then. A card's words end in "needs more
   than remain" exactly then.
 - The tally counts a seat as certain exactly when rule 1 holds for the party that it's called for. A
   call is beaten exactly when it holds for the rival, or the count has ended in a tie.

@@ -30,7 +30,7 @@ test "the shift starts at the top of the queue" {
   expect shown(tab, ".queue h2") == ["Needs you · 3"]
   expect shown(tab, ".entry strong") == ["Dunmarsh", "Old Alder", "The Ness"]
   expect shown(tab, "li:last-child > .entry > *")
-    == ["Likely", "The Ness", "Dara Moreau +2,958", "13,998 could remain", "Rival needs 60.6%"]
+    == ["Likely", "The Ness", "Dara Moreau +2,958", "13,998 could remain", "Bellamy needs 60.6%"]
   expect shown(tab, ".race h2") == ["Dunmarsh"]
 }
 
@@ -39,15 +39,15 @@ fn need_on_card(tab: BrowserTab, seat: Str) -> Text {
   shown(tab, "li:nth-child({place + 1}) > .entry > .rival").join("")
 }
 
-test "each card says what the rival needs" {
+test "each card says what the trailing candidate needs" {
   tab = sit_down()
-  expect need_on_card(tab, "Dunmarsh") == "Rival needs 61.6%"
-  expect need_on_card(tab, "Old Alder") == "Rival needs 51.5%"
-  expect need_on_card(tab, "The Ness") == "Rival needs 60.6%"
+  expect need_on_card(tab, "Dunmarsh") == "Rahman needs 61.6%"
+  expect need_on_card(tab, "Old Alder") == "Abara needs 51.5%"
+  expect need_on_card(tab, "The Ness") == "Bellamy needs 60.6%"
   run_for(tab, 146)
-  expect need_on_card(tab, "Larkfield") == "Rival needs a correction"
-  expect need_on_card(tab, "Skarrow") == "Rival needs more than remain"
-  expect need_on_card(tab, "Eastmoor") == "Rival needs 79.1%"
+  expect need_on_card(tab, "Larkfield") == "Marlowe needs a correction"
+  expect need_on_card(tab, "Skarrow") == "Reyes needs more than remain"
+  expect need_on_card(tab, "Eastmoor") == "Osei needs 79.1%"
 }
 
 test "the map tints each race for its leader" {

@@ -130,8 +130,14 @@ fn Audit.check_map_and_queue(self) {
     if queued.find(@name(race)) is some(place) and reasons[place] == "Certain" { expect is_certain }
   }
 
-  needs = queued.filter_map(name => @ledger.need(@race_named(name)))
-  expect shown(@tab, ".entry .rival") == needs.map(need => "Rival needs {need.lower_ascii()}")
+  expect shown(@tab, ".entry .rival") == queued.filter_map(name => @need_line(@race_named(name)))
+}
+
+fn Audit.need_line(self, race: Size) -> Text? {
+  need = try @ledger.need(race)
+  is_harbor_ahead = @ledger.votes(race, :harbor) > @ledger.votes(race, :upland)
+  trailer = @script.races[race].candidate(if is_harbor_ahead { :upland } else { :harbor })
+  "{trailer.words().list()[1]} needs {need.lower_ascii()}"
 }
 
 fn Audit.check_open_race(self) {

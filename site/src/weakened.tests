@@ -147,6 +147,7 @@ test "a lost call is shown as wrong, without opening its race" {
   tab = sit_down()
   call_and_run(tab, "Ironvale", "Sam Lindqvist", 138)
   expect first_card(tab) == ["Call wrong", "Ironvale"]
+  expect shown(tab, "li:first-child > .entry > .rival") == ["Lindqvist needs more than remain"]
   expect shown(tab, ".hexagon.called.upland > *") == ["Ironvale", "Wrong"]
   expect tab.is_visible("Your call in Ironvale is wrong.")
   expect not tab.is_visible("Your call in Ironvale has weakened.")

@@ -40,20 +40,21 @@ pub fn lead_line(race: Race) -> Text {
   "{race.candidate(leader)} +{race.count.lead(leader).with_commas()}"
 }
 
-// Such as "Rival needs 60.6%", which is the gauge's figure. It's none if nobody leads.
+fn surname(name: Str) -> Str { name.cut_last(' ').1 else name }
+
+// Such as "Usher needs 60.6%", which is the gauge's figure. It's none if nobody leads.
 pub fn need_line(race: Race) -> Text? {
-  claim (result == "Rival needs more than remain")
+  claim (result is some(line) and line.ends_with(" needs more than remain"))
     == (any party: Party { is_beyond_reach(race.count.batches, party) })
 
-  leader = try race.count.leader()
-  if race.count.needed_share(leader.rival()) is some(needed) {
-    return "Rival needs {percent(needed)}"
-  }
+  trailer = (try race.count.leader()).rival()
+  name = surname(race.candidate(trailer))
+  if race.count.needed_share(trailer) is some(needed) { return "{name} needs {percent(needed)}" }
 
   if race.count.rests_on_doubt() {
-    "Rival needs a correction"
+    "{name} needs a correction"
   } else {
-    "Rival needs more than remain"
+    "{name} needs more than remain"
   }
 }
 
