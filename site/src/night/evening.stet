@@ -154,15 +154,17 @@ pub fn Evening.run_until(edit self, minute: Minute) {
   while @minute < minute and not @is_over() { @tick() }
 }
 
-// Runs until some race needs the editor for a new reason.
+// Runs until some race needs the editor for a new reason, or a call becomes wrong.
 pub fn Evening.skip_ahead(edit self) {
   claim have_same_calls(@races, old @races)
 
   while not @is_over() {
-    before = @races.map(race => race.reason())
+    before = @races.map(race => (race.reason(), race.has_beaten_call()))
     @tick()
     for id, race in @races {
-      if race.reason() is some(reason) and before[id] != reason { return }
+      (old_reason, was_wrong) = before[id]
+      if race.reason() is some(reason) and old_reason != reason { return }
+      if race.has_beaten_call() and not was_wrong { return }
     }
   }
 }

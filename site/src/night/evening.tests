@@ -44,6 +44,26 @@ test "skipping ahead stops when a race needs the editor" {
   expect evening.minute == 20
 }
 
+test "skipping ahead stops once for a call that had already weakened and becomes wrong" {
+  var script = reversal()
+  for minute in [40, 50] {
+    correction = report(350, 650, stage: :corrected, revision: minute)
+    script.dispatches.push(Dispatch { minute, race: 0, batch: 2, report: correction })
+  }
+
+  early_loss = report(175, 325, stage: :partial, revision: 0)
+  script.dispatches.insert(2, Dispatch { minute: 25, race: 0, batch: 2, report: early_loss })
+  var evening = Evening(script), stops = List<Minute>()
+  evening.run_until(20)
+  expect evening.decide(0, :call(:harbor))
+  while not evening.is_over() {
+    evening.skip_ahead()
+    stops.push(evening.minute)
+  }
+
+  expect stops == [25, 30, 50]
+}
+
 test "a decision that's refused isn't recorded" {
   var evening = Evening(reversal())
   expect not evening.decide(0, :call(:harbor)) and not evening.decide(1, :wait)
