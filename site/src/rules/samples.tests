@@ -29,3 +29,22 @@ pub fn race_of(reports: [Report], size: Size = 4) -> Race {
 
 // Harbor leads by 600 with 2,000 out, so Upland needs 65%.
 pub fn likely_race() -> Race { race_of([report(650, 350), report(650, 350)]) }
+
+// Harbor leads in each of these.
+pub fn certain_race() -> Race { race_of([report(600, 400)], size: 1) }
+
+pub fn close_race() -> Race { race_of([report(510, 490)]) }
+
+// Upland needs 75%, but the report is suspicious.
+pub fn doubtful_race() -> Race { race_of([report(750, 250)], size: 2) }
+
+pub fn tied_race() -> Race { race_of([report(500, 500)], size: 1) }
+
+// Returns the race with the parties' votes swapped.
+pub fn mirrored(race: Race) -> Race {
+  reports = race.count.batches.filter_map(batch => batch.report)
+  race_of(
+    reports.map(filed => report(filed.votes.upland, filed.votes.harbor, stage: filed.stage)),
+    size: race.count.batches.size,
+  )
+}

@@ -1,0 +1,143 @@
+// Who controls the Assembly, going by the counts and the editor's rulings. No call comes into it.
+import ./certainty { is_beyond_reach }
+import ./count { Count, Outlook }
+import ./race { Race }
+import ./tally { majority }
+import ./votes { Party, whole }
+
+// The Assembly's outlook.
+pub type Control = too_soon | no_majority | shaky(Party) | likely(Party) | certain(Party)
+
+// How firmly a party holds one seat, or a majority. These are in order, from the worst to the best.
+pub type Step = not_leading | leading | shaky | likely | certain
+
+// What a party needs beyond its certain seats.
+pub type Need = has_majority | more(seats: Int) | out_of_reach
+
+// Rule 6 of README.md, for claims.
+pub spec fn has_certain_majority(races: [Race], party: Party) -> Bool {
+  races.count(race => is_beyond_reach(race.count.batches, party)) * 2 > races.size
+}
+
+// The party can still win the seat unless it's certain for the rival, or has ended in a tie.
+pub spec fn is_within_reach(count: Count, party: Party) -> Bool {
+  is_final_tie = count.lead(party) == 0 and count.most_out() == 0 and not count.has_suspicious()
+  not is_beyond_reach(count.batches, party.rival()) and not is_final_tie
+}
+
+pub spec fn can_reach_majority(races: [Race], party: Party) -> Bool {
+  races.count(race => is_within_reach(race.count, party)) * 2 > races.size
+}
+
+spec fn most_races_are(races: [Race], party: Party, outlooks: [Outlook]) -> Bool {
+  races.count(race => race.count.lead(party) > 0 and outlooks.has(race.count.outlook())) * 2
+    > races.size
+}
+
+pub fn step_in(count: Count, party: Party) -> Step {
+  claim (result == :certain) == is_beyond_reach(count.batches, party)
+  claim (result == :not_leading) == (count.lead(party) <= 0)
+
+  if count.lead(party) <= 0 { return :not_leading }
+  match count.outlook() {
+    :certain => :certain
+    :likely => :likely
+    :shaky => :shaky
+    :no_votes | :open | :tied => :leading
+  }
+}
+
+// Returns the best step that a party has reached in most seats, given its step in each.
+pub fn majority_step(steps: [Step]) -> Step {
+  claim every step: Step {
+    if step != :not_leading {
+      (Int(result) >= Int(step)) == (steps.count(held => Int(held) >= Int(step)) * 2 > steps.size)
+    }
+  }
+
+  for step in [Step.certain, :likely, :shaky, :leading] {
+    if steps.count(held => Int(held) >= Int(step)) * 2 > steps.size { return step }
+  }
+
+  :not_leading
+}
+
+// Returns the party that leads in most races.
+pub fn leader_of(races: [Race]) -> Party? {
+  claim every party: Party {
+    (result == party) == (races.count(race => race.count.lead(party) > 0) * 2 > races.size)
+  }
+
+  Party.all.first_where(party => races.count(race => race.count.lead(party) > 0) >= majority(races))
+}
+
+pub fn control_of(races: [Race]) -> Control {
+  claim every party: Party {
+    (result == :certain(party)) == has_certain_majority(races, party)
+  }
+
+  claim every party: Party {
+    (result == :certain(party) or result == :likely(party))
+      == most_races_are(races, party, [:certain, :likely])
+  }
+
+  claim every party: Party {
+    (result.party() == party) == most_races_are(races, party, [:certain, :likely, :shaky])
+  }
+
+  claim (result == :no_majority) == (every party: Party { not can_reach_majority(races, party) })
+
+  if Party.all.all(party => need_of(races, party) == :out_of_reach) { return :no_majority }
+  party = leader_of(races) else return :too_soon
+  match majority_step(races.map(race => step_in(race.count, party))) {
+    :certain => :certain(party)
+    :likely => :likely(party)
+    :shaky => :shaky(party)
+    :leading | :not_leading => :too_soon
+  }
+}
+
+pub fn Control.party(self) -> Party? {
+  match self {
+    :shaky(party) | :likely(party) | :certain(party) => party
+    :too_soon | :no_majority => none
+  }
+}
+
+pub fn seats_open(races: [Race]) -> Size {
+  claim result == races.count(
+    race => is_within_reach(race.count, :harbor) and is_within_reach(race.count, :upland)
+  )
+
+  races.count(race => race.count.outlook() is not :certain | :tied)
+}
+
+pub fn need_of(races: [Race], party: Party) -> Need {
+  claim (result == :has_majority) == has_certain_majority(races, party)
+  claim (result == :out_of_reach) == not can_reach_majority(races, party)
+  claim if result is :more(seats) {
+    seats + races.count(race => is_beyond_reach(race.count.batches, party)) == races.size / 2 + 1
+  }
+
+  short = majority(races) - races.count(race => race.count.is_certain_for(party))
+  if short <= 0 { return :has_majority }
+  if short > seats_open(races) { :out_of_reach } else { :more(short) }
+}
+
+// Returns the races' ids, from Harbor's safest to Upland's safest. Equals stay in order.
+pub fn by_safety(races: [Race]) -> List<Size> {
+  claim result.size == races.size and every id in 0..races.size { result.has(id) }
+
+  ids: List<Size> = List.filled_by(races.size, id => id)
+  ids.sorted_by(id => place_of(races[id].count))
+}
+
+// Returns the race in the middle of that order, which makes a majority from either end.
+pub fn deciding_seat(races: [Race]) -> Size { by_safety(races)[majority(races) - 1] }
+
+// Needing a correction ranks above needing every ballot.
+fn place_of(count: Count) -> (Int, Int) {
+  leader = count.leader() else return (0, 0)
+  (step, need) = (Int(step_in(count, leader)), count.needed_share(leader.rival()) else (whole + 1))
+  if leader == :harbor { (-step, -need) } else { (step, need) }
+}
