@@ -35,6 +35,13 @@ pub fn certain_race() -> Race { race_of([report(600, 400)], size: 1) }
 
 pub fn close_race() -> Race { race_of([report(510, 490)]) }
 
+// Upland needs 60%, which is just what it usually gets in the batch that's out.
+pub fn shaky_race() -> Race {
+  var count = Count { batches: [thousand_ballots(usual: 600), thousand_ballots(usual: 400)] }
+  _ = count.receive(0, report(600, 400))
+  Race(close_race().seat, count)
+}
+
 // Upland needs 75%, but the report is suspicious.
 pub fn doubtful_race() -> Race { race_of([report(750, 250)], size: 2) }
 
