@@ -52,6 +52,7 @@ body { font-variant-numeric: tabular-nums }
 
 .panel { min-width: 0; padding: 16px; border: 1px solid var(--line); border-radius: 12px; background: var(--panel) }
 .eyebrow { margin: 0 0 10px; color: var(--muted-foreground); font-size: 0.75rem; font-weight: 700; letter-spacing: 0.09em; text-transform: uppercase }
+.deciding { display: inline-block; padding: 0 6px; border-radius: 4px; background: white; color: var(--night); font-size: 0.7rem; font-weight: 700; white-space: nowrap }
 
 @media (max-width: 1200px) {
   .floor { grid-template-columns: 230px minmax(0, 1fr) }

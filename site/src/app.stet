@@ -10,7 +10,7 @@ import ./views/masthead { Masthead }
 import ./views/new_night
 import ./views/prompt { DecisionButton }
 import ./views/queue_panel { QueuePanel }
-import ./views/race_panel { RacePanel }
+import ./views/race_panel { OpenPanel }
 import ./views/returns_table { RulingButton }
 import ./views/review_panel { ReviewPanel }
 import ./views/seat_map { SeatMap }
@@ -48,7 +48,7 @@ view Floor() {
       <Briefing/>
       <QueuePanel/>
     </div>
-    <RacePanel race={desk.current}/>
+    <OpenPanel/>
     <div class="sidebar">
       <SeatMap/>
       <Wire/>

@@ -1,11 +1,12 @@
-// The page's state: the night, its clock, and which race is open.
+// The page's state: the night, its clock, and what is open.
 import json { Json }
 import storage
 import ./night/evening { Evening, Move, replay }
 import ./night/script { script_for }
 import ./rules/batch { Ruling }
-import ./rules/queue { queue_of }
-import ./rules/race { Decision }
+import ./rules/control { deciding_seat }
+import ./rules/queue { Contest, queue_of }
+import ./rules/race { Decision, Reason }
 
 const save_key = "night"
 const first_night = 4
@@ -63,9 +64,9 @@ pub var tonight = saved_evening()
 pub var pace = Pace.steady
 pub var is_running = false
 pub var is_reviewing = false
-pub var open_race: Size = 0
+pub var opened = Contest.race(0)
 
-// The editor picked the open race, so the queue shouldn't replace it.
+// The editor picked what's open, so the queue shouldn't replace it.
 var is_browsing = false
 
 // The choices have only just changed, so a press was probably meant for the ones before.
@@ -76,8 +77,10 @@ var is_behind = false
 
 pub live returns = script_for(@night)
 pub live entries = queue_of(@tonight.races)
-pub live current = @tonight.races[@open_race]
-pub live choices = @current.choices()
+pub live decider = deciding_seat(@tonight.races)
+pub live open_race: Size? = if @opened is :race(id) { id } else { none }
+pub live current = @open_race.map(id => @tonight.races[id])
+pub live choices: List<Decision> = @current?.choices() else []
 
 // A reload would bring back the night just as it is.
 tested claim @saved.value.night == @night and saved_evening() == @tonight
@@ -166,35 +169,35 @@ pub fn skip_ahead() {
   open_next()
 }
 
-pub fn open(race: Size) {
-  @open_race = race
+pub fn open(contest: Contest) {
+  @opened = contest
   @is_reviewing = false
   @is_browsing = true
 }
 
 pub fn open_next() {
   @is_browsing = false
-  if @entries.first() is some(entry) { @open_race = entry.race }
+  if @entries.first() is some(entry) { @opened = :race(entry.race) }
 }
 
 // Opens the race below the open one in the queue, and goes round at the end.
 pub fn step_down_queue() {
   if @entries.is_empty() { return }
   place = @entries.find_where(entry => entry.race == @open_race) else -1
-  open(@entries[(place + 1) % @entries.size].race)
+  open(:race(@entries[(place + 1) % @entries.size].race))
 }
 
 task open_first_race { open_next() }
 
 // A race that needs the editor takes the place of one that doesn't.
 task follow_queue {
-  run while not @is_browsing and @current.reason() is none and not @entries.is_empty()
+  run while not @is_browsing and @current?.reason() is none and not @entries.is_empty()
 
   open_next()
 }
 
 task settle {
-  restart on @open_race, @choices
+  restart on @opened, @choices
 
   @is_settling = true
   await sleep(500ms)
@@ -208,7 +211,7 @@ fn record(decision: Decision) -> Bool {
   claim before Evening.decide(_, race, made) { race == old @open_race and made == decision }
 
   if @is_settling or not is_up_to_date() { return false }
-  if not @tonight.decide(@open_race, decision) { return false }
+  if not @tonight.decide(@open_race else return false, decision) { return false }
   save()
   true
 }
@@ -219,10 +222,10 @@ pub fn decide(decision: Decision) {
   claim Evening.decide.calls.size <= 1
   claim before Evening.decide(_, race, made) { race == old @open_race and made == decision }
 
-  was_weakened = @current.has_weakened_call()
+  was_weakened = @current?.reason() == Reason.weakened
   if not record(decision) { return }
-  if was_weakened and @current.has_weakened_call() { return }
-  if @current.reason() is none or @entries[0].reason == :weakened { open_next() }
+  if was_weakened and @current?.reason() == Reason.weakened { return }
+  if @current?.reason() is none or @entries[0].reason == :weakened { open_next() }
 }
 
 // Rules on any report in the open race, which stays open so that the editor sees the effect.

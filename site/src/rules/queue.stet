@@ -2,6 +2,9 @@
 import ./race { Race, Reason }
 import ./votes { Share, whole }
 
+// Something that the editor can open and call.
+pub type Contest = race(Size) | assembly
+
 // `need` is the share that the trailing candidate needs, or the whole if none would do.
 pub data Entry { key race: Size, reason: Reason, need: Share }
 

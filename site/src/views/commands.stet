@@ -10,7 +10,7 @@ live available: List<Command<Order>> = if desk.is_reviewing { [] } else { @decis
 
 live decisions: List<Command<Order>> = desk.choices.map(decision => Command {
   id: Order.decide(decision),
-  label: label_of(decision, desk.current),
+  label: label_of(decision, desk.current else panic("only a race has choices")),
   keys: key_for(decision),
 })
 

@@ -41,7 +41,7 @@ view QueueCard(entry: Entry, race: Race) {
   <button
     class="plain entry tone-{entry.reason.name} {party_class(race.count.leader())}"
     aria-current={desk.open_race == entry.race}
-    on.click={desk.open(entry.race)}
+    on.click={desk.open(:race(entry.race))}
   >
     <span class="reason">
       if @is_wrong { "Call wrong" } else { {entry.reason.label} }
@@ -50,5 +50,6 @@ view QueueCard(entry: Entry, race: Race) {
     <span class="lead">{lead_line(race)}</span>
     <small>"{race.count.most_out().with_commas()} could remain"</small>
     if need_line(race) is some(need) { <span class="rival">{need}</span> }
+    if entry.race == desk.decider { <span class="deciding">"Deciding seat"</span> }
   </button>
 }

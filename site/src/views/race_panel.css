@@ -1,5 +1,5 @@
 .race { display: grid; grid-template-columns: minmax(0, 1fr); gap: 16px; padding: 18px 20px; outline: none; scroll-margin-top: 70px }
-header { display: flex; align-items: center; gap: 14px }
+header { display: flex; flex-wrap: wrap; align-items: center; gap: 6px 14px }
 h2 { margin: 0; font: 700 2.2rem/1 var(--font-display) }
 .outlook { display: inline-flex; align-items: center; gap: 5px; padding: 3px 11px; border: 1px dashed; border-radius: 99px; color: var(--tone); font-size: 0.76rem; font-weight: 700; letter-spacing: 0.07em; text-transform: uppercase }
 .outlook.tone-certain { border: 1px solid var(--tone); background: var(--tone); color: var(--night) }

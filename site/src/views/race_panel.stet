@@ -1,35 +1,55 @@
-// The open race.
+// The open race, or the Assembly in its place.
 import icons { Icon }
 import ../desk
+import ../rules/control { control_of }
 import ../rules/race { Race }
 import ../rules/votes { Party }
+import ./assembly_panel { AssemblyDetails }
 import ./lead_chart { LeadChart }
 import ./need_gauge { NeedGauge }
 import ./prompt { Prompt }
 import ./returns_table { ReturnsTable }
-import ./words { party_class, percent }
+import ./words { control_line, control_tone, name_of, party_class, percent }
 
-pub view RacePanel(race: Race) {
-  live outlook = race.count.outlook()
+pub view OpenPanel() {
+  live races = desk.tonight.races
 
   <article class="panel race" id="race" tabindex="-1" aria-label="Open race">
     <header>
-      <h2 aria-live="polite">{race.seat.name}</h2>
-      <span class="outlook tone-{@outlook.name}">
-        if @outlook == :certain { <Icon name={icons.lock}/> }
-        {@outlook.label}
-      </span>
+      <h2 aria-live="polite">{name_of(desk.opened, @races)}</h2>
+      if desk.opened is :race(id) {
+        outlook = @races[id].count.outlook()
+        <Badge tone={outlook.name} label={outlook.label}/>
+      } else {
+        control = control_of(@races)
+        <Badge tone={control_tone(control)} label={control_line(control)}/>
+      }
     </header>
-    <Prompt race={race}/>
-    <div class="candidates">
-      for party in Party.all { <Candidate race={race} party={party}/> }
-    </div>
-    <div class="evidence">
-      <NeedGauge race={race}/>
-      <LeadChart race={race} trail={desk.tonight.trails[desk.open_race]} now={desk.tonight.minute}/>
-    </div>
-    <ReturnsTable batches={race.count.batches}/>
+    if desk.opened is :race(id) {
+      <Prompt race={@races[id]}/>
+      <RaceDetails id={id} race={@races[id]}/>
+    } else {
+      <AssemblyDetails races={@races}/>
+    }
   </article>
+}
+
+view Badge(tone: Literal, label: Str) {
+  <span class="outlook tone-{tone}">
+    if tone == "certain" { <Icon name={icons.lock}/> }
+    {label}
+  </span>
+}
+
+view RaceDetails(id: Size, race: Race) {
+  <div class="candidates">
+    for party in Party.all { <Candidate race={race} party={party}/> }
+  </div>
+  <div class="evidence">
+    <NeedGauge race={race}/>
+    <LeadChart race={race} trail={desk.tonight.trails[id]} now={desk.tonight.minute}/>
+  </div>
+  <ReturnsTable batches={race.count.batches}/>
 }
 
 view Candidate(race: Race, party: Party) {

@@ -22,7 +22,7 @@ view Hexagon(id: Size, race: Race) {
     style.top="{F64(places[id].row) * 18.75}%"
     aria-label="Open {race.seat.name}"
     aria-description={description(race)}
-    aria-current={desk.open_race == id}
+    aria-current={desk.opened == :race(id)}
     on.click={go_to(id)}
   >
     <strong>{race.seat.name}</strong>
@@ -32,7 +32,7 @@ view Hexagon(id: Size, race: Race) {
 
 // In a narrow window the map is below the open race, which may be out of sight.
 fn go_to(race: Size) {
-  desk.open(race)
+  desk.open(:race(race))
   if Window.matches_media("(max-width: 1200px)") { Window.scroll_to("race") }
 }
 

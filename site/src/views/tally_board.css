@@ -5,7 +5,9 @@
 .total strong { font: 700 3.6rem/1 var(--font-display) }
 .total small { display: block; color: var(--muted-foreground); font-weight: 400 }
 
-.headline { margin: 0 0 8px; color: var(--muted-foreground); font: 700 1.05rem/1.2 var(--font-display); letter-spacing: 0.05em; text-align: center; text-transform: uppercase }
+.chamber > p { margin: 0 0 8px; text-align: center }
+.headline { display: inline-flex; align-items: center; gap: 4px; width: auto; max-width: 100%; min-height: 0; padding: 3px 6px 3px 12px; border: 1px solid var(--line); border-radius: 8px; white-space: normal; color: var(--muted-foreground); font: 700 1.05rem/1.2 var(--font-display); letter-spacing: 0.05em; text-align: center; text-transform: uppercase }
+.headline:is(:hover, [aria-current="true"]) { border-color: var(--muted-foreground); background: var(--raised) }
 .won { color: var(--party); text-shadow: 0 0 18px var(--party); animation: arrive 0.8s }
 
 /* The middle seat is the one that makes a majority, so a notch points at it. */
@@ -23,6 +25,6 @@ button.wrong { border: 2px solid var(--party); background: var(--night); color: 
   .tally { grid-template-columns: 1fr 1fr }
   .chamber { grid-area: 2 / 1 / auto / -1 }
   .total strong { font-size: 2.4rem }
-  .headline { font-size: 0.78rem; letter-spacing: 0 }
+  .headline { min-height: 36px; padding-inline: 8px 2px; font-size: 0.78rem; letter-spacing: 0 }
   .seats { gap: 2px }
 }

@@ -7,24 +7,43 @@ import ../rules/votes { Party }
 import ./words { party_class }
 
 pub view TallyBoard(races: [Race]) {
-  live winner = tally.called_majority(races)
-
   <section class="panel tally" aria-label="Seat tally">
     <PartyTotal races={races} party={:harbor}/>
     <div class="chamber">
-      <p class="headline {party_class(@winner)}" class.won={@winner is not none} role="status">
-        if @winner is some(party) {
-          "Your desk calls the Assembly for {party.label}"
-        } else {
-          "{tally.majority(races)} seats win the Aldermere Assembly · {tally.seats_uncalled(races)} uncalled"
-        }
-      </p>
+      <Headline races={races}/>
       <div class="seats">
         for id in tally.seating(races) { <Seat id={id} race={races[id]}/> }
       </div>
     </div>
     <PartyTotal races={races} party={:upland}/>
   </section>
+}
+
+view Headline(races: [Race]) {
+  live winner = tally.called_majority(races)
+
+  // On a phone the Assembly opens below the queue, which may be out of sight.
+  fn go() {
+    desk.open(:assembly)
+    if Window.matches_media("(max-width: 800px)") { Window.scroll_to("race") }
+  }
+
+  <p role="status">
+    <button
+      class="plain headline {party_class(@winner)}"
+      class.won={@winner is not none}
+      aria-description="Opens the Assembly"
+      aria-current={desk.opened == :assembly}
+      on.click={go()}
+    >
+      if @winner is some(party) {
+        "Your desk calls the Assembly for {party.label}"
+      } else {
+        "{tally.majority(races)} seats win the Aldermere Assembly · {tally.seats_uncalled(races)} uncalled"
+      }
+      <Icon name={icons.chevron_right}/>
+    </button>
+  </p>
 }
 
 view PartyTotal(races: [Race], party: Party) {
@@ -46,7 +65,7 @@ view Seat(id: Size, race: Race) {
       class.wrong={@is_wrong}
       aria-label="{race.seat.name}, called for {party.label}{@verdict}"
       data-tip={race.seat.name}
-      on.click={desk.open(id)}
+      on.click={desk.open(:race(id))}
     >
       if race.has_certain_call() { <Icon name={icons.lock}/> }
       if race.has_weakened_call() {

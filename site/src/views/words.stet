@@ -2,6 +2,8 @@
 import ../rules/batch { Batch }
 import ../rules/call { Minute }
 import ../rules/certainty { is_beyond_reach }
+import ../rules/control { Control, need_of, seats_open }
+import ../rules/queue { Contest }
 import ../rules/race { Decision, Race }
 import ../rules/votes { Party, Share }
 
@@ -55,6 +57,41 @@ pub fn need_line(race: Race) -> Text? {
     "{name} needs a correction"
   } else {
     "{name} needs more than remain"
+  }
+}
+
+pub fn name_of(contest: Contest, races: [Race]) -> Str {
+  if contest is :race(id) { races[id].seat.name } else { "The Assembly" }
+}
+
+pub fn control_line(control: Control) -> Text {
+  match control {
+    :too_soon => "Too soon"
+    :no_majority => "No majority"
+    :shaky(party) => "Shaky for {party.label}"
+    :likely(party) => "Likely for {party.label}"
+    :certain(party) => "Certain for {party.label}"
+  }
+}
+
+// Returns the name of the race's outlook that has the same color.
+pub table control_tone(control: Control) -> Literal {
+  :too_soon    => "open"
+  :no_majority => "tied"
+  :shaky(_)    => "shaky"
+  :likely(_)   => "likely"
+  :certain(_)  => "certain"
+}
+
+// Such as "Harbor needs 5 of the 10 seats still open".
+pub fn seats_line(races: [Race], party: Party) -> Text {
+  match need_of(races, party) {
+    :has_majority => "{party.label} has eight certain seats"
+    :out_of_reach => "{party.label} can't reach eight"
+    :more(seats) => {
+      open = seats_open(races).with_noun("seat", "seats")
+      "{party.label} needs {seats} of the {open} still open"
+    }
   }
 }
 
