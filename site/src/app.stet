@@ -3,6 +3,7 @@ import widgets/tooltips
 import ./desk
 import ./night/evening { Evening, replay }
 import ./night/review { review_of }
+import ./rules/assembly { Assembly }
 import ./rules/race { Race }
 import ./views/briefing { Briefing }
 import ./views/commands { Keyboard }
@@ -20,6 +21,7 @@ import ./views/wire { Wire }
 // Only the editor makes or retracts a call. These cover every handler and task, so a decision can
 // only come from its button or its key, or be played again from the save.
 claim never uses Race.decide except [Evening.decide]
+claim never uses Assembly.decide except [Evening.decide]
 claim never uses Evening.decide except [desk.decide, desk.rule_on, replay]
 claim never uses desk.decide except [DecisionButton, Keyboard]
 claim never uses desk.rule_on except [RulingButton]
@@ -35,7 +37,7 @@ claim before desk.save() { desk.is_up_to_date returned true or desk.take_up retu
 view Page() {
   <Keyboard>
     <Masthead/>
-    <TallyBoard races={desk.tonight.races}/>
+    <TallyBoard races={desk.tonight.races} assembly={desk.tonight.assembly}/>
     if desk.is_reviewing { <ReviewPanel/> } else { <Floor/> }
     <toasts.ToastList/>
     <tooltips.Tooltips/>

@@ -359,10 +359,10 @@ test "setting a true report aside doesn't change who really won" {
   expect result_of(tab, "Old Alder").last() == "Wrong"
 }
 
-test "calling every race wins the Assembly, and brings up the review" {
+test "calling every race and the Assembly brings up the review" {
   tab = sit_down()
   run_for(tab, 200)
-  for _ in 0..15 {
+  for _ in 0..16 {
     tab.click(css(".choices .call"))
     wait(2s)
   }

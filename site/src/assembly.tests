@@ -1,6 +1,7 @@
 // What the desk shows and asks about the Assembly.
 import test_tabs { BrowserTab, css, wait }
 import ./editor { choose, run_for, shown, sit_down, start_night }
+import ./night/names { places }
 
 with test_tabs
 
@@ -25,6 +26,29 @@ fn card_of(tab: BrowserTab, name: Str) -> List<Text> {
   shown(tab, "li:nth-child({place + 1}) > .entry > *")
 }
 
+fn first_card(tab: BrowserTab) -> List<Text> {
+  shown(tab, "li:first-child > .entry > :is(.reason, strong)")
+}
+
+// Opens the Assembly, and returns what it offers.
+fn choices(tab: BrowserTab) -> List<Text> {
+  open_assembly(tab)
+  shown(tab, ".choices button")
+}
+
+fn decide(tab: BrowserTab, label: Str) {
+  open_assembly(tab)
+  choose(tab, label)
+}
+
+fn call_after(night: Int, minutes: Int, party: Str) -> BrowserTab {
+  tab = sit_down()
+  start_night(tab, night)
+  if minutes > 0 { run_for(tab, minutes) }
+  decide(tab, "Call it for {party}")
+  tab
+}
+
 test "the headline opens the Assembly, which lists every race by safety" {
   tab = sit_down()
   expect outlook(tab) == [
@@ -38,6 +62,7 @@ test "the headline opens the Assembly, which lists every race by safety" {
   expect seats.size == 15 and seats[0] == "Ashcombe" and seats[13..] == ["Dunmarsh", "The Ness"]
   expect deciding_row(tab)
     == ["Tern Bay", "Deciding seat", "Too soon", "Upland", "Quill needs 51.0%"]
+  expect choices(tab) == ["Call it for Upland"] and shown(tab, ".urged").is_empty()
 
   tab.click(css(".ladder button", text: "Tern Bay"))
   expect shown(tab, ".race h2, .need .figure") == ["Tern Bay", "51.0%"]
@@ -70,4 +95,153 @@ test "a final tie can leave neither party able to win" {
     == ["12:42 AM", "No majority", "Harbor can't reach eight", "Upland can't reach eight"]
   expect deciding_row(tab) == ["Kingsmead", "Deciding seat", "Tied", "Nobody leads"]
   expect card_of(tab, "The Assembly").is_empty()
+}
+
+test "eight called seats don't call the Assembly, even in a save from when they did" {
+  tab = sit_down()
+  seats = [0, 2, 4, 8, 9, 11, 13, 14]
+  moves = seats.map(id => `{"minute":120,"race":` + "{id}" + `,"decision":{"call":"upland"}}`)
+  old_save = `{"night":4,"minute":120,"moves":[` + moves.join(",") + `],"started":0}`
+  if each(false, true) {
+    tab.store(:local, "night", old_save, is_heard: false)
+    tab.reload()
+  } else {
+    for id in seats {
+      choose(tab, "Open {places[id].name}")
+      tab.click(css(".choices .call"))
+    }
+  }
+
+  expect tab.stored(:local, "night") == old_save and shown(tab, ".total strong") == ["0", "8"]
+  expect shown(tab, ".headline") == ["8 seats win the Aldermere Assembly · 7 uncalled"]
+  expect outlook(tab)[1] == "Too soon" and choices(tab) == ["Call it for Upland"]
+}
+
+test "the Assembly is queued ahead of races with its reason, and a wait lasts until it changes" {
+  tab = sit_down()
+  run_for(tab, 92)
+  queue = shown(tab, ".entry strong")
+  place = queue.find("The Assembly") else panic("it isn't in the queue")
+  expect queue[place - 1..place + 2] == ["The Ness", "The Assembly", "Saltings"]
+  expect card_of(tab, "The Assembly")[2..]
+    == ["Shaky for Upland", "Upland needs 6 of the 10 seats still open"]
+  expect choices(tab) == ["Call it for Upland", "Wait"]
+
+  choose(tab, "Wait")
+  run_for(tab, 45)
+  expect outlook(tab)[..2] == ["12:17 AM", "Shaky for Upland"]
+  expect shown(tab, ".caveat") == ["You're waiting for its outlook to change."]
+  expect card_of(tab, "The Assembly").is_empty()
+  run_for(tab, 1)
+  expect outlook(tab)[..2] == ["12:18 AM", "Too soon"] and card_of(tab, "The Assembly").is_empty()
+  run_for(tab, 8)
+  expect outlook(tab)[..2] == ["12:26 AM", "Shaky for Upland"]
+  expect card_of(tab, "The Assembly").first() == "Shaky lead"
+}
+
+test "a call makes the headline but no seat, and comes back first when it weakens" {
+  tab = call_after(4, 92, "Upland")
+  expect shown(tab, ".headline") == ["Your desk calls the Assembly for Upland"]
+  expect shown(tab, ".total strong") == ["0", "0"] and choices(tab) == ["Retract the call"]
+  expect shown(tab, ".prompt h3") == ["You called it for Upland at 11:32 PM"]
+  run_for(tab, 46)
+  expect outlook(tab)[0] == "12:18 AM" and first_card(tab) == ["Call weakened", "The Assembly"]
+  expect tab.is_visible("Your call for the Assembly has weakened.")
+  expect shown(tab, ".headline") == ["Your desk calls the Assembly for Upland · Call weakened"]
+  expect choices(tab) == ["Retract the call", "Stand by it"]
+  expect shown(tab, ".prompt h3, .prompt p")
+    == ["Your call for Upland has weakened", "Upland no longer has a large lead in eight races."]
+  expect deciding_row(tab)
+    == ["Larkfield", "Deciding seat", "Too soon", "Upland", "Marlowe needs 52.3%"]
+}
+
+// The call for Upland has been stood by, and a suspicious report has just come from Larkfield.
+fn slip_in_larkfield() -> BrowserTab {
+  tab = call_after(4, 92, "Upland")
+  run_for(tab, 46)
+  decide(tab, "Stand by it")
+  run_for(tab, 8)
+  choose(tab, "Open Larkfield")
+  tab
+}
+
+test "losing what a suspicious report gave weakens the call only if the report was kept" {
+  (tab, is_kept) = (slip_in_larkfield(), each(false, true))
+  if is_kept {
+    for label in ["Keep it in", "Open Larkfield", "Set aside Foundry Row, mail"] {
+      choose(tab, label)
+    }
+  } else {
+    choose(tab, "Set it aside")
+  }
+
+  expect card_of(tab, "The Assembly").first() == if is_kept { some("Call weakened") } else { none }
+}
+
+test "a wrong call can only be retracted, and the next one outlasts a reload" {
+  tab = slip_in_larkfield()
+  choose(tab, "Set it aside")
+  run_for(tab, 25)
+  expect outlook(tab) == [
+    "12:51 AM",
+    "Certain for Harbor",
+    "Harbor has eight certain seats",
+    "Upland can't reach eight",
+  ]
+  expect first_card(tab) == ["Call wrong", "The Assembly"]
+  expect tab.is_visible("Your call for the Assembly is wrong.")
+  expect shown(tab, ".headline") == ["Your desk calls the Assembly for Upland · Call wrong"]
+  expect choices(tab) == ["Retract the call"]
+
+  choose(tab, "Retract the call")
+  expect shown(tab, ".headline") == ["8 seats win the Aldermere Assembly · 15 uncalled"]
+  expect first_card(tab) == ["Certain", "The Assembly"]
+  expect shown(tab, ".entry strong")[1] == "Skarrow" and choices(tab) == ["Call it for Harbor"]
+  choose(tab, "Call it for Harbor")
+  tab.reload()
+  expect shown(tab, ".headline") == ["Your desk calls the Assembly for Harbor"]
+}
+
+test "a call is wrong from when its party can't reach eight, and skipping ahead stops there" {
+  tab = call_after(1547, 0, "Upland")
+  run_for(tab, 161)
+  expect outlook(tab)[0] == "12:41 AM" and not tab.has_text(css(".headline"), "wrong")
+  choose(tab, "Skip ahead")
+  expect shown(tab, ".clock time") == ["12:42 AM"]
+  expect first_card(tab) == ["Call wrong", "The Assembly"]
+}
+
+test "the usual keys decide the Assembly, and not in haste" {
+  tab = sit_down()
+  run_for(tab, 92)
+  tab.click(css(".headline"))
+  tab.press("c")
+  expect choices(tab) == ["Call it for Upland", "Wait"]
+  for (key, next) in [("w", "Call it for Upland"), ("c", "Retract the call")] {
+    tab.press(key)
+    expect choices(tab) == [next]
+  }
+
+  tab.press("r")
+  expect choices(tab) == ["Call it for Upland", "Wait"]
+  choose(tab, "Call it for Upland")
+  run_for(tab, 46)
+  open_assembly(tab)
+  tab.press("b")
+  expect choices(tab) == ["Retract the call"]
+}
+
+test "two tabs share the Assembly's call, until a new night clears it" {
+  (first, second) = (call_after(4, 0, "Upland"), sit_down())
+  for label in ["Open Ashcombe", "Call it for Bea Varga"] { choose(second, label) }
+  for tab in [first, second] {
+    expect shown(tab, ".total strong, .headline")
+      == ["1", "Your desk calls the Assembly for Upland", "0"]
+  }
+
+  decide(second, "Retract the call")
+  expect choices(first) == ["Call it for Upland"] and shown(first, ".total strong") == ["1", "0"]
+  choose(first, "Call it for Upland")
+  start_night(second, 4)
+  expect shown(first, ".headline") == ["8 seats win the Aldermere Assembly · 15 uncalled"]
 }

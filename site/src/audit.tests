@@ -30,7 +30,11 @@ fn Audit.race_named(self, name: Str) -> Size {
   @script.races.find_where(race => race.seat.name == name) else panic("no race is called {name}")
 }
 
-fn Audit.open_race(self) -> Size { @race_named(shown(@tab, ".race h2")[0]) }
+// Returns none if the Assembly is open.
+fn Audit.open_race(self) -> Size? {
+  name = shown(@tab, ".race h2")[0]
+  if name == "The Assembly" { none } else { @race_named(name) }
+}
 
 fn Audit.is_over(self) -> Bool { shown(@tab, ".lamp") == ["Final"] }
 
@@ -44,7 +48,7 @@ fn Audit.has_beaten_call(self, race: Size) -> Bool {
 
 // Presses one of the open race's buttons, and takes its label's word for what that does.
 fn Audit.answer(edit self, label: Str) {
-  race = @open_race()
+  race = @open_race() else return choose(@tab, label)
   for party in Party.all {
     if label == "Call it for {@script.races[race].candidate(party)}" { @calls[race] = party }
   }
@@ -58,7 +62,7 @@ fn Audit.answer(edit self, label: Str) {
 }
 
 fn Audit.set_aside_or_restore(edit self, batch: Size) {
-  race = @open_race()
+  race = @open_race() else return
   name = batch_name(@script.races[race].count.batches[batch])
   verb = if @tab.is_visible("Restore {name}") { "Restore" } else { "Set aside" }
   if not @tab.is_visible("{verb} {name}") { return }
@@ -91,8 +95,10 @@ fn Audit.check(edit self) {
   @follow_clock()
   @check_tally()
   @check_map_and_queue()
-  @check_open_race()
-  @check_question()
+  if @open_race() is some(race) {
+    @check_open_race(race)
+    @check_question(race)
+  }
 }
 
 fn Audit.check_tally(self) {
@@ -130,7 +136,8 @@ fn Audit.check_map_and_queue(self) {
     if queued.find(@name(race)) is some(place) and reasons[place] == "Certain" { expect is_certain }
   }
 
-  expect shown(@tab, ".entry .rival") == queued.filter_map(name => @need_line(@race_named(name)))
+  races = queued.filter(name => name != "The Assembly").map(name => @race_named(name))
+  expect shown(@tab, ".entry .rival") == races.filter_map(race => @need_line(race))
 }
 
 fn Audit.need_line(self, race: Size) -> Text? {
@@ -140,8 +147,7 @@ fn Audit.need_line(self, race: Size) -> Text? {
   "{trailer.words().list()[1]} needs {need.lower_ascii()}"
 }
 
-fn Audit.check_open_race(self) {
-  race = @open_race()
+fn Audit.check_open_race(self, race: Size) {
   expect shown(@tab, ".candidate .votes")
     == Party.all.map(party => @ledger.votes(race, party).with_commas())
 
@@ -183,8 +189,7 @@ fn Audit.question(self, race: Size) -> Question {
   }
 }
 
-fn Audit.check_question(self) {
-  race = @open_race()
+fn Audit.check_question(self, race: Size) {
   asked = @question(race)
   choices = shown(@tab, ".choices button")
   if asked.is_beaten {

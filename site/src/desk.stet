@@ -76,11 +76,10 @@ pub var is_settling = false
 var is_behind = false
 
 pub live returns = script_for(@night)
-pub live entries = queue_of(@tonight.races)
+pub live entries = queue_of(@tonight.races, @tonight.assembly)
 pub live decider = deciding_seat(@tonight.races)
-pub live open_race: Size? = if @opened is :race(id) { id } else { none }
-pub live current = @open_race.map(id => @tonight.races[id])
-pub live choices: List<Decision> = @current?.choices() else []
+pub live reason = @tonight.reason_for(@opened)
+pub live choices = @tonight.choices_for(@opened)
 
 // A reload would bring back the night just as it is.
 tested claim @saved.value.night == @night and saved_evening() == @tonight
@@ -177,21 +176,21 @@ pub fn open(contest: Contest) {
 
 pub fn open_next() {
   @is_browsing = false
-  if @entries.first() is some(entry) { @opened = :race(entry.race) }
+  if @entries.first() is some(entry) { @opened = entry.contest }
 }
 
-// Opens the race below the open one in the queue, and goes round at the end.
+// Opens the queue's next entry, and goes round at the end.
 pub fn step_down_queue() {
   if @entries.is_empty() { return }
-  place = @entries.find_where(entry => entry.race == @open_race) else -1
-  open(:race(@entries[(place + 1) % @entries.size].race))
+  place = @entries.find_where(entry => entry.contest == @opened) else -1
+  open(@entries[(place + 1) % @entries.size].contest)
 }
 
 task open_first_race { open_next() }
 
-// A race that needs the editor takes the place of one that doesn't.
+// What needs the editor takes the place of what doesn't.
 task follow_queue {
-  run while not @is_browsing and @current?.reason() is none and not @entries.is_empty()
+  run while not @is_browsing and @reason is none and not @entries.is_empty()
 
   open_next()
 }
@@ -208,31 +207,31 @@ task settle {
 // that another tab has since changed.
 fn record(decision: Decision) -> Bool {
   claim Evening.decide.calls.size <= 1
-  claim before Evening.decide(_, race, made) { race == old @open_race and made == decision }
+  claim before Evening.decide(_, contest, made) { contest == old @opened and made == decision }
 
   if @is_settling or not is_up_to_date() { return false }
-  if not @tonight.decide(@open_race else return false, decision) { return false }
+  if not @tonight.decide(@opened, decision) { return false }
   save()
   true
 }
 
-// Decides the open race. It stays open if it has another question, unless a call has weakened. A
+// Decides what's open. It stays open if it has another question, unless a call has weakened. A
 // weakened call keeps its turn through the rulings on its reports.
 pub fn decide(decision: Decision) {
   claim Evening.decide.calls.size <= 1
-  claim before Evening.decide(_, race, made) { race == old @open_race and made == decision }
+  claim before Evening.decide(_, contest, made) { contest == old @opened and made == decision }
 
-  was_weakened = @current?.reason() == Reason.weakened
+  was_weakened = @reason == Reason.weakened
   if not record(decision) { return }
-  if was_weakened and @current?.reason() == Reason.weakened { return }
-  if @current?.reason() is none or @entries[0].reason == :weakened { open_next() }
+  if was_weakened and @reason == Reason.weakened { return }
+  if @reason is none or @entries[0].reason == :weakened { open_next() }
 }
 
 // Rules on any report in the open race, which stays open so that the editor sees the effect.
 pub fn rule_on(batch: Size, ruling: Ruling) {
   claim Evening.decide.calls.size <= 1
-  claim before Evening.decide(_, race, made) {
-    race == old @open_race and made == :rule(batch, ruling)
+  claim before Evening.decide(_, contest, made) {
+    contest == old @opened and made == :rule(batch, ruling)
   }
 
   if record(:rule(batch, ruling)) { @is_browsing = true }

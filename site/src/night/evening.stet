@@ -1,14 +1,27 @@
 // A night in progress. The clock brings reports, and the editor makes decisions.
 import json { Json }
+import ../rules/assembly { Assembly }
 import ../rules/call { Minute }
 import ../rules/certainty { could_remain, is_beyond_reach, lead_in }
-import ../rules/race { Decision, Race }
+import ../rules/queue { Contest }
+import ../rules/race { Decision, Race, Reason }
 import ../rules/votes { Ballots, Party }
 import ./script { Dispatch, Script }
 
-// One of the editor's decisions. A night can be played again from these.
-pub data Move { minute: Minute, race: Size, decision: Decision }
+// One of the editor's decisions. A night can be played again from these. `race` is none if it's
+// about the Assembly, so that saves from before that could be called are read as they were.
+pub data Move { minute: Minute, race: Size?, decision: Decision }
 pub Move is Json
+
+fn Move.new(minute: Minute, contest: Contest, decision: Decision) -> Move {
+  claim result.minute == minute and result.contest() == contest and result.decision == decision
+
+  Move { minute, race: if contest is :race(id) { id } else { none }, decision }
+}
+
+pub fn Move.contest(self) -> Contest {
+  if @race is some(id) { :race(id) } else { :assembly }
+}
 
 // How a race stood just after its count changed.
 pub data Point { minute: Minute, harbor_lead: Int, out: Ballots, is_certain: Bool }
@@ -17,13 +30,15 @@ pub data Point { minute: Minute, harbor_lead: Int, out: Ballots, is_certain: Boo
 pub type Evening {
   pub readonly minute: Minute = 0,
   pub readonly races: List<Race>,
+  pub readonly assembly: Assembly = Assembly(),
   pub readonly trails: List<List<Point>>,
   pub readonly moves: List<Move> = [],
   dispatches: List<Dispatch>,
   delivered: Size = 0,
 }
-  // A race's call is just the editor's last word on it, and only `decide` adds to their moves.
+  // Each call is just the editor's last word on it, and only `decide` adds to their moves.
   claim every id, race in @races { is_as_decided(race, last_word(@moves, id)) }
+  claim is_assembly_as_decided(@assembly, last_word(@moves, none))
   claim every method except [decide] { @moves == old @moves }
   // The chart and the review read the trails, so each has to end with how its race stands now.
   claim @trails.size == @races.size
@@ -45,8 +60,8 @@ pub type Evening {
   }
   claim every i in 0..@delivered { is_taken_in(@dispatches[i], @races) }
 
-// Returns the latest move that called the race or retracted its call.
-spec fn last_word(moves: [Move], race: Int) -> Move? {
+// Returns the latest move that called the race, or the Assembly for none, or retracted its call.
+spec fn last_word(moves: [Move], race: Int?) -> Move? {
   latest = moves.last() else return none
   if latest.race == race and latest.decision is :call(_) | :retract { return latest }
   last_word(moves[..moves.size - 1], race)
@@ -57,6 +72,14 @@ spec fn is_as_decided(race: Race, word: Move?) -> Bool {
     race.call is some(made) and made.party == party and made.minute == move.minute
   } else {
     race.call is none
+  }
+}
+
+spec fn is_assembly_as_decided(assembly: Assembly, word: Move?) -> Bool {
+  if word is some(move) and move.decision is :call(party) {
+    assembly.call is some(made) and made.party == party and made.minute == move.minute
+  } else {
+    assembly.call is none
   }
 }
 
@@ -95,7 +118,7 @@ pub fn replay(script: Script, moves: [Move], minute: Minute) -> Evening {
   var evening = Evening(script)
   for move in moves {
     evening.run_until(move.minute)
-    _ = evening.decide(move.race, move.decision)
+    _ = evening.decide(move.contest(), move.decision)
   }
 
   evening.run_until(minute)
@@ -113,6 +136,18 @@ fn point_of(race: Race, minute: Minute) -> Point {
 pub fn Evening.is_over(self) -> Bool { @delivered >= @dispatches.size }
 
 pub fn Evening.arrived(self) -> [Dispatch] { @dispatches[..@delivered] }
+
+pub fn Evening.reason_for(self, contest: Contest) -> Reason? {
+  if contest is :race(id) { @races[id].reason() } else { @assembly.reason(@races) }
+}
+
+pub fn Evening.choices_for(self, contest: Contest) -> List<Decision> {
+  if contest is :race(id) { @races[id].choices() } else { @assembly.choices(@races) }
+}
+
+pub fn Evening.has_wrong_call(self, contest: Contest) -> Bool {
+  if contest is :race(id) { @races[id].has_beaten_call() } else { @assembly.has_wrong_call(@races) }
+}
 
 spec fn have_same_calls(a: [Race], b: [Race]) -> Bool {
   a.size == b.size and every id in 0..a.size { a[id].called_for() == b[id].called_for() }
@@ -146,6 +181,9 @@ pub fn Evening.tick(edit self) {
 
     @delivered += 1
   }
+
+  // A minute's reports are seen together, so the Assembly doesn't go by what stood between them.
+  @assembly.follow(@races)
 }
 
 pub fn Evening.run_until(edit self, minute: Minute) {
@@ -154,34 +192,54 @@ pub fn Evening.run_until(edit self, minute: Minute) {
   while @minute < minute and not @is_over() { @tick() }
 }
 
-// Runs until some race needs the editor for a new reason, or a call becomes wrong.
+// Runs until a race or the Assembly needs the editor for a new reason, or a call becomes wrong.
 pub fn Evening.skip_ahead(edit self) {
   claim have_same_calls(@races, old @races)
 
+  contests: List<Contest> = List.filled_by(@races.size, id => Contest.race(id)) + [Contest.assembly]
   while not @is_over() {
-    before = @races.map(race => (race.reason(), race.has_beaten_call()))
+    before = contests.map(contest => (@reason_for(contest), @has_wrong_call(contest)))
     @tick()
-    for id, race in @races {
-      (old_reason, was_wrong) = before[id]
-      if race.reason() is some(reason) and old_reason != reason { return }
-      if race.has_beaten_call() and not was_wrong { return }
+    for place, contest in contests {
+      (old_reason, was_wrong) = before[place]
+      if @reason_for(contest) is some(reason) and old_reason != reason { return }
+      if @has_wrong_call(contest) and not was_wrong { return }
     }
   }
 }
 
-// Returns false if there's no such race, or it doesn't allow the decision.
-pub fn Evening.decide(edit self, race: Size, decision: Decision) -> Bool {
+// Returns false if there's no such race, or the decision isn't allowed.
+pub fn Evening.decide(edit self, contest: Contest, decision: Decision) -> Bool {
   claim @races.size == old @races.size
-  claim every other in 0..@races.size { other == race or @races[other] == (old @races)[other] }
-  claim result == (race < @races.size and (old @races)[race].allows(decision))
-  claim if result {
-    @moves == old @moves + [Move { minute: @minute, race, decision }]
+  claim every other in 0..@races.size {
+    contest == :race(other) or @races[other] == (old @races)[other]
   }
 
+  // Only a ruling in a race can touch the Assembly, and not even that calls it or retracts it.
+  claim if contest != :assembly {
+    @assembly.called_for() == old @assembly.called_for()
+      and (decision is :rule(_, _) or @assembly == old @assembly)
+  }
+
+  claim result == match contest {
+    :race(id) => id < @races.size and (old @races)[id].allows(decision)
+    :assembly => (old @assembly).allows(decision, old @races)
+  }
+
+  claim if result { @moves == old @moves + [Move(@minute, contest, decision)] }
   claim if not result { self == old self }
 
-  if race >= @races.size or not @races[race].decide(decision, @minute) { return false }
-  @moves.push(Move { minute: @minute, race, decision })
-  if decision is :rule(_, _) { @trails[race].push(point_of(@races[race], @minute)) }
+  match contest {
+    :race(id) => {
+      if id >= @races.size or not @races[id].decide(decision, @minute) { return false }
+      if decision is :rule(_, _) {
+        @trails[id].push(point_of(@races[id], @minute))
+        @assembly.follow(@races)
+      }
+    }
+    :assembly => if not @assembly.decide(decision, @races, @minute) { return false }
+  }
+
+  @moves.push(Move(@minute, contest, decision))
   true
 }

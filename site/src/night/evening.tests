@@ -32,7 +32,7 @@ test "a correction replaces its report, whatever was ruled, and neither can come
   )
   var evening = Evening(Script { races: [race_of([], size: 2)], dispatches })
   evening.run_until(10)
-  _ = evening.decide(0, :rule(0, each(Ruling.undecided, :kept, :set_aside)))
+  _ = evening.decide(:race(0), :rule(0, each(Ruling.undecided, :kept, :set_aside)))
   evening.run_until(30)
   expect evening.races[0].count.votes() == correction.votes
   expect evening.trails[0].last()?.harbor_lead == 60 and evening.trails[0].last()?.out == 1000
@@ -55,7 +55,7 @@ test "skipping ahead stops once for a call that had already weakened and becomes
   script.dispatches.insert(2, Dispatch { minute: 25, race: 0, batch: 2, report: early_loss })
   var evening = Evening(script), stops = List<Minute>()
   evening.run_until(20)
-  expect evening.decide(0, :call(:harbor))
+  expect evening.decide(:race(0), :call(:harbor))
   while not evening.is_over() {
     evening.skip_ahead()
     stops.push(evening.minute)
@@ -66,7 +66,7 @@ test "skipping ahead stops once for a call that had already weakened and becomes
 
 test "a decision that's refused isn't recorded" {
   var evening = Evening(reversal())
-  expect not evening.decide(0, :call(:harbor)) and not evening.decide(1, :wait)
+  expect not evening.decide(:race(0), :call(:harbor)) and not evening.decide(:race(1), :wait)
   expect evening.moves.is_empty()
 }
 
@@ -74,7 +74,9 @@ test "any night can be played again from its moves" (night: u8, steps: List<(u8,
   var evening = Evening(script_for(night))
   for (race, decision) in steps {
     evening.run_until(evening.minute + race % 40)
-    _ = evening.decide(queue_of(evening.races).first()?.race else (race % 16), decision)
+    first = queue_of(evening.races, evening.assembly).first()?.contest
+    _ = evening.decide(first else :race(race % 16), decision)
+    if race % 3 == 0 { _ = evening.decide(:assembly, decision) }
   }
 
   expect replay(script_for(night), evening.moves, evening.minute) == evening
@@ -90,8 +92,8 @@ test "a beaten call is still there when its night is played again" {
 test "a call that a ruling made possible is played again after that ruling" {
   var evening = Evening(reversal())
   evening.run_until(30)
-  expect not evening.decide(0, :call(:harbor))
-  expect evening.decide(0, :rule(2, :set_aside)) and evening.decide(0, :call(:harbor))
-  expect evening.decide(0, :rule(2, :kept))
+  expect not evening.decide(:race(0), :call(:harbor))
+  expect evening.decide(:race(0), :rule(2, :set_aside)) and evening.decide(:race(0), :call(:harbor))
+  expect evening.decide(:race(0), :rule(2, :kept))
   expect replay(reversal(), evening.moves, 30) == evening
 }

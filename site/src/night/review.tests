@@ -20,7 +20,7 @@ fn late_confirmation() -> Script {
 test "a lead that rests on a suspicious report is certain, and scored, from the clerk's answer" {
   var evening = Evening(late_confirmation())
   evening.run_until(25)
-  expect evening.decide(0, :rule(1, :kept)) and evening.decide(0, :call(:harbor))
+  expect evening.decide(:race(0), :rule(1, :kept)) and evening.decide(:race(0), :call(:harbor))
   evening.run_until(50)
   review = review_of(evening, late_confirmation())
   expect review.outcomes[0].certain_at == 50 and review.score() == 25
@@ -36,7 +36,7 @@ test "the review agrees with a plain model, when every leader is called at once"
   ledger.run_until(Int.max_value())
   for id in 0..script.races.size {
     party = evening.races[id].count.leader() else continue
-    expect evening.decide(id, :call(party))
+    expect evening.decide(:race(id), :call(party))
     is_right = ledger.certain_winner(id) == party
     score += if is_right and ledger.certain_at[id] is some(certain) {
       max(0, certain - evening.minute)

@@ -1,22 +1,31 @@
-// The races that need the editor, in the order that they should be seen.
+// What needs the editor, in the order that it should be seen.
+import ./assembly { Assembly }
 import ./race { Race, Reason }
 import ./votes { Share, whole }
 
 // Something that the editor can open and call.
 pub type Contest = race(Size) | assembly
 
-// `need` is the share that the trailing candidate needs, or the whole if none would do.
-pub data Entry { key race: Size, reason: Reason, need: Share }
+// `need` is the share that the trailing candidate needs, or the whole if none would do. The
+// Assembly has the whole.
+pub data Entry { key contest: Contest, reason: Reason, need: Share }
 
-// The most urgent reason comes first, and then the most decisive lead.
-pub fn queue_of(races: [Race]) -> List<Entry> {
+// The most urgent reason comes first, then the Assembly, and then the most decisive lead.
+pub fn queue_of(races: [Race], assembly: Assembly) -> List<Entry> {
   claim every entry in result {
-    entry.race < races.size and races[entry.race].reason() == entry.reason
+    match entry.contest {
+      :race(id) => id < races.size and races[id].reason() == entry.reason
+      :assembly => assembly.reason(races) == entry.reason
+    }
+  }
+
+  claim if assembly.reason(races) is not none {
+    any entry in result { entry.contest == :assembly }
   }
 
   claim every id in 0..races.size {
     if races[id].reason() is not none {
-      any entry in result { entry.race == id }
+      any entry in result { entry.contest == :race(id) }
     }
   }
 
@@ -26,14 +35,26 @@ pub fn queue_of(races: [Race]) -> List<Entry> {
     }
   }
 
-  var entries = List<Entry>()
-  for id, race in races {
-    if race.reason() is some(reason) {
-      entries.push(Entry { race: id, reason, need: trailing_need(race) })
+  claim every later in 0..result.size {
+    every earlier in 0..later {
+      if result[later].contest == :assembly and result[earlier].contest != :assembly {
+        Int(result[earlier].reason) < Int(result[later].reason)
+      }
     }
   }
 
-  entries.sort_by(entry => (Int(entry.reason), -entry.need))
+  var entries = List<Entry>()
+  for id, race in races {
+    if race.reason() is some(reason) {
+      entries.push(Entry { contest: :race(id), reason, need: trailing_need(race) })
+    }
+  }
+
+  if assembly.reason(races) is some(reason) {
+    entries.push(Entry { contest: :assembly, reason, need: whole })
+  }
+
+  entries.sort_by(entry => (Int(entry.reason), entry.contest != :assembly, -entry.need))
   entries
 }
 

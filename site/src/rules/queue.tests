@@ -1,6 +1,6 @@
-import ./samples { likely_race, race_of, report }
+import ./samples { certain_race, likely_race, mirrored, race_of, report }
 
-expect queue_of([]).is_empty()
+expect queue_of([], Assembly()).is_empty()
 
 test "weakened calls come first, then suspicious reports, then the most decisive leads" {
   var weakened = likely_race()
@@ -14,5 +14,12 @@ test "weakened calls come first, then suspicious reports, then the most decisive
     race_of([report(900, 100)]),
     weakened,
   ]
-  expect queue_of(races).map(entry => entry.race) == [5, 4, 3, 2, 1]
+  expect queue_of(races, Assembly()).map(entry => entry.contest)
+    == [:race(5), :race(4), :race(3), :race(2), :race(1)]
+}
+
+test "the Assembly goes ahead of the races that have its reason" {
+  races = [likely_race(), certain_race(), mirrored(certain_race())]
+  expect queue_of(races, Assembly()).map(entry => entry.contest)
+    == [:race(1), :race(2), :assembly, :race(0)]
 }

@@ -26,16 +26,6 @@ pub fn seats_uncalled(races: [Race]) -> Size {
 
 pub fn majority(races: [Race]) -> Size { races.size / 2 + 1 }
 
-pub fn called_majority(races: [Race]) -> Party? {
-  claim every party: Party {
-    (result == party) == (seats_called(races, party) * 2 > races.size)
-  }
-
-  if seats_called(races, :harbor) >= majority(races) { return Party.harbor }
-  if seats_called(races, :upland) >= majority(races) { return Party.upland }
-  none
-}
-
 // Returns the races' ids as they sit along the tally. Harbor's calls fill it from the left and
 // Upland's from the right, with the certain ones outermost.
 pub fn seating(races: [Race]) -> List<Size> {

@@ -1,6 +1,8 @@
-// What the desk tells the editor about a race.
+// What the desk tells the editor about a race, or the Assembly.
+import ../rules/assembly { Assembly, AssemblyCall, step_of }
 import ../rules/batch { Batch }
 import ../rules/call { Call }
+import ../rules/control { control_of, has_certain_majority, leader_of }
 import ../rules/race { Race }
 import ../rules/certainty { is_beyond_reach }
 import ../rules/votes { Party, whole }
@@ -8,6 +10,8 @@ import ./words { batch_name, clock_time, percent }
 
 const lead_is_certain = "The lead is bigger than all the ballots that could remain."
 const call_is_certain = "The count has made it certain."
+const call_is_watched = "If the call weakens, it comes back to the top of the queue."
+const majority_is_certain = "Eight races are each certain for it."
 
 // `doubt` is about a report that's to be ruled on, when the rest is about a weakened call.
 pub data Advice { headline: Text, detail: Text, doubt: Text? = none }
@@ -74,11 +78,7 @@ fn on_suspicious(batch: Batch) -> Advice {
 fn on_call(race: Race, made: Call) -> Advice {
   Advice {
     headline: "You called it for {race.candidate(made.party)} at {clock_time(made.minute)}",
-    detail: if race.has_certain_call() {
-      call_is_certain
-    } else {
-      "If the call weakens, it comes back to the top of the queue."
-    },
+    detail: if race.has_certain_call() { call_is_certain } else { call_is_watched },
   }
 }
 
@@ -116,4 +116,75 @@ fn how_it_weakened(race: Race, made: Call) -> Text {
   }
 
   "{rival} now needs {percent(needed)} of what could remain, down from {before}."
+}
+
+pub fn advice_on_assembly(assembly: Assembly, races: [Race]) -> Advice {
+  claim if result.detail == majority_is_certain {
+    any party: Party { has_certain_majority(races, party) }
+  }
+
+  claim if result.detail == call_is_certain {
+    assembly.call is some(made) and has_certain_majority(races, made.party)
+  }
+
+  made = assembly.call else return on_control(races)
+  party = made.party.label
+  if assembly.has_wrong_call(races) {
+    detail = "{party} can no longer win eight seats."
+    return Advice { headline: "Your call for {party} is wrong", detail }
+  }
+
+  if assembly.has_weakened_call(races) {
+    detail = how_it_slipped(made, races)
+    return Advice { headline: "Your call for {party} has weakened", detail }
+  }
+
+  Advice {
+    headline: "You called it for {party} at {clock_time(made.minute)}",
+    detail: if control_of(races) == :certain(made.party) {
+      call_is_certain
+    } else {
+      call_is_watched
+    },
+  }
+}
+
+fn on_control(races: [Race]) -> Advice {
+  match control_of(races) {
+    :certain(party) => Advice {
+      headline: "{party.label} can't be caught",
+      detail: majority_is_certain,
+    }
+    :likely(party) => Advice {
+      headline: "{party.label} is likely, but not certain",
+      detail: "It needs races that are likely to go its way, but could still be overturned.",
+    }
+    :shaky(party) => Advice {
+      headline: "{party.label} has a majority that may not last",
+      detail: "It has large leads in eight races, but it needs at least one that's shaky.",
+    }
+    :too_soon if leader_of(races) is some(party) => Advice {
+      headline: "Too soon to say",
+      detail: "{party.label} leads in eight races, but it needs a small lead to hold, so a call now would be a gamble.",
+    }
+    :too_soon => Advice {
+      headline: "There's nobody to call it for",
+      detail: "Neither party leads in eight races.",
+    }
+    :no_majority => Advice {
+      headline: "There's nobody to call it for",
+      detail: "A tie has left neither party able to win eight seats.",
+    }
+  }
+}
+
+// Names the lowest step that the party has lost.
+fn how_it_slipped(made: AssemblyCall, races: [Race]) -> Text {
+  party = made.party.label
+  match step_of(races, made.party) {
+    :not_leading => "{party} no longer leads in eight races."
+    :leading => "{party} no longer has a large lead in eight races."
+    :shaky => "The figures no longer make {party} likely in eight races."
+    :likely | :certain => "{party} is no longer certain of eight races."
+  }
 }

@@ -60,5 +60,7 @@ view Standing(race: Race) {
   live outlook = race.count.outlook()
 
   <span class="standing tone-{@outlook.name}">{@outlook.label}</span>
-  if race.count.leader() is some(party) { " " <small class={party_class(party)}>{party.label}</small> }
+  if race.count.leader() is some(party) {
+    " " <small class={party_class(party)}>{party.label}</small>
+  }
 }

@@ -10,14 +10,14 @@ live available: List<Command<Order>> = if desk.is_reviewing { [] } else { @decis
 
 live decisions: List<Command<Order>> = desk.choices.map(decision => Command {
   id: Order.decide(decision),
-  label: label_of(decision, desk.current else panic("only a race has choices")),
+  label: label_of(decision, desk.opened, desk.tonight.races),
   keys: key_for(decision),
 })
 
 pub const always: List<Command<Order>> = [
   Command { id: Order.toggle_clock, label: "Go live, or pause", keys: "p" },
   Command { id: Order.skip_ahead, label: "Skip ahead", keys: "n" },
-  Command { id: Order.step_down_queue, label: "Open the next race in the queue", keys: "j" },
+  Command { id: Order.step_down_queue, label: "Open what's next in the queue", keys: "j" },
 ]
 
 pub table key_for(decision: Decision) -> Keys {
@@ -41,7 +41,7 @@ fn run(order: Order) {
   }
 }
 
-// The studio, which hears every key. It may decide a race (see app.stet), so keep it to that.
+// The studio, which hears every key. It may make a decision (see app.stet), so keep it to that.
 pub view Keyboard(children: view()) {
   var listener = shortcuts.Listener()
 

@@ -1,42 +1,58 @@
-// The question about the open race, and the buttons that answer it.
+// The question about the open race or the Assembly, and the buttons that answer it.
 import ../desk
+import ../rules/assembly { Assembly }
+import ../rules/control { leader_of }
 import ../rules/race { Decision, Race }
-import ./advice { advice_on }
+import ./advice { advice_on, advice_on_assembly }
 import ./commands { key_for }
 import ./words { label_of, party_class }
 
-pub view Prompt(race: Race) {
-  live advice = advice_on(race)
-  live set_aside = race.count.batches.count(batch => batch.is_set_aside())
+pub view Prompt(races: [Race], assembly: Assembly) {
+  live advice = match desk.opened {
+    :race(id) => advice_on(races[id])
+    :assembly => advice_on_assembly(assembly, races)
+  }
 
-  <section class="prompt tone-{race.reason()?.name else "open"}">
+  live leader = if desk.opened is :race(id) { races[id].count.leader() } else { leader_of(races) }
+  live set_aside = match desk.opened {
+    :race(id) => reports_set_aside(races[id])
+    :assembly => races.sum(reports_set_aside)
+  }
+
+  <section class="prompt tone-{desk.reason?.name else "open"}">
     <div>
       <h3>{@advice.headline}</h3>
       <p>{@advice.detail}</p>
       if @advice.doubt is some(doubt) { <p class="doubt tone-suspicious">{doubt}</p> }
-      if race.is_waiting { <p class="caveat">"You're waiting for its next report."</p> }
+      if desk.opened is :race(id) {
+        if races[id].is_waiting { <p class="caveat">"You're waiting for its next report."</p> }
+      } else if assembly.waiting_on is not none {
+        <p class="caveat">"You're waiting for its outlook to change."</p>
+      }
       if @set_aside > 0 {
         <p class="caveat">
           "These figures leave out {@set_aside.with_noun("report", "reports")} that you set aside."
         </p>
       }
     </div>
-    <div class="choices {party_class(race.count.leader())}" class.settling={desk.is_settling}>
+    <div class="choices {party_class(@leader)}" class.settling={desk.is_settling}>
       for place, decision in desk.choices key place {
-        <DecisionButton race={race} decision={decision} is_first={place == 0}/>
+        <DecisionButton decision={decision} is_first={place == 0}/>
       }
     </div>
   </section>
 }
 
-// This may decide a race (see app.stet), so keep it to the one handler.
-pub view DecisionButton(race: Race, decision: Decision, is_first: Bool) {
+fn reports_set_aside(race: Race) -> Int { race.count.batches.count(batch => batch.is_set_aside()) }
+
+// This may make a decision (see app.stet), so keep it to the one handler.
+pub view DecisionButton(decision: Decision, is_first: Bool) {
   <button
     class.call={decision is :call(_)}
-    class.urged={is_first and race.reason() is not none}
+    class.urged={is_first and desk.reason is not none}
     aria-keyshortcuts={key_for(decision)}
     on.click={desk.decide(decision)}
   >
-    {label_of(decision, race)}
+    {label_of(decision, desk.opened, desk.tonight.races)}
   </button>
 }

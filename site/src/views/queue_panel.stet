@@ -1,8 +1,9 @@
 import widgets/toasts
 import ../desk
+import ../rules/control { control_of }
 import ../rules/queue { Entry }
 import ../rules/race { Race }
-import ./words { lead_line, need_line, party_class }
+import ./words { control_line, lead_line, name_of, need_line, party_class, seats_line }
 
 pub view QueuePanel() {
   <section class="panel queue" aria-label="Queue">
@@ -15,41 +16,55 @@ pub view QueuePanel() {
     }
     <ol>
       for entry in desk.entries {
-        <li><QueueCard entry={entry} race={desk.tonight.races[entry.race]}/></li>
+        <li><QueueCard entry={entry} races={desk.tonight.races}/></li>
       }
     </ol>
   </section>
 }
 
-view QueueCard(entry: Entry, race: Race) {
-  live is_wrong = race.has_beaten_call()
+view QueueCard(entry: Entry, races: [Race]) {
+  live is_wrong = desk.tonight.has_wrong_call(entry.contest)
+  live call = match entry.contest {
+    :race(id) => "Your call in {races[id].seat.name}"
+    :assembly => "Your call for the Assembly"
+  }
+
+  live leader = match entry.contest {
+    :race(id) => races[id].count.leader()
+    :assembly => control_of(races).party()
+  }
 
   task warn_of_weakened_call {
     run while entry.reason == :weakened
 
-    if not @is_wrong {
-      toasts.show("Your call in {race.seat.name} has weakened.", kind: :warning)
-    }
+    if not @is_wrong { toasts.show("{@call} has weakened.", kind: :warning) }
   }
 
   task warn_of_wrong_call {
     run while @is_wrong
 
-    toasts.show("Your call in {race.seat.name} is wrong.", kind: :error)
+    toasts.show("{@call} is wrong.", kind: :error)
   }
 
   <button
-    class="plain entry tone-{entry.reason.name} {party_class(race.count.leader())}"
-    aria-current={desk.open_race == entry.race}
-    on.click={desk.open(:race(entry.race))}
+    class="plain entry tone-{entry.reason.name} {party_class(@leader)}"
+    aria-current={desk.opened == entry.contest}
+    on.click={desk.open(entry.contest)}
   >
     <span class="reason">
       if @is_wrong { "Call wrong" } else { {entry.reason.label} }
     </span>
-    <strong>{race.seat.name}</strong>
-    <span class="lead">{lead_line(race)}</span>
-    <small>"{race.count.most_out().with_commas()} could remain"</small>
-    if need_line(race) is some(need) { <span class="rival">{need}</span> }
-    if entry.race == desk.decider { <span class="deciding">"Deciding seat"</span> }
+    <strong>{name_of(entry.contest, races)}</strong>
+    if entry.contest is :race(id) {
+      <span class="lead">{lead_line(races[id])}</span>
+      <small>"{races[id].count.most_out().with_commas()} could remain"</small>
+      if need_line(races[id]) is some(need) { <span class="rival">{need}</span> }
+      if id == desk.decider { <span class="deciding">"Deciding seat"</span> }
+    } else {
+      <span class="lead">{control_line(control_of(races))}</span>
+      if (desk.tonight.assembly.called_for() else @leader) is some(party) {
+        <span>{seats_line(races, party)}</span>
+      }
+    }
   </button>
 }

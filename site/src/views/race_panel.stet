@@ -11,6 +11,7 @@ import ./prompt { Prompt }
 import ./returns_table { ReturnsTable }
 import ./words { control_line, control_tone, name_of, party_class, percent }
 
+// The heading and the prompt stay in place whatever is open, so that the focus does too.
 pub view OpenPanel() {
   live races = desk.tonight.races
 
@@ -25,8 +26,8 @@ pub view OpenPanel() {
         <Badge tone={control_tone(control)} label={control_line(control)}/>
       }
     </header>
+    <Prompt races={@races} assembly={desk.tonight.assembly}/>
     if desk.opened is :race(id) {
-      <Prompt race={@races[id]}/>
       <RaceDetails id={id} race={@races[id]}/>
     } else {
       <AssemblyDetails races={@races}/>

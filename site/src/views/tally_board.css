@@ -9,6 +9,8 @@
 .headline { display: inline-flex; align-items: center; gap: 4px; width: auto; max-width: 100%; min-height: 0; padding: 3px 6px 3px 12px; border: 1px solid var(--line); border-radius: 8px; white-space: normal; color: var(--muted-foreground); font: 700 1.05rem/1.2 var(--font-display); letter-spacing: 0.05em; text-align: center; text-transform: uppercase }
 .headline:is(:hover, [aria-current="true"]) { border-color: var(--muted-foreground); background: var(--raised) }
 .won { color: var(--party); text-shadow: 0 0 18px var(--party); animation: arrive 0.8s }
+.in-doubt { text-shadow: none }
+.headline strong { color: var(--tone); white-space: nowrap }
 
 /* The middle seat is the one that makes a majority, so a notch points at it. */
 .seats { position: relative; display: grid; grid-auto-columns: minmax(0, 1fr); grid-auto-flow: column; gap: 4px }

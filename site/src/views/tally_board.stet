@@ -1,16 +1,17 @@
 // The seat tally, as the viewers see it.
 import icons { Icon }
 import ../desk
+import ../rules/assembly { Assembly }
 import ../rules/race { Race }
 import ../rules/tally
 import ../rules/votes { Party }
 import ./words { party_class }
 
-pub view TallyBoard(races: [Race]) {
+pub view TallyBoard(races: [Race], assembly: Assembly) {
   <section class="panel tally" aria-label="Seat tally">
     <PartyTotal races={races} party={:harbor}/>
     <div class="chamber">
-      <Headline races={races}/>
+      <Headline races={races} assembly={assembly}/>
       <div class="seats">
         for id in tally.seating(races) { <Seat id={id} race={races[id]}/> }
       </div>
@@ -19,8 +20,9 @@ pub view TallyBoard(races: [Race]) {
   </section>
 }
 
-view Headline(races: [Race]) {
-  live winner = tally.called_majority(races)
+view Headline(races: [Race], assembly: Assembly) {
+  live winner = assembly.called_for()
+  live is_weakened = assembly.has_weakened_call(races)
 
   // On a phone the Assembly opens below the queue, which may be out of sight.
   fn go() {
@@ -32,12 +34,21 @@ view Headline(races: [Race]) {
     <button
       class="plain headline {party_class(@winner)}"
       class.won={@winner is not none}
+      class.in-doubt={@is_weakened}
       aria-description="Opens the Assembly"
       aria-current={desk.opened == :assembly}
       on.click={go()}
     >
       if @winner is some(party) {
-        "Your desk calls the Assembly for {party.label}"
+        <span>
+          "Your desk calls the Assembly for {party.label}"
+          if @is_weakened {
+            " · "
+            <strong class="tone-weakened">
+              if assembly.has_wrong_call(races) { "Call wrong" } else { "Call weakened" }
+            </strong>
+          }
+        </span>
       } else {
         "{tally.majority(races)} seats win the Aldermere Assembly · {tally.seats_uncalled(races)} uncalled"
       }

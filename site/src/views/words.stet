@@ -100,9 +100,10 @@ pub fn batch_name(batch: Batch) -> Text {
   "{batch.district}, {batch.ballot_type.label.lower_ascii()}"
 }
 
-pub fn label_of(decision: Decision, race: Race) -> Text {
+pub fn label_of(decision: Decision, contest: Contest, races: [Race]) -> Text {
   match decision {
-    :call(party) => "Call it for {race.candidate(party)}"
+    :call(party) if contest is :race(id) => "Call it for {races[id].candidate(party)}"
+    :call(party) => "Call it for {party.label}"
     :wait => "Wait"
     :retract => "Retract the call"
     :stand_by => "Stand by it"
