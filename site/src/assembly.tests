@@ -211,6 +211,60 @@ test "a call is wrong from when its party can't reach eight, and skipping ahead 
   expect first_card(tab) == ["Call wrong", "The Assembly"]
 }
 
+// At 12:58 AM on night 55, a suspicious report gives Upland the lead in Kingsmead.
+fn slip_in_kingsmead() -> BrowserTab {
+  tab = call_after(55, 160, "Harbor")
+  expect outlook(tab)[..2] == ["12:40 AM", "Likely for Harbor"]
+  run_for(tab, 18)
+  tab
+}
+
+test "a weakened call urges a ruling before a retraction, and can recover by it" {
+  tab = slip_in_kingsmead()
+  expect first_card(tab) == ["Call weakened", "The Assembly"]
+  expect choices(tab) == ["Rule on Kingsmead", "Retract the call"]
+  expect shown(tab, ".urged") == ["Rule on Kingsmead"]
+  expect shown(tab, ".prompt p") == [
+    "Harbor no longer leads in eight races.",
+    "A suspicious report in Kingsmead awaits your ruling, so see to that first.",
+  ]
+
+  before = tab.stored(:local, "night")
+  tab.press("b")
+  if each(false, true) { tab.press("o") } else { tab.click("Rule on Kingsmead") }
+  wait(1s)
+  expect shown(tab, ".race h2") == ["Kingsmead"] and tab.stored(:local, "night") == before
+  choose(tab, "Set it aside")
+  expect outlook(tab)[1] == "Shaky for Harbor" and card_of(tab, "The Assembly").is_empty()
+  expect shown(tab, ".headline") == ["Your desk calls the Assembly for Harbor"]
+  expect shown(tab, ".caveat") == ["These figures leave out 1 report that you set aside."]
+}
+
+test "the call can be retracted at once, without the ruling" {
+  tab = slip_in_kingsmead()
+  decide(tab, "Retract the call")
+  expect shown(tab, ".headline") == ["8 seats win the Aldermere Assembly · 15 uncalled"]
+  expect first_card(tab) == ["Suspicious update", "Kingsmead"]
+}
+
+test "a certain Assembly is put in doubt by one report, even if that's kept" {
+  tab = call_after(13, 159, "Upland")
+  expect outlook(tab)[..2] == ["12:39 AM", "Certain for Upland"]
+  expect shown(tab, ".prompt p") == ["The count has made it certain."]
+  expect shown(tab, ".total strong") == ["0", "0"]
+  run_for(tab, 18)
+  expect outlook(tab) == [
+    "12:57 AM",
+    "Shaky for Upland",
+    "Harbor needs 1 of the 1 seat still open",
+    "Upland needs 1 of the 1 seat still open",
+  ]
+  expect first_card(tab) == ["Call weakened", "The Assembly"]
+  for label in ["Rule on The Ness", "Keep it in"] { choose(tab, label) }
+  expect shown(tab, ".race h2, .outlook, .choices button")
+    == ["The Assembly", "Shaky for Upland", "Retract the call", "Stand by it"]
+}
+
 test "the usual keys decide the Assembly, and not in haste" {
   tab = sit_down()
   run_for(tab, 92)

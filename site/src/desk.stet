@@ -5,7 +5,7 @@ import ./night/evening { Evening, Move, replay }
 import ./night/script { script_for }
 import ./rules/batch { Ruling }
 import ./rules/control { deciding_seat }
-import ./rules/queue { Contest, queue_of }
+import ./rules/queue { Contest, queue_of, race_to_rule_on }
 import ./rules/race { Decision, Reason }
 
 const save_key = "night"
@@ -80,6 +80,13 @@ pub live entries = queue_of(@tonight.races, @tonight.assembly)
 pub live decider = deciding_seat(@tonight.races)
 pub live reason = @tonight.reason_for(@opened)
 pub live choices = @tonight.choices_for(@opened)
+
+// The race that the Assembly's prompt sends the editor to, ahead of those choices.
+pub live referral: Size? = if @opened == :assembly {
+  race_to_rule_on(@tonight.races, @tonight.assembly)
+} else {
+  none
+}
 
 // A reload would bring back the night just as it is.
 tested claim @saved.value.night == @night and saved_evening() == @tonight
@@ -196,7 +203,7 @@ task follow_queue {
 }
 
 task settle {
-  restart on @opened, @choices
+  restart on @opened, @choices, @referral
 
   @is_settling = true
   await sleep(500ms)

@@ -58,6 +58,23 @@ pub fn queue_of(races: [Race], assembly: Assembly) -> List<Entry> {
   entries
 }
 
+// Returns the queue's first race with a report that awaits a ruling, if the editor should see to
+// that before they retract the Assembly's call.
+pub fn race_to_rule_on(races: [Race], assembly: Assembly) -> Size? {
+  claim if result is some(id) { id < races.size and races[id].batch_to_rule_on() is not none }
+  claim (result is not none)
+    == (assembly.has_weakened_call(races)
+      and not assembly.has_wrong_call(races)
+      and any race in races { race.batch_to_rule_on() is not none })
+
+  if not assembly.needs_ruling_first(races) { return none }
+  for entry in queue_of(races, assembly) {
+    if entry.contest is :race(id) and races[id].batch_to_rule_on() is not none { return id }
+  }
+
+  panic("a report that awaits a ruling keeps its race in the queue")
+}
+
 fn trailing_need(race: Race) -> Share {
   leader = race.count.leader() else return whole / 2
   race.count.needed_share(leader.rival()) else whole

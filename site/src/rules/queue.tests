@@ -23,3 +23,18 @@ test "the Assembly goes ahead of the races that have its reason" {
   expect queue_of(races, Assembly()).map(entry => entry.contest)
     == [:race(1), :race(2), :assembly, :race(0)]
 }
+
+test "a weakened Assembly comes first, and sends the editor to the queue's first unruled report" {
+  var races = [likely_race(), likely_race(), likely_race(), likely_race(), race_of([])]
+  var assembly = Assembly()
+  expect assembly.decide(:call(:harbor), races, 10)
+  for id in [1, 2] { expect races[id].decide(:call(:harbor), 10) }
+  expect races[0].receive(2, report(300, 700))
+  expect race_to_rule_on(races, assembly) is none
+
+  expect races[1].receive(1, report(500, 500, revision: 2))
+  expect races[2].receive(2, report(200, 800))
+  expect queue_of(races, assembly).map(entry => entry.contest)
+    == [:assembly, :race(1), :race(2), :race(0), :race(3)]
+  expect race_to_rule_on(races, assembly) == 2
+}

@@ -3,6 +3,7 @@ import ../rules/assembly { Assembly, AssemblyCall, step_of }
 import ../rules/batch { Batch }
 import ../rules/call { Call }
 import ../rules/control { control_of, has_certain_majority, leader_of }
+import ../rules/queue { race_to_rule_on }
 import ../rules/race { Race }
 import ../rules/certainty { is_beyond_reach }
 import ../rules/votes { Party, whole }
@@ -136,7 +137,11 @@ pub fn advice_on_assembly(assembly: Assembly, races: [Race]) -> Advice {
 
   if assembly.has_weakened_call(races) {
     detail = how_it_slipped(made, races)
-    return Advice { headline: "Your call for {party} has weakened", detail }
+    doubt = race_to_rule_on(races, assembly).map(
+      id => "A suspicious report in {races[id].seat.name} awaits your ruling, so see to that first."
+    )
+
+    return Advice { headline: "Your call for {party} has weakened", detail, doubt }
   }
 
   Advice {

@@ -2,17 +2,35 @@
 import widgets/shortcuts { Command, Keys }
 import ../desk
 import ../rules/race { Decision }
-import ./words { label_of }
+import ./words { label_of, referral_label }
 
-pub type Order = decide(Decision) | toggle_clock | skip_ahead | step_down_queue
+pub type Order = decide(Decision) | open(race: Size) | toggle_clock | skip_ahead | step_down_queue
 
-live available: List<Command<Order>> = if desk.is_reviewing { [] } else { @decisions + always }
+live available: List<Command<Order>> = if desk.is_reviewing {
+  []
+} else {
+  @referrals + @decisions + always
+}
 
 live decisions: List<Command<Order>> = desk.choices.map(decision => Command {
   id: Order.decide(decision),
   label: label_of(decision, desk.opened, desk.tonight.races),
   keys: key_for(decision),
 })
+
+live referrals: List<Command<Order>> = if desk.referral is some(race) {
+  [
+    Command {
+      id: Order.open(race),
+      label: referral_label(desk.tonight.races[race]),
+      keys: referral_key,
+    },
+  ]
+} else {
+  []
+}
+
+pub const referral_key: Keys = "o"
 
 pub const always: List<Command<Order>> = [
   Command { id: Order.toggle_clock, label: "Go live, or pause", keys: "p" },
@@ -35,6 +53,7 @@ fn run(order: Order) {
 
   match order {
     :decide(decision) => desk.decide(decision)
+    :open(race) => desk.open(:race(race))
     :toggle_clock => desk.toggle_clock()
     :skip_ahead => desk.skip_ahead()
     :step_down_queue => desk.step_down_queue()

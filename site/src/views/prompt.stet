@@ -4,8 +4,8 @@ import ../rules/assembly { Assembly }
 import ../rules/control { leader_of }
 import ../rules/race { Decision, Race }
 import ./advice { advice_on, advice_on_assembly }
-import ./commands { key_for }
-import ./words { label_of, party_class }
+import ./commands { key_for, referral_key }
+import ./words { label_of, party_class, referral_label }
 
 pub view Prompt(races: [Race], assembly: Assembly) {
   live advice = match desk.opened {
@@ -36,8 +36,13 @@ pub view Prompt(races: [Race], assembly: Assembly) {
       }
     </div>
     <div class="choices {party_class(@leader)}" class.settling={desk.is_settling}>
+      if desk.referral is some(id) {
+        <button class="urged" aria-keyshortcuts={referral_key} on.click={desk.open(:race(id))}>
+          {referral_label(races[id])}
+        </button>
+      }
       for place, decision in desk.choices key place {
-        <DecisionButton decision={decision} is_first={place == 0}/>
+        <DecisionButton decision={decision} is_first={place == 0 and desk.referral is none}/>
       }
     </div>
   </section>

@@ -111,3 +111,5 @@ pub fn label_of(decision: Decision, contest: Contest, races: [Race]) -> Text {
     :rule(_, _) => "Keep it in"
   }
 }
+
+pub fn referral_label(race: Race) -> Text { "Rule on {race.seat.name}" }
