@@ -49,6 +49,13 @@ fn call_after(night: Int, minutes: Int, party: Str) -> BrowserTab {
   tab
 }
 
+// Ends the night, and returns the review's title, its four figures and the Assembly's line.
+fn review(tab: BrowserTab) -> List<Text> {
+  run_for(tab, 200)
+  choose(tab, "See how you did")
+  shown(tab, ".review h2, .stats dd, .assembly dd")
+}
+
 test "the headline opens the Assembly, which lists every race by safety" {
   tab = sit_down()
   expect outlook(tab) == [
@@ -200,6 +207,15 @@ test "a wrong call can only be retracted, and the next one outlasts a reload" {
   choose(tab, "Call it for Harbor")
   tab.reload()
   expect shown(tab, ".headline") == ["Your desk calls the Assembly for Harbor"]
+  graded = review(tab)
+  expect graded[..5] == ["One call you'd like back", "0 of 15", "0", "0", "−900"]
+  expect graded[5..] == [
+    "Harbor won by 3 seats",
+    "Harbor, 12:51 AM",
+    "12:51 AM",
+    "Right, after a wrong call",
+    "−900",
+  ]
 }
 
 test "a call is wrong from when its party can't reach eight, and skipping ahead stops there" {
@@ -209,6 +225,7 @@ test "a call is wrong from when its party can't reach eight, and skipping ahead 
   choose(tab, "Skip ahead")
   expect shown(tab, ".clock time") == ["12:42 AM"]
   expect first_card(tab) == ["Call wrong", "The Assembly"]
+  expect review(tab)[4..] == ["−900", "Nobody won", "Upland, 10:00 PM", "Never", "Wrong", "−900"]
 }
 
 // At 12:58 AM on night 55, a suspicious report gives Upland the lead in Kingsmead.
@@ -238,6 +255,10 @@ test "a weakened call urges a ruling before a retraction, and can recover by it"
   expect outlook(tab)[1] == "Shaky for Harbor" and card_of(tab, "The Assembly").is_empty()
   expect shown(tab, ".headline") == ["Your desk calls the Assembly for Harbor"]
   expect shown(tab, ".caveat") == ["These figures leave out 1 report that you set aside."]
+  graded = review(tab)
+  expect graded[..5] == ["The viewers are still waiting", "0 of 15", "0", "0", "162"]
+  expect graded[5..]
+    == ["Harbor won by 1 seat", "Harbor, 12:40 AM", "1:34 AM", "Right, 54 min early", "162"]
 }
 
 test "the call can be retracted at once, without the ruling" {
@@ -263,6 +284,31 @@ test "a certain Assembly is put in doubt by one report, even if that's kept" {
   for label in ["Rule on The Ness", "Keep it in"] { choose(tab, label) }
   expect shown(tab, ".race h2, .outlook, .choices button")
     == ["The Assembly", "Shaky for Upland", "Retract the call", "Stand by it"]
+  expect review(tab)[7] == "12:39 AM"
+}
+
+test "the review's title counts a missing or wrong Assembly call like a race's" {
+  (wrong_calls, title) = each(
+    (0, "The viewers are still waiting"),
+    (1, "One call you'd like back"),
+    (2, "A night of apologies"),
+  )
+
+  tab = sit_down()
+  for _ in 0..wrong_calls {
+    for label in ["Call it for Upland", "Retract the call"] { decide(tab, label) }
+  }
+
+  run_for(tab, 200)
+  for place in places {
+    choose(tab, "Open {place.name}")
+    tab.click(css(".choices .call"))
+  }
+
+  choose(tab, "See how you did")
+  expect shown(tab, ".review h2, .stats dd")
+    == [title, "15 of 15", "0", "0", ["0", "−900", "−1,800"][wrong_calls]]
+  expect shown(tab, ".assembly dd")[1] == "—"
 }
 
 test "the usual keys decide the Assembly, and not in haste" {

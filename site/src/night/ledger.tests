@@ -34,11 +34,13 @@ fn Sheet.is_suspicious(self) -> Bool {
   ((F64(report.votes.harbor * 1000) / F64(total)).round() - F64(@usual)).abs() >= 180.0
 }
 
-// `certain_at` is when each race was first certain.
+// `certain_at` is when each race was first certain, and `assembly_certain_at` when eight first were
+// for one party.
 pub type Ledger {
   sheets: List<List<Sheet>>,
   to_come: List<Dispatch>,
   pub readonly certain_at: List<Minute?>,
+  pub readonly assembly_certain_at: Minute? = none,
 }
 
 pub fn Ledger.new(script: Script) -> Ledger {
@@ -51,7 +53,7 @@ pub fn Ledger.new(script: Script) -> Ledger {
 }
 
 pub fn Ledger.run_until(edit self, minute: Minute) {
-  for dispatch in @to_come.filter(dispatch => dispatch.minute <= minute) {
+  for place, dispatch in @to_come.filter(dispatch => dispatch.minute <= minute) {
     edit sheet = @sheets[dispatch.race][dispatch.batch]
     if sheet.reports.all(held => held.revision < dispatch.report.revision) {
       sheet.reports.push(dispatch.report)
@@ -61,6 +63,11 @@ pub fn Ledger.run_until(edit self, minute: Minute) {
 
     if @certain_at[dispatch.race] is none and @certain_winner(dispatch.race) is not none {
       @certain_at[dispatch.race] = dispatch.minute
+    }
+
+    is_minute_over = not @to_come[place + 1..].any(next => next.minute == dispatch.minute)
+    if @assembly_certain_at is none and is_minute_over and @assembly_winner() is not none {
+      @assembly_certain_at = dispatch.minute
     }
   }
 
@@ -103,6 +110,14 @@ pub fn Ledger.certain_winner(self, race: Size) -> Party? {
   }
 
   none
+}
+
+pub fn Ledger.certain_seats(self, party: Party) -> Int {
+  List.filled_by(@sheets.size, race => @certain_winner(race)).count(winner => winner == party)
+}
+
+pub fn Ledger.assembly_winner(self) -> Party? {
+  Party.all.first_where(party => @certain_seats(party) >= 8)
 }
 
 // The party has lost if its rival is certain, or if the count has ended level.

@@ -45,7 +45,17 @@ test "the review agrees with a plain model, when every leader is called at once"
     }
   }
 
+  if Party.all.first_where(party => evening.decide(:assembly, :call(party))) is some(party) {
+    score += if ledger.assembly_winner() == party and ledger.assembly_certain_at is some(certain) {
+      3 * max(0, certain - evening.minute)
+    } else {
+      -900
+    }
+  }
+
   review = review_of(evening, script)
+  expect review.assembly.winner == ledger.assembly_winner()
+  expect review.assembly.certain_at == ledger.assembly_certain_at
   expect review.outcomes.map(outcome => outcome.certain_at) == ledger.certain_at
   expect review.score() == score
 }

@@ -1,6 +1,10 @@
 .review { display: grid; grid-template-columns: minmax(0, 1fr); gap: 18px; padding: clamp(14px, 2vw, 28px); animation: arrive 0.6s }
 h2 { margin: 0; font: 700 clamp(2rem, 5vw, 3rem)/1 var(--font-display) }
-dd { font: 700 2.2rem/1.1 var(--font-display) }
+.stats dd { font: 700 2.2rem/1.1 var(--font-display) }
+
+.assembly { display: flex; flex-wrap: wrap; justify-content: space-between; gap: 10px 24px; margin: 0; padding: 12px 16px; border-radius: 10px; background: var(--raised) }
+.assembly dt { margin: 0; color: var(--muted-foreground); font-size: 0.85rem; font-weight: 400 }
+.assembly dd { margin: 0; font-weight: 700 }
 
 .results { --row-background: var(--panel) }
 .winner { color: var(--party) }

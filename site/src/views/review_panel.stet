@@ -3,6 +3,7 @@ import fields
 import extra/data_table
 import ../desk
 import ../night/review { Outcome, Review, review_of, wrong_call_penalty }
+import ../rules/assembly { AssemblyCall }
 import ../rules/call { Minute }
 import ../rules/race { Race }
 import ./words { clock_time, party_class, points }
@@ -31,9 +32,13 @@ fn result_rows(races: [Race], outcomes: [Outcome]) -> List<ResultRow> {
 }
 
 fn title_of(graded: Review) -> Str {
-  if graded.wrong_calls() > 1 { return "A night of apologies" }
-  if graded.wrong_calls() == 1 { return "One call you'd like back" }
-  if graded.right_calls() < graded.outcomes.size { return "The viewers are still waiting" }
+  wrong_calls = graded.wrong_calls() + graded.assembly.wrong_calls
+  if wrong_calls > 1 { return "A night of apologies" }
+  if wrong_calls == 1 { return "One call you'd like back" }
+  if graded.right_calls() < graded.outcomes.size or graded.assembly.verdict != :right {
+    return "The viewers are still waiting"
+  }
+
   if graded.minutes_ahead() < 30 * graded.outcomes.size {
     "Never wrong, seldom first"
   } else {
@@ -64,8 +69,37 @@ pub view ReviewPanel() {
       </div>
       <div><dt>"Score"</dt><dd>{points(@graded.score())}</dd></div>
     </dl>
+    <AssemblyResult graded={@graded} call={desk.tonight.assembly.call}/>
     <Results races={desk.tonight.races} outcomes={@graded.outcomes}/>
   </main>
+}
+
+view AssemblyResult(graded: Review, call: AssemblyCall?) {
+  live outcome = graded.assembly
+
+  <dl class="assembly">
+    <div>
+      <dt>"The Assembly"</dt>
+      <dd class="winner {party_class(@outcome.winner)}">
+        if @outcome.winner is some(party) {
+          "{party.label} won by {@outcome.margin.with_noun("seat", "seats")}"
+        } else {
+          "Nobody won"
+        }
+      </dd>
+    </div>
+    <div>
+      <dt>"You called"</dt>
+      <dd>
+        if call is some(made) { "{made.party.label}, {clock_time(made.minute)}" } else { "—" }
+      </dd>
+    </div>
+    <div><dt>"Certain at"</dt><dd>"{@outcome.certain_at.map(clock_time) else "Never"}"</dd></div>
+    <div>
+      <dt>"Verdict"</dt><dd class.danger={@outcome.wrong_calls > 0}>{verdict_text(@outcome)}</dd>
+    </div>
+    <div><dt>"Points"</dt><dd>{points(graded.assembly_points())}</dd></div>
+  </dl>
 }
 
 view Results(races: [Race], outcomes: [Outcome]) {
