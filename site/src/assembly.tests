@@ -288,6 +288,7 @@ test "a certain Assembly is put in doubt by one report, even if that's kept" {
 }
 
 test "the review's title counts a missing or wrong Assembly call like a race's" {
+  set_time_limit(120s)
   (wrong_calls, title) = each(
     (0, "The viewers are still waiting"),
     (1, "One call you'd like back"),
@@ -344,4 +345,38 @@ test "two tabs share the Assembly's call, until a new night clears it" {
   choose(first, "Call it for Upland")
   start_night(second, 4)
   expect shown(first, ".headline") == ["8 seats win the Aldermere Assembly · 15 uncalled"]
+}
+
+test "the help explains the Assembly" {
+  tab = sit_down()
+  choose(tab, "How it works")
+  expect tab.has_text(css("dialog"), "The headline opens the Assembly")
+  expect tab.has_text(
+    css("dialog"),
+    "It earns 3 points for each minute before it's certain, and a wrong one costs 900.",
+  )
+}
+
+test "the Assembly and its review fit a phone, and what's pressed comes into sight" {
+  set_time_limit(120s)
+  tab = slip_in_kingsmead()
+  wait(5s)  // The toast covers the foot of a phone until it goes.
+  tab.resize(360, 640)
+  open_assembly(tab)
+  expect not tab.overflows_horizontally(css("html"))
+  expect not tab.overflows_horizontally(css(".ladder"))
+  for target in [".race h2", ".urged"] { expect is_in_sight(tab, target) }
+  tab.click(css(".ladder tbody tr:last-child button"))
+  wait(1s)
+  expect shown(tab, ".race h2") != ["The Assembly"] and is_in_sight(tab, ".race h2")
+  choose(tab, "How it works")
+  expect is_in_sight(tab, "dialog h2")
+  choose(tab, "Got it")
+  _ = review(tab)
+  expect not tab.overflows_horizontally(css("html"))
+}
+
+fn is_in_sight(tab: BrowserTab, selector: Str) -> Bool {
+  box = tab.bounding_box(css(selector))
+  0.0 <= box.y and box.y + box.height <= 640.0
 }

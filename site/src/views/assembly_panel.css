@@ -3,7 +3,7 @@
 .eyebrow { margin-bottom: 0 }
 
 .ladder { --row-background: var(--panel) }
-.ladder :global(td) { padding-block: 5px; line-height: 1.3; white-space: normal }
+.ladder :global(td) { height: auto; padding-block: 5px; line-height: 1.3; white-space: normal }
 .ladder :global(tr):has(.deciding) { --row-background: var(--raised) }
 .row-link { min-height: 0; margin-inline-end: 4px; padding: 0; color: var(--party); font-weight: 700 }
 .standing { margin-inline-end: 2px; color: var(--tone); white-space: nowrap }

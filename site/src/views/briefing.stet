@@ -2,7 +2,7 @@
 import widgets/dialog
 import widgets/shortcuts
 import ../desk
-import ../night/review { wrong_call_penalty }
+import ../night/review { assembly_weight, wrong_call_penalty }
 import ../rules/count { large_need }
 import ./commands
 
@@ -31,16 +31,34 @@ view Help() {
   </button>
   if @is_open {
     <dialog.Dialog aria-label="How it works" on.close={@is_open = false}>
-      <h2>"How it works"</h2>
+      // With the focus on its button, the help would open scrolled to its end.
+      <h2 tabindex="-1" autofocus>"How it works"</h2>
       <Glossary/>
       <p>
         "A right call earns a point for each minute before the race is certain. "
         "A wrong one costs {wrong_call_penalty}, even if you retract it."
       </p>
+      <AssemblyHelp/>
       <shortcuts.Sheet commands={commands.always}/>
       <footer><button class="primary" on.click={@is_open = false}>"Got it"</button></footer>
     </dialog.Dialog>
   }
+}
+
+view AssemblyHelp() {
+  <h3>"The Assembly"</h3>
+  <p>
+    "The headline opens the Assembly, which is a call of its own. Calling seats never calls it. "
+    "It's Certain when eight races are certain for one party, Likely when eight are at least likely, "
+    "and Shaky when eight are at least shaky. A tie can leave No majority. "
+    "Its races go from Harbor's safest to Upland's, and the eighth is the deciding seat."
+  </p>
+  <p>
+    "You can call it for a party that leads in eight races. Wait holds it until its outlook changes. "
+    "The call weakens if that party slips a step from its best, and is wrong once it can't reach eight. "
+    "It earns {assembly_weight} points for each minute before it's certain, "
+    "and a wrong one costs {assembly_weight * wrong_call_penalty}."
+  </p>
 }
 
 view Glossary() {

@@ -2,7 +2,7 @@
 h2 { margin: 0; font: 700 clamp(2rem, 5vw, 3rem)/1 var(--font-display) }
 .stats dd { font: 700 2.2rem/1.1 var(--font-display) }
 
-.assembly { display: flex; flex-wrap: wrap; justify-content: space-between; gap: 10px 24px; margin: 0; padding: 12px 16px; border-radius: 10px; background: var(--raised) }
+.assembly { display: grid; grid-template-columns: repeat(auto-fit, minmax(8rem, 1fr)); gap: 10px 16px; margin: 0; padding: 12px 16px; border-radius: 10px; background: var(--raised) }
 .assembly dt { margin: 0; color: var(--muted-foreground); font-size: 0.85rem; font-weight: 400 }
 .assembly dd { margin: 0; font-weight: 700 }
 
