@@ -13,8 +13,15 @@ with test_tabs
 // The strokes of the icon on a wrong call's seat.
 const cross = "M18 6 6 18M6 6l12 12"
 
-// `calls` changes only when the editor presses a button that says it calls or retracts.
-data Audit { tab: BrowserTab, script: Script, ledger: Ledger, calls: List<Party?> }
+// `calls` and `assembly` change only when the editor presses a button that says it calls or
+// retracts.
+data Audit {
+  tab: BrowserTab,
+  script: Script,
+  ledger: Ledger,
+  calls: List<Party?>,
+  assembly: Party? = none,
+}
 
 fn Audit.new(night: Int) -> Audit {
   (tab, script) = (sit_down(), script_for(night))
@@ -48,7 +55,7 @@ fn Audit.has_beaten_call(self, race: Size) -> Bool {
 
 // Presses one of the open race's buttons, and takes its label's word for what that does.
 fn Audit.answer(edit self, label: Str) {
-  race = @open_race() else return choose(@tab, label)
+  race = @open_race() else return @answer_assembly(label)
   for party in Party.all {
     if label == "Call it for {@script.races[race].candidate(party)}" { @calls[race] = party }
   }
@@ -59,6 +66,25 @@ fn Audit.answer(edit self, label: Str) {
   }
 
   choose(@tab, label)
+}
+
+fn Audit.answer_assembly(edit self, label: Str) {
+  for party in Party.all {
+    if label == "Call it for {party.label}" { @assembly = party }
+  }
+
+  if label == "Retract the call" { @assembly = none }
+  choose(@tab, label)
+}
+
+// Opens the Assembly, and calls it if it can be called.
+fn Audit.call_assembly(edit self) {
+  @tab.click(css(".headline"))
+  wait(1s)
+  if shown(@tab, ".choices .call").first() is some(label) {
+    @answer(label)
+    @tab.click(css(".headline"))
+  }
 }
 
 fn Audit.set_aside_or_restore(edit self, batch: Size) {
@@ -95,10 +121,65 @@ fn Audit.check(edit self) {
   @follow_clock()
   @check_tally()
   @check_map_and_queue()
+  @check_headline_and_card()
   if @open_race() is some(race) {
     @check_open_race(race)
     @check_question(race)
+  } else {
+    @check_open_assembly()
   }
+}
+
+fn Audit.has_wrong_assembly_call(self) -> Bool {
+  @assembly is some(party) and @ledger.seats_in_reach(party) < 8
+}
+
+fn Audit.check_headline_and_card(self) {
+  (queued, reasons) = (shown(@tab, ".entry strong"), shown(@tab, ".entry .reason"))
+  place = queued.find("The Assembly")
+  card = place.map(found => reasons[found])
+  expect (card == "Call wrong") == @has_wrong_assembly_call()
+  expect (card == "Certain") == (@assembly is none and @ledger.assembly_winner() is not none)
+  if card is some("Call wrong" | "Call weakened") { expect place == 0 }
+
+  headline = shown(@tab, ".headline")[0]
+  if @assembly is some(party) {
+    warning = card.map(reason => " · {reason}") else ""
+    expect headline == "Your desk calls the Assembly for {party.label}{warning}"
+  } else {
+    expect headline.starts_with("8 seats win")
+  }
+}
+
+fn Audit.check_open_assembly(self) {
+  winner = @ledger.assembly_winner()
+  for party in Party.all {
+    expect (shown(@tab, ".outlook") == ["Certain for {party.label}"]) == (winner == party)
+    (certain, in_reach) = (@ledger.certain_seats(party), @ledger.seats_in_reach(party))
+    open = (in_reach - certain).with_noun("seat", "seats")
+    expect shown(@tab, ".needs .{party.name}") == [
+      if certain >= 8 {
+        "{party.label} has eight certain seats"
+      } else if in_reach < 8 {
+        "{party.label} can't reach eight"
+      } else {
+        "{party.label} needs {8 - certain} of the {open} still open"
+      },
+    ]
+  }
+
+  expect (@tab.count(css(".outlook svg")) == 1) == (winner is not none)
+  expect @tab.has_text(css(".prompt"), "can't be caught")
+    == (winner is not none and @assembly is none)
+  if @has_wrong_assembly_call() {
+    expect shown(@tab, ".choices button") == ["Retract the call"]
+  }
+
+  races = shown(@tab, ".ladder tbody button").map(name => @race_named(name))
+  expect races.sorted() == List.filled_by(15, race => race)
+  expect shown(@tab, ".ladder .rival") == races.map(race => @need_line(race) else "Nobody leads")
+  expect shown(@tab, ".ladder .standing").map(label => label == "Certain")
+    == races.map(race => @ledger.certain_winner(race) is not none)
 }
 
 fn Audit.check_tally(self) {
@@ -244,6 +325,7 @@ fn Audit.standing(self, race: Size) -> Standing {
 test "an editor who calls everything at once keeps every call, and is never misled" {
   set_time_limit(4m)
   var audit = Audit(22), seen = Set<(Size, Standing)>()
+  audit.call_assembly()
   for race in 0..15 { audit.call_rashly(race) }
   while not audit.is_over() {
     choose(audit.tab, "Skip ahead")
@@ -287,6 +369,7 @@ type Step =
   | go_live
   | open
   | call_rashly
+  | call_assembly
   | answer
   | set_aside_or_restore
   | step_down_queue
@@ -299,6 +382,7 @@ fn Audit.take(edit self, step: Step, edit rng: Rng) {
     :go_live => if not @is_over() { run_for(@tab, rng.between(1, 60)) }
     :open => @tab.click("Open {@name(rng.below(15))}")
     :call_rashly => @call_rashly(rng.below(15))
+    :call_assembly => @call_assembly()
     :answer => if rng.choice(shown(@tab, ".choices button")) is some(label) { @answer(label) }
     :set_aside_or_restore => @set_aside_or_restore(rng.below(12))
     :step_down_queue => @tab.press("j")

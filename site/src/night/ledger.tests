@@ -116,6 +116,11 @@ pub fn Ledger.certain_seats(self, party: Party) -> Int {
   List.filled_by(@sheets.size, race => @certain_winner(race)).count(winner => winner == party)
 }
 
+// Returns how many seats the party hasn't lost.
+pub fn Ledger.seats_in_reach(self, party: Party) -> Int {
+  List.filled_by(@sheets.size, race => @has_lost(race, party)).count(has_lost => not has_lost)
+}
+
 pub fn Ledger.assembly_winner(self) -> Party? {
   Party.all.first_where(party => @certain_seats(party) >= 8)
 }
