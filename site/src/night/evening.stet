@@ -172,6 +172,9 @@ pub fn Evening.tick(edit self) {
     }
   }
 
+  // The Assembly keeps up with each minute's reports.
+  claim old @is_over() or @assembly.has_followed(old @assembly, @races)
+
   if @is_over() { return }
   @minute += 1
   while @dispatches.get(@delivered) is some(next) and next.minute <= @minute {
@@ -221,6 +224,7 @@ pub fn Evening.decide(edit self, contest: Contest, decision: Decision) -> Bool {
       and (decision is :rule(_, _) or @assembly == old @assembly)
   }
 
+  claim if result and decision is :rule(_, _) { @assembly.has_followed(old @assembly, @races) }
   claim result == match contest {
     :race(id) => id < @races.size and (old @races)[id].allows(decision)
     :assembly => (old @assembly).allows(decision, old @races)

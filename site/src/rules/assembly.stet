@@ -1,6 +1,7 @@
 // The editor's call of the Assembly. It reads the races' counts, and neither reads nor changes
 // their calls.
 import ./call { Minute }
+import ./certainty { is_beyond_reach, is_in_doubt }
 import ./control {
   Control, Step, can_reach_majority, control_of, has_certain_majority, leader_of, majority_step,
   need_of, step_in,
@@ -24,6 +25,9 @@ pub fn Assembly.called_for(self) -> Party? { @call?.party }
 
 // For a call, likely goes by the figures alone, whether or not a report is suspicious.
 fn step_by_figures(count: Count, party: Party) -> Step {
+  claim (result == :certain) == is_beyond_reach(count.batches, party)
+  claim (result == :not_leading) == (count.lead(party) <= 0)
+
   step = step_in(count, party)
   if step == :shaky and count.favors(party) { :likely } else { step }
 }
@@ -32,41 +36,86 @@ pub fn step_of(races: [Race], party: Party) -> Step {
   claim (result == :certain) == has_certain_majority(races, party)
   claim (result != :not_leading) == (leader_of(races) == party)
 
-  majority_step(races.map(race => step_by_figures(race.count, party)))
+  steps = steps_by_figures(races, party)
+  prove steps.count(held => Int(held) >= Int(Step.certain))
+    == races.count(race => is_beyond_reach(race.count.batches, party))
+  prove steps.count(held => Int(held) >= Int(Step.leading))
+    == races.count(race => race.count.lead(party) > 0)
+  majority_step(steps)
+}
+
+fn steps_by_figures(races: [Race], party: Party) -> List<Step> {
+  races.map(race => step_by_figures(race.count, party))
 }
 
 // What a race gains from a suspicious report doesn't count until the editor keeps that, or setting
 // it aside would look like a weakening.
-fn earned_step_in(count: Count, party: Party) -> Step {
-  (shown, without) =
-    (step_by_figures(count, party), step_by_figures(count.without_unruled(), party))
-  if Int(without) < Int(shown) { without } else { shown }
-}
-
 fn earned_step_of(races: [Race], party: Party) -> Step {
   claim Int(result) <= Int(step_of(races, party))
-  claim if not awaits_ruling(races) { result == step_of(races, party) }
+  claim if is_all_ruled_on(races) { result == step_of(races, party) }
 
-  majority_step(races.map(race => earned_step_in(race.count, party)))
+  shown = steps_by_figures(races, party)
+  earned: List<Step> = List.filled_by(
+    races.size,
+    id => weaker_of(shown[id], step_by_figures(races[id].count.without_unruled(), party)),
+  )
+
+  prove every step: Step {
+    earned.count(held => Int(held) >= Int(step)) <= shown.count(held => Int(held) >= Int(step))
+  } by {
+    fewer_reach(earned, shown, step)
+  }
+
+  prove if is_all_ruled_on(races) {
+    every id in 0..races.size { races[id].count.without_unruled() == races[id].count }
+  }
+
+  prove if is_all_ruled_on(races) { earned == shown }
+  majority_step(earned)
 }
 
-pub fn awaits_ruling(races: [Race]) -> Bool {
+fn weaker_of(a: Step, b: Step) -> Step {
+  if Int(a) < Int(b) { a } else { b }
+}
+
+proof fn fewer_reach(lower: [Step], higher: [Step], step: Step) {
+  require lower.size == higher.size
+  require every i in 0..lower.size { Int(lower[i]) <= Int(higher[i]) }
+  claim lower.count(held => Int(held) >= Int(step)) <= higher.count(held => Int(held) >= Int(step))
+
+  if lower.size > 0 { fewer_reach(lower[1..], higher[1..], step) }
+}
+
+spec fn is_all_ruled_on(races: [Race]) -> Bool {
+  every race in races {
+    every batch in race.count.batches { not is_in_doubt(batch) or batch.ruling != :undecided }
+  }
+}
+
+fn awaits_ruling(races: [Race]) -> Bool {
+  claim result == not is_all_ruled_on(races)
+
   races.any(race => race.batch_to_rule_on() is not none)
+}
+
+// This is the `earlier` Assembly once it has seen the races. A wait ends just when the outlook has
+// changed. A call's best never falls, is never raised above what the editor could see, and keeps up
+// with the counts while no report awaits a ruling.
+pub spec fn Assembly.has_followed(self, earlier: Assembly, races: [Race]) -> Bool {
+  is_held = earlier.waiting_on is some(held) and held == control_of(races)
+  if @waiting_on != (if is_held { earlier.waiting_on } else { none }) { return false }
+  was = earlier.call else return @call is none
+  made = @call else return false
+  now = step_of(races, made.party)
+  made == AssemblyCall { ..was, best: made.best }
+    and Int(was.best) <= Int(made.best) <= max(Int(was.best), Int(now))
+    and (not is_all_ruled_on(races) or Int(made.best) >= Int(now))
 }
 
 // Catches up with the races, once their counts have changed.
 pub fn Assembly.follow(edit self, races: [Race]) {
   claim @called_for() == old @called_for() and @call?.minute == old @call?.minute
-  claim @waiting_on == if old @waiting_on == control_of(races) { old @waiting_on } else { none }
-
-  // A call's best never falls, and is never raised above what the editor could see.
-  claim if old @call is some(was) and @call is some(made) {
-    Int(was.best) <= Int(made.best) <= max(Int(was.best), Int(step_of(races, made.party)))
-  }
-
-  claim if @call is some(made) and not awaits_ruling(races) {
-    Int(made.best) >= Int(step_of(races, made.party))
-  }
+  claim @has_followed(old self, races)
 
   if @waiting_on is some(held) and held != control_of(races) { @waiting_on = none }
   if edit @call is some(made) {
@@ -142,6 +191,7 @@ pub fn Assembly.allows(self, decision: Decision, races: [Race]) -> Bool {
 pub fn Assembly.decide(edit self, decision: Decision, races: [Race], minute: Minute) -> Bool {
   claim result == old @allows(decision, races)
   claim if not result { self == old self }
+  claim if result { decision is not :rule(_, _) }
   claim if result and decision is :call(party) {
     @call == AssemblyCall { party, minute, best: step_of(races, party) }
   }

@@ -1,5 +1,5 @@
 // Who controls the Assembly, going by the counts and the editor's rulings. No call comes into it.
-import ./certainty { is_beyond_reach }
+import ./certainty { could_remain, is_beyond_reach, is_in_doubt, lead_in }
 import ./count { Count, Outlook }
 import ./race { Race }
 import ./tally { majority }
@@ -21,7 +21,9 @@ pub spec fn has_certain_majority(races: [Race], party: Party) -> Bool {
 
 // The party can still win the seat unless it's certain for the rival, or has ended in a tie.
 pub spec fn is_within_reach(count: Count, party: Party) -> Bool {
-  is_final_tie = count.lead(party) == 0 and count.most_out() == 0 and not count.has_suspicious()
+  is_final_tie = lead_in(count.batches, party) == 0
+    and count.batches.sum(could_remain) == 0
+    and not count.batches.any(is_in_doubt)
   not is_beyond_reach(count.batches, party.rival()) and not is_final_tie
 }
 
@@ -29,9 +31,16 @@ pub spec fn can_reach_majority(races: [Race], party: Party) -> Bool {
   races.count(race => is_within_reach(race.count, party)) * 2 > races.size
 }
 
+spec fn seats_led(races: [Race], party: Party) -> Int {
+  races.count(race => lead_in(race.count.batches, party) > 0)
+}
+
+spec fn seats_with(races: [Race], party: Party, outlooks: [Outlook]) -> Int {
+  races.count(race => race.count.lead(party) > 0 and outlooks.has(race.count.outlook()))
+}
+
 spec fn most_races_are(races: [Race], party: Party, outlooks: [Outlook]) -> Bool {
-  races.count(race => race.count.lead(party) > 0 and outlooks.has(race.count.outlook())) * 2
-    > races.size
+  seats_with(races, party, outlooks) * 2 > races.size
 }
 
 pub fn step_in(count: Count, party: Party) -> Step {
@@ -87,14 +96,47 @@ pub fn control_of(races: [Race]) -> Control {
 
   claim (result == :no_majority) == (every party: Party { not can_reach_majority(races, party) })
 
-  if Party.all.all(party => need_of(races, party) == :out_of_reach) { return :no_majority }
-  party = leader_of(races) else return :too_soon
-  match majority_step(races.map(race => step_in(race.count, party))) {
-    :certain => :certain(party)
-    :likely => :likely(party)
-    :shaky => :shaky(party)
-    :leading | :not_leading => :too_soon
+  proof leads_are_within_reach(races, :harbor)
+  proof leads_are_within_reach(races, :upland)
+
+  match (step_by_outlook(races, :harbor), step_by_outlook(races, :upland)) {
+    (:certain, _) => :certain(:harbor)
+    (:likely, _) => :likely(:harbor)
+    (:shaky, _) => :shaky(:harbor)
+    (_, :certain) => :certain(:upland)
+    (_, :likely) => :likely(:upland)
+    (_, :shaky) => :shaky(:upland)
+    else => if Party.all.all(party => need_of(races, party) == :out_of_reach) {
+      :no_majority
+    } else {
+      :too_soon
+    }
   }
+}
+
+fn step_by_outlook(races: [Race], party: Party) -> Step {
+  claim (result == :certain) == has_certain_majority(races, party)
+  claim (result is :certain | :likely) == most_races_are(races, party, [:certain, :likely])
+  claim (result is :certain | :likely | :shaky)
+    == most_races_are(races, party, [:certain, :likely, :shaky])
+  claim (result != :not_leading) == (seats_led(races, party) * 2 > races.size)
+
+  steps = races.map(race => step_in(race.count, party))
+  prove steps.count(held => Int(held) >= Int(Step.leading)) == seats_led(races, party)
+  prove steps.count(held => Int(held) >= Int(Step.certain))
+    == races.count(race => is_beyond_reach(race.count.batches, party))
+  prove steps.count(held => Int(held) >= Int(Step.likely))
+    == seats_with(races, party, [:certain, :likely])
+  prove steps.count(held => Int(held) >= Int(Step.shaky))
+    == seats_with(races, party, [:certain, :likely, :shaky])
+  majority_step(steps)
+}
+
+proof fn leads_are_within_reach(races: [Race], party: Party) {
+  claim seats_led(races, party) <= races.count(race => is_within_reach(race.count, party))
+  claim seats_led(races, party) + seats_led(races, party.rival()) <= races.size
+
+  if races.size > 0 { leads_are_within_reach(races[1..], party) }
 }
 
 pub fn Control.party(self) -> Party? {
@@ -119,9 +161,19 @@ pub fn need_of(races: [Race], party: Party) -> Need {
     seats + races.count(race => is_beyond_reach(race.count.batches, party)) == races.size / 2 + 1
   }
 
+  proof reach_is_certain_or_open(races, party)
   short = majority(races) - races.count(race => race.count.is_certain_for(party))
   if short <= 0 { return :has_majority }
   if short > seats_open(races) { :out_of_reach } else { :more(short) }
+}
+
+proof fn reach_is_certain_or_open(races: [Race], party: Party) {
+  claim races.count(race => is_within_reach(race.count, party))
+    == races.count(race => is_beyond_reach(race.count.batches, party)) + races.count(
+      race => is_within_reach(race.count, :harbor) and is_within_reach(race.count, :upland)
+    )
+
+  if races.size > 0 { reach_is_certain_or_open(races[1..], party) }
 }
 
 // Returns the races' ids, from Harbor's safest to Upland's safest. Equals stay in order.

@@ -29,6 +29,12 @@ pub fn queue_of(races: [Race], assembly: Assembly) -> List<Entry> {
     }
   }
 
+  claim every id in 0..races.size {
+    if races[id].batch_to_rule_on() is not none {
+      any entry in result { entry.contest == :race(id) }
+    }
+  }
+
   claim every later in 0..result.size {
     every earlier in 0..later {
       if result[later].reason == :weakened { result[earlier].reason == :weakened }
@@ -68,11 +74,18 @@ pub fn race_to_rule_on(races: [Race], assembly: Assembly) -> Size? {
       and any race in races { race.batch_to_rule_on() is not none })
 
   if not assembly.needs_ruling_first(races) { return none }
-  for entry in queue_of(races, assembly) {
-    if entry.contest is :race(id) and races[id].batch_to_rule_on() is not none { return id }
+  queue = queue_of(races, assembly)
+  prove every id in 0..races.size {
+    if races[id].batch_to_rule_on() is not none {
+      any entry in queue { entry.contest == :race(id) }
+    }
   }
 
-  panic("a report that awaits a ruling keeps its race in the queue")
+  first = try queue.first_where(
+    entry => entry.contest is :race(id) and races[id].batch_to_rule_on() is not none
+  )
+
+  if first.contest is :race(id) { id } else { none }
 }
 
 fn trailing_need(race: Race) -> Share {
