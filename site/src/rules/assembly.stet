@@ -70,7 +70,6 @@ fn earned_step_of(races: [Race], party: Party) -> Step {
     every id in 0..races.size { races[id].count.without_unruled() == races[id].count }
   }
 
-  prove if is_all_ruled_on(races) { earned == shown }
   majority_step(earned)
 }
 

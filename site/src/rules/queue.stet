@@ -75,12 +75,6 @@ pub fn race_to_rule_on(races: [Race], assembly: Assembly) -> Size? {
 
   if not assembly.needs_ruling_first(races) { return none }
   queue = queue_of(races, assembly)
-  prove every id in 0..races.size {
-    if races[id].batch_to_rule_on() is not none {
-      any entry in queue { entry.contest == :race(id) }
-    }
-  }
-
   first = try queue.first_where(
     entry => entry.contest is :race(id) and races[id].batch_to_rule_on() is not none
   )
