@@ -44,6 +44,15 @@ test "skipping ahead stops when a race needs the editor" {
   expect evening.minute == 20
 }
 
+test "skipping ahead stops for the Assembly, when no race needs the editor" {
+  var evening = Evening(reversal())
+  evening.run_until(10)
+  expect evening.decide(:race(0), :call(:harbor))
+  evening.skip_ahead()
+  expect evening.minute == 20 and evening.reason_for(:race(0)) is none
+  expect evening.reason_for(:assembly) == Reason.likely
+}
+
 test "skipping ahead stops once for a call that had already weakened and becomes wrong" {
   var script = reversal()
   for minute in [40, 50] {
