@@ -62,7 +62,7 @@ These are the finer rules.
 | Weakened | Since its best, the other side needs 3 points less, or the call has slipped from certain, likely or ahead. Here likely goes by the figures alone, whether or not a report is suspicious. A beaten call is always weakened. |
 | Wrong | A beaten call: its rival is certain, or the count has ended in a tie. Its card, the map and a toast say so, even if it had already weakened, and its seat in the tally is crossed out and read as "call wrong". It's queued with the other weakened calls. |
 | A call's best | It starts from the figures that you called on, and rises with every report and ruling. The one exception is what the call gains from a suspicious report, which counts only once you keep that report. The race is in the queue while it awaits your ruling. Standing by a call resets its best, but you can't stand by a beaten one. |
-| A hasty press | For half a second after the open race or its choices change, decisions are ignored. |
+| A hasty press | For half a second after what's open or its choices change, decisions are ignored. |
 | Two tabs | They share a night. A tab that finds a newer save stops its clock and follows it, and drops the press or the minute that found it. If that save has only missed this tab's latest moves, they're put back. New night clears every tab's calls. |
 
 And these are the Assembly's.
@@ -76,7 +76,7 @@ And these are the Assembly's.
 | In the queue | Uncalled, it's there while Shaky, Likely or Certain, ahead of races with the same reason. Wait holds it until its outlook or party changes, or you call it, and isn't offered at Certain. |
 | Weakened | Its party is below its best step. The steps are Certain, Likely, Shaky, leading in eight, and less. Likely goes by the figures alone. |
 | Wrong | Its party can't reach eight. A wrong call is always weakened, and offers only Retract the call. |
-| Its best | It starts from the figures that you called on, and rises after each ruling and each minute's reports. What a race gains from a suspicious report counts only once you keep that report. Standing by the call resets it. |
+| Its best | It starts from the figures that you called on, and rises after each ruling and each minute's reports. What a race gains from a suspicious report counts only once you keep that report. Standing by the call resets it. A step that comes and goes within one minute's reports isn't counted, since you never saw it. |
 | The review | It has a line of its own, with 3 points for each minute before it was first certain, and −900 for each wrong call. Score includes it, and the title counts a wrong or missing call like a race's. The other figures are about the races. |
 
 ## Limits
@@ -88,6 +88,8 @@ And these are the Assembly's.
   clerks only make slips that get flagged, but a real one could overturn a certain race.
 - **Two tabs' conflicting decisions aren't merged.** If each has one that the other lacks, which takes
   full storage or two presses within milliseconds, the tab whose save stands wins.
+- **An older version of the page can't read a save with a decision about the Assembly,** and starts night
+  4 afresh. So reload any tab that was open before this version.
 
 ## What's proved
 
@@ -121,11 +123,12 @@ draws.
 
 **Only the editor.**
 
-- Each race's call is just what your last call or retraction there says. No report, tick or skip ahead
-  adds to your moves, and a decision changes only its own race.
+- Each race's call, and the Assembly's, is just what your last call or retraction there says. No report,
+  tick or skip ahead adds to your moves. A decision changes no race but its own, and one about the
+  Assembly changes none. Of the decisions in a race, only a ruling touches the Assembly.
 - In the whole page, a new call or retraction can only come from two small views, the decision button
   and the keyboard. A ruling can also come from its button in the returns. A press makes at most the one
-  decision that it sends, in the open race.
+  decision that it sends, about whatever is open.
 - The page builds the night that it shows only from a save or by New night. One function writes the
   save, and only after taking up a night or checking for another tab's save.
 - Joining another tab's save to this tab's night loses none of that tab's moves, and none of this one's
@@ -154,8 +157,32 @@ rest on Stet's experimental model of one.
   call, stand by a weakened one that isn't beaten, or call an uncalled race for its leader and nobody
   else. That the first choice is the one that's urged, and what the prompt says of a report, are only
   tested.
-- The called and uncalled seats add up to all the seats, and the Assembly is called exactly when one
-  party has been called in more than half.
+- The called and uncalled seats add up to all the seats.
+
+**The Assembly.** "Eight" is proved as more than half of the races.
+
+- It's rated Certain for a party, and that party has eight, exactly when rule 1 holds for it in eight
+  races. The queue gives Certain as its reason, and the advice says that eight races or your call are
+  certain, only then. Likely and Shaky follow from the races' outlooks as described above.
+- A party can't reach eight exactly when fewer than eight seats are neither certain for its rival nor
+  finally tied. A call is wrong exactly then, and there's No majority exactly when that's so of both.
+  The need and the open seats are as described above.
+- The list has every race once. Its order, and so the deciding seat, are only tested.
+- Uncalled, it's in the queue exactly when it's Shaky, Likely or Certain and you aren't waiting. A wait
+  starts only when you say, and a minute or a ruling ends it exactly when the outlook or its party has
+  changed. In the queue, only a race with a more urgent reason is ahead of it, so none is when it has
+  weakened.
+- A call is weakened exactly when it's wrong or its party is below its recorded best. After each minute
+  and ruling that best hasn't fallen, hasn't been raised above the figures, and is up with them if no
+  report awaits a ruling. The steps Certain and leading in eight mean just that. The two between, and how
+  the best rises while a report awaits a ruling, are only tested.
+- It offers only decisions that it will take. You can call it for a party that leads in eight races and
+  no other, and always retract. Wait is offered only at Shaky or Likely, and a wrong call offers only
+  Retract. When a call is weakened but not wrong and a report awaits a ruling, you're sent to a race that
+  has one, and Stand by is withheld. That it's the queue's first such race, and that its button is the
+  urged one, are only tested.
+- Only a right call that was made before the Assembly was first certain earns minutes. Finding when that
+  was is only tested.
 
 ## What's only tested
 
@@ -163,10 +190,14 @@ rest on Stet's experimental model of one.
   night 4's figures with answers worked out by hand. site/src/audit.tests works seven nights against a
   plain model, and reads back the calls, the open race's votes, the need on the gauge and on each card,
   each place on the desk that says certain or wrong, what the prompt offers, and its note of the reports
-  that you set aside. The model takes the page's word for whether a call has weakened.
+  that you set aside. It reads back the headline, and the Assembly's card, needs and list too. The model
+  takes the page's word for whether a call has weakened.
+- The Assembly's call through 42 nights of random decisions, minute by minute, against a plain model that
+  keeps its own best and its own wait. That's site/src/night/assembly_model.tests.
+- Where Skip ahead stops, and the review's title.
 - That a reload brings back the same night. After every event in a page test, the save is played again
-  and compared with the night on the screen. One test opens an older save, with a Stand by that the desk
-  wouldn't offer now.
+  and compared with the night on the screen. Two tests open older saves. One has a Stand by that the desk
+  wouldn't offer now, and the other has eight called seats, which used to call the Assembly.
 - The expected share, where likely ends and shaky begins, how a call's best rises while a report awaits a
   ruling, that standing by resets it, and the rest of the queue's order.
 - That the made-up nights end with every count final, and never overturn a certain race. Their clerks
