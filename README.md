@@ -23,6 +23,8 @@ been tried only in Chromium.
   If its race has a suspicious report, you're asked about that first.
 - **The headline opens the Assembly,** which is a call of its own. It shows the outlook, what each party
   needs, and the races from Harbor's safest to Upland's, where the eighth is the deciding seat.
+- **Watch** pins the open race at the top of the queue, behind only weakened calls. Skip ahead then stops
+  at each of its reports too.
 - At the end, a right call earns a point for each minute that it beat certainty by. A wrong one costs
   300, even if you retracted it. The Assembly counts three times as much.
 
@@ -50,6 +52,8 @@ browser. **New night** takes a number, and a number always brings the same retur
    changes it. Rule 4 covers its call too, which goes ahead of a race's. So does rule 5, for a report in
    any race: the prompt urges "Rule on Kingsmead", which opens the first such race in the queue, and then
    offers Retract the call.
+8. **Watching changes no count, outlook, call, wait or score.**
+9. **The race that you watch has exactly one card,** until you stop watching it.
 
 These are the finer rules.
 
@@ -78,6 +82,17 @@ And these are the Assembly's.
 | Wrong | Its party can't reach eight. A wrong call is always weakened, and offers only Retract the call. |
 | Its best | It starts from the figures that you called on, and rises after each ruling and each minute's reports. What a race gains from a suspicious report counts only once you keep that report. Standing by the call resets it. A step that comes and goes within one minute's reports isn't counted, since you never saw it. |
 | The review | It has a line of its own, with 3 points for each minute before it was first certain, and −900 for each wrong call. Score includes it, and the title counts a wrong or missing call like a race's. The other figures are about the races. |
+
+And these are for watching a race.
+
+| | |
+|-|-|
+| What you can watch | Any one race, called or not, and never the Assembly. Watching another replaces it. The press doesn't change what's open, and isn't a decision, so it's never ignored as hasty. |
+| Its card | It has the usual figures, and says "Watching", and its reason if it has one. It goes ahead of the suspicious updates and of all that's waiting to be called, even an Assembly with the same reason. By rule 4, weakened calls still come first. If its own call has weakened, it has its usual place among them. |
+| With a reason | It's in the queue like any other race, at its new place. So it can be opened next, and be the race that the Assembly's prompt sends you to rule on. |
+| With no reason | It isn't counted in "Needs you", isn't opened next after a decision, and doesn't hold up the review. J still visits it. |
+| Skip ahead | It also stops at each of the race's reports, and then opens it, unless a weakened call is ahead of it. With no reason, it then stays open as if you had picked it. |
+| The save | The watch is saved with the night, and New night clears it. Tabs share it, and if their saves cross, the later press stands. It isn't one of your moves, so it never conflicts with a decision. |
 
 ## Limits
 
