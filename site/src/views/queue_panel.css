@@ -7,6 +7,8 @@ ol { display: grid; gap: 8px; max-height: 720px; margin: 0; padding: 0; overflow
 .reason { color: var(--tone); font-size: 0.68rem; font-weight: 700; letter-spacing: 0.08em; text-transform: uppercase }
 strong { font: 700 1.3rem/1.2 var(--font-display) }
 .lead { color: var(--party) }
+/* The gray that tints the map is too dim for words. This has a contrast of 4.8 or more on any card. */
+.nobody > .lead { color: var(--muted-foreground) }
 .deciding { justify-self: start; margin-top: 3px }
 small { color: var(--muted-foreground) }
 
