@@ -76,14 +76,14 @@ pub var is_settling = false
 var is_behind = false
 
 pub live returns = script_for(@night)
-pub live entries = queue_of(@tonight.races, @tonight.assembly)
+pub live entries = queue_of(@tonight.races, @tonight.assembly, none)
 pub live decider = deciding_seat(@tonight.races)
 pub live reason = @tonight.reason_for(@opened)
 pub live choices = @tonight.choices_for(@opened)
 
 // The race that the Assembly's prompt sends the editor to, ahead of those choices.
 pub live referral: Size? = if @opened == :assembly {
-  race_to_rule_on(@tonight.races, @tonight.assembly)
+  race_to_rule_on(@tonight.races, @tonight.assembly, none)
 } else {
   none
 }
@@ -231,7 +231,7 @@ pub fn decide(decision: Decision) {
   was_weakened = @reason == Reason.weakened
   if not record(decision) { return }
   if was_weakened and @reason == Reason.weakened { return }
-  if @reason is none or @entries[0].reason == :weakened { open_next() }
+  if @reason is none or @entries[0].reason == Reason.weakened { open_next() }
 }
 
 // Rules on any report in the open race, which stays open so that the editor sees the effect.

@@ -85,11 +85,11 @@ fn Model.question(self, races: [Race]) -> Question {
 }
 
 fn Model.check(self, evening: Evening) {
-  queue = queue_of(evening.races, evening.assembly)
+  queue = queue_of(evening.races, evening.assembly, none)
   expect @question(evening.races) == Question {
     reason: queue.first_where(entry => entry.contest == :assembly)?.reason,
     choices: evening.choices_for(:assembly),
-    asks_for_ruling: race_to_rule_on(evening.races, evening.assembly) is not none,
+    asks_for_ruling: race_to_rule_on(evening.races, evening.assembly, none) is not none,
   }
 
   expect evening.assembly.called_for() == @party
@@ -97,7 +97,7 @@ fn Model.check(self, evening: Evening) {
 
 // The editor sees to a race, and now and then sets aside or restores any of its reports.
 fn work_a_race(edit evening: Evening, edit rng: Rng) {
-  race = race_to_rule_on(evening.races, evening.assembly) else rng.below(15)
+  race = race_to_rule_on(evening.races, evening.assembly, none) else rng.below(15)
   ruling = if rng.chance(0.5) { Ruling.kept } else { Ruling.set_aside }
   offered = if rng.chance(0.8) { rng.choice(evening.choices_for(:race(race))) } else { none }
   _ = evening.decide(:race(race), offered else :rule(rng.below(12), ruling))

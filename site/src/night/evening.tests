@@ -83,7 +83,7 @@ test "any night can be played again from its moves" (night: u8, steps: List<(u8,
   var evening = Evening(script_for(night))
   for (race, decision) in steps {
     evening.run_until(evening.minute + race % 40)
-    first = queue_of(evening.races, evening.assembly).first()?.contest
+    first = queue_of(evening.races, evening.assembly, none).first()?.contest
     _ = evening.decide(first else :race(race % 16), decision)
     if race % 3 == 0 { _ = evening.decide(:assembly, decision) }
   }

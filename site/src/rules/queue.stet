@@ -7,11 +7,20 @@ import ./votes { Share, whole }
 pub type Contest = race(Size) | assembly
 
 // `need` is the share that the trailing candidate needs, or the whole if none would do. The
-// Assembly has the whole.
-pub data Entry { key contest: Contest, reason: Reason, need: Share }
+// Assembly has the whole. `reason` is none for a race that's there only because it's watched.
+pub data Entry { key contest: Contest, reason: Reason?, is_watched: Bool, need: Share }
 
-// The most urgent reason comes first, then the Assembly, and then the most decisive lead.
-pub fn queue_of(races: [Race], assembly: Assembly) -> List<Entry> {
+// Weakened calls come first, then the watched race, and then the other reasons in their order.
+fn Entry.rank(self) -> Int {
+  match @reason {
+    some(:weakened) => 0
+    some(reason) if not @is_watched => 1 + Int(reason)
+    else => 1
+  }
+}
+
+// Within a rank, the Assembly comes first, and then the most decisive lead.
+pub fn queue_of(races: [Race], assembly: Assembly, watched: Size?) -> List<Entry> {
   claim every entry in result {
     match entry.contest {
       :race(id) => id < races.size and races[id].reason() == entry.reason
@@ -37,36 +46,61 @@ pub fn queue_of(races: [Race], assembly: Assembly) -> List<Entry> {
 
   claim every later in 0..result.size {
     every earlier in 0..later {
-      if result[later].reason == :weakened { result[earlier].reason == :weakened }
+      if result[later].reason == Reason.weakened { result[earlier].reason == Reason.weakened }
     }
   }
 
   claim every later in 0..result.size {
     every earlier in 0..later {
       if result[later].contest == :assembly and result[earlier].contest != :assembly {
-        Int(result[earlier].reason) < Int(result[later].reason)
+        result[later].reason is some(its)
+          and its != :weakened
+          and (result[earlier].is_watched
+            or (result[earlier].reason is some(other) and Int(other) < Int(its)))
       }
     }
   }
 
+  // The watched race has exactly one card, and only a weakened call is ahead of that.
+  claim if watched is some(id) and id < races.size {
+    result.count(entry => entry.contest == :race(id)) == 1
+  }
+
+  claim every entry in result {
+    entry.is_watched == (entry.contest is :race(id) and watched == id)
+      and (entry.is_watched or entry.reason is not none)
+  }
+
+  claim every later in 0..result.size {
+    every earlier in 0..later {
+      if result[later].is_watched { result[earlier].reason == Reason.weakened }
+    }
+  }
+
+  // The harm to rule out: watching hides something that needs the editor, or adds to the number.
+  claim result.count(entry => entry.reason is not none)
+    == races.count(race => race.reason() is not none)
+      + (if assembly.reason(races) is none { 0 } else { 1 })
+
   var entries = List<Entry>()
   for id, race in races {
-    if race.reason() is some(reason) {
-      entries.push(Entry { contest: :race(id), reason, need: trailing_need(race) })
+    (reason, is_watched) = (race.reason(), watched == id)
+    if reason is not none or is_watched {
+      entries.push(Entry { contest: :race(id), reason, is_watched, need: trailing_need(race) })
     }
   }
 
   if assembly.reason(races) is some(reason) {
-    entries.push(Entry { contest: :assembly, reason, need: whole })
+    entries.push(Entry { contest: :assembly, reason, is_watched: false, need: whole })
   }
 
-  entries.sort_by(entry => (Int(entry.reason), entry.contest != :assembly, -entry.need))
+  entries.sort_by(entry => (entry.rank(), entry.contest != :assembly, -entry.need))
   entries
 }
 
 // Returns the queue's first race with a report that awaits a ruling, if the editor should see to
 // that before they retract the Assembly's call.
-pub fn race_to_rule_on(races: [Race], assembly: Assembly) -> Size? {
+pub fn race_to_rule_on(races: [Race], assembly: Assembly, watched: Size?) -> Size? {
   claim if result is some(id) { id < races.size and races[id].batch_to_rule_on() is not none }
   claim (result is not none)
     == (assembly.has_weakened_call(races)
@@ -74,7 +108,7 @@ pub fn race_to_rule_on(races: [Race], assembly: Assembly) -> Size? {
       and any race in races { race.batch_to_rule_on() is not none })
 
   if not assembly.needs_ruling_first(races) { return none }
-  queue = queue_of(races, assembly)
+  queue = queue_of(races, assembly, watched)
   first = try queue.first_where(
     entry => entry.contest is :race(id) and races[id].batch_to_rule_on() is not none
   )

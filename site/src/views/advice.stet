@@ -119,7 +119,7 @@ fn how_it_weakened(race: Race, made: Call) -> Text {
   "{rival} now needs {percent(needed)} of what could remain, down from {before}."
 }
 
-pub fn advice_on_assembly(assembly: Assembly, races: [Race]) -> Advice {
+pub fn advice_on_assembly(assembly: Assembly, races: [Race], watched: Size?) -> Advice {
   claim if result.detail == majority_is_certain {
     any party: Party { has_certain_majority(races, party) }
   }
@@ -137,7 +137,7 @@ pub fn advice_on_assembly(assembly: Assembly, races: [Race]) -> Advice {
 
   if assembly.has_weakened_call(races) {
     detail = how_it_slipped(made, races)
-    doubt = race_to_rule_on(races, assembly).map(
+    doubt = race_to_rule_on(races, assembly, watched).map(
       id => "A suspicious report in {races[id].seat.name} awaits your ruling, so see to that first."
     )
 

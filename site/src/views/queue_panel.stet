@@ -2,7 +2,7 @@ import widgets/toasts
 import ../desk
 import ../rules/control { control_of }
 import ../rules/queue { Entry }
-import ../rules/race { Race }
+import ../rules/race { Race, Reason }
 import ./words { control_line, lead_line, name_of, need_line, party_class, seats_line }
 
 pub view QueuePanel() {
@@ -35,7 +35,7 @@ view QueueCard(entry: Entry, races: [Race]) {
   }
 
   task warn_of_weakened_call {
-    run while entry.reason == :weakened
+    run while entry.reason == Reason.weakened
 
     if not @is_wrong { toasts.show("{@call} has weakened.", kind: :warning) }
   }
@@ -47,13 +47,15 @@ view QueueCard(entry: Entry, races: [Race]) {
   }
 
   <button
-    class="plain entry tone-{entry.reason.name} {party_class(@leader)}"
+    class="plain entry tone-{entry.reason?.name else "open"} {party_class(@leader)}"
     aria-current={desk.opened == entry.contest}
     on.click={desk.open(entry.contest)}
   >
-    <span class="reason">
-      if @is_wrong { "Call wrong" } else { {entry.reason.label} }
-    </span>
+    if entry.reason is some(reason) {
+      <span class="reason">
+        if @is_wrong { "Call wrong" } else { {reason.label} }
+      </span>
+    }
     <strong>{name_of(entry.contest, races)}</strong>
     if entry.contest is :race(id) {
       <span class="lead">{lead_line(races[id])}</span>
