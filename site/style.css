@@ -54,6 +54,11 @@ body { font-variant-numeric: tabular-nums }
 .eyebrow { margin: 0 0 10px; color: var(--muted-foreground); font-size: 0.75rem; font-weight: 700; letter-spacing: 0.09em; text-transform: uppercase }
 .deciding { display: inline-block; padding: 0 6px; border-radius: 4px; background: white; color: var(--night); font-size: 0.7rem; font-weight: 700; white-space: nowrap }
 
+/* The empty text after the slash keeps the key out of the button's spoken name. */
+@media (min-width: 801px) {
+  button[aria-keyshortcuts]::after { content: attr(aria-keyshortcuts) / ""; padding: 1px 5px; border: 1px solid; border-radius: 4px; font-size: 0.68rem; text-transform: uppercase; opacity: 0.6 }
+}
+
 @media (max-width: 1200px) {
   .floor { grid-template-columns: 230px minmax(0, 1fr) }
   .sidebar { grid-column: 1 / -1; grid-template-columns: 1fr 1fr }

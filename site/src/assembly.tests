@@ -1,6 +1,6 @@
 // What the desk shows and asks about the Assembly.
 import test_tabs { BrowserTab, css, wait }
-import ./editor { choose, run_for, shown, sit_down, start_night }
+import ./editor { card_of, choose, run_for, shown, sit_down, start_night }
 import ./night/names { places }
 
 with test_tabs
@@ -19,11 +19,6 @@ fn outlook(tab: BrowserTab) -> List<Text> {
 fn deciding_row(tab: BrowserTab) -> List<Text> {
   expect tab.count(css(".ladder .deciding")) == 1
   shown(tab, ".ladder tbody tr:nth-child(8) :is(button, span, small)")
-}
-
-fn card_of(tab: BrowserTab, name: Str) -> List<Text> {
-  place = shown(tab, ".entry strong").find(name) else return []
-  shown(tab, "li:nth-child({place + 1}) > .entry > *")
 }
 
 fn first_card(tab: BrowserTab) -> List<Text> {

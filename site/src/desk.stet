@@ -1,4 +1,4 @@
-// The page's state: the night, its clock, and what is open.
+// The page's state: the night, its clock, what is open and what is watched.
 import json { Json }
 import storage
 import ./night/evening { Evening, Move, replay }
@@ -21,6 +21,10 @@ pub table Pace | label: Str | minute: Duration {
   frantic      | "5×"       | 400ms
 }
 
+// The editor's latest word on what to watch. `race` is none if they stopped watching.
+data Watch { race: Size? }
+Watch is Json
+
 // A night is saved as its number and the editor's moves, from which the rest can be played again.
 // `started` is when it was begun, in milliseconds, which tells two runs of one number apart.
 data Saved {
@@ -28,6 +32,7 @@ data Saved {
   minute: Int = shift_start,
   moves: List<Move> = [],
   started: Int = 0,
+  watch: Watch? = none,
 }
 
 Saved is Json
@@ -47,7 +52,7 @@ fn Saved.joined(self, found: Saved) -> Saved {
 
   if found.night != @night or found.started != @started { return found }
   if not @moves.starts_with(found.moves) { return found }
-  Saved { ..self, minute: max(@minute, found.minute) }
+  Saved { ..self, minute: max(@minute, found.minute), watch: found.watch }
 }
 
 fn Saved.evening(self) -> Evening {
@@ -60,6 +65,7 @@ live saved = storage.slot(save_key, Saved {}, on.outside_change: load())
 
 pub var night = @saved.value.night
 var started = @saved.value.started
+var watch = @saved.value.watch
 pub var tonight = saved_evening()
 pub var pace = Pace.steady
 pub var is_running = false
@@ -76,27 +82,38 @@ pub var is_settling = false
 var is_behind = false
 
 pub live returns = script_for(@night)
-pub live entries = queue_of(@tonight.races, @tonight.assembly, none)
+pub live watched = @watch?.race
+pub live entries = queue_of(@tonight.races, @tonight.assembly, @watched)
+
+// These leave out a race that's in the queue only because it's watched.
+pub live pressing = @entries.filter(entry => entry.reason is not none)
 pub live decider = deciding_seat(@tonight.races)
 pub live reason = @tonight.reason_for(@opened)
 pub live choices = @tonight.choices_for(@opened)
 
 // The race that the Assembly's prompt sends the editor to, ahead of those choices.
 pub live referral: Size? = if @opened == :assembly {
-  race_to_rule_on(@tonight.races, @tonight.assembly, none)
+  race_to_rule_on(@tonight.races, @tonight.assembly, @watched)
 } else {
   none
 }
 
 // A reload would bring back the night just as it is.
 tested claim @saved.value.night == @night and saved_evening() == @tonight
+tested claim @saved.value.watch == @watch
 
 fn saved_evening() -> Evening { @saved.value.evening() }
 
 fn stored() -> Saved? { json.try_decode<Saved>(try Storage.get(:local, save_key)) }
 
 fn progress() -> Saved {
-  Saved { night: @night, minute: @tonight.minute, moves: @tonight.moves, started: @started }
+  Saved {
+    night: @night,
+    minute: @tonight.minute,
+    moves: @tonight.moves,
+    started: @started,
+    watch: @watch,
+  }
 }
 
 fn save() { @saved.set(progress()) }
@@ -133,6 +150,7 @@ task catch_up {
 fn take_up(latest: Saved) {
   @night = latest.night
   @started = latest.started
+  @watch = latest.watch
   @tonight = latest.evening()
   @is_running = false
   @is_reviewing = @is_reviewing and @tonight.is_over()
@@ -183,7 +201,7 @@ pub fn open(contest: Contest) {
 
 pub fn open_next() {
   @is_browsing = false
-  if @entries.first() is some(entry) { @opened = entry.contest }
+  if @pressing.first() is some(entry) { @opened = entry.contest }
 }
 
 // Opens the queue's next entry, and goes round at the end.
@@ -197,7 +215,7 @@ task open_first_race { open_next() }
 
 // What needs the editor takes the place of what doesn't.
 task follow_queue {
-  run while not @is_browsing and @reason is none and not @entries.is_empty()
+  run while not @is_browsing and @reason is none and not @pressing.is_empty()
 
   open_next()
 }
@@ -244,11 +262,21 @@ pub fn rule_on(batch: Size, ruling: Ruling) {
   if record(:rule(batch, ruling)) { @is_browsing = true }
 }
 
+// Watches the open race in place of any other, or stops watching it.
+pub fn toggle_watch() {
+  claim @tonight == old @tonight and @opened == old @opened
+
+  :race(id) = @opened else return
+  if not is_up_to_date() { return }
+  @watch = Watch { race: if @watched == id { none } else { id } }
+  save()
+}
+
 pub fn toggle_review() { @is_reviewing = not @is_reviewing }
 
 // The pause lets the editor see their last call land in the tally.
 task review_when_done {
-  run while @tonight.is_over() and @entries.is_empty()
+  run while @tonight.is_over() and @pressing.is_empty()
 
   await sleep(2s)
   @is_reviewing = true

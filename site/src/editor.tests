@@ -27,4 +27,13 @@ pub fn run_for(tab: BrowserTab, minutes: Int) {
   wait(1s)
 }
 
+pub fn watch(tab: BrowserTab, seat: Str) {
+  for label in ["Open {seat}", "Watch"] { choose(tab, label) }
+}
+
 pub fn shown(tab: BrowserTab, selector: Str) -> List<Text> { tab.texts(css(selector)) }
+
+pub fn card_of(tab: BrowserTab, name: Str) -> List<Text> {
+  place = shown(tab, ".entry strong").find(name) else return []
+  shown(tab, "li:nth-child({place + 1}) > .entry > *")
+}

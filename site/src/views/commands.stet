@@ -4,7 +4,13 @@ import ../desk
 import ../rules/race { Decision }
 import ./words { label_of, referral_label }
 
-pub type Order = decide(Decision) | open(race: Size) | toggle_clock | skip_ahead | step_down_queue
+pub type Order =
+  | decide(Decision)
+  | open(race: Size)
+  | toggle_clock
+  | skip_ahead
+  | step_down_queue
+  | toggle_watch
 
 live available: List<Command<Order>> = if desk.is_reviewing {
   []
@@ -31,11 +37,13 @@ live referrals: List<Command<Order>> = if desk.referral is some(race) {
 }
 
 pub const referral_key: Keys = "o"
+pub const watch_key: Keys = "v"
 
 pub const always: List<Command<Order>> = [
   Command { id: Order.toggle_clock, label: "Go live, or pause", keys: "p" },
   Command { id: Order.skip_ahead, label: "Skip ahead", keys: "n" },
   Command { id: Order.step_down_queue, label: "Open what's next in the queue", keys: "j" },
+  Command { id: Order.toggle_watch, label: "Watch the open race, or stop", keys: watch_key },
 ]
 
 pub table key_for(decision: Decision) -> Keys {
@@ -57,6 +65,7 @@ fn run(order: Order) {
     :toggle_clock => desk.toggle_clock()
     :skip_ahead => desk.skip_ahead()
     :step_down_queue => desk.step_down_queue()
+    :toggle_watch => desk.toggle_watch()
   }
 }
 

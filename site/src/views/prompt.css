@@ -11,8 +11,3 @@ button { min-height: 46px; padding-inline: 14px; font-weight: 700 }
 .urged { border-color: transparent; background: var(--tone); color: var(--night) }
 .urged.call { background: var(--party) }
 .urged:hover { filter: brightness(1.12) }
-
-/* The empty text after the slash keeps the key out of the button's spoken name. */
-@media (min-width: 801px) {
-  button::after { content: attr(aria-keyshortcuts) / ""; padding: 1px 5px; border: 1px solid; border-radius: 4px; font-size: 0.68rem; text-transform: uppercase; opacity: 0.6 }
-}

@@ -10,7 +10,7 @@ import ./words { label_of, party_class, referral_label }
 pub view Prompt(races: [Race], assembly: Assembly) {
   live advice = match desk.opened {
     :race(id) => advice_on(races[id])
-    :assembly => advice_on_assembly(assembly, races, none)
+    :assembly => advice_on_assembly(assembly, races, desk.watched)
   }
 
   live leader = if desk.opened is :race(id) { races[id].count.leader() } else { leader_of(races) }

@@ -1,3 +1,4 @@
+import icons { Icon }
 import widgets/toasts
 import ../desk
 import ../rules/control { control_of }
@@ -7,18 +8,18 @@ import ./words { control_line, lead_line, name_of, need_line, party_class, seats
 
 pub view QueuePanel() {
   <section class="panel queue" aria-label="Queue">
-    <h2 class="eyebrow">"Needs you · {desk.entries.size}"</h2>
-    if desk.entries.is_empty() {
-      <p class="quiet">
-        "The queue is clear."
-        if not desk.tonight.is_over() { " Let the clock run, or skip ahead to the next decision." }
-      </p>
-    }
+    <h2 class="eyebrow">"Needs you · {desk.pressing.size}"</h2>
     <ol>
       for entry in desk.entries {
         <li><QueueCard entry={entry} races={desk.tonight.races}/></li>
       }
     </ol>
+    if desk.pressing.is_empty() {
+      <p class="quiet">
+        "The queue is clear."
+        if not desk.tonight.is_over() { " Let the clock run, or skip ahead to the next decision." }
+      </p>
+    }
   </section>
 }
 
@@ -51,6 +52,9 @@ view QueueCard(entry: Entry, races: [Race]) {
     aria-current={desk.opened == entry.contest}
     on.click={desk.open(entry.contest)}
   >
+    if entry.is_watched {
+      <span class="watching"><Icon name={icons.eye}/>"Watching"</span>
+    }
     if entry.reason is some(reason) {
       <span class="reason">
         if @is_wrong { "Call wrong" } else { {reason.label} }

@@ -3,6 +3,7 @@ header { display: flex; flex-wrap: wrap; align-items: center; gap: 6px 14px }
 h2 { margin: 0; font: 700 2.2rem/1 var(--font-display) }
 .outlook { display: inline-flex; align-items: center; gap: 5px; padding: 3px 11px; border: 1px dashed; border-radius: 99px; color: var(--tone); font-size: 0.76rem; font-weight: 700; letter-spacing: 0.07em; text-transform: uppercase }
 .outlook.tone-certain { border: 1px solid var(--tone); background: var(--tone); color: var(--night) }
+.watch { margin-inline-start: auto }
 
 .candidates { display: grid; gap: 8px }
 .candidate { display: grid; grid-template-columns: 1fr auto 4.2rem; align-items: baseline; gap: 3px 10px }

@@ -5,6 +5,7 @@ import ../rules/control { control_of }
 import ../rules/race { Race }
 import ../rules/votes { Party }
 import ./assembly_panel { AssemblyDetails }
+import ./commands { watch_key }
 import ./lead_chart { LeadChart }
 import ./need_gauge { NeedGauge }
 import ./prompt { Prompt }
@@ -21,6 +22,7 @@ pub view OpenPanel() {
       if desk.opened is :race(id) {
         outlook = @races[id].count.outlook()
         <Badge tone={outlook.name} label={outlook.label}/>
+        <WatchButton is_on={desk.watched == id}/>
       } else {
         control = control_of(@races)
         <Badge tone={control_tone(control)} label={control_line(control)}/>
@@ -40,6 +42,16 @@ view Badge(tone: Literal, label: Str) {
     if tone == "certain" { <Icon name={icons.lock}/> }
     {label}
   </span>
+}
+
+view WatchButton(is_on: Bool) {
+  <button class="watch" aria-keyshortcuts={watch_key} on.click={desk.toggle_watch()}>
+    if is_on {
+      <Icon name={icons.eye_off}/>"Stop watching"
+    } else {
+      <Icon name={icons.eye}/>"Watch"
+    }
+  </button>
 }
 
 view RaceDetails(id: Size, race: Race) {

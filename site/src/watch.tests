@@ -1,0 +1,157 @@
+// Watching one race.
+import test_tabs { BrowserTab, css, wait }
+import ./editor { card_of, choose, run_for, shown, sit_down, start_night, watch }
+
+with test_tabs
+
+fn queue(tab: BrowserTab) -> List<Text> { shown(tab, ".queue h2, .entry strong") }
+
+fn open_race(tab: BrowserTab) -> Text { shown(tab, ".race h2")[0] }
+
+fn watched(tab: BrowserTab) -> List<Text> { shown(tab, ".watching ~ strong") }
+
+test "a watched race has the first card, which isn't counted, and J visits it" {
+  tab = sit_down()
+  watch(tab, "Larkfield")
+  expect open_race(tab) == "Larkfield" and shown(tab, ".watch") == ["Stop watching"]
+  expect queue(tab) == ["Needs you · 3", "Larkfield", "Dunmarsh", "Old Alder", "The Ness"]
+  expect card_of(tab, "Larkfield")
+    == ["Watching", "Larkfield", "Yusuf Marlowe +201", "23,394 could remain", "Sato needs 50.5%"]
+  for seat in ["Dunmarsh", "Old Alder", "The Ness", "Larkfield"] {
+    tab.press("j")
+    expect open_race(tab) == seat
+  }
+
+  choose(tab, "Stop watching")
+  expect queue(tab) == ["Needs you · 3", "Dunmarsh", "Old Alder", "The Ness"]
+  expect open_race(tab) == "Larkfield" and shown(tab, ".watch") == ["Watch"]
+}
+
+test "a watched race gives its reason too, and a wait outlasts the watch" {
+  tab = sit_down()
+  run_for(tab, 92)
+  watch(tab, "Port Ives")
+  expect queue(tab)[..3] == ["Needs you · 12", "Port Ives", "Eastmoor"]
+  expect tab.count(css(".entry")) == 12
+  expect card_of(tab, "Port Ives")[..3] == ["Watching", "Shaky lead", "Port Ives"]
+  expect card_of(tab, "Port Ives").last() == "Deciding seat"
+
+  choose(tab, "Wait")
+  expect queue(tab)[..3] == ["Needs you · 11", "Port Ives", "Eastmoor"]
+  expect card_of(tab, "Port Ives")[..2] == ["Watching", "Port Ives"]
+  expect open_race(tab) == "Eastmoor"
+
+  for label in ["Open Port Ives", "Stop watching"] { choose(tab, label) }
+  expect card_of(tab, "Port Ives").is_empty()
+  run_for(tab, 14)
+  expect card_of(tab, "Port Ives").is_empty()
+  run_for(tab, 1)
+  expect shown(tab, ".clock time") == ["11:47 PM"] and tab.count(css(".entry")) == 14
+  expect shown(tab, "li:last-child > .entry > :is(strong, .rival)")
+    == ["Port Ives", "Ibarra needs 60.8%"]
+}
+
+test "a watched race keeps its card once it's called, until another is watched" {
+  tab = sit_down()
+  watch(tab, "The Ness")
+  choose(tab, "Call it for Dara Moreau")
+  expect queue(tab) == ["Needs you · 2", "The Ness", "Dunmarsh", "Old Alder"]
+  expect shown(tab, ".total strong") == ["0", "1"] and open_race(tab) == "Dunmarsh"
+  watch(tab, "Tern Bay")
+  expect queue(tab) == ["Needs you · 2", "Tern Bay", "Dunmarsh", "Old Alder"]
+  expect shown(tab, ".hexagon.called.upland strong") == ["The Ness"]
+}
+
+test "the watch outlasts a reload and is shared between tabs, until a new night clears it" {
+  first = sit_down()
+  watch(first, "Larkfield")
+  first.reload()
+  second = sit_down()
+  for tab in [first, second] {
+    expect watched(tab) == ["Larkfield"] and open_race(tab) == "Dunmarsh"
+  }
+
+  watch(second, "Skarrow")
+  expect watched(first) == ["Skarrow"] and open_race(first) == "Dunmarsh"
+  start_night(first, each(4, 11))
+  expect watched(first).is_empty() and watched(second).is_empty()
+  first.reload()
+  expect watched(first).is_empty()
+}
+
+test "V watches the open race at once, and does nothing while the Assembly is open" {
+  tab = sit_down()
+  for key in ["j", "v"] { tab.press(key) }
+  expect watched(tab) == ["Old Alder"] and open_race(tab) == "Old Alder"
+
+  tab.click(css(".headline"))
+  wait(1s)
+  before = tab.stored(:local, "night")
+  tab.press("v")
+  expect tab.count(css(".watch")) == 0 and tab.stored(:local, "night") == before
+  expect watched(tab) == ["Old Alder"] and open_race(tab) == "The Assembly"
+
+  choose(tab, "Open Old Alder")
+  tab.press("v")
+  expect watched(tab).is_empty()
+}
+
+test "a save from before there was a watch opens with all of its moves, and nothing watched" {
+  tab = sit_down()
+  moves = [
+    `{"minute":120,"race":12,"decision":{"rule":[0,"set_aside"]}}`,
+    `{"minute":120,"race":14,"decision":{"call":"upland"}}`,
+    `{"minute":121,"decision":{"call":"upland"}}`,
+  ]
+  old_save = `{"night":4,"minute":121,"moves":[` + moves.join(",") + `],"started":0}`
+  tab.store(:local, "night", old_save, is_heard: false)
+  tab.reload()
+  expect shown(tab, ".clock time, .headline, .hexagon.called strong")
+    == ["10:01 PM", "Your desk calls the Assembly for Upland", "The Ness"]
+  expect queue(tab) == ["Needs you · 2", "Old Alder", "Kingsmead"] and watched(tab).is_empty()
+}
+
+test "a watched race doesn't hold up the review" {
+  tab = sit_down()
+  watch(tab, "Larkfield")
+  run_for(tab, 200)
+  expect shown(tab, ".clock time") == ["12:52 AM"]
+  expect queue(tab)[..3] == ["Needs you · 16", "Larkfield", "The Assembly"]
+  expect card_of(tab, "Larkfield")[..2] == ["Watching", "Certain"]
+  for _ in 0..16 {
+    tab.click(css(".choices .call"))
+    wait(1s)
+  }
+
+  expect queue(tab) == ["Needs you · 0", "Larkfield"]
+  wait(2s)
+  expect shown(tab, ".stats dd") == ["15 of 15", "0", "0", "0"]
+}
+
+test "once only the watched race is left, it isn't opened, and the next race comes up by itself" {
+  tab = sit_down()
+  for label in ["Set it aside", "Set it aside"] { choose(tab, label) }
+  watch(tab, "Larkfield")
+  for label in ["Open The Ness", "Call it for Dara Moreau"] { choose(tab, label) }
+  expect queue(tab) == ["Needs you · 0", "Larkfield"] and open_race(tab) == "The Ness"
+  expect tab.has_text(css(".queue"), "The queue is clear.")
+  run_for(tab, 1)
+  expect open_race(tab) == "Kingsmead"
+}
+
+test "a weakened call is still first and next, and watching it doesn't warn of it again" {
+  tab = sit_down()
+  watch(tab, "Larkfield")
+  run_for(tab, 76)
+  for label in ["Open Old Alder", "Call it for Tess Abara"] { choose(tab, label) }
+  run_for(tab, 1)
+  expect queue(tab)[1..3] == ["Old Alder", "Larkfield"]
+  expect tab.is_visible("Your call in Old Alder has weakened.")
+  for label in ["Open The Ness", "Call it for Dara Moreau"] { choose(tab, label) }
+  expect open_race(tab) == "Old Alder"
+
+  wait(10s)
+  choose(tab, "Watch")
+  expect card_of(tab, "Old Alder")[..2] == ["Watching", "Call weakened"]
+  expect not tab.is_visible("Your call in Old Alder has weakened.")
+}
