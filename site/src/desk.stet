@@ -21,9 +21,14 @@ pub table Pace | label: Str | minute: Duration {
   frantic      | "5×"       | 400ms
 }
 
-// The editor's latest word on what to watch. `race` is none if they stopped watching.
-data Watch { race: Size? }
+// The editor's latest word on what to watch. `race` is none if they stopped watching. `pressed` is
+// when, in milliseconds, which tells whose word is later if two tabs differ.
+data Watch { race: Size?, pressed: Int = 0 }
 Watch is Json
+
+fn is_later(watch: Watch?, other: Watch?) -> Bool {
+  watch is some(ours) and (other is not some(theirs) or ours.pressed > theirs.pressed)
+}
 
 // A night is saved as its number and the editor's moves, from which the rest can be played again.
 // `started` is when it was begun, in milliseconds, which tells two runs of one number apart.
@@ -50,9 +55,18 @@ fn Saved.joined(self, found: Saved) -> Saved {
   claim if is_same_run and @moves.starts_with(found.moves) { result.moves == @moves }
   claim if not is_same_run { result == found }
 
+  // The watch is one of the two, and no press of it gives way to an earlier one or to none.
+  claim result.watch == @watch or result.watch == found.watch
+  claim every word in [@watch, found.watch] {
+    if is_same_run and word is some(said) {
+      result.watch is some(kept) and kept.pressed >= said.pressed
+    }
+  }
+
   if found.night != @night or found.started != @started { return found }
-  if not @moves.starts_with(found.moves) { return found }
-  Saved { ..self, minute: max(@minute, found.minute), watch: found.watch }
+  latest = if is_later(@watch, found.watch) { @watch } else { found.watch }
+  if not @moves.starts_with(found.moves) { return Saved { ..found, watch: latest } }
+  Saved { ..self, minute: max(@minute, found.minute), watch: latest }
 }
 
 fn Saved.evening(self) -> Evening {
@@ -268,7 +282,10 @@ pub fn toggle_watch() {
 
   :race(id) = @opened else return
   if not is_up_to_date() { return }
-  @watch = Watch { race: if @watched == id { none } else { id } }
+
+  // A press is later than the one that it replaces, even if the device's clock has been put back.
+  pressed = max(Clock.now().ms(), (@watch?.pressed else 0) + 1)
+  @watch = Watch { race: if @watched == id { none } else { id }, pressed }
   save()
 }
 

@@ -37,3 +37,5 @@ pub fn card_of(tab: BrowserTab, name: Str) -> List<Text> {
   place = shown(tab, ".entry strong").find(name) else return []
   shown(tab, "li:nth-child({place + 1}) > .entry > *")
 }
+
+pub fn watched(tab: BrowserTab) -> List<Text> { shown(tab, ".watching ~ strong") }

@@ -2,7 +2,7 @@
 import json { Json }
 import random
 import test_tabs { BrowserTab, css, wait }
-import ./editor { choose, run_for, shown, sit_down, start_night }
+import ./editor { choose, run_for, shown, sit_down, start_night, watch, watched }
 import ./night/evening { Move }
 import ./night/names { places }
 
@@ -118,4 +118,68 @@ test "what a tab couldn't save is kept, if another tab has only run its clock" {
 
   for _ in 0..2 { choose(first, "Skip ahead") }
   for tab in [first, second] { expect shown(tab, ".hexagon.called strong") == ["The Ness"] }
+}
+
+// Returns the save that another tab would write after these presses, of which this one knows
+// nothing.
+fn save_after(tab: BrowserTab, labels: [Str]) -> Text? {
+  start = tab.stored(:local, "night")
+  for label in labels { choose(tab, label) }
+  others_save = tab.stored(:local, "night")
+  tab.store(:local, "night", start, is_heard: false)
+  tab.reload()
+  others_save
+}
+
+test "a watch and a decision both stand when their saves cross" {
+  (watching, calling): (List<Str>, List<Str>) =
+    (["Open Larkfield", "Watch"], ["Open The Ness", call])
+  (theirs, ours) = each((watching, calling), (calling, watching))
+  tab = sit_down()
+  run_for(tab, 1)
+  others_save = save_after(tab, theirs)
+  for label in ours { choose(tab, label) }
+  tab.store(:local, "night", others_save)
+  for _ in 0..2 {
+    expect watched(tab) == ["Larkfield"] and shown(tab, ".hexagon.called strong") == ["The Ness"]
+    tab.reload()
+  }
+}
+
+test "the latest press of Watch isn't undone by another tab's save that missed it" {
+  theirs: List<Str> = each(["Skip ahead"], ["Open Skarrow", "Watch"])
+  (ours, left): (List<Str>, List<Text>) =
+    each((["Open Tern Bay", "Watch"], ["Tern Bay"]), (["Open Larkfield", "Stop watching"], []))
+
+  tab = sit_down()
+  watch(tab, "Larkfield")
+  others_save = save_after(tab, theirs)
+  for label in ours { choose(tab, label) }
+  tab.store(:local, "night", others_save)
+  expect watched(tab) == left
+  tab.reload()
+  expect watched(tab) == left
+}
+
+test "pressing Watch doesn't write over a call that this tab hasn't heard of" {
+  tab = sit_down()
+  run_for(tab, 1)
+  tab.store(:local, "night", save_after(tab, ["Open The Ness", call]), is_heard: false)
+  choose(tab, "Watch")
+  tab.reload()
+  expect shown(tab, ".hexagon.called strong") == ["The Ness"]
+}
+
+test "a watch that couldn't be saved outlasts another tab's clock, but not its later watch" {
+  (first, second, is_replaced) = (sit_down(), sit_down(), each(false, true))
+  run_for(first, 1)
+  first.set_storage_full(true)
+  for seat in ["Skarrow", "Larkfield"] { watch(first, seat) }
+  first.set_storage_full(false)
+  if is_replaced { watch(second, "Tern Bay") } else { run_for(second, 1) }
+
+  for _ in 0..2 { choose(first, "Skip ahead") }
+  for tab in [first, second] {
+    expect watched(tab) == [if is_replaced { "Tern Bay" } else { "Larkfield" }]
+  }
 }

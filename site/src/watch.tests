@@ -1,14 +1,12 @@
 // Watching one race.
 import test_tabs { BrowserTab, css, wait }
-import ./editor { card_of, choose, run_for, shown, sit_down, start_night, watch }
+import ./editor { card_of, choose, run_for, shown, sit_down, start_night, watch, watched }
 
 with test_tabs
 
 fn queue(tab: BrowserTab) -> List<Text> { shown(tab, ".queue h2, .entry strong") }
 
 fn open_race(tab: BrowserTab) -> Text { shown(tab, ".race h2")[0] }
-
-fn watched(tab: BrowserTab) -> List<Text> { shown(tab, ".watching ~ strong") }
 
 test "a watched race has the first card, which isn't counted, and J visits it" {
   tab = sit_down()
