@@ -202,9 +202,12 @@ pub fn set_pace(chosen: Pace) { @pace = chosen }
 
 pub fn skip_ahead() {
   if not is_up_to_date() { return }
-  @tonight.skip_ahead()
+  has_reported = @tonight.skip_ahead(@watched)
   save()
   open_next()
+
+  // That has opened a weakened call, or else the watched race if it has a reason.
+  if has_reported and @entries[0].reason is none { open(@entries[0].contest) }
 }
 
 pub fn open(contest: Contest) {

@@ -153,3 +153,42 @@ test "a weakened call is still first and next, and watching it doesn't warn of i
   expect card_of(tab, "Old Alder")[..2] == ["Watching", "Call weakened"]
   expect not tab.is_visible("Your call in Old Alder has weakened.")
 }
+
+// Returns the time that it stops at, and what's then open.
+fn skip(tab: BrowserTab) -> List<Text> {
+  choose(tab, "Skip ahead")
+  shown(tab, ".clock time, .race h2")
+}
+
+test "skipping ahead also stops at the watched race's report, and opens it" {
+  (tab, is_watching) = (sit_down(), each(false, true))
+  if is_watching { watch(tab, "Larkfield") }
+  expect skip(tab) == ["10:01 PM", "Dunmarsh"]
+  expect skip(tab) == ["10:02 PM", "Dunmarsh"]
+  if is_watching {
+    expect skip(tab) == ["10:04 PM", "Larkfield"]
+    expect card_of(tab, "Larkfield")[2].ends_with(" +122")
+    expect shown(tab, ".need .figure") == ["50.3%"]
+  } else {
+    expect skip(tab)[0] == "10:18 PM"
+  }
+}
+
+test "a skip to the watched race's report opens a weakened call first, and else that race" {
+  (tab, is_called) = (sit_down(), each(false, true))
+  run_for(tab, 76)
+  if is_called {
+    for label in ["Open Old Alder", "Call it for Tess Abara"] { choose(tab, label) }
+  }
+
+  watch(tab, each("Larkfield", "The Ness"))
+  seat = watched(tab)[0]
+  loop {
+    figures = card_of(tab, seat).filter(line => line.ends_with(" could remain"))
+    open = skip(tab)[1]
+    if not card_of(tab, seat).has(figures[0]) {
+      expect open == if is_called { "Old Alder" } else { seat }
+      break
+    }
+  }
+}

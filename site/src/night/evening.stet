@@ -195,20 +195,28 @@ pub fn Evening.run_until(edit self, minute: Minute) {
   while @minute < minute and not @is_over() { @tick() }
 }
 
-// Runs until a race or the Assembly needs the editor for a new reason, or a call becomes wrong.
-pub fn Evening.skip_ahead(edit self) {
+// Runs until a race or the Assembly needs the editor for a new reason, a call becomes wrong, or the
+// watched race has a report. Returns true if it has.
+pub fn Evening.skip_ahead(edit self, watched: Size?) -> Bool {
   claim have_same_calls(@races, old @races)
+
+  claim @dispatches == old @dispatches and @delivered >= old @delivered
+  claim result == (any i in old @delivered..@delivered { watched == @dispatches[i].race })
 
   contests: List<Contest> = List.filled_by(@races.size, id => Contest.race(id)) + [Contest.assembly]
   while not @is_over() {
     before = contests.map(contest => (@reason_for(contest), @has_wrong_call(contest)))
+    seen = @delivered
     @tick()
+    if @arrived()[seen..].any(dispatch => watched == dispatch.race) { return true }
     for place, contest in contests {
       (old_reason, was_wrong) = before[place]
-      if @reason_for(contest) is some(reason) and old_reason != reason { return }
-      if @has_wrong_call(contest) and not was_wrong { return }
+      if @reason_for(contest) is some(reason) and old_reason != reason { return false }
+      if @has_wrong_call(contest) and not was_wrong { return false }
     }
   }
+
+  false
 }
 
 // Returns false if there's no such race, or the decision isn't allowed.

@@ -40,7 +40,7 @@ test "a correction replaces its report, whatever was ruled, and neither can come
 
 test "skipping ahead stops when a race needs the editor" {
   var evening = Evening(reversal())
-  evening.skip_ahead()
+  expect not evening.skip_ahead(none)
   expect evening.minute == 20
 }
 
@@ -48,7 +48,7 @@ test "skipping ahead stops for the Assembly, when no race needs the editor" {
   var evening = Evening(reversal())
   evening.run_until(10)
   expect evening.decide(:race(0), :call(:harbor))
-  evening.skip_ahead()
+  expect not evening.skip_ahead(none)
   expect evening.minute == 20 and evening.reason_for(:race(0)) is none
   expect evening.reason_for(:assembly) == Reason.likely
 }
@@ -66,11 +66,33 @@ test "skipping ahead stops once for a call that had already weakened and becomes
   evening.run_until(20)
   expect evening.decide(:race(0), :call(:harbor))
   while not evening.is_over() {
-    evening.skip_ahead()
+    expect not evening.skip_ahead(none)
     stops.push(evening.minute)
   }
 
   expect stops == [25, 30, 50]
+}
+
+// Returns each minute at which skipping ahead stops, and whether the watched race had a report.
+fn stops_of(edit evening: Evening, watched: Size?) -> List<(Minute, Bool)> {
+  var stops = List<(Minute, Bool)>()
+  while not evening.is_over() {
+    has_reported = evening.skip_ahead(watched)
+    stops.push((evening.minute, has_reported))
+  }
+
+  stops
+}
+
+test "watching adds a stop at each of the race's reports, and changes nothing else" {
+  (script, race): (Script, Size) = (script_for(each(4, 11, 55)), each(0, 6, 13))
+  var plain = Evening(script), watching = Evening(script)
+  usual = stops_of(edit plain, none).map(stop => stop.0)
+  reports = script.dispatches.filter(sent => sent.race == race).map(sent => sent.minute)
+  minutes: List<Minute> = List.filled_by(plain.minute + 1, minute => minute)
+  expect stops_of(edit watching, race)
+    == minutes.filter(at => usual.has(at) or reports.has(at)).map(at => (at, reports.has(at)))
+  expect watching == plain and not watching.skip_ahead(race)
 }
 
 test "a decision that's refused isn't recorded" {
