@@ -192,3 +192,31 @@ test "a skip to the watched race's report opens a weakened call first, and else 
     }
   }
 }
+
+test "the help explains watching, and lists its key" {
+  tab = sit_down()
+  choose(tab, "How it works")
+  expect tab.has_text(css("dialog"), "Watch pins the open race at the top of the queue")
+  expect tab.has_text(css("dialog"), "Watch the open race, or stop")
+}
+
+test "watching fits a phone, and brings the last card into sight as the first" {
+  set_time_limit(120s)
+  tab = sit_down()
+  run_for(tab, 92)
+  tab.resize(360, 740)
+  tab.click(css("li:last-child > .entry"))
+  choose(tab, "Watch")
+  card = tab.bounding_box(css("li:first-child > .entry"))
+  expect watched(tab) == ["Port Ives"] and 0.0 <= card.x and card.x + card.width <= 360.0
+
+  // This race has the longest name.
+  watch(tab, "Kingsmead")
+  for width in [320, 360, 820] {
+    tab.resize(width, 740)
+    expect not tab.overflows_horizontally(css("html, .race header"))
+    for beside in [".race h2", ".outlook"] {
+      expect not tab.bounding_box(css(".watch")).overlaps(tab.bounding_box(css(beside)))
+    }
+  }
+}

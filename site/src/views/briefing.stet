@@ -39,6 +39,7 @@ view Help() {
         "A wrong one costs {wrong_call_penalty}, even if you retract it."
       </p>
       <AssemblyHelp/>
+      <WatchHelp/>
       <shortcuts.Sheet commands={commands.always}/>
       <footer><button class="primary" on.click={@is_open = false}>"Got it"</button></footer>
     </dialog.Dialog>
@@ -58,6 +59,19 @@ view AssemblyHelp() {
     "The call weakens if that party slips a step from its best, and is wrong once it can't reach eight. "
     "It earns {assembly_weight} points for each minute before it's certain, "
     "and a wrong one costs {assembly_weight * wrong_call_penalty}."
+  </p>
+}
+
+view WatchHelp() {
+  <h3>"Watching a race"</h3>
+  <p>
+    "Watch pins the open race at the top of the queue, behind only weakened calls. "
+    "You can watch one race at a time, called or not, but not the Assembly. "
+    "Skip ahead also stops at each of its reports, and opens it unless a call has weakened."
+  </p>
+  <p>
+    "It counts in “Needs you” only if it has another reason to be there. "
+    "Watching changes no count, call or score, and New night clears it."
   </p>
 }
 

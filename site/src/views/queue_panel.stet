@@ -7,9 +7,17 @@ import ../rules/race { Race, Reason }
 import ./words { control_line, lead_line, name_of, need_line, party_class, seats_line }
 
 pub view QueuePanel() {
+  // The list may have been scrolled far from where the watched race's card goes.
+  task show_watched_card {
+    run while desk.watched is not none
+    restart on desk.watched
+
+    Window.scroll("cards", 0, 0)
+  }
+
   <section class="panel queue" aria-label="Queue">
     <h2 class="eyebrow">"Needs you · {desk.pressing.size}"</h2>
-    <ol>
+    <ol id="cards">
       for entry in desk.entries {
         <li><QueueCard entry={entry} races={desk.tonight.races}/></li>
       }
@@ -53,7 +61,7 @@ view QueueCard(entry: Entry, races: [Race]) {
     on.click={desk.open(entry.contest)}
   >
     if entry.is_watched {
-      <span class="watching"><Icon name={icons.eye}/>"Watching"</span>
+      <span class="watching"><Icon name={icons.pin}/>"Watching"</span>
     }
     if entry.reason is some(reason) {
       <span class="reason">

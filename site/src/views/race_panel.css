@@ -18,4 +18,9 @@ h2 { margin: 0; font: 700 2.2rem/1 var(--font-display) }
 
 @media (max-width: 800px) {
   .race { padding: 14px 12px }
+
+  /* The button keeps its place beside the name, whatever it reads, and the outlook goes below. */
+  header:has(.watch) { display: grid; grid-template-columns: 1fr auto; justify-items: start }
+  .watch { grid-area: 1 / 2 / 3; min-height: 44px; white-space: normal }
+  .watch :global(svg) { display: none }
 }

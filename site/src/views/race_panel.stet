@@ -47,9 +47,9 @@ view Badge(tone: Literal, label: Str) {
 view WatchButton(is_on: Bool) {
   <button class="watch" aria-keyshortcuts={watch_key} on.click={desk.toggle_watch()}>
     if is_on {
-      <Icon name={icons.eye_off}/>"Stop watching"
+      <Icon name={icons.pin_off}/>"Stop watching"
     } else {
-      <Icon name={icons.eye}/>"Watch"
+      <Icon name={icons.pin}/>"Watch"
     }
   </button>
 }
