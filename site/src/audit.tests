@@ -2,7 +2,7 @@
 // that the editor made, every place that says "certain" has to be right, and so does each question.
 import random { Rng }
 import test_tabs { BrowserTab, css, wait }
-import ./editor { choose, run_for, shown, sit_down, start_night }
+import ./editor { choose, run_for, shown, sit_down, start_night, watched }
 import ./night/ledger { Ledger }
 import ./night/script { Script, script_for }
 import ./rules/votes { Party }
@@ -21,6 +21,7 @@ data Audit {
   ledger: Ledger,
   calls: List<Party?>,
   assembly: Party? = none,
+  watched: Size? = none,
 }
 
 fn Audit.new(night: Int) -> Audit {
@@ -110,6 +111,16 @@ fn Audit.call_rashly(edit self, race: Size) {
   }
 }
 
+fn Audit.toggle_watch(edit self) {
+  open = @open_race()
+  if open is some(race) {
+    @watched = if @watched == race { none } else { race }
+  }
+
+  @tab.press("v")
+  expect @open_race() == open
+}
+
 fn Audit.follow_clock(edit self) {
   time = shown(@tab, ".clock time")[0]
   for minute in 0..600 {
@@ -122,6 +133,7 @@ fn Audit.check(edit self) {
   @check_tally()
   @check_map_and_queue()
   @check_headline_and_card()
+  @check_watch()
   if @open_race() is some(race) {
     @check_open_race(race)
     @check_question(race)
@@ -130,12 +142,38 @@ fn Audit.check(edit self) {
   }
 }
 
+// Returns each card's name and its reason, which is empty if it's there only because it's watched.
+fn Audit.cards(self) -> (List<Text>, List<Text>) {
+  queued = shown(@tab, ".entry strong")
+  var reasons = shown(@tab, ".entry .reason")
+  if shown(@tab, ".watching + strong").first() is some(name) and queued.find(name) is some(place) {
+    reasons.insert(place, "")
+  }
+
+  (queued, reasons)
+}
+
+fn Audit.check_watch(self) {
+  (queued, reasons) = @cards()
+  expect shown(@tab, ".queue h2") == ["Needs you · {reasons.count(reason => reason != "")}"]
+  expect shown(@tab, ".watch").first()
+    == @open_race().map(open => if @watched == open { "Stop watching" } else { "Watch" })
+  expect watched(@tab).first() == @watched.map(race => @name(race))
+
+  name = @name(@watched else return)
+  expect queued.count(card => card == name) == 1
+  place = queued.find(name) else panic("{name} has no card")
+  weakened = reasons.count(reason => reason is "Call weakened" | "Call wrong")
+  expect reasons[..weakened].all(reason => reason is "Call weakened" | "Call wrong")
+  expect place <= weakened
+}
+
 fn Audit.has_wrong_assembly_call(self) -> Bool {
   @assembly is some(party) and @ledger.seats_in_reach(party) < 8
 }
 
 fn Audit.check_headline_and_card(self) {
-  (queued, reasons) = (shown(@tab, ".entry strong"), shown(@tab, ".entry .reason"))
+  (queued, reasons) = @cards()
   place = queued.find("The Assembly")
   card = place.map(found => reasons[found])
   expect (card == "Call wrong") == @has_wrong_assembly_call()
@@ -204,7 +242,7 @@ fn Audit.check_tally(self) {
 
 fn Audit.check_map_and_queue(self) {
   statuses = shown(@tab, ".hexagon small")
-  (queued, reasons) = (shown(@tab, ".entry strong"), shown(@tab, ".entry .reason"))
+  (queued, reasons) = @cards()
   for race, call in @calls {
     is_certain = call is none and @ledger.certain_winner(race) is not none
     expect (statuses[race] == "Certain") == is_certain
@@ -373,6 +411,7 @@ type Step =
   | answer
   | set_aside_or_restore
   | step_down_queue
+  | toggle_watch
   | cancel_new_night
   | reload
 
@@ -386,6 +425,7 @@ fn Audit.take(edit self, step: Step, edit rng: Rng) {
     :answer => if rng.choice(shown(@tab, ".choices button")) is some(label) { @answer(label) }
     :set_aside_or_restore => @set_aside_or_restore(rng.below(12))
     :step_down_queue => @tab.press("j")
+    :toggle_watch => @toggle_watch()
     :cancel_new_night => for label in ["New night", "Cancel"] { @tab.click(label) }
     :reload => @tab.reload()
   }

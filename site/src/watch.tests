@@ -193,6 +193,39 @@ test "a skip to the watched race's report opens a weakened call first, and else 
   }
 }
 
+// At 11:16 PM on night 20, Eastmoor and Ashcombe each have a report that awaits a ruling.
+test "a weakened Assembly stays first, and sends the editor to the watched race's report" {
+  tab = sit_down()
+  start_night(tab, 20)
+  tab.click(css(".headline"))
+  wait(1s)
+  choose(tab, "Call it for Upland")
+  run_for(tab, 76)
+  for seat in ["Eastmoor", "Ashcombe"] {
+    if seat == "Ashcombe" { watch(tab, seat) }
+    tab.click(css(".headline"))
+    expect queue(tab)[1..3] == ["The Assembly", seat]
+    expect shown(tab, ".urged, .prompt .doubt") == [
+      "A suspicious report in {seat} awaits your ruling, so see to that first.",
+      "Rule on {seat}",
+    ]
+  }
+}
+
+// These are the calls, and the figures, of the review's test in app.tests.
+test "watching changes no score" {
+  tab = sit_down()
+  for (seat, winner) in [("The Ness", "Dara Moreau"), ("Ironvale", "Sam Lindqvist")] {
+    watch(tab, seat)
+    choose(tab, "Call it for {winner}")
+  }
+
+  for _ in 0..5 { choose(tab, "Skip ahead") }
+  run_for(tab, 200)
+  choose(tab, "See how you did")
+  expect shown(tab, ".stats dd") == ["1 of 15", "100", "1", "−200"]
+}
+
 test "the help explains watching, and lists its key" {
   tab = sit_down()
   choose(tab, "How it works")
