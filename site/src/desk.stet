@@ -281,7 +281,8 @@ pub fn rule_on(batch: Size, ruling: Ruling) {
 
 // Watches the open race in place of any other, or stops watching it.
 pub fn toggle_watch() {
-  claim @tonight == old @tonight and @opened == old @opened
+  claim Evening.decide never called and Evening.tick never called and take_up never called
+  tested claim @tonight == old @tonight and @opened == old @opened
 
   :race(id) = @opened else return
   if not is_up_to_date() { return }

@@ -84,6 +84,21 @@ pub fn queue_of(races: [Race], assembly: Assembly, watched: Size?) -> List<Entry
 
   var entries = List<Entry>()
   for id, race in races {
+    invariant every entry in entries {
+      entry.contest is :race(at)
+        and at < id
+        and entry.reason == races[at].reason()
+        and entry.is_watched == (watched == at)
+        and (entry.is_watched or entry.reason is not none)
+    }
+
+    invariant if watched is some(at) {
+      entries.count(entry => entry.contest == :race(at)) == (if at < id { 1 } else { 0 })
+    }
+
+    invariant entries.count(entry => entry.reason is not none)
+      == races[..id].count(earlier => earlier.reason() is not none)
+
     (reason, is_watched) = (race.reason(), watched == id)
     if reason is not none or is_watched {
       entries.push(Entry { contest: :race(id), reason, is_watched, need: trailing_need(race) })
