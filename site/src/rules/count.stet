@@ -129,7 +129,7 @@ pub fn Count.rests_on_doubt(self) -> Bool {
 
   proof if every batch in @batches { not is_in_doubt(batch) } {
     undoubted_lead_is_safe(@batches, :harbor)
-    undoubted_lead_is_safe(@batches, :upland)
+    undoubted_lead_is_safe(@batches, :upland)  // Either party may be the one that leads.
   }
 
   leader = @leader() else return false
