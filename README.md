@@ -91,7 +91,7 @@ And these are for watching a race.
 | Its card | It has the usual figures, and says "Watching", and its reason if it has one. It goes ahead of the suspicious updates and of all that's waiting to be called, even an Assembly with the same reason. By rule 4, weakened calls still come first. If its own call has weakened, it has its usual place among them. |
 | With a reason | It's in the queue like any other race, at its new place. So it can be opened next, and be the race that the Assembly's prompt sends you to rule on. |
 | With no reason | It isn't counted in "Needs you", isn't opened next after a decision, and doesn't hold up the review. J still visits it. |
-| Skip ahead | It also stops at each of the race's reports, and then opens it, unless a weakened call is ahead of it. With no reason, it then stays open as if you had picked it. |
+| Skip ahead | It also stops at each of the race's reports, and then opens it, unless a weakened call is ahead of it. If it has no reason, it stays open as if you had picked it. |
 | The save | The watch is saved with the night, and New night clears it. Tabs share it, and if their saves cross, the later press stands. It isn't one of your moves, so it never conflicts with a decision. |
 
 ## Limits
@@ -104,7 +104,8 @@ And these are for watching a race.
 - **Two tabs' conflicting decisions aren't merged.** If each has one that the other lacks, which takes
   full storage or two presses within milliseconds, the tab whose save stands wins.
 - **An older version of the page can't read a save with a decision about the Assembly,** and starts night
-  4 afresh. So reload any tab that was open before this version.
+  4 afresh. One from before Watch drops the watch when it saves. So reload any tab that was open before
+  this version.
 
 ## What's proved
 
@@ -185,8 +186,8 @@ rest on Stet's experimental model of one.
 - The list has every race once. Its order, and so the deciding seat, are only tested.
 - Uncalled, it's in the queue exactly when it's Shaky, Likely or Certain and you aren't waiting. A wait
   starts only when you say, and a minute or a ruling ends it exactly when the outlook or its party has
-  changed. In the queue, only a race with a more urgent reason is ahead of it, so none is when it has
-  weakened.
+  changed. In the queue, only the watched race or one with a more urgent reason is ahead of it, and none
+  is when it has weakened.
 - A call is weakened exactly when it's wrong or its party is below its recorded best. After each minute
   and ruling that best hasn't fallen, hasn't been raised above the figures, and is up with them if no
   report awaits a ruling. The steps Certain and leading in eight mean just that. The two between, and how
@@ -199,20 +200,35 @@ rest on Stet's experimental model of one.
 - Only a right call that was made before the Assembly was first certain earns minutes. Finding when that
   was is only tested.
 
+**Watching.**
+
+- The queue has the watched race exactly once, marks no other as watched, and has only weakened calls
+  ahead of it. Nothing else is there without a reason.
+- Whatever is watched, the queue has each race that has a reason, with that same reason, and the number
+  of its entries with a reason doesn't change. That "Needs you" shows that number is only tested.
+- Pressing Watch makes no decision, passes no minute and takes up no other night. That it leaves the
+  night and what's open just as they were is checked after each press in the page tests.
+- Skip ahead knows exactly when it has brought a report in the watched race, and changes no call. That it
+  stops there, and what it opens, are only tested.
+- Joining two tabs' saves of a night keeps the watch that was pressed later.
+
 ## What's only tested
 
 - All that the page shows, and that each button and key sends the right decision. Most page tests compare
   night 4's figures with answers worked out by hand. site/src/audit.tests works seven nights against a
   plain model, and reads back the calls, the open race's votes, the need on the gauge and on each card,
   each place on the desk that says certain or wrong, what the prompt offers, and its note of the reports
-  that you set aside. It reads back the headline, and the Assembly's card, needs and list too. The model
-  takes the page's word for whether a call has weakened.
+  that you set aside. It reads back the headline, and the Assembly's card, needs and list too, and the
+  watched race's card and place. The model takes the page's word for whether a call has weakened.
 - The Assembly's call through 42 nights of random decisions, minute by minute, against a plain model that
   keeps its own best and its own wait. That's site/src/night/assembly_model.tests.
 - Where Skip ahead stops, and the review's title.
+- That a watched race with no reason isn't opened next and doesn't hold up the review, and that watching
+  leaves the score alone.
 - That a reload brings back the same night. After every event in a page test, the save is played again
-  and compared with the night on the screen. Two tests open older saves. One has a Stand by that the desk
-  wouldn't offer now, and the other has eight called seats, which used to call the Assembly.
+  and compared with the night on the screen, and its watch with the desk's. Three tests open older saves.
+  One has a Stand by that the desk wouldn't offer now, one has eight called seats, which used to call the
+  Assembly, and one is from just before Watch.
 - The expected share, where likely ends and shaky begins, how a call's best rises while a report awaits a
   ruling, that standing by resets it, and the rest of the queue's order.
 - That the made-up nights end with every count final, and never overturn a certain race. Their clerks
@@ -222,6 +238,9 @@ rest on Stet's experimental model of one.
 Two things are neither. A browser has no lock on its storage, so if two tabs each make a decision within
 a few milliseconds, one can be lost. And while storage is full, the page says so and keeps your calls,
 but they're lost if you reload, or decide something in another tab, before this one has saved again.
+
+No test reads a color. That "Too soon" and "Nobody leads" have a contrast of at least 4.8 to 1 on any
+card, open or not, was worked out from the style sheets.
 
 ## The code
 
