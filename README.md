@@ -206,8 +206,8 @@ rest on Stet's experimental model of one.
   ahead of it. Nothing else is there without a reason.
 - Whatever is watched, the queue has each race that has a reason, with that same reason, and the number
   of its entries with a reason doesn't change. That "Needs you" shows that number is only tested.
-- Pressing Watch makes no decision, passes no minute and takes up no other night. That it leaves the
-  night and what's open just as they were is checked after each press in the page tests.
+- Pressing Watch makes no decision, passes no minute and takes up no other night. That its own few lines
+  leave the night and what's open just as they were is only tested.
 - Skip ahead knows exactly when it has brought a report in the watched race, and changes no call. That it
   stops there, and what it opens, are only tested.
 - Joining two tabs' saves of a night keeps the watch that was pressed later.

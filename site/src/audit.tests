@@ -1,8 +1,10 @@
 // Works the page, and after each step reads it back against a plain model. Every call has to be one
 // that the editor made, every place that says "certain" has to be right, and so does each question.
+import json { Json }
 import random { Rng }
 import test_tabs { BrowserTab, css, wait }
 import ./editor { choose, run_for, shown, sit_down, start_night, watched }
+import ./night/evening { Move }
 import ./night/ledger { Ledger }
 import ./night/script { Script, script_for }
 import ./rules/votes { Party }
@@ -111,14 +113,22 @@ fn Audit.call_rashly(edit self, race: Size) {
   }
 }
 
+// All of the night follows from these, and desk.stet checks that against the page after each event.
+data Progress { night: Int, minute: Int, moves: List<Move> }
+Progress is Json
+
+fn Audit.progress(self) -> Progress {
+  json.decode<Progress>(@tab.stored(:local, "night") else panic("a started night is saved"))
+}
+
 fn Audit.toggle_watch(edit self) {
-  open = @open_race()
+  (open, before) = (@open_race(), @progress())
   if open is some(race) {
     @watched = if @watched == race { none } else { race }
   }
 
   @tab.press("v")
-  expect @open_race() == open
+  expect @open_race() == open and @progress() == before
 }
 
 fn Audit.follow_clock(edit self) {

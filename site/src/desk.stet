@@ -282,7 +282,7 @@ pub fn rule_on(batch: Size, ruling: Ruling) {
 // Watches the open race in place of any other, or stops watching it.
 pub fn toggle_watch() {
   claim Evening.decide never called and Evening.tick never called and take_up never called
-  tested claim @tonight == old @tonight and @opened == old @opened
+  claim open never called and open_next never called
 
   :race(id) = @opened else return
   if not is_up_to_date() { return }
