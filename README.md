@@ -109,108 +109,115 @@ And these are for watching a race.
 
 ## What's proved
 
-These hold for every call that returns. Nothing is proved never to panic, and no proof says what a view
-draws.
+The proofs are about the rules, and none says what the page draws. Nor is anything proved never to
+panic: a proof covers only code that runs to its end.
 
 **Certainty.** site/src/rules/certainty.stet states rule 1 from the reports alone, apart from the code.
 
 - The votes, the ballots that could remain and which reports are suspicious are as described above. A
   report that's set aside counts for nothing, and all of its batch's ballots could remain.
-- A count is rated certain exactly when rule 1 holds. The queue gives Certain as a reason, and the
-  advice says that a lead or a call is certain, only then. A card's words end in "needs more
-  than remain" exactly then.
+- A race is rated Certain exactly when rule 1 holds, and its card's words end in "needs more than remain"
+  exactly then. The queue gives Certain as a reason, and the prompt says that a lead or a call is certain,
+  only then. That these words name the right candidate, or the Assembly's the right party, is only tested.
+  So is what the prompt says of a wrong call.
 - The tally counts a seat as certain exactly when rule 1 holds for the party that it's called for. A
   call is beaten exactly when it holds for the rival, or the count has ended in a tie.
-- The gauge's test for a lead in doubt picks out just those that exceed what could remain but aren't
-  certain, and each of those races has a suspicious report.
+- A lead is in doubt exactly when it exceeds what could remain but isn't certain, and its race then has a
+  suspicious report. That's when the gauge should say "A correction".
 - A certain candidate wins however the count ends, provided that no batch ends with more votes than
-  ballots, and that reports which aren't suspicious are right as far as they go.
-- Each race's history ends with its present lead, what's out, and whether rule 1 holds. "Certain at" is
-  the first certain point of a history, and only a right call before it earns minutes. That a history
-  keeps its earlier points, and that the review reads the right one, are only tested.
+  ballots, and that reports which aren't suspicious are right as far as they go. The label itself can
+  still go for a while, if a suspicious report arrives.
+- The chart and the review read a record of each race. Its last entry always has the race's present lead,
+  what's out, and whether it's certain. That it keeps its earlier entries is only tested.
 
 **Corrections.**
 
-- A batch, a count and a race each take a report exactly when it's the first or a newer one. The earlier
+- A report is taken exactly when it's its batch's first, or newer than the one that's held. The earlier
   report's votes then leave the totals as the new ones go in, and no other batch changes.
-- All night, each batch holds one of the reports that have arrived for it, and none that has arrived is
-  newer. A tick delivers reports in order until one isn't due, and a newer one is counted whatever you
-  ruled before. No decision changes a report. That a clerk numbers a correction as newer is only tested.
+- All night, each batch holds the newest of the reports that have arrived for it. The clock brings them in
+  order until one isn't yet due, and a newer one is counted whatever you ruled before. No decision changes
+  a report. That a clerk numbers a correction as newer is only tested.
 
 **Only the editor.**
 
 - Each race's call, and the Assembly's, is just what your last call or retraction there says. No report,
-  tick or skip ahead adds to your moves. A decision changes no race but its own, and one about the
+  passing minute or skip ahead makes a decision. A decision changes no race but its own, and one about the
   Assembly changes none. Of the decisions in a race, only a ruling touches the Assembly.
-- In the whole page, a new call or retraction can only come from two small views, the decision button
-  and the keyboard. A ruling can also come from its button in the returns. A press makes at most the one
-  decision that it sends, about whatever is open.
-- The page builds the night that it shows only from a save or by New night. One function writes the
-  save, and only after taking up a night or checking for another tab's save.
-- Joining another tab's save to this tab's night loses none of that tab's moves, and none of this one's
-  unless that tab has moves of its own or has started a night. That a tab does join them is only tested.
-- A reload tries every saved move, and makes none of its own. That each is accepted again is only tested.
+- In the whole page, a new call or retraction can only come from the decision buttons or the keyboard. A
+  ruling can also come from its button in the returns. Each decision that they send is made at most once,
+  about whatever is open.
+- The page builds the night that it shows only from a save or by New night. A reload makes no decision
+  that isn't in the save. That it brings back every one, in order and at its own minute, is only tested.
+- A tab looks at the stored save before it writes over it, unless it has just loaded or started a night.
+  That it then notices another tab's newer save, and follows it, is only tested.
+- Merging another tab's save with this tab's night loses none of that tab's decisions. It loses none of
+  this one's either, unless that tab has decisions that this one lacks, or has started a night.
 
-These stop short of the code inside those three views and New night, and don't prevent desk.stet from
-putting back a copy of an earlier night. Those are left to the page tests. The claims about the page also
-rest on Stet's experimental model of one.
+These don't cover when the buttons and keys send a decision, or when New night starts one. Nor do they
+stop site/src/desk.stet from putting back a copy of an earlier night. Those are left to the page tests.
+The claims about the whole page also rest on Stet's experimental model of one.
 
 **The queue and the tally.**
 
 - The ballots that a trailing candidate needs are the fewest that draw level, and the share is that
   number rounded up to a tenth of a percent.
-- An uncalled race whose lead is over a sixth of what could remain is in the queue, unless you're
-  waiting on it. So is any race with a suspicious report that awaits your ruling.
+- An uncalled race is in the queue if its lead is over a sixth of what could remain, unless you're waiting
+  on it. That's a need of about 58.4%, a little above the rule's 58%. Any race with a suspicious report
+  that awaits your ruling is in the queue too.
 - Weakened calls are in the queue, ahead of everything else. A call is weakened exactly when it's beaten,
   or has slipped or lost 3 points since its recorded best.
 - That best is at least as good as every moment at which no report awaited a ruling, back to when you
-  made the call or stood by it. No report or ruling raises it above the count's own figures.
-- A race waits only when you tell it to, only while a batch is unfinished or in doubt, and only until
-  its next report or your next decision.
+  made the call or stood by it. No report or ruling raises it above the count's own figures. Those include
+  the figures between two reports in the same minute, which you never see.
+- A race waits only when you tell it to, only while a batch is unfinished or suspicious, and only until
+  its next report or your next decision there.
 - A race offers only decisions that it will take. A weakened call can always be retracted, and that's
   the only choice for a beaten one. Otherwise the first report that awaits a ruling is asked about
-  first, and Retract is never the first choice while there's one. With none waiting, you can retract any
-  call, stand by a weakened one that isn't beaten, or call an uncalled race for its leader and nobody
-  else. That the first choice is the one that's urged, and what the prompt says of a report, are only
-  tested.
+  first, and Retract is never the first choice while there's one.
+- If none of a race's reports awaits a ruling, you can retract its call, or stand by that if it's weakened
+  but not beaten. If it has no call, you can call it for its leader and nobody else.
 - The called and uncalled seats add up to all the seats.
 
 **The Assembly.** "Eight" is proved as more than half of the races.
 
-- It's rated Certain for a party, and that party has eight, exactly when rule 1 holds for it in eight
-  races. The queue gives Certain as its reason, and the advice says that eight races or your call are
-  certain, only then. Likely and Shaky follow from the races' outlooks as described above.
-- A party can't reach eight exactly when fewer than eight seats are neither certain for its rival nor
-  finally tied. A call is wrong exactly then, and there's No majority exactly when that's so of both.
-  The need and the open seats are as described above.
+- It's rated Certain for a party, and that party needs no more seats, exactly when rule 1 holds for it in
+  eight races. The queue gives Certain as its reason, and the prompt says that eight races or your call
+  are certain, only then. Likely and Shaky follow from the races' outlooks as described above.
+- A party can't reach eight exactly when eight or more seats are certain for its rival or finally tied. A
+  call is wrong exactly then, and there's No majority exactly when that's so of both parties. The need and
+  the open seats are as described above.
 - The list has every race once. Its order, and so the deciding seat, are only tested.
 - Uncalled, it's in the queue exactly when it's Shaky, Likely or Certain and you aren't waiting. A wait
   starts only when you say, and a minute or a ruling ends it exactly when the outlook or its party has
   changed. In the queue, only the watched race or one with a more urgent reason is ahead of it, and none
   is when it has weakened.
-- A call is weakened exactly when it's wrong or its party is below its recorded best. After each minute
-  and ruling that best hasn't fallen, hasn't been raised above the figures, and is up with them if no
-  report awaits a ruling. The steps Certain and leading in eight mean just that. The two between, and how
+- A call is weakened exactly when it's wrong or its party is below its recorded best. No minute or ruling
+  lowers that best or raises it above the figures, and it keeps up with them while no report awaits a
+  ruling. Of the steps, Certain and leading in eight are proved to be as described. Likely, Shaky, and how
   the best rises while a report awaits a ruling, are only tested.
 - It offers only decisions that it will take. You can call it for a party that leads in eight races and
   no other, and always retract. Wait is offered only at Shaky or Likely, and a wrong call offers only
   Retract. When a call is weakened but not wrong and a report awaits a ruling, you're sent to a race that
-  has one, and Stand by is withheld. That it's the queue's first such race, and that its button is the
-  urged one, are only tested.
-- Only a right call that was made before the Assembly was first certain earns minutes. Finding when that
-  was is only tested.
+  has one, and Stand by is withheld. That it's the queue's first such race is only tested.
+
+**The review.**
+
+- Only a right call that was made before its "Certain at" earns minutes, and it earns just the difference.
+  Finding who really won, when the Assembly was first certain, and what wrong calls cost, are only tested.
+- A race's "Certain at" is the first certain entry in its record. That can fall between two reports in the
+  same minute, so on a few nights it's a time when the desk didn't show Certain. See REVIEWS.md.
 
 **Watching.**
 
 - The queue has the watched race exactly once, marks no other as watched, and has only weakened calls
   ahead of it. Nothing else is there without a reason.
-- Whatever is watched, the queue has each race that has a reason, with that same reason, and the number
-  of its entries with a reason doesn't change. That "Needs you" shows that number is only tested.
-- Pressing Watch makes no decision, passes no minute and takes up no other night. That its own few lines
-  leave the night and what's open just as they were is only tested.
-- Skip ahead knows exactly when it has brought a report in the watched race, and changes no call. That it
+- Watching takes nothing out of the queue, and changes no reason, nor how many cards have one. That
+  "Needs you" shows that number is only tested.
+- Pressing Watch makes no decision and passes no minute. The rest of rule 8 is only tested. Like a
+  decision, the press is dropped if it finds another tab's newer save, and this tab then follows that.
+- Skip ahead changes no call, and knows exactly when it has brought a report in the watched race. That it
   stops there, and what it opens, are only tested.
-- Joining two tabs' saves of a night keeps the watch that was pressed later.
+- Merging two tabs' saves of a night keeps the watch that was pressed later.
 
 ## What's only tested
 
@@ -222,15 +229,15 @@ rest on Stet's experimental model of one.
   watched race's card and place. The model takes the page's word for whether a call has weakened.
 - The Assembly's call through 42 nights of random decisions, minute by minute, against a plain model that
   keeps its own best and its own wait. That's site/src/night/assembly_model.tests.
-- Where Skip ahead stops, and the review's title.
+- Which choice is urged, what the prompt says of a report, where Skip ahead stops, and the review's title.
 - That a watched race with no reason isn't opened next and doesn't hold up the review, and that watching
   leaves the score alone.
 - That a reload brings back the same night. After every event in a page test, the save is played again
   and compared with the night on the screen, and its watch with the desk's. Three tests open older saves.
   One has a Stand by that the desk wouldn't offer now, one has eight called seats, which used to call the
   Assembly, and one is from just before Watch.
-- The expected share, where likely ends and shaky begins, how a call's best rises while a report awaits a
-  ruling, that standing by resets it, and the rest of the queue's order.
+- The expected share, where likely ends and shaky begins, that a large lead starts at just 58%, how a call's
+  best rises while a report awaits a ruling, that standing by resets it, and the rest of the queue's order.
 - That the made-up nights end with every count final, and never overturn a certain race. Their clerks
   only make slips that get flagged.
 - The score's total, and two tabs sharing a night, even when their saves cross or fail.
