@@ -50,3 +50,52 @@ Each of these was seen. README.md allows them, or doesn't say.
    is kept in storage, but the page has no way to get it back, nor a night that New night has replaced.
 6. **Some words for a tie are still dim.** On night 1547, "Nobody won" in the review and Kingsmead in the
    Assembly's list have a contrast of 3.4 to 1, and "A tie" has 3.9.
+
+## 2027-01-09, a second look, at f22b991
+
+No new bug. The code hasn't changed since the review above, so its bug 1 and its six questions stand.
+
+**Tried,** on the built page in Chromium, where that review hadn't looked:
+
+- **The live clock.** 40 nights were played live, with the timers sped up and 4,367 random decisions, some
+  at a phone's width. After each of about 9,900 steps, the returns, the wire, the gauge and its expected
+  share, the chart's latest point, the map and the names in the prompt were compared with a separate model.
+  So was each review's table, under random sorts. Nothing differed.
+- **Other tabs, while live.** A whole night at 5× with two idle tabs, one of them slowed, and then two live
+  tabs, a frozen one, and one brought back by Back. No call was lost, and only one clock ran at a time.
+- **A tab from before the Assembly could be called** (aae5757), left open beside this version. It did no
+  harm, though README.md warns of it. It kept its night, said that it couldn't save, and left the save alone.
+- Storage that's denied outright, double clicks and keys with no gap between them, Caps Lock, the review
+  coming up behind the help, and 13 window sizes from 280 to 1,920 px wide.
+
+In that model, no Certain race was overturned on nights 1 to 9,999, whether suspicious reports were left in
+or set aside.
+
+### For the owner to decide
+
+Each of these was seen. README.md allows them, or doesn't say.
+
+7. **Call is the urged button even when the page expects the leader to lose.** On night 4 at 11:16 PM, Old
+   Alder's Elio Okafor needs 58.6% and is expected to get 64.2%. "Call it for Tess Abara" is lit as it would
+   be at Likely, and she loses. In the model, where a race first comes up like that, the call is wrong 64%
+   of the time. And on night 422 at 12:18 AM, keep Tern Bay's suspicious report, and a lead of 2 votes is
+   "a big lead", with Call urged.
+8. **Setting a slip aside also drops the good partial report before it, and then Retract is urged.** On night
+   6, call Millrace at 10:58 PM, at a need of 95.2%. A minute later, set aside the slip, as urged. The call
+   "has weakened", to 87.7%, with no real news. This is question 2 without certainty, and the model finds a
+   Likely race that it can happen to on about one night in nine.
+9. **A press of Restore can set aside the clerk's correction.** On night 4, set aside Dunmarsh's report, and
+   go live with Dunmarsh open. Its correction comes at 10:33 PM, and the Restore button becomes Set aside.
+   A press 0.15 s later was taken, since the prompt's choices hadn't changed. The correction then stays out
+   all night. The prompt notes a report set aside, but the queue never brings it up.
+10. **Space makes decisions after a click on one.** On night 4, click "Call it for Dara Moreau" in The Ness,
+    and press Space three times, as if to scroll. That sets aside two reports and calls Old Alder, since the
+    focus stays on the first choice of whatever opens next.
+11. **A retraction can't be undone, even once the night is final.** On night 4, The Ness called at 10:00 PM
+    scores 100. Go back to the desk from the review, open it and press R. Calling it again scores 0.
+12. **A night with a tie can't be finished.** On night 2923, call the fourteen races that somebody won, and
+    the Assembly. The review says "The viewers are still waiting" and "14 of 15". Fourteen of the 9,999
+    suggested nights have a tie.
+13. **Some things can be out of sight.** The watched card scrolls away with the queue, and J doesn't scroll
+    to the card that it opens. At 801, 844 and 1,201 px wide, the returns' Mail column is cut off until you
+    scroll it sideways. With forced colors on white, the gauge's bar goes, and the chart's line is barely seen.
