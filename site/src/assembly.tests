@@ -1,14 +1,9 @@
 // What the desk shows and asks about the Assembly.
 import test_tabs { BrowserTab, css, wait }
-import ./editor { card_of, choose, run_for, shown, sit_down, start_night }
+import ./editor { card_of, choose, open_assembly, run_for, shown, sit_down, sit_down_at, start_night }
 import ./night/names { places }
 
 with test_tabs
-
-fn open_assembly(tab: BrowserTab) {
-  tab.click(css(".headline"))
-  wait(1s)
-}
 
 // Opens the Assembly, and returns the time, its outlook and each party's need.
 fn outlook(tab: BrowserTab) -> List<Text> {
@@ -37,9 +32,7 @@ fn decide(tab: BrowserTab, label: Str) {
 }
 
 fn call_after(night: Int, minutes: Int, party: Str) -> BrowserTab {
-  tab = sit_down()
-  start_night(tab, night)
-  if minutes > 0 { run_for(tab, minutes) }
+  tab = sit_down_at(night, minutes)
   decide(tab, "Call it for {party}")
   tab
 }

@@ -27,6 +27,19 @@ pub fn run_for(tab: BrowserTab, minutes: Int) {
   wait(1s)
 }
 
+// Returns a desk that has run this many minutes of the night, with no decisions.
+pub fn sit_down_at(night: Int, minutes: Int) -> BrowserTab {
+  tab = sit_down()
+  start_night(tab, night)
+  if minutes > 0 { run_for(tab, minutes) }
+  tab
+}
+
+pub fn open_assembly(tab: BrowserTab) {
+  tab.click(css(".headline"))
+  wait(1s)
+}
+
 pub fn watch(tab: BrowserTab, seat: Str) {
   for label in ["Open {seat}", "Watch"] { choose(tab, label) }
 }
