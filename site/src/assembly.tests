@@ -1,6 +1,8 @@
 // What the desk shows and asks about the Assembly.
 import test_tabs { BrowserTab, css, wait }
-import ./editor { card_of, choose, open_assembly, run_for, shown, sit_down, sit_down_at, start_night }
+import ./editor {
+  card_of, choose, open_assembly, run_for, shown, sit_down, sit_down_at, start_night,
+}
 import ./night/names { places }
 
 with test_tabs

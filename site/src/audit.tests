@@ -144,6 +144,7 @@ fn Audit.check(edit self) {
   @check_map_and_queue()
   @check_headline_and_card()
   @check_watch()
+  @check_urged_call()
   if @open_race() is some(race) {
     @check_open_race(race)
     @check_question(race)
@@ -176,6 +177,19 @@ fn Audit.check_watch(self) {
   weakened = reasons.count(reason => reason is "Call weakened" | "Call wrong")
   expect reasons[..weakened].all(reason => reason is "Call weakened" | "Call wrong")
   expect place <= weakened
+}
+
+// Whatever is open, its card says whether to urge a call, a wait or neither.
+fn Audit.check_urged_call(self) {
+  (queued, reasons) = @cards()
+  reason = queued.find(shown(@tab, ".race h2")[0]).map(place => reasons[place]) else ""
+  (choices, urged) = (shown(@tab, ".choices button"), shown(@tab, ".urged"))
+  match reason {
+    "Likely" | "Certain" => expect urged.size == 1 and urged == shown(@tab, ".choices .call")
+    "Shaky lead" => expect urged == choices.filter(label => label == "Wait")
+    "" => expect urged.is_empty()
+    else => expect urged.size == 1 and @tab.count(css(".urged.call")) == 0
+  }
 }
 
 fn Audit.has_wrong_assembly_call(self) -> Bool {

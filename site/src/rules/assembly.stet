@@ -4,7 +4,7 @@ import ./call { Minute }
 import ./certainty { is_beyond_reach, is_in_doubt }
 import ./control {
   Control, Step, can_reach_majority, control_of, has_certain_majority, leader_of, majority_step,
-  need_of, step_in,
+  most_races_are, need_of, step_in,
 }
 import ./count { Count }
 import ./race { Decision, Race, Reason }
@@ -218,7 +218,7 @@ pub fn Assembly.decide(edit self, decision: Decision, races: [Race], minute: Min
   true
 }
 
-// Returns the decisions to put to the editor. The first is urged, unless a ruling is needed first.
+// Returns the decisions to put to the editor.
 pub fn Assembly.choices(self, races: [Race]) -> List<Decision> {
   claim every decision in result { @allows(decision, races) }
   claim result.has(:retract) == (@call is not none)
@@ -236,4 +236,21 @@ pub fn Assembly.choices(self, races: [Race]) -> List<Decision> {
   var choices: List<Decision> = [:retract, :stand_by]
   if @call is none and leader_of(races) is some(leader) { choices = [:call(leader), :wait] }
   choices.filter(decision => @allows(decision, races))
+}
+
+// Returns the choice that the desk recommends. There's none while a ruling is needed first.
+pub fn Assembly.urged(self, races: [Race]) -> Decision? {
+  claim if result is some(decision) { @reason(races) is not none and @choices(races).has(decision) }
+
+  claim every party: Party {
+    (result == Decision.call(party))
+      == (@reason(races) is some(:likely | :certain) and control_of(races).party() == party)
+  }
+
+  claim (result == Decision.wait) == (@reason(races) == Reason.shaky)
+
+  // The harm to rule out: the desk urges a call whose majority needs a race that's shaky.
+  claim if result is some(:call(party)) { most_races_are(races, party, [:certain, :likely]) }
+
+  if @reason(races) is none or @needs_ruling_first(races) { none } else { @choices(races).first() }
 }

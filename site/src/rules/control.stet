@@ -39,7 +39,7 @@ spec fn seats_with(races: [Race], party: Party, outlooks: [Outlook]) -> Int {
   races.count(race => race.count.lead(party) > 0 and outlooks.has(race.count.outlook()))
 }
 
-spec fn most_races_are(races: [Race], party: Party, outlooks: [Outlook]) -> Bool {
+pub spec fn most_races_are(races: [Race], party: Party, outlooks: [Outlook]) -> Bool {
   seats_with(races, party, outlooks) * 2 > races.size
 }
 

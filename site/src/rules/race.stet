@@ -185,8 +185,7 @@ pub fn Race.reason(self) -> Reason? {
   }
 }
 
-// Returns the decisions to put to the editor, which answer the race's most urgent question. The
-// first is the one that's urged.
+// Returns the decisions to put to the editor, which answer the race's most urgent question.
 pub fn Race.choices(self) -> List<Decision> {
   // The editor is never left without an answer, and is offered only those that will be taken.
   claim every decision in result { @allows(decision) }
@@ -224,6 +223,24 @@ pub fn Race.choices(self) -> List<Decision> {
   }
 
   choices.filter(decision => @allows(decision))
+}
+
+// Returns the choice that the desk recommends, if there is one.
+pub fn Race.urged(self) -> Decision? {
+  claim if result is some(decision) { @reason() is not none and @choices().has(decision) }
+  claim every party: Party {
+    (result == Decision.call(party))
+      == (@reason() is some(:likely | :certain) and @count.lead(party) > 0)
+  }
+
+  claim (result == Decision.wait) == (@reason() == Reason.shaky and @choices().has(:wait))
+
+  // The harm to rule out: the desk urges a call that its own gauge expects to lose.
+  claim if result is some(:call(party)) and @count.needed_share(party.rival()) is some(needed) {
+    @count.expected_share(party.rival()) is some(expected) and expected < needed
+  }
+
+  if @reason() is none { none } else { @choices().first() }
 }
 
 // The harm to rule out: a call loses ground, and the editor isn't told. By the claims of `receive`

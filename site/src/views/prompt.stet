@@ -13,6 +13,7 @@ pub view Prompt(races: [Race], assembly: Assembly) {
     :assembly => advice_on_assembly(assembly, races, desk.watched)
   }
 
+  live urged = if desk.opened is :race(id) { races[id].urged() } else { assembly.urged(races) }
   live leader = if desk.opened is :race(id) { races[id].count.leader() } else { leader_of(races) }
   live set_aside = match desk.opened {
     :race(id) => reports_set_aside(races[id])
@@ -42,7 +43,7 @@ pub view Prompt(races: [Race], assembly: Assembly) {
         </button>
       }
       for place, decision in desk.choices key place {
-        <DecisionButton decision={decision} is_first={place == 0 and desk.referral is none}/>
+        <DecisionButton decision={decision} is_urged={@urged == decision}/>
       }
     </div>
   </section>
@@ -51,10 +52,10 @@ pub view Prompt(races: [Race], assembly: Assembly) {
 fn reports_set_aside(race: Race) -> Int { race.count.batches.count(batch => batch.is_set_aside()) }
 
 // This may make a decision (see app.stet), so keep it to the one handler.
-pub view DecisionButton(decision: Decision, is_first: Bool) {
+pub view DecisionButton(decision: Decision, is_urged: Bool) {
   <button
     class.call={decision is :call(_)}
-    class.urged={is_first and desk.reason is not none}
+    class.urged={is_urged}
     aria-keyshortcuts={key_for(decision)}
     on.click={desk.decide(decision)}
   >
