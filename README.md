@@ -54,6 +54,8 @@ browser. **New night** takes a number, and a number always brings the same retur
    offers Retract the call.
 8. **Watching changes no count, outlook, call, wait or score.**
 9. **The race that you watch has exactly one card,** until you stop watching it.
+10. **Call is never urged short of Likely,** for a race or the Assembly. At Shaky, Wait is urged, or nothing
+    if Wait isn't offered. What's urged is lit, and keeps its usual place and key.
 
 These are the finer rules.
 

@@ -126,7 +126,7 @@ test "setting a report aside takes out its votes, until its correction replaces 
 test "a correction isn't added to a report that was kept" {
   tab = sit_down()
   choose(tab, "Keep it in")
-  expect shown(tab, ".prompt h3") == ["Amir Pryce has a big lead that may not last"]
+  expect shown(tab, ".prompt h3") == ["Amir Pryce has a lead that may not last"]
   run_for(tab, 33)
   expect shown(tab, ".candidate .votes") == ["10,132", "16,357"]
 }

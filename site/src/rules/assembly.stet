@@ -231,6 +231,7 @@ pub fn Assembly.choices(self, races: [Race]) -> List<Decision> {
     result.has(:call(party)) == (@call is none and leader_of(races) == party)
   }
 
+  claim result.has(:wait) == (@reason(races) is some(:likely | :shaky))
   claim if result.has(:wait) { control_of(races) is :likely(_) | :shaky(_) }
 
   var choices: List<Decision> = [:retract, :stand_by]
@@ -252,5 +253,10 @@ pub fn Assembly.urged(self, races: [Race]) -> Decision? {
   // The harm to rule out: the desk urges a call whose majority needs a race that's shaky.
   claim if result is some(:call(party)) { most_races_are(races, party, [:certain, :likely]) }
 
-  if @reason(races) is none or @needs_ruling_first(races) { none } else { @choices(races).first() }
+  if @needs_ruling_first(races) { return none }
+  choices = @choices(races)
+  match try @reason(races) {
+    :shaky => Decision.wait
+    else => choices.first()
+  }
 }

@@ -94,6 +94,7 @@ pub fn control_of(races: [Race]) -> Control {
     (result.party() == party) == most_races_are(races, party, [:certain, :likely, :shaky])
   }
 
+  claim if result.party() is some(party) { leader_of(races) == party }
   claim (result == :no_majority) == (every party: Party { not can_reach_majority(races, party) })
 
   proof leads_are_within_reach(races, :harbor)

@@ -240,7 +240,11 @@ pub fn Race.urged(self) -> Decision? {
     @count.expected_share(party.rival()) is some(expected) and expected < needed
   }
 
-  if @reason() is none { none } else { @choices().first() }
+  choices = @choices()
+  match try @reason() {
+    :shaky => if choices.has(:wait) { Decision.wait } else { none }
+    :weakened | :suspicious | :certain | :likely => choices.first()
+  }
 }
 
 // The harm to rule out: a call loses ground, and the editor isn't told. By the claims of `receive`

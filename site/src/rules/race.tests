@@ -1,4 +1,4 @@
-import ./samples { likely_race, race_of, report, thousand_ballots }
+import ./samples { likely_race, race_of, report, shaky_race, thousand_ballots }
 
 fn called_race() -> Race {
   var race = likely_race()
@@ -29,6 +29,14 @@ test "nor is there when all that's out is a complete report that was set aside" 
   var race = race_of([report(650, 350), report(500, 500)], size: 2)
   expect race.decide(:rule(1, :set_aside), 30) and race.reason() == Reason.likely
   expect not race.allows(:wait)
+}
+
+test "a shaky race urges a wait, or nothing if there's nothing to wait for" {
+  var race = shaky_race()
+  expect race.urged() == Decision.wait
+  expect race.receive(1, report(400, 600)) and race.decide(:rule(1, :set_aside), 30)
+  expect race.reason() == Reason.shaky and race.choices() == [:call(:harbor)]
+  expect race.urged() is none
 }
 
 test "a call weakens when the other side needs 3 points less" {

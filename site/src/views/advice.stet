@@ -48,7 +48,7 @@ fn on_lead(race: Race, leader: Party) -> Advice {
       detail: "{rival} could still catch up, but only by doing far better than expected.",
     }
     :shaky => Advice {
-      headline: "{name} has a big lead that may not last",
+      headline: "{name} has a lead that may not last",
       detail: if race.count.has_suspicious() {
         "A clerk is still checking a suspicious report."
       } else {

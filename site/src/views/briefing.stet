@@ -38,12 +38,21 @@ view Help() {
         "A right call earns a point for each minute before the race is certain. "
         "A wrong one costs {wrong_call_penalty}, even if you retract it."
       </p>
+      <AdviceHelp/>
       <AssemblyHelp/>
       <WatchHelp/>
       <shortcuts.Sheet commands={commands.always}/>
       <footer><button class="primary" on.click={@is_open = false}>"Got it"</button></footer>
     </dialog.Dialog>
   }
+}
+
+view AdviceHelp() {
+  <h3>"What the desk urges"</h3>
+  <p>
+    "The lit button is the desk's advice, which you needn't take. "
+    "It urges Call only at Likely or Certain. At Shaky it urges Wait, if there's anything to wait for."
+  </p>
 }
 
 view AssemblyHelp() {
