@@ -1,7 +1,7 @@
 // What the desk shows and asks about the Assembly.
 import test_tabs { BrowserTab, css, wait }
 import ./editor {
-  card_of, choose, open_assembly, run_for, shown, sit_down, sit_down_at, start_night,
+  card_of, choose, first_card, open_assembly, run_for, shown, sit_down, sit_down_at, start_night,
 }
 import ./night/names { places }
 
@@ -16,10 +16,6 @@ fn outlook(tab: BrowserTab) -> List<Text> {
 fn deciding_row(tab: BrowserTab) -> List<Text> {
   expect tab.count(css(".ladder .deciding")) == 1
   shown(tab, ".ladder tbody tr:nth-child(8) :is(button, span, small)")
-}
-
-fn first_card(tab: BrowserTab) -> List<Text> {
-  shown(tab, "li:first-child > .entry > :is(.reason, strong)")
 }
 
 // Opens the Assembly, and returns what it offers.

@@ -51,4 +51,8 @@ pub fn card_of(tab: BrowserTab, name: Str) -> List<Text> {
   shown(tab, "li:nth-child({place + 1}) > .entry > *")
 }
 
+pub fn first_card(tab: BrowserTab) -> List<Text> {
+  shown(tab, "li:first-child > .entry > :is(.reason, strong)")
+}
+
 pub fn watched(tab: BrowserTab) -> List<Text> { shown(tab, ".watching ~ strong") }

@@ -1,6 +1,6 @@
 // Which of its choices the desk urges.
-import test_tabs { BrowserTab }
-import ./editor { choose, open_assembly, shown, sit_down, sit_down_at }
+import test_tabs { BrowserTab, css }
+import ./editor { choose, first_card, open_assembly, run_for, shown, sit_down, sit_down_at }
 
 with test_tabs
 
@@ -39,4 +39,72 @@ test "two votes aren't called a big lead" {
   for label in ["Open Tern Bay", "Keep it in", "Open Tern Bay"] { choose(tab, label) }
   expect shown(tab, ".clock time, .prompt h3, .urged")
     == ["12:18 AM", "Bea Varga has a lead that may not last", "Wait"]
+}
+
+const still_favored = "The figures still favor your call."
+
+// Opens the seat, calls it for its leader, runs the clock, and opens the seat again.
+fn call_and_run(tab: BrowserTab, seat: Str, minutes: Int) {
+  choose(tab, "Open {seat}")
+  tab.click(css(".choices .call"))
+  run_for(tab, minutes)
+  choose(tab, "Open {seat}")
+}
+
+fn call_assembly_and_run(tab: BrowserTab, minutes: Int) {
+  open_assembly(tab)
+  choose(tab, "Call it for Upland")
+  run_for(tab, minutes)
+  open_assembly(tab)
+}
+
+test "a weakened call that the figures favor urges Stand by, and can still be retracted" {
+  tab = sit_down_at(6, 58)
+  call_and_run(tab, "Millrace", 1)
+  choose(tab, "Set it aside")
+  expect first_card(tab) == ["Call weakened", "Millrace"]
+  expect offer(tab) == (["Retract the call", "Stand by it"], ["Stand by it"])
+  expect shown(tab, ".clock time, .prompt p") == [
+    "10:59 PM",
+    "Dara Quill now needs 87.7% of what could remain, down from 95.2%.",
+    still_favored,
+    "These figures leave out 1 report that you set aside.",
+  ]
+  tab.press("r")
+  expect shown(tab, ".hexagon.called").is_empty()
+}
+
+test "a report is asked about before the figures are said to favor the call" {
+  tab = sit_down_at(32, 76)
+  call_and_run(tab, "Larkfield", 1)
+  expect shown(tab, ".clock time, .urged") == ["11:17 PM", "Set it aside"]
+  expect not tab.is_visible(still_favored)
+  choose(tab, "Set it aside")
+  expect shown(tab, ".urged, .need .figure") == ["Stand by it", "97.7%"]
+  expect tab.is_visible(still_favored)
+}
+
+test "a weakened Assembly that the figures favor urges Stand by, once its report is ruled on" {
+  tab = sit_down_at(13, 159)
+  call_assembly_and_run(tab, 18)
+  expect shown(tab, ".clock time, .prompt h3, .urged")
+    == ["12:57 AM", "Your call for Upland has weakened", "Rule on The Ness"]
+  expect not tab.is_visible(still_favored)
+  for label in ["Rule on The Ness", "Set it aside"] { choose(tab, label) }
+  expect shown(tab, ".race h2") == ["The Assembly"] and tab.is_visible(still_favored)
+  expect offer(tab) == (["Retract the call", "Stand by it"], ["Stand by it"])
+}
+
+test "a weakened call that's no longer likely urges a retraction" {
+  tab = sit_down()
+  call_and_run(tab, "Wyeford", 42)
+  expect tab.has_text(css(".prompt"), "now needs 57.5% of what could remain, down from 59.1%.")
+  expect offer(tab) == (["Retract the call", "Stand by it"], ["Retract the call"])
+  expect not tab.is_visible(still_favored)
+
+  run_for(tab, 50)
+  call_assembly_and_run(tab, 46)
+  expect shown(tab, ".clock time, .prompt p")
+    == ["12:18 AM", "Upland no longer has a large lead in eight races."]
+  expect offer(tab) == (["Retract the call", "Stand by it"], ["Retract the call"])
 }

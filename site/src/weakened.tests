@@ -1,6 +1,6 @@
 // What the desk shows and asks once a call has weakened.
 import test_tabs { BrowserTab, css, wait }
-import ./editor { choose, run_for, shown, sit_down, start_night }
+import ./editor { choose, first_card, run_for, shown, sit_down, start_night }
 
 with test_tabs
 
@@ -10,10 +10,6 @@ fn call_and_run(tab: BrowserTab, seat: Str, candidate: Str, minutes: Int) {
   choose(tab, "Call it for {candidate}")
   run_for(tab, minutes)
   choose(tab, "Open {seat}")
-}
-
-fn first_card(tab: BrowserTab) -> List<Text> {
-  shown(tab, "li:first-child > .entry > :is(.reason, strong)")
 }
 
 // At 10:04 PM on night 10, a clerk swaps the columns of a report in Port Ives.
