@@ -332,6 +332,17 @@ fn Audit.question(self, race: Size) -> Question {
   }
 }
 
+// The call is ahead, and its rival needs 58% or more, which is 6 points above what's expected.
+fn Audit.gauge_favors_call(self, race: Size) -> Bool {
+  party = @calls[race] else return false
+  if @ledger.votes(race, party) <= @ledger.votes(race, party.rival()) { return false }
+  figures = shown(@tab, ".need .figure, .expectation strong")
+  if figures[0] is "More than remain" | "A correction" { return true }
+  [needed, expected] = figures.filter_map(text => text.replace(".", "").replace("%", "").to_int())
+    else panic("the gauge gives two shares")
+  needed >= 580 and needed - expected >= 60
+}
+
 fn Audit.check_question(self, race: Size) {
   asked = @question(race)
   choices = shown(@tab, ".choices button")
@@ -345,7 +356,12 @@ fn Audit.check_question(self, race: Size) {
     expect choices == ["Set it aside", "Keep it in"]
   }
 
-  if asked.is_weakened or asked.has_report { expect shown(@tab, ".urged") == [choices[0]] }
+  is_sound = asked.is_weakened and not asked.has_report and @gauge_favors_call(race)
+  expect @tab.is_visible("The figures still favor your call.") == is_sound
+  if asked.is_weakened or asked.has_report {
+    expect shown(@tab, ".urged") == [if is_sound { "Stand by it" } else { choices[0] }]
+  }
+
   expect shown(@tab, ".prompt h3")[0].ends_with(" has weakened")
     == (asked.is_weakened and not asked.is_beaten)
 

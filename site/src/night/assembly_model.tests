@@ -55,7 +55,12 @@ fn Model.decide(edit self, decision: Decision, races: [Race]) {
   if @party is some(party) { @best = step(races, party) }
 }
 
-data Question { reason: Reason?, choices: List<Decision>, asks_for_ruling: Bool = false }
+data Question {
+  reason: Reason?,
+  choices: List<Decision>,
+  urged: Decision? = none,
+  asks_for_ruling: Bool = false,
+}
 
 fn Model.question(self, races: [Race]) -> Question {
   if @party is some(party) {
@@ -63,7 +68,7 @@ fn Model.question(self, races: [Race]) -> Question {
       races.count(race => race.count.outlook() == :tied or race.count.is_certain_for(party.rival()))
 
     if lost > 7 {
-      return Question { reason: Reason.weakened, choices: [:retract] }
+      return Question { reason: Reason.weakened, choices: [:retract], urged: Decision.retract }
     }
 
     if step(races, party) >= @best { return Question { reason: none, choices: [:retract] } }
@@ -71,7 +76,8 @@ fn Model.question(self, races: [Race]) -> Question {
       return Question { reason: Reason.weakened, choices: [:retract], asks_for_ruling: true }
     }
 
-    return Question { reason: Reason.weakened, choices: [:retract, :stand_by] }
+    urged = if step(races, party) >= 3 { Decision.stand_by } else { Decision.retract }
+    return Question { reason: Reason.weakened, choices: [:retract, :stand_by], urged }
   }
 
   reason = if @held is none { outlook(races)?.1 } else { none }
@@ -81,7 +87,8 @@ fn Model.question(self, races: [Race]) -> Question {
   }
 
   if reason is some(:likely | :shaky) { choices.push(:wait) }
-  Question { reason, choices }
+  urged = reason.map(given => if given == :shaky { Decision.wait } else { choices[0] })
+  Question { reason, choices, urged }
 }
 
 fn Model.check(self, evening: Evening) {
@@ -89,6 +96,7 @@ fn Model.check(self, evening: Evening) {
   expect @question(evening.races) == Question {
     reason: queue.first_where(entry => entry.contest == :assembly)?.reason,
     choices: evening.choices_for(:assembly),
+    urged: evening.assembly.urged(evening.races),
     asks_for_ruling: race_to_rule_on(evening.races, evening.assembly, none) is not none,
   }
 
@@ -113,8 +121,12 @@ test "whatever the editor does, the Assembly asks what a plain model does" {
       evening.tick()
       model.look(evening.races)
       model.check(evening)
-      if rng.chance(0.3) { work_a_race(edit evening, edit rng) }
-      model.look(evening.races)
+      if rng.chance(0.3) {
+        work_a_race(edit evening, edit rng)
+        model.look(evening.races)
+        model.check(evening)
+      }
+
       question = model.question(evening.races)
       _ = asked.add(question)
       if rng.chance(if question.reason is none { 0.02 } else { 0.3 })
@@ -130,7 +142,7 @@ test "whatever the editor does, the Assembly asks what a plain model does" {
   }
 
   expect asked.any(question => question.asks_for_ruling)
-  for decision in [Decision.stand_by, :wait] {
-    expect asked.any(question => question.choices.has(decision))
+  for decision in [Decision.stand_by, :retract, :wait] {
+    expect asked.any(question => question.urged == decision)
   }
 }

@@ -250,6 +250,19 @@ pub fn Assembly.urged(self, races: [Race]) -> Decision? {
 
   claim (result == Decision.wait) == (@reason(races) == Reason.shaky)
 
+  // A report that awaits a ruling is asked about first. After that, the figures decide.
+  spec is_favored = @call is some(made) and step_of(races, made.party) is :likely | :certain
+  claim if @needs_ruling_first(races) {
+    result is none
+  } else if @has_weakened_call(races) {
+    result == if is_favored { Decision.stand_by } else { Decision.retract }
+  }
+
+  // The harm to rule out: the desk talks the editor out of a call that it expects to win.
+  claim if result == Decision.retract and @call is some(made) {
+    races.count(race => race.count.favors(made.party)) * 2 <= races.size
+  }
+
   // The harm to rule out: the desk urges a call whose majority needs a race that's shaky.
   claim if result is some(:call(party)) { most_races_are(races, party, [:certain, :likely]) }
 

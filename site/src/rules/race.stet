@@ -235,6 +235,21 @@ pub fn Race.urged(self) -> Decision? {
 
   claim (result == Decision.wait) == (@reason() == Reason.shaky and @choices().has(:wait))
 
+  // A report that awaits a ruling is asked about first. After that, the figures decide.
+  spec is_favored = @call is some(made) and @count.favors(made.party)
+  claim if @has_beaten_call() {
+    result == Decision.retract
+  } else if @batch_to_rule_on() is some(batch) {
+    result == Decision.rule(batch, :set_aside)
+  } else if @has_weakened_call() {
+    result == if is_favored { Decision.stand_by } else { Decision.retract }
+  }
+
+  // The harm to rule out: the desk talks the editor out of a call that it expects to win.
+  claim if result == Decision.retract and @call is some(made) {
+    not is_favored and (@count.lead(made.party) <= 0 or @count.outlook() is not :likely | :certain)
+  }
+
   // The harm to rule out: the desk urges a call that its own gauge expects to lose.
   claim if result is some(:call(party)) and @count.needed_share(party.rival()) is some(needed) {
     @count.expected_share(party.rival()) is some(expected) and expected < needed
