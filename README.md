@@ -56,6 +56,10 @@ browser. **New night** takes a number, and a number always brings the same retur
 9. **The race that you watch has exactly one card,** until you stop watching it.
 10. **Call is never urged short of Likely,** for a race or the Assembly. At Shaky, Wait is urged, or nothing
     if Wait isn't offered. What's urged is lit, and keeps its usual place and key.
+11. **Retract is never urged while the figures still favor your call.** If a weakened call is still Likely or
+    Certain by the figures alone, Stand by it is urged, and the prompt says "The figures still favor your
+    call." That goes for the Assembly too. By rule 5, a report that awaits your ruling is asked about first,
+    without that sentence.
 
 These are the finer rules.
 

@@ -26,6 +26,7 @@ pub fn Assembly.called_for(self) -> Party? { @call?.party }
 // For a call, likely goes by the figures alone, whether or not a report is suspicious.
 fn step_by_figures(count: Count, party: Party) -> Step {
   claim (result == :certain) == is_beyond_reach(count.batches, party)
+  claim (result is :likely | :certain) == count.favors(party)
   claim (result == :not_leading) == (count.lead(party) <= 0)
 
   step = step_in(count, party)
@@ -34,11 +35,15 @@ fn step_by_figures(count: Count, party: Party) -> Step {
 
 pub fn step_of(races: [Race], party: Party) -> Step {
   claim (result == :certain) == has_certain_majority(races, party)
+  claim (result is :likely | :certain)
+    == (races.count(race => race.count.favors(party)) * 2 > races.size)
   claim (result != :not_leading) == (leader_of(races) == party)
 
   steps = steps_by_figures(races, party)
   prove steps.count(held => Int(held) >= Int(Step.certain))
     == races.count(race => is_beyond_reach(race.count.batches, party))
+  prove steps.count(held => Int(held) >= Int(Step.likely))
+    == races.count(race => race.count.favors(party))
   prove steps.count(held => Int(held) >= Int(Step.leading))
     == races.count(race => race.count.lead(party) > 0)
   majority_step(steps)
@@ -147,6 +152,10 @@ pub fn Assembly.has_weakened_call(self, races: [Race]) -> Bool {
 
   made = @call else return false
   @has_wrong_call(races) or Int(step_of(races, made.party)) < Int(made.best)
+}
+
+fn Assembly.has_favored_call(self, races: [Race]) -> Bool {
+  @call is some(made) and step_of(races, made.party) is :likely | :certain
 }
 
 // The call has weakened, but a report that awaits a ruling may be to blame.
@@ -270,6 +279,7 @@ pub fn Assembly.urged(self, races: [Race]) -> Decision? {
   choices = @choices(races)
   match try @reason(races) {
     :shaky => Decision.wait
+    :weakened if choices.has(:stand_by) and @has_favored_call(races) => Decision.stand_by
     else => choices.first()
   }
 }

@@ -77,6 +77,10 @@ pub fn leader_of(races: [Race]) -> Party? {
     (result == party) == (races.count(race => race.count.lead(party) > 0) * 2 > races.size)
   }
 
+  claim if result is some(party) { can_reach_majority(races, party) }
+
+  proof leads_are_within_reach(races, :harbor)
+  proof leads_are_within_reach(races, :upland)
   Party.all.first_where(party => races.count(race => race.count.lead(party) > 0) >= majority(races))
 }
 

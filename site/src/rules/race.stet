@@ -143,6 +143,8 @@ pub fn Race.has_weakened_call(self) -> Bool { @call is some(made) and made.has_w
 
 pub fn Race.has_beaten_call(self) -> Bool { @call is some(made) and made.is_beaten(@count) }
 
+fn Race.has_favored_call(self) -> Bool { @call is some(made) and @count.favors(made.party) }
+
 pub fn Race.has_certain_call(self) -> Bool {
   claim result == (@call is some(made) and is_beyond_reach(@count.batches, made.party))
 
@@ -258,7 +260,8 @@ pub fn Race.urged(self) -> Decision? {
   choices = @choices()
   match try @reason() {
     :shaky => if choices.has(:wait) { Decision.wait } else { none }
-    :weakened | :suspicious | :certain | :likely => choices.first()
+    :weakened if choices.has(:stand_by) and @has_favored_call() => Decision.stand_by
+    else => choices.first()
   }
 }
 

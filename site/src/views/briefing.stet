@@ -53,6 +53,10 @@ view AdviceHelp() {
     "The lit button is the desk's advice, which you needn't take. "
     "It urges Call only at Likely or Certain. At Shaky it urges Wait, if there's anything to wait for."
   </p>
+  <p>
+    "When a call weakens, any suspicious report is asked about first. "
+    "Then it urges Stand by it if the call is still Likely or Certain by the figures alone, and otherwise Retract."
+  </p>
 }
 
 view AssemblyHelp() {

@@ -24,6 +24,7 @@ pub view Prompt(races: [Race], assembly: Assembly) {
     <div>
       <h3>{@advice.headline}</h3>
       <p>{@advice.detail}</p>
+      if @urged == Decision.stand_by { <p>"The figures still favor your call."</p> }
       if @advice.doubt is some(doubt) { <p class="doubt tone-suspicious">{doubt}</p> }
       if desk.opened is :race(id) {
         if races[id].is_waiting { <p class="caveat">"You're waiting for its next report."</p> }
