@@ -1,6 +1,8 @@
 // What the page tests share. They play night 4 unless they start another, and their figures were
 // worked out by hand from its reports.
+import json { Json }
 import test_tabs { BrowserTab, css, open_tab, wait }
+import ./night/evening { Move }
 
 pub fn sit_down() -> BrowserTab {
   tab = open_tab("/")
@@ -56,3 +58,10 @@ pub fn first_card(tab: BrowserTab) -> List<Text> {
 }
 
 pub fn watched(tab: BrowserTab) -> List<Text> { shown(tab, ".watching ~ strong") }
+
+data Stored { moves: List<Move> }
+Stored is Json
+
+pub fn stored_moves(tab: BrowserTab) -> List<Move> {
+  json.decode<Stored>(tab.stored(:local, "night") else return []).moves
+}

@@ -1,8 +1,7 @@
 // Two tabs share a night, and neither may undo what the editor did in the other.
-import json { Json }
 import random
 import test_tabs { BrowserTab, css, wait }
-import ./editor { choose, run_for, shown, sit_down, start_night, watch, watched }
+import ./editor { choose, run_for, shown, sit_down, start_night, stored_moves, watch, watched }
 import ./night/evening { Move }
 import ./night/names { places }
 
@@ -68,13 +67,6 @@ test "a night that's started in one tab clears the calls in both, even if it's t
   for tab in [first, second] {
     expect shown(tab, ".clock time, .hexagon.called") == ["10:02 PM"]
   }
-}
-
-data Stored { moves: List<Move> }
-Stored is Json
-
-fn stored_moves(tab: BrowserTab) -> List<Move> {
-  json.decode<Stored>(tab.stored(:local, "night") else return []).moves
 }
 
 type Step = decide | tick | skip_ahead | reload
