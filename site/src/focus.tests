@@ -1,6 +1,6 @@
 // Space and Enter decide only what the editor has moved to by keyboard.
-import test_tabs { BrowserTab, wait }
-import ./editor { choose, shown, sit_down, stored_moves }
+import test_tabs { BrowserTab, css, wait }
+import ./editor { choose, open_assembly, shown, sit_down, stored_moves }
 
 with test_tabs
 
@@ -13,12 +13,12 @@ fn press(tab: BrowserTab, keys: [Str]) {
 }
 
 fn tab_to(tab: BrowserTab, label: Str) {
-  for _ in 0..3 {
+  for _ in 0..16 {
     tab.press("tab")
     if tab.is_focused(label) { return }
   }
 
-  panic("Tab doesn't soon reach {label}")
+  panic("Tab doesn't reach {label}")
 }
 
 test "Space and Enter decide nothing after a decision, but the letters and Tab still work" {
@@ -45,4 +45,65 @@ test "Space doesn't restore a report that a click set aside" {
   tab_to(tab, "Restore Three Wells, polling day")
   press(tab, ["space"])
   expect shown(tab, ".aside small").is_empty()
+}
+
+// A button of each kind, with the key of another decision that's offered beside it.
+table Button | seat: Str? | label: Str                           | letter: Str {
+  in_a_race  | "The Ness" | "Call it for Dara Moreau"            | "w"
+  on_a_slip  | "Dunmarsh" | "Set it aside"                       | "k"
+  assembly   | none       | "Call it for Upland"                 | "c"
+  in_returns | "The Ness" | "Set aside Three Wells, polling day" | "c"
+}
+
+// What the editor last did with a button.
+type Approach =
+  | tab
+  | tab_and_watch
+  | tab_and_enter
+  | tab_and_space
+  | tab_and_letter
+  | tab_and_decide_in_another_tab
+  | click
+  | hasty_click
+  | double_click
+  | right_click
+  | tap
+  | drag_off
+
+fn approach(tab: BrowserTab, button: Button, how: Approach) {
+  if button.seat is some(seat) { tab.click("Open {seat}") } else { tab.click(css(".headline")) }
+  if how != :hasty_click { wait(1s) }
+  if how.name.starts_with("tab") {
+    tab.click(css(".race h2"))
+    tab_to(tab, button.label)
+  }
+
+  match how {
+    :tab => {}
+    :tab_and_watch => tab.press("v")
+    :tab_and_enter => tab.press("enter")
+    :tab_and_space => tab.press("space")
+    :tab_and_letter => tab.press(button.letter)
+    :tab_and_decide_in_another_tab => {
+      other = sit_down()
+      for label in ["Open Ashcombe", "Call it for Bea Varga"] { choose(other, label) }
+      other.close()
+    }
+    :click | :hasty_click => tab.click(button.label)
+    :double_click => tab.double_click(button.label)
+    :right_click => tab.right_click(button.label)
+    :tap => tab.tap(button.label)
+    :drag_off => tab.drag(button.label, css(".race h2"))
+  }
+
+  wait(1s)
+}
+
+test "Space or Enter decides just when the keyboard has come to a button since the last decision" {
+  set_time_limit(2m)
+  (tab, button, how) = (sit_down(), each(Button.all), each(Approach.all))
+  approach(tab, button, how)
+  before = stored_moves(tab).size
+  press(tab, each(["space", "enter"], ["enter", "space"]))
+  expect stored_moves(tab).size - before == if how is :tab | :tab_and_watch { 1 } else { 0 }
 }
