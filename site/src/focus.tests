@@ -47,6 +47,23 @@ test "Space doesn't restore a report that a click set aside" {
   expect shown(tab, ".aside small").is_empty()
 }
 
+test "nor does Space go back to the button that was clicked before the decision" {
+  tab = sit_down()
+  for label in ["Skip ahead", each("Set it aside", "Set aside College Hill, early")] {
+    choose(tab, label)
+  }
+
+  press(tab, ["space"])
+  expect shown(tab, ".clock time") == ["10:01 PM"] and stored_moves(tab).size == 1
+}
+
+test "a decision by letter leaves the focus alone if it isn't on a deciding button" {
+  tab = sit_down()
+  choose(tab, "Skip ahead")
+  press(tab, ["s"])
+  expect tab.is_focused("Skip ahead") and stored_moves(tab).size == 1
+}
+
 // A button of each kind, with the key of another decision that's offered beside it.
 table Button | seat: Str? | label: Str                           | letter: Str {
   in_a_race  | "The Ness" | "Call it for Dara Moreau"            | "w"
@@ -62,6 +79,7 @@ type Approach =
   | tab_and_enter
   | tab_and_space
   | tab_and_letter
+  | tab_and_open_another
   | tab_and_decide_in_another_tab
   | click
   | hasty_click
@@ -84,6 +102,7 @@ fn approach(tab: BrowserTab, button: Button, how: Approach) {
     :tab_and_enter => tab.press("enter")
     :tab_and_space => tab.press("space")
     :tab_and_letter => tab.press(button.letter)
+    :tab_and_open_another => tab.press("j")
     :tab_and_decide_in_another_tab => {
       other = sit_down()
       for label in ["Open Ashcombe", "Call it for Bea Varga"] { choose(other, label) }

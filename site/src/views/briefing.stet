@@ -41,6 +41,7 @@ view Help() {
       <AdviceHelp/>
       <AssemblyHelp/>
       <WatchHelp/>
+      <PressHelp/>
       <shortcuts.Sheet commands={commands.always}/>
       <footer><button class="primary" on.click={@is_open = false}>"Got it"</button></footer>
     </dialog.Dialog>
@@ -85,6 +86,14 @@ view WatchHelp() {
   <p>
     "It counts in “Needs you” only if it has another reason to be there. "
     "Watching changes no count, call or score, and New night clears it."
+  </p>
+}
+
+view PressHelp() {
+  <h3>"Keys and presses"</h3>
+  <p>
+    "Each decision's key is on its button. Space or Enter presses a decision's button, or one in the returns, "
+    "only if you've moved to it by keyboard since your last decision."
   </p>
 }
 

@@ -37,7 +37,12 @@ pub view Prompt(races: [Race], assembly: Assembly) {
         </p>
       }
     </div>
-    <div class="choices {party_class(@leader)}" class.settling={desk.is_settling}>
+    <div
+      id="choices"
+      class="choices {party_class(@leader)}"
+      class.settling={desk.is_settling}
+      tabindex="-1"
+    >
       if desk.referral is some(id) {
         <button class="urged" aria-keyshortcuts={referral_key} on.click={desk.open(:race(id))}>
           {referral_label(races[id])}
@@ -52,12 +57,20 @@ pub view Prompt(races: [Race], assembly: Assembly) {
 
 fn reports_set_aside(race: Race) -> Int { race.count.batches.count(batch => batch.is_set_aside()) }
 
-// This may make a decision (see app.stet), so keep it to the one handler.
+// This may make a decision (see app.stet), so keep that to its click.
+//
+// Space and Enter press whatever has the focus. So the pointer never gives it to this button, and
+// the button is replaced after each decision, or when it would decide something else. Either way
+// the focus goes to the element round it, where Space scrolls and Tab carries on. Moving it before
+// the pointer is up could scroll the button away.
 pub view DecisionButton(decision: Decision, is_urged: Bool) {
   <button
+    key={(desk.tonight.moves.size, desk.opened, decision)}
     class.call={decision is :call(_)}
     class.urged={is_urged}
     aria-keyshortcuts={key_for(decision)}
+    on.mousedown.prevent={}
+    on.mouseup={Window.focus("choices")}
     on.click={desk.decide(decision)}
   >
     {label_of(decision, desk.opened, desk.tonight.races)}

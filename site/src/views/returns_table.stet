@@ -38,7 +38,13 @@ pub view ReturnsTable(batches: [Batch]) {
 }
 
 view BatchCell(id: Size, batch: Batch) {
-  <div class="batch" class.suspicious={batch.is_suspicious()} class.aside={batch.is_set_aside()}>
+  <div
+    id="batch-{id}"
+    class="batch"
+    class.suspicious={batch.is_suspicious()}
+    class.aside={batch.is_set_aside()}
+    tabindex="-1"
+  >
     if batch.report is some(report) {
       <span class="figures">
         <span class="harbor">{report.votes.harbor.with_commas()}</span>
@@ -62,14 +68,18 @@ view Lean(usual: Share) {
   </small>
 }
 
-// This may rule on a report (see app.stet), so keep it to the one handler.
+// This may rule on a report (see app.stet), so keep that to its click. It gives up the focus just
+// as a DecisionButton does.
 pub view RulingButton(id: Size, batch: Batch) {
   live verb = if batch.is_set_aside() { "Restore" } else { "Set aside" }
 
   <button
+    key={(desk.tonight.moves.size, desk.opened)}
     class="ghost icon small"
     aria-label="{@verb} {batch_name(batch)}"
     data-tip="{@verb} this report"
+    on.mousedown.prevent={}
+    on.mouseup={Window.focus("batch-{id}")}
     on.click={desk.rule_on(id, if batch.is_set_aside() { :kept } else { :set_aside })}
   >
     <Icon name={if batch.is_set_aside() { icons.undo_2 } else { icons.eye_off }}/>
