@@ -1,5 +1,5 @@
 import test_tabs { BrowserTab, css, wait }
-import ./editor { choose, run_for, shown, sit_down, start_night }
+import ./editor { choose, result_of, run_for, shown, sit_down, start_night }
 
 with test_tabs
 
@@ -337,11 +337,6 @@ test "the review scores early calls, and counts a wrong one even if it's retract
 
   expect shown(tab, ".stats dd") == ["2 of 15", "100", "1", "−200"]
   expect result_of(tab, "Ironvale").last() == "Right, after a wrong call"
-}
-
-fn result_of(tab: BrowserTab, seat: Str) -> List<Text> {
-  row = shown(tab, ".results tbody strong").find(seat) else panic("no row for {seat}")
-  shown(tab, ".results tbody tr:nth-child({row + 1}) > *")[1..]
 }
 
 test "setting a true report aside doesn't change who really won" {

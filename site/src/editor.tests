@@ -42,6 +42,14 @@ pub fn open_assembly(tab: BrowserTab) {
   wait(1s)
 }
 
+// Opens the seat, calls it for its leader, runs the clock, and opens the seat again.
+pub fn call_leader_and_run(tab: BrowserTab, seat: Str, minutes: Int) {
+  choose(tab, "Open {seat}")
+  tab.click(css(".choices .call"))
+  run_for(tab, minutes)
+  choose(tab, "Open {seat}")
+}
+
 pub fn watch(tab: BrowserTab, seat: Str) {
   for label in ["Open {seat}", "Watch"] { choose(tab, label) }
 }
@@ -55,6 +63,12 @@ pub fn card_of(tab: BrowserTab, name: Str) -> List<Text> {
 
 pub fn first_card(tab: BrowserTab) -> List<Text> {
   shown(tab, "li:first-child > .entry > :is(.reason, strong)")
+}
+
+// Returns the seat's row in the review.
+pub fn result_of(tab: BrowserTab, seat: Str) -> List<Text> {
+  row = shown(tab, ".results tbody strong").find(seat) else panic("no row for {seat}")
+  shown(tab, ".results tbody tr:nth-child({row + 1}) > *")[1..]
 }
 
 pub fn watched(tab: BrowserTab) -> List<Text> { shown(tab, ".watching ~ strong") }

@@ -1,6 +1,6 @@
 // Which of its choices the desk urges.
 import test_tabs { BrowserTab, css }
-import ./editor { choose, first_card, open_assembly, run_for, shown, sit_down, sit_down_at }
+import ./editor { call_leader_and_run, choose, first_card, open_assembly, run_for, shown, sit_down, sit_down_at }
 
 with test_tabs
 
@@ -43,14 +43,6 @@ test "two votes aren't called a big lead" {
 
 const still_favored = "The figures still favor your call."
 
-// Opens the seat, calls it for its leader, runs the clock, and opens the seat again.
-fn call_and_run(tab: BrowserTab, seat: Str, minutes: Int) {
-  choose(tab, "Open {seat}")
-  tab.click(css(".choices .call"))
-  run_for(tab, minutes)
-  choose(tab, "Open {seat}")
-}
-
 fn call_assembly_and_run(tab: BrowserTab, minutes: Int) {
   open_assembly(tab)
   choose(tab, "Call it for Upland")
@@ -60,7 +52,7 @@ fn call_assembly_and_run(tab: BrowserTab, minutes: Int) {
 
 test "a weakened call that the figures favor urges Stand by, and can still be retracted" {
   tab = sit_down_at(6, 58)
-  call_and_run(tab, "Millrace", 1)
+  call_leader_and_run(tab, "Millrace", 1)
   choose(tab, "Set it aside")
   expect first_card(tab) == ["Call weakened", "Millrace"]
   expect offer(tab) == (["Retract the call", "Stand by it"], ["Stand by it"])
@@ -76,7 +68,7 @@ test "a weakened call that the figures favor urges Stand by, and can still be re
 
 test "a report is asked about before the figures are said to favor the call" {
   tab = sit_down_at(32, 76)
-  call_and_run(tab, "Larkfield", 1)
+  call_leader_and_run(tab, "Larkfield", 1)
   expect shown(tab, ".clock time, .urged") == ["11:17 PM", "Set it aside"]
   expect not tab.is_visible(still_favored)
   choose(tab, "Set it aside")
@@ -97,7 +89,7 @@ test "a weakened Assembly that the figures favor urges Stand by, once its report
 
 test "a weakened call that's no longer likely urges a retraction" {
   tab = sit_down()
-  call_and_run(tab, "Wyeford", 42)
+  call_leader_and_run(tab, "Wyeford", 42)
   expect tab.has_text(css(".prompt"), "now needs 57.5% of what could remain, down from 59.1%.")
   expect offer(tab) == (["Retract the call", "Stand by it"], ["Retract the call"])
   expect not tab.is_visible(still_favored)
