@@ -2,6 +2,7 @@
 import test_tabs { BrowserTab }
 import ./editor {
   call_leader_and_run, card_of, choose, result_of, run_for, shown, sit_down, sit_down_at,
+  stored_moves,
 }
 
 with test_tabs
@@ -41,4 +42,23 @@ test "a call doesn't weaken from a best that was never on the screen" {
   choose(tab, "Set it aside")
   choose(tab, "Open Kingsmead")
   expect shown(tab, ".need .figure") == ["65.6%"] and card_of(tab, "Kingsmead").is_empty()
+}
+
+// An earlier version of the page wrote this save, and took the call to have weakened.
+test "a save opens with all of its moves, even a Stand by that wouldn't be offered now" {
+  moves = [
+    `{"minute":211,"race":3,"decision":{"call":"upland"}}`,
+    `{"minute":212,"race":3,"decision":{"rule":[8,"set_aside"]}}`,
+    `{"minute":212,"race":3,"decision":"stand_by"}`,
+  ]
+  old_save = `{"night":8659,"minute":212,"moves":[` + moves.join(",") + `],"started":1}`
+  tab = sit_down()
+  tab.store(:local, "night", old_save, is_heard: false)
+  tab.reload()
+  choose(tab, "Open Ashcombe")
+  expect shown(tab, ".prompt h3, .choices button, .need .figure")
+    == ["You called it for Yusuf Varga at 11:31 PM", "Retract the call", "73.7%"]
+  choose(tab, "Skip ahead")
+  expect stored_moves(tab).map(move => move.decision)
+    == [:call(:upland), :rule(8, :set_aside), :stand_by]
 }

@@ -4,7 +4,7 @@ import ../rules/assembly { Assembly }
 import ../rules/call { Minute }
 import ../rules/certainty { could_remain, is_beyond_reach, lead_in }
 import ../rules/queue { Contest }
-import ../rules/race { Decision, Race, Reason }
+import ../rules/race { Decision, Race, Reason, has_earned_best, keeps_best }
 import ../rules/votes { Ballots, Party }
 import ./script { Dispatch, Script }
 
@@ -170,6 +170,17 @@ pub fn Evening.tick(edit self) {
       @races[id].count.batches.get(place) is some(now)
         and (now == was or (now.report is some(report) and now == was.after(report)))
     }
+  }
+
+  // The harm to rule out: the editor is judged by figures that they never saw. A call's best is no
+  // better than it was or than its race now stands, and a trail gains at most the present point.
+  claim every id, was in old @races {
+    keeps_best(was.call, @races[id].call) and has_earned_best(@races[id], was.call)
+  }
+
+  claim every id, was in old @trails {
+    @trails[id] == was
+      or (@trails[id].last() is some(now) and now.minute == @minute and @trails[id] == was + [now])
   }
 
   // The Assembly keeps up with each minute's reports.

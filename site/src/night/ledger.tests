@@ -61,12 +61,15 @@ pub fn Ledger.run_until(edit self, minute: Minute) {
       sheet.is_ruled = false
     }
 
-    if @certain_at[dispatch.race] is none and @certain_winner(dispatch.race) is not none {
-      @certain_at[dispatch.race] = dispatch.minute
+    // Nothing is dated until all of the minute's reports are in.
+    if @to_come[place + 1..].any(next => next.minute == dispatch.minute) { continue }
+    for race in 0..@sheets.size {
+      if @certain_at[race] is none and @certain_winner(race) is not none {
+        @certain_at[race] = dispatch.minute
+      }
     }
 
-    is_minute_over = not @to_come[place + 1..].any(next => next.minute == dispatch.minute)
-    if @assembly_certain_at is none and is_minute_over and @assembly_winner() is not none {
+    if @assembly_certain_at is none and @assembly_winner() is not none {
       @assembly_certain_at = dispatch.minute
     }
   }

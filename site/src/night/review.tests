@@ -30,6 +30,14 @@ test "the review agrees with a plain model, when every leader is called at once"
   night: u16,
   minute: u8,
 ) {
+  expect_review_as_modeled(night, minute)
+}
+
+test "it does so on nights when a race is certain between two of a minute's reports" {
+  expect_review_as_modeled(each(1363, 2036, 6788, 7734, 8659, 9357), 120)
+}
+
+fn expect_review_as_modeled(night: Int, minute: Minute) {
   script = script_for(night)
   var evening = Evening(script), ledger = Ledger(script), score = 0
   evening.run_until(minute)

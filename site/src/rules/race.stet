@@ -35,13 +35,13 @@ pub type Race {
 spec fn awaits_ruling(batch: Batch) -> Bool { is_in_doubt(batch) and batch.ruling == :undecided }
 
 // The `later` call has forgotten nothing of the `earlier` one's best.
-spec fn keeps_best(earlier: Call?, later: Call?) -> Bool {
+pub spec fn keeps_best(earlier: Call?, later: Call?) -> Bool {
   was = earlier else return true
   later is some(now) and now.best.is_at_least(was.best)
 }
 
 // The race's call has no better a best than it had `earlier`, or than its count now shows.
-spec fn has_earned_best(race: Race, earlier: Call?) -> Bool {
+pub spec fn has_earned_best(race: Race, earlier: Call?) -> Bool {
   was = earlier else return true
   made = race.call else return true
   if strength_of(made.party, race.count) returns now {
