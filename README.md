@@ -71,7 +71,8 @@ These are the finer rules.
 | The gauge | It takes every counted report at face value, but says "More than remain" only of a certain race. If just a suspicious report keeps the race from being certain, the trailing candidate needs "A correction", and the chart warns of it too. Where somebody leads, the race's card in the queue gives the same need, with the trailing candidate's surname. |
 | Weakened | Since its best, the other side needs 3 points less, or the call has slipped from certain, likely or ahead. Here likely goes by the figures alone, whether or not a report is suspicious. A beaten call is always weakened. |
 | Wrong | A beaten call: its rival is certain, or the count has ended in a tie. Its card, the map and a toast say so, even if it had already weakened, and its seat in the tally is crossed out and read as "call wrong". It's queued with the other weakened calls. |
-| A call's best | It starts from the figures that you called on, and rises with every report and ruling. The one exception is what the call gains from a suspicious report, which counts only once you keep that report. The race is in the queue while it awaits your ruling. Standing by a call resets its best, but you can't stand by a beaten one. |
+| A call's best | It starts from the figures that you called on, and rises after each ruling, and once all of a minute's reports are in. The one exception is what the call gains from a suspicious report, which counts only once you keep that report. The race is in the queue while it awaits your ruling. Standing by a call resets its best, but you can't stand by a beaten one. |
+| Certain at | The first minute at which the race is certain once all of that minute's reports are in, whatever you ruled. The chart goes by whole minutes too. |
 | A hasty press | For half a second after what's open or its choices change, decisions are ignored. A double click in the returns rules once. |
 | Space and Enter | They press a decision's button, or a ruling's in the returns, only if you've moved to it by keyboard since your last decision, in any tab. A click or a decision leaves the focus just before the buttons, where Space scrolls and Tab goes on to the first. So does opening something else, or a change in what the prompt's button would decide. |
 | Two tabs | They share a night. A tab that finds a newer save stops its clock and follows it, and drops the press or the minute that found it. If that save has only missed this tab's latest moves, they're put back. New night clears every tab's calls. |
@@ -135,7 +136,8 @@ panic: a proof covers only code that runs to its end.
   ballots, and that reports which aren't suspicious are right as far as they go. The label itself can
   still go for a while, if a suspicious report arrives.
 - The chart and the review read a record of each race. Its last entry always has the race's present lead,
-  what's out, and whether it's certain. That it keeps its earlier entries is only tested.
+  what's out, and whether it's certain. A minute adds at most that one entry, and changes no earlier one.
+  That a ruling changes none is only tested.
 
 **Corrections.**
 
@@ -173,9 +175,9 @@ The claims about the whole page also rest on Stet's experimental model of one.
   that awaits your ruling is in the queue too.
 - Weakened calls are in the queue, ahead of everything else. A call is weakened exactly when it's beaten,
   or has slipped or lost 3 points since its recorded best.
-- That best is at least as good as every moment at which no report awaited a ruling, back to when you
-  made the call or stood by it. No report or ruling raises it above the count's own figures. Those include
-  the figures between two reports in the same minute, which you never see.
+- That best is at least as good as the figures after every minute or ruling that left no report awaiting a
+  ruling, back to when you made the call or stood by it. No minute or ruling raises it above the figures
+  that it ends on, so those between two reports in the same minute never count.
 - A race waits only when you tell it to, only while a batch is unfinished or suspicious, and only until
   its next report or your next decision there.
 - A race offers only decisions that it will take. A weakened call can always be retracted, and that's
@@ -211,8 +213,8 @@ The claims about the whole page also rest on Stet's experimental model of one.
 
 - Only a right call that was made before its "Certain at" earns minutes, and it earns just the difference.
   Finding who really won, when the Assembly was first certain, and what wrong calls cost, are only tested.
-- A race's "Certain at" is the first certain entry in its record. That can fall between two reports in the
-  same minute, so on a few nights it's a time when the desk didn't show Certain. See REVIEWS.md.
+- A race's "Certain at" is the first certain entry in its record, which has nothing from between two
+  reports in the same minute.
 
 **Watching.**
 

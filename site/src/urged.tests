@@ -1,6 +1,8 @@
 // Which of its choices the desk urges.
 import test_tabs { BrowserTab, css }
-import ./editor { call_leader_and_run, choose, first_card, open_assembly, run_for, shown, sit_down, sit_down_at }
+import ./editor {
+  call_leader_and_run, choose, first_card, open_assembly, run_for, shown, sit_down, sit_down_at,
+}
 
 with test_tabs
 

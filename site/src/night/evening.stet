@@ -23,7 +23,7 @@ pub fn Move.contest(self) -> Contest {
   if @race is some(id) { :race(id) } else { :assembly }
 }
 
-// How a race stood just after its count changed.
+// How a race stood after a ruling, or once a minute's reports were all in.
 pub data Point { minute: Minute, harbor_lead: Int, out: Ballots, is_certain: Bool }
 
 // The first `delivered` of the dispatches have arrived. Each race has a trail of its points.
@@ -40,6 +40,8 @@ pub type Evening {
   claim every id, race in @races { is_as_decided(race, last_word(@moves, id)) }
   claim is_assembly_as_decided(@assembly, last_word(@moves, none))
   claim every method except [decide] { @moves == old @moves }
+  // No call's best lags behind what the editor sees.
+  claim every race in @races { race.has_kept_up() }
   // The chart and the review read the trails, so each has to end with how its race stands now.
   claim @trails.size == @races.size
   claim every id in 0..@races.size {
@@ -188,15 +190,26 @@ pub fn Evening.tick(edit self) {
 
   if @is_over() { return }
   @minute += 1
+  var has_news = List.filled(@races.size, false)
   while @dispatches.get(@delivered) is some(next) and next.minute <= @minute {
-    if @races[next.race].receive(next.batch, next.report) {
-      @trails[next.race].push(point_of(@races[next.race], @minute))
+    invariant has_news.size == @races.size and every id, was in old @races {
+      @races[id].call == was.call and (has_news[id] or @races[id] == was)
     }
 
+    if @races[next.race].receive(next.batch, next.report) { has_news[next.race] = true }
     @delivered += 1
   }
 
-  // A minute's reports are seen together, so the Assembly doesn't go by what stood between them.
+  // A minute's reports are seen together, so nothing goes by what stood between them.
+  for id in 0..@races.size {
+    invariant every done in 0..id { @races[done].has_kept_up() }
+    invariant every later in id..@races.size { has_news[later] or @races[later].has_kept_up() }
+
+    if not has_news[id] { continue }
+    @races[id].follow()
+    @trails[id].push(point_of(@races[id], @minute))
+  }
+
   @assembly.follow(@races)
 }
 

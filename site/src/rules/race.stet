@@ -1,4 +1,4 @@
-// One race. Reports change it through `receive`, and the editor through `decide`.
+// One race. Reports change it through `receive` and `follow`, and the editor through `decide`.
 import json { Json }
 import ./batch { Batch, Report, Ruling }
 import ./call { Call, Minute, strength_of }
@@ -27,10 +27,13 @@ pub type Race {
   pub readonly call: Call? = none,
   pub readonly is_waiting: Bool = false,
 }
-  // A call's best keeps up with the count, at least while no report awaits a ruling.
-  claim if @call is some(made) and every batch in @count.batches { not awaits_ruling(batch) } {
+
+// The call's best has kept up with the count, unless a report awaits a ruling.
+pub spec fn Race.has_kept_up(self) -> Bool {
+  if @call is some(made) and every batch in @count.batches { not awaits_ruling(batch) } {
     if strength_of(made.party, @count) returns now { made.best.is_at_least(now) }
   }
+}
 
 spec fn awaits_ruling(batch: Batch) -> Bool { is_in_doubt(batch) and batch.ruling == :undecided }
 
@@ -65,21 +68,29 @@ pub fn Race.called_for(self) -> Party? { @call?.party }
 // Returns false if the report is a repeat, or has been overtaken.
 pub fn Race.receive(edit self, batch: Size, report: Report) -> Bool {
   require batch < @count.batches.size
-  claim @called_for() == old @called_for() and @call?.minute == old @call?.minute
+  claim @call == old @call
   claim @count.has_taken(old @count, batch, report)
-  claim keeps_best(old @call, @call) and has_earned_best(self, old @call)
   claim result == (@count != old @count)
   claim if result { not @is_waiting }
   claim if not result { self == old self }
 
   if not @count.receive(batch, report) { return false }
   @is_waiting = false
-  if @call is some(made) { @call = made.strengthened_by(@count) }
   true
 }
 
-// This allows more than `choices` offers. A saved night may have a Stand by that was made while a
-// report awaited a ruling, and has to open with it.
+// Raises the call's best to the count's, once that's as the editor will see it.
+pub fn Race.follow(edit self) {
+  claim self == Race { ..old self, call: @call }
+  claim @called_for() == old @called_for() and @call?.minute == old @call?.minute
+  claim keeps_best(old @call, @call) and has_earned_best(self, old @call) and @has_kept_up()
+
+  if @call is some(made) { @call = made.strengthened_by(@count) }
+}
+
+// This allows more than `choices` offers. A saved night has to open with each Stand by that an
+// older desk took, even while a report awaited a ruling, or on a call that now wouldn't have
+// weakened.
 pub fn Race.allows(self, decision: Decision) -> Bool {
   // A race isn't lost from the queue by waiting on a count that's finished.
   claim if result and decision is :wait {
@@ -91,7 +102,7 @@ pub fn Race.allows(self, decision: Decision) -> Bool {
   match decision {
     :call(party) => @call is none and @count.lead(party) > 0
     :retract => @call is not none
-    :stand_by => @call is some(made) and made.has_weakened(@count) and not made.is_beaten(@count)
+    :stand_by => @call is some(made) and not made.is_beaten(@count)
     :wait => @reason() is some(:certain | :likely | :shaky) and @count.has_report_due()
     :rule(batch, ruling) => {
       found = @count.batches.get(batch) else return false
@@ -110,6 +121,7 @@ pub fn Race.decide(edit self, decision: Decision, minute: Minute) -> Bool {
   claim if decision is not :call(_) | :retract { @called_for() == old @called_for() }
   claim if decision is not :retract | :stand_by { keeps_best(old @call, @call) }
   claim has_earned_best(self, old @call)
+  claim if old @has_kept_up() { @has_kept_up() }
 
   // No decision touches a report, and only a ruling says whether one is counted.
   claim @count.batches.size == old @count.batches.size
@@ -131,7 +143,7 @@ pub fn Race.decide(edit self, decision: Decision, minute: Minute) -> Bool {
     :wait => {}
     :rule(batch, ruling) => {
       @count.rule(batch, ruling)
-      if @call is some(made) { @call = made.strengthened_by(@count) }
+      @follow()
     }
   }
 
@@ -191,7 +203,7 @@ pub fn Race.reason(self) -> Reason? {
 pub fn Race.choices(self) -> List<Decision> {
   // The editor is never left without an answer, and is offered only those that will be taken.
   claim every decision in result { @allows(decision) }
-  claim if @has_weakened_call() { result.has(:retract) }
+  claim if @has_weakened_call() { result.has(:retract) } else { not result.has(:stand_by) }
 
   // A report that awaits a ruling is asked about first, unless the call is beaten whatever it says.
   spec is_beaten = @call is some(made) and made.is_beaten(@count)
@@ -216,10 +228,12 @@ pub fn Race.choices(self) -> List<Decision> {
     }
   }
 
-  var choices: List<Decision> = [:retract, :stand_by]
+  var choices: List<Decision> = [:retract]
   if not @has_beaten_call() and @batch_to_rule_on() is some(batch) {
     choices = [:rule(batch, :set_aside), :rule(batch, :kept)]
     if @has_weakened_call() { choices.push(:retract) }
+  } else if @has_weakened_call() {
+    choices.push(:stand_by)
   } else if @call is none and @count.leader() is some(leader) {
     choices = [:call(leader), :wait]
   }
@@ -265,11 +279,11 @@ pub fn Race.urged(self) -> Decision? {
   }
 }
 
-// The harm to rule out: a call loses ground, and the editor isn't told. By the claims of `receive`
-// and `decide`, a race keeps its call's best until the editor retracts it or stands by it.
+// The harm to rule out: a call loses ground, and the editor isn't told. By Evening's claims, a
+// race has always kept up, and keeps its call's best until the editor retracts it or stands by it.
 pub proof fn lost_ground_comes_back(earlier: Race, later: Race, party: Party) {
   require earlier.called_for() == party and later.called_for() == party
-  require keeps_best(earlier.call, later.call)
+  require earlier.has_kept_up() and keeps_best(earlier.call, later.call)
   require every batch in earlier.count.batches { not awaits_ruling(batch) }
 
   spec was = strength_of(party, earlier.count)

@@ -38,6 +38,10 @@ view Help() {
         "A right call earns a point for each minute before the race is certain. "
         "A wrong one costs {wrong_call_penalty}, even if you retract it."
       </p>
+      <p>
+        "A race's “Certain at”, and the best that a call weakens from, go by how it stands "
+        "once all of a minute's reports are in."
+      </p>
       <AdviceHelp/>
       <AssemblyHelp/>
       <WatchHelp/>
