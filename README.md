@@ -73,7 +73,7 @@ These are the finer rules.
 | Wrong | A beaten call: its rival is certain, or the count has ended in a tie. Its card, the map and a toast say so, even if it had already weakened, and its seat in the tally is crossed out and read as "call wrong". It's queued with the other weakened calls. |
 | A call's best | It starts from the figures that you called on, and rises after each ruling, and once all of a minute's reports are in. The one exception is what the call gains from a suspicious report, which counts only once you keep that report. The race is in the queue while it awaits your ruling. Standing by a call resets its best, but you can't stand by a beaten one. |
 | Certain at | The first minute at which the race is certain once all of that minute's reports are in, whatever you ruled. The chart goes by whole minutes too. |
-| A hasty press | For half a second after what's open or its choices change, decisions are ignored. A double click in the returns rules once. |
+| A hasty press | For half a second after what's open or its choices change, decisions are ignored. For half a second after a batch gets a new report, so is any ruling on that batch, by any button or key, and that holds up no other press. A double click in the returns rules once. |
 | Space and Enter | They press a decision's button, or a ruling's in the returns, only if you've moved to it by keyboard since your last decision, in any tab. A click or a decision leaves the focus just before the buttons, where Space scrolls and Tab goes on to the first. So does opening something else, or a change in what the prompt's button would decide. |
 | Two tabs | They share a night. A tab that finds a newer save stops its clock and follows it, and drops the press or the minute that found it. If that save has only missed this tab's latest moves, they're put back. New night clears every tab's calls. |
 

@@ -3,13 +3,16 @@ import json { Json }
 import storage
 import ./night/evening { Evening, Move, replay }
 import ./night/script { script_for }
-import ./rules/batch { Ruling }
+import ./rules/batch { Report, Ruling }
 import ./rules/control { deciding_seat }
 import ./rules/queue { Contest, queue_of, race_to_rule_on }
 import ./rules/race { Decision, Reason }
 
 const save_key = "night"
 const first_night = 4
+
+// A press that comes this soon after a change was probably meant for what was there before.
+const time_to_notice = 500ms
 
 // The editor's shift starts at 10 PM, when there's enough in to work with.
 pub const shift_start = 120
@@ -92,6 +95,10 @@ var is_browsing = false
 // The choices have only just changed, so a press was probably meant for the ones before.
 pub var is_settling = false
 
+// The report that the open race shows for each batch, and when it appeared.
+data Sighting { report: Report?, since: MonotonicTime }
+var sightings = Map<Size, Sighting>()
+
 // Another tab has saved, and this one has yet to follow it.
 var is_behind = false
 
@@ -104,6 +111,12 @@ pub live pressing = @entries.filter(entry => entry.reason is not none)
 pub live decider = deciding_seat(@tonight.races)
 pub live reason = @tonight.reason_for(@opened)
 pub live choices = @tonight.choices_for(@opened)
+
+live open_reports: List<Report?> = if @opened is :race(id) {
+  @tonight.races[id].count.batches.map(batch => batch.report)
+} else {
+  []
+}
 
 // The race that the Assembly's prompt sends the editor to, ahead of those choices.
 pub live referral: Size? = if @opened == :assembly {
@@ -241,8 +254,24 @@ task settle {
   restart on @opened, @choices, @referral
 
   @is_settling = true
-  await sleep(500ms)
+  await sleep(time_to_notice)
   @is_settling = false
+}
+
+// This goes by what's shown, so it's the same for the clock, a skip and another tab's save.
+task sight_reports {
+  restart on @open_reports
+
+  for batch, report in @open_reports {
+    if @sightings.get(batch) is some(seen) and seen.report == report { continue }
+    @sightings[batch] = Sighting { report, since: Clock.monotonic() }
+  }
+}
+
+fn is_hasty(decision: Decision) -> Bool {
+  if @is_settling { return true }
+  :rule(batch, _) = decision else return false
+  @sightings.get(batch) is some(seen) and Clock.monotonic() - seen.since < time_to_notice
 }
 
 // Returns false if the decision was refused, came too soon to have been meant, or was about a night
@@ -251,7 +280,7 @@ fn record(decision: Decision) -> Bool {
   claim Evening.decide.calls.size <= 1
   claim before Evening.decide(_, contest, made) { contest == old @opened and made == decision }
 
-  if @is_settling or not is_up_to_date() { return false }
+  if is_hasty(decision) or not is_up_to_date() { return false }
   if not @tonight.decide(@opened, decision) { return false }
   save()
   true

@@ -39,7 +39,7 @@ type Arrival = live | at_five_times | skip_ahead | another_tab
 type Press = its_button | other_batch | first_choice | key
 
 fn save_at(minute: Int, watched: Size) -> Text {
-  `{"night":4,"minute":` + "{minute}" + `,"watch":{"race":` + "{watched}" + `}}`
+  `{"night":4,"moves":[],"minute":` + "{minute}" + `,"watch":{"race":` + "{watched}" + `}}`
 }
 
 // Opens the race a minute earlier, and returns at the instant that the minute's reports come.

@@ -99,6 +99,10 @@ view PressHelp() {
     "Each decision's key is on its button. Space or Enter presses a decision's button, or one in the returns, "
     "only if you've moved to it by keyboard since your last decision."
   </p>
+  <p>
+    "For half a second after what's open or its choices change, decisions are ignored. "
+    "So is a ruling on a report that came less than half a second ago."
+  </p>
 }
 
 view Glossary() {
