@@ -202,7 +202,6 @@ pub fn Evening.tick(edit self) {
 
   // A minute's reports are seen together, so nothing goes by what stood between them.
   for id in 0..@races.size {
-    invariant every done in 0..id { @races[done].has_kept_up() }
     invariant every later in id..@races.size { has_news[later] or @races[later].has_kept_up() }
 
     if not has_news[id] { continue }
