@@ -28,8 +28,9 @@ been tried only in Chromium.
 - At the end, a right call earns a point for each minute that it beat certainty by. A wrong one costs
   300, even if you retracted it. The Assembly counts three times as much.
 
-Each decision's key is on its button, and "How it works" lists the rest. The night is saved in your
-browser. **New night** takes a number, and a number always brings the same returns.
+The lit button is the one that the desk urges. Each decision's key is on its button, and "How it works"
+lists the rest. The night is saved in your browser. **New night** takes a number, and a number always
+brings the same returns.
 
 ## The rules that it keeps
 
@@ -114,6 +115,13 @@ And these are for watching a race.
 - **An older version of the page can't read a save with a decision about the Assembly,** and starts night
   4 afresh. One from before Watch drops the watch when it saves. So reload any tab that was open before
   this version.
+- **Calls can be lost while storage is full,** on a reload or once another tab decides something, and the
+  tab doesn't say so. After you dismiss "Your changes couldn't be saved", the next failure brings no notice.
+- **A save that can't be read starts night 4 without a word.** The page has no way to get it back, nor a
+  night that New night has replaced.
+- **A retraction can't be undone,** even once the night is final. Calling again counts from the new time.
+- **A night with a tie can't be finished.** Its review still says "The viewers are still waiting", with at
+  most 14 of 15. Fourteen of the 9,999 suggested nights have a tie.
 
 ## What's proved
 
@@ -182,7 +190,8 @@ The claims about the whole page also rest on Stet's experimental model of one.
   its next report or your next decision there.
 - A race offers only decisions that it will take. A weakened call can always be retracted, and that's
   the only choice for a beaten one. Otherwise the first report that awaits a ruling is asked about
-  first, and Retract is never the first choice while there's one.
+  first, and Retract is never the first choice while there's one. Stand by is offered only for a weakened
+  call.
 - If none of a race's reports awaits a ruling, you can retract its call, or stand by that if it's weakened
   but not beaten. If it has no call, you can call it for its leader and nobody else.
 - The called and uncalled seats add up to all the seats.
@@ -209,6 +218,20 @@ The claims about the whole page also rest on Stet's experimental model of one.
   Retract. When a call is weakened but not wrong and a report awaits a ruling, you're sent to a race that
   has one, and Stand by is withheld. That it's the queue's first such race is only tested.
 
+**What's urged,** for a race and for the Assembly.
+
+- It's one of the choices that are offered, and only for something that has a reason to be in the queue.
+- Call is urged exactly when that reason is Likely or Certain, and for the leader. So a race's call is
+  never urged if the rival is expected to get what they need, nor the Assembly's unless eight races are
+  likely or certain. Wait is urged exactly when the reason is Shaky and Wait is offered.
+- A wrong call urges Retract. Otherwise, while a report awaits a ruling, a race urges Set it aside, and a
+  weakened Assembly urges no decision. After that, a weakened call urges Stand by if the figures favor it,
+  and else Retract.
+- Retract is never urged while the figures favor the call, which for the Assembly means in eight races.
+
+These claims share the code's test of whether the figures favor a party. That it draws the line at 58% and
+6 points, and that the page lights the urged button, are only tested.
+
 **The review.**
 
 - Only a right call that was made before its "Certain at" earns minutes, and it earns just the difference.
@@ -233,17 +256,21 @@ The claims about the whole page also rest on Stet's experimental model of one.
 - All that the page shows, and that each button and key sends the right decision. Most page tests compare
   night 4's figures with answers worked out by hand. site/src/audit.tests works seven nights against a
   plain model, and reads back the calls, the open race's votes, the need on the gauge and on each card,
-  each place on the desk that says certain or wrong, what the prompt offers, and its note of the reports
-  that you set aside. It reads back the headline, and the Assembly's card, needs and list too, and the
-  watched race's card and place. The model takes the page's word for whether a call has weakened.
+  each place on the desk that says certain or wrong, what the prompt offers and urges, and its note of the
+  reports that you set aside. It reads back the headline, and the Assembly's card, needs and list too, and
+  the watched race's card and place. The model takes the page's word for whether a call has weakened, for
+  Likely and Shaky, and for the expected share.
 - The Assembly's call through 42 nights of random decisions, minute by minute, against a plain model that
   keeps its own best and its own wait. That's site/src/night/assembly_model.tests.
-- Which choice is urged, what the prompt says of a report, where Skip ahead stops, and the review's title.
+- What the prompt says of a report or of the figures, where Skip ahead stops, and the review's title.
+- That Space and Enter decide only what you've moved to, however you last came to a button. That's
+  site/src/focus.tests. That a new report holds up just its own batch's rulings, however it comes, is
+  site/src/new_report.tests.
 - That a watched race with no reason isn't opened next and doesn't hold up the review, and that watching
   leaves the score alone.
 - That a reload brings back the same night. After every event in a page test, the save is played again
-  and compared with the night on the screen, and its watch with the desk's. Three tests open older saves.
-  One has a Stand by that the desk wouldn't offer now, one has eight called seats, which used to call the
+  and compared with the night on the screen, and its watch with the desk's. Four tests open older saves.
+  Two have a Stand by that the desk wouldn't offer now, one has eight called seats, which used to call the
   Assembly, and one is from just before Watch.
 - The expected share, where likely ends and shaky begins, that a large lead starts at just 58%, how a call's
   best rises while a report awaits a ruling, that standing by resets it, and the rest of the queue's order.

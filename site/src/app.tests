@@ -519,6 +519,20 @@ test "the help stops the clock, and keeps keys from the desk" {
   expect shown(tab, ".clock > *") == ["10:00 PM", "Paused"] and shown(tab, ".entry").size == 3
 }
 
+test "the help says what's urged, what's scored and which presses count" {
+  tab = sit_down()
+  choose(tab, "How it works")
+  for words in [
+    "It urges Call only at Likely or Certain.",
+    "it urges Stand by it if the call is still Likely or Certain by the figures alone",
+    "once all of a minute's reports are in",
+    "only if you've moved to it by keyboard since your last decision",
+    "a ruling on a report that came less than half a second ago",
+  ] {
+    expect tab.has_text(css("dialog"), words)
+  }
+}
+
 test "the desk fits a phone, a tablet and a laptop" {
   set_time_limit(120s)
   tab = sit_down()
