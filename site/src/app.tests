@@ -1,5 +1,8 @@
-import test_tabs { BrowserTab, css, wait }
-import ./editor { choose, result_of, run_for, shown, sit_down, start_night }
+import test_tabs { css, wait }
+import ./editor {
+  call_for, call_leader, card_of, choose, result_of, run_for, run_to_end, see_review, shown,
+  sit_down, sit_down_at,
+}
 
 with test_tabs
 
@@ -34,20 +37,15 @@ test "the shift starts at the top of the queue" {
   expect shown(tab, ".race h2") == ["Dunmarsh"]
 }
 
-fn need_on_card(tab: BrowserTab, seat: Str) -> Text {
-  place = shown(tab, ".entry strong").find(seat) else panic("no card for {seat}")
-  shown(tab, "li:nth-child({place + 1}) > .entry > .rival").join("")
-}
-
 test "each card says what the trailing candidate needs" {
   tab = sit_down()
-  expect need_on_card(tab, "Dunmarsh") == "Rahman needs 61.6%"
-  expect need_on_card(tab, "Old Alder") == "Abara needs 51.5%"
-  expect need_on_card(tab, "The Ness") == "Bellamy needs 60.6%"
+  expect card_of(tab, "Dunmarsh", part: ".rival") == ["Rahman needs 61.6%"]
+  expect card_of(tab, "Old Alder", part: ".rival") == ["Abara needs 51.5%"]
+  expect card_of(tab, "The Ness", part: ".rival") == ["Bellamy needs 60.6%"]
   run_for(tab, 146)
-  expect need_on_card(tab, "Larkfield") == "Marlowe needs a correction"
-  expect need_on_card(tab, "Skarrow") == "Reyes needs more than remain"
-  expect need_on_card(tab, "Eastmoor") == "Osei needs 79.1%"
+  expect card_of(tab, "Larkfield", part: ".rival") == ["Marlowe needs a correction"]
+  expect card_of(tab, "Skarrow", part: ".rival") == ["Reyes needs more than remain"]
+  expect card_of(tab, "Eastmoor", part: ".rival") == ["Osei needs 79.1%"]
 }
 
 test "the map tints each race for its leader" {
@@ -77,8 +75,7 @@ test "a race shows its votes, and what the trailing candidate needs" {
 
 // Foundry Row's clerk has swapped the columns of its mail, so its lead of 907 is really Marlowe's.
 test "a candidate isn't written off on the strength of a suspicious report" {
-  tab = sit_down()
-  run_for(tab, 146)
+  tab = sit_down_at(4, 146)
   choose(tab, "Open Larkfield")
   expect shown(tab, ".need h3, .need p") == [
     "Yusuf Marlowe needs",
@@ -163,8 +160,7 @@ test "once the queue is clear, the next race comes up by itself" {
 
 test "a call that weakens comes back first, and stands until the editor retracts it" {
   tab = sit_down()
-  choose(tab, "Open Ironvale")
-  choose(tab, "Call it for Sam Lindqvist")
+  call_for(tab, "Ironvale", "Sam Lindqvist")
   run_for(tab, 138)
   expect shown(tab, ".entry strong")[0] == "Ironvale"
   expect shown(tab, ".entry .reason")[0] == "Call wrong"
@@ -176,17 +172,9 @@ test "a call that weakens comes back first, and stands until the editor retracts
 
 test "calls build the tally, and a retraction takes its seat back" {
   tab = sit_down()
-  for label in [
-    "Open The Ness",
-    "Call it for Dara Moreau",
-    "Open Skarrow",
-    "Call it for Kaia Kovac",
-    "Open Ashcombe",
-    "Call it for Bea Varga",
-  ] {
-    choose(tab, label)
-  }
-
+  call_for(tab, "The Ness", "Dara Moreau")
+  call_for(tab, "Skarrow", "Kaia Kovac")
+  call_for(tab, "Ashcombe", "Bea Varga")
   expect shown(tab, ".total strong") == ["1", "2"]
   expect shown(tab, ".headline") == ["8 seats win the Aldermere Assembly · 12 uncalled"]
   run_for(tab, 71)
@@ -215,10 +203,8 @@ test "the editor is warned of a weakened call, and can stand by it" {
 }
 
 test "a call comes back from a best that it reached while a report was set aside" {
-  tab = sit_down()
-  start_night(tab, 11)
-  choose(tab, "Open The Ness")
-  tab.click(css(".choices .call"))
+  tab = sit_down_at(11, 0)
+  call_leader(tab, "The Ness")
   choose(tab, "The Ness, called for Harbor")
   run_for(tab, 10)
   choose(tab, "Set it aside")
@@ -235,15 +221,8 @@ test "a call comes back from a best that it reached while a report was set aside
 
 test "a weakened call comes up next, even if the open race has another question" {
   tab = sit_down()
-  for label in [
-    "Open The Ness",
-    "Call it for Dara Moreau",
-    "Open Ironvale",
-    "Call it for Sam Lindqvist",
-  ] {
-    choose(tab, label)
-  }
-
+  call_for(tab, "The Ness", "Dara Moreau")
+  call_for(tab, "Ironvale", "Sam Lindqvist")
   run_for(tab, 138)
   choose(tab, "Open The Ness")
   choose(tab, "Retract the call")
@@ -306,17 +285,9 @@ test "the chart draws the open race" {
 // The Ness is certain at 11:40, with a lead of 4,962 and 3,837 out. Ironvale flips at 12:18.
 test "the review scores early calls, and counts a wrong one even if it's retracted" {
   tab = sit_down()
-  for label in [
-    "Open The Ness",
-    "Call it for Dara Moreau",
-    "Open Ironvale",
-    "Call it for Sam Lindqvist",
-  ] {
-    choose(tab, label)
-  }
-
-  run_for(tab, 200)
-  choose(tab, "See how you did")
+  call_for(tab, "The Ness", "Dara Moreau")
+  call_for(tab, "Ironvale", "Sam Lindqvist")
+  see_review(tab)
   expect shown(tab, ".review > header > *")
     == ["Night 4 · Harbor won 9, Upland 6", "One call you'd like back"]
   expect shown(tab, ".stats dd") == ["1 of 15", "100", "1", "−200"]
@@ -341,7 +312,7 @@ test "the review scores early calls, and counts a wrong one even if it's retract
 
 test "setting a true report aside doesn't change who really won" {
   tab = sit_down()
-  run_for(tab, 200)
+  run_to_end(tab)
   for label in [
     "Open Old Alder",
     "Set aside Market Cross, mail",
@@ -356,7 +327,7 @@ test "setting a true report aside doesn't change who really won" {
 
 test "calling every race and the Assembly brings up the review" {
   tab = sit_down()
-  run_for(tab, 200)
+  run_to_end(tab)
   for _ in 0..16 {
     tab.click(css(".choices .call"))
     wait(2s)
@@ -385,7 +356,7 @@ test "a reload keeps the time, the calls and what's set aside" {
 test "two tabs work the same night, and lose neither's calls" {
   (first, second) = (sit_down(), sit_down())
   for label in ["Go live", "Open The Ness", "Call it for Dara Moreau"] { choose(first, label) }
-  for label in ["Open Ashcombe", "Call it for Bea Varga"] { choose(second, label) }
+  call_for(second, "Ashcombe", "Bea Varga")
   wait(10s)
   expect shown(first, ".total strong") == ["1", "1"]
     and shown(second, ".total strong") == ["1", "1"]
@@ -396,7 +367,7 @@ test "a tab that hasn't heard of another's call doesn't write over it" {
   tab = sit_down()
   run_for(tab, 1)
   before_call = tab.stored(:local, "night")
-  for label in ["Open The Ness", "Call it for Dara Moreau"] { choose(tab, label) }
+  call_for(tab, "The Ness", "Dara Moreau")
   after_call = tab.stored(:local, "night")
   tab.store(:local, "night", before_call, is_heard: false)
   tab.reload()
@@ -421,7 +392,7 @@ test "a call outlasts another tab's tick in the same instant" {
   tab.store(:local, "night", before_tick, is_heard: false)
   tab.reload()
 
-  for label in ["Open The Ness", "Call it for Dara Moreau"] { choose(tab, label) }
+  call_for(tab, "The Ness", "Dara Moreau")
   tab.store(:local, "night", after_tick)
   expect shown(tab, ".clock time, .hexagon.called strong") == ["10:02 PM", "The Ness"]
   tab.reload()
@@ -432,15 +403,8 @@ test "calls stay on the page when they can't be saved" {
   tab = sit_down()
   run_for(tab, 1)
   tab.set_storage_full(true)
-  for label in [
-    "Open The Ness",
-    "Call it for Dara Moreau",
-    "Open Ashcombe",
-    "Call it for Bea Varga",
-  ] {
-    choose(tab, label)
-  }
-
+  call_for(tab, "The Ness", "Dara Moreau")
+  call_for(tab, "Ashcombe", "Bea Varga")
   run_for(tab, 5)
   expect shown(tab, ".clock time, .hexagon.called strong") == ["10:06 PM", "Ashcombe", "The Ness"]
   tab.set_storage_full(false)
@@ -454,7 +418,7 @@ test "a tab that once failed to save doesn't erase a call that another tab has s
   first.set_storage_full(true)
   run_for(first, 1)
   first.set_storage_full(false)
-  for label in ["Open Ashcombe", "Call it for Bea Varga"] { choose(second, label) }
+  call_for(second, "Ashcombe", "Bea Varga")
   second.close()
 
   choose(first, "Skip ahead")

@@ -1,7 +1,8 @@
 // What the desk shows and asks about the Assembly.
 import test_tabs { BrowserTab, css, wait }
 import ./editor {
-  card_of, choose, first_card, open_assembly, run_for, shown, sit_down, sit_down_at, start_night,
+  call_for, call_leader, card_of, choose, decide_in, first_card, open_assembly, run_for, run_to_end,
+  see_review, shown, sit_down, sit_down_at, start_night, the_assembly,
 }
 import ./night/names { places }
 
@@ -24,23 +25,8 @@ fn choices(tab: BrowserTab) -> List<Text> {
   shown(tab, ".choices button")
 }
 
-fn decide(tab: BrowserTab, label: Str) {
-  open_assembly(tab)
-  choose(tab, label)
-}
-
-fn call_after(night: Int, minutes: Int, party: Str) -> BrowserTab {
-  tab = sit_down_at(night, minutes)
-  decide(tab, "Call it for {party}")
-  tab
-}
-
-// Ends the night, and returns the review's title, its four figures and the Assembly's line.
-fn review(tab: BrowserTab) -> List<Text> {
-  run_for(tab, 200)
-  choose(tab, "See how you did")
-  shown(tab, ".review h2, .stats dd, .assembly dd")
-}
+// The review's title, its four figures and the Assembly's line.
+const review_lines = ".review h2, .stats dd, .assembly dd"
 
 test "the headline opens the Assembly, which lists every race by safety" {
   tab = sit_down()
@@ -62,8 +48,7 @@ test "the headline opens the Assembly, which lists every race by safety" {
 }
 
 test "the deciding seat is marked in the list, and on its card alone" {
-  tab = sit_down()
-  run_for(tab, 92)
+  tab = sit_down_at(4, 92)
   expect outlook(tab) == [
     "11:32 PM",
     "Shaky for Upland",
@@ -78,9 +63,7 @@ test "the deciding seat is marked in the list, and on its card alone" {
 
 // Kingsmead ends in a tie at 12:31 AM.
 test "a final tie can leave neither party able to win" {
-  tab = sit_down()
-  start_night(tab, 1547)
-  run_for(tab, 151)
+  tab = sit_down_at(1547, 151)
   expect outlook(tab)[..3] == ["12:31 AM", "Too soon", "Harbor can't reach eight"]
   expect shown(tab, ".choices button").is_empty()
   run_for(tab, 11)
@@ -99,10 +82,7 @@ test "eight called seats don't call the Assembly, even in a save from when they 
     tab.store(:local, "night", old_save, is_heard: false)
     tab.reload()
   } else {
-    for id in seats {
-      choose(tab, "Open {places[id].name}")
-      tab.click(css(".choices .call"))
-    }
+    for id in seats { call_leader(tab, places[id].name) }
   }
 
   expect tab.stored(:local, "night") == old_save and shown(tab, ".total strong") == ["0", "8"]
@@ -111,8 +91,7 @@ test "eight called seats don't call the Assembly, even in a save from when they 
 }
 
 test "the Assembly is queued ahead of races with its reason, and a wait lasts until it changes" {
-  tab = sit_down()
-  run_for(tab, 92)
+  tab = sit_down_at(4, 92)
   queue = shown(tab, ".entry strong")
   place = queue.find("The Assembly") else panic("it isn't in the queue")
   expect queue[place - 1..place + 2] == ["The Ness", "The Assembly", "Saltings"]
@@ -133,7 +112,8 @@ test "the Assembly is queued ahead of races with its reason, and a wait lasts un
 }
 
 test "a call makes the headline but no seat, and comes back first when it weakens" {
-  tab = call_after(4, 92, "Upland")
+  tab = sit_down_at(4, 92)
+  call_for(tab, the_assembly, "Upland")
   expect shown(tab, ".headline") == ["Your desk calls the Assembly for Upland"]
   expect shown(tab, ".total strong") == ["0", "0"] and choices(tab) == ["Retract the call"]
   expect shown(tab, ".prompt h3") == ["You called it for Upland at 11:32 PM"]
@@ -150,9 +130,10 @@ test "a call makes the headline but no seat, and comes back first when it weaken
 
 // The call for Upland has been stood by, and a suspicious report has just come from Larkfield.
 fn slip_in_larkfield() -> BrowserTab {
-  tab = call_after(4, 92, "Upland")
+  tab = sit_down_at(4, 92)
+  call_for(tab, the_assembly, "Upland")
   run_for(tab, 46)
-  decide(tab, "Stand by it")
+  decide_in(tab, the_assembly, "Stand by it")
   run_for(tab, 8)
   choose(tab, "Open Larkfield")
   tab
@@ -193,7 +174,8 @@ test "a wrong call can only be retracted, and the next one outlasts a reload" {
   choose(tab, "Call it for Harbor")
   tab.reload()
   expect shown(tab, ".headline") == ["Your desk calls the Assembly for Harbor"]
-  graded = review(tab)
+  see_review(tab)
+  graded = shown(tab, review_lines)
   expect graded[..5] == ["One call you'd like back", "0 of 15", "0", "0", "−900"]
   expect graded[5..] == [
     "Harbor won by 3 seats",
@@ -205,18 +187,22 @@ test "a wrong call can only be retracted, and the next one outlasts a reload" {
 }
 
 test "a call is wrong from when its party can't reach eight, and skipping ahead stops there" {
-  tab = call_after(1547, 0, "Upland")
+  tab = sit_down_at(1547, 0)
+  call_for(tab, the_assembly, "Upland")
   run_for(tab, 161)
   expect outlook(tab)[0] == "12:41 AM" and not tab.has_text(css(".headline"), "wrong")
   choose(tab, "Skip ahead")
   expect shown(tab, ".clock time") == ["12:42 AM"]
   expect first_card(tab) == ["Call wrong", "The Assembly"]
-  expect review(tab)[4..] == ["−900", "Nobody won", "Upland, 10:00 PM", "Never", "Wrong", "−900"]
+  see_review(tab)
+  expect shown(tab, review_lines)[4..]
+    == ["−900", "Nobody won", "Upland, 10:00 PM", "Never", "Wrong", "−900"]
 }
 
 // At 12:58 AM on night 55, a suspicious report gives Upland the lead in Kingsmead.
 fn slip_in_kingsmead() -> BrowserTab {
-  tab = call_after(55, 160, "Harbor")
+  tab = sit_down_at(55, 160)
+  call_for(tab, the_assembly, "Harbor")
   expect outlook(tab)[..2] == ["12:40 AM", "Likely for Harbor"]
   run_for(tab, 18)
   tab
@@ -241,7 +227,8 @@ test "a weakened call urges a ruling before a retraction, and can recover by it"
   expect outlook(tab)[1] == "Shaky for Harbor" and card_of(tab, "The Assembly").is_empty()
   expect shown(tab, ".headline") == ["Your desk calls the Assembly for Harbor"]
   expect shown(tab, ".caveat") == ["These figures leave out 1 report that you set aside."]
-  graded = review(tab)
+  see_review(tab)
+  graded = shown(tab, review_lines)
   expect graded[..5] == ["The viewers are still waiting", "0 of 15", "0", "0", "162"]
   expect graded[5..]
     == ["Harbor won by 1 seat", "Harbor, 12:40 AM", "1:34 AM", "Right, 54 min early", "162"]
@@ -249,13 +236,14 @@ test "a weakened call urges a ruling before a retraction, and can recover by it"
 
 test "the call can be retracted at once, without the ruling" {
   tab = slip_in_kingsmead()
-  decide(tab, "Retract the call")
+  decide_in(tab, the_assembly, "Retract the call")
   expect shown(tab, ".headline") == ["8 seats win the Aldermere Assembly · 15 uncalled"]
   expect first_card(tab) == ["Suspicious update", "Kingsmead"]
 }
 
 test "a certain Assembly is put in doubt by one report, even if that's kept" {
-  tab = call_after(13, 159, "Upland")
+  tab = sit_down_at(13, 159)
+  call_for(tab, the_assembly, "Upland")
   expect outlook(tab)[..2] == ["12:39 AM", "Certain for Upland"]
   expect shown(tab, ".prompt p") == ["The count has made it certain."]
   expect shown(tab, ".total strong") == ["0", "0"]
@@ -270,7 +258,8 @@ test "a certain Assembly is put in doubt by one report, even if that's kept" {
   for label in ["Rule on The Ness", "Keep it in"] { choose(tab, label) }
   expect shown(tab, ".race h2, .outlook, .choices button")
     == ["The Assembly", "Shaky for Upland", "Retract the call", "Stand by it"]
-  expect review(tab)[7] == "12:39 AM"
+  see_review(tab)
+  expect shown(tab, review_lines)[7] == "12:39 AM"
 }
 
 test "the review's title counts a missing or wrong Assembly call like a race's" {
@@ -283,14 +272,11 @@ test "the review's title counts a missing or wrong Assembly call like a race's" 
 
   tab = sit_down()
   for _ in 0..wrong_calls {
-    for label in ["Call it for Upland", "Retract the call"] { decide(tab, label) }
+    for label in ["Call it for Upland", "Retract the call"] { decide_in(tab, the_assembly, label) }
   }
 
-  run_for(tab, 200)
-  for place in places {
-    choose(tab, "Open {place.name}")
-    tab.click(css(".choices .call"))
-  }
+  run_to_end(tab)
+  for place in places { call_leader(tab, place.name) }
 
   choose(tab, "See how you did")
   expect shown(tab, ".review h2, .stats dd")
@@ -299,8 +285,7 @@ test "the review's title counts a missing or wrong Assembly call like a race's" 
 }
 
 test "the usual keys decide the Assembly, and not in haste" {
-  tab = sit_down()
-  run_for(tab, 92)
+  tab = sit_down_at(4, 92)
   tab.click(css(".headline"))
   tab.press("c")
   expect choices(tab) == ["Call it for Upland", "Wait"]
@@ -319,14 +304,16 @@ test "the usual keys decide the Assembly, and not in haste" {
 }
 
 test "two tabs share the Assembly's call, until a new night clears it" {
-  (first, second) = (call_after(4, 0, "Upland"), sit_down())
-  for label in ["Open Ashcombe", "Call it for Bea Varga"] { choose(second, label) }
+  first = sit_down_at(4, 0)
+  call_for(first, the_assembly, "Upland")
+  second = sit_down()
+  call_for(second, "Ashcombe", "Bea Varga")
   for tab in [first, second] {
     expect shown(tab, ".total strong, .headline")
       == ["1", "Your desk calls the Assembly for Upland", "0"]
   }
 
-  decide(second, "Retract the call")
+  decide_in(second, the_assembly, "Retract the call")
   expect choices(first) == ["Call it for Upland"] and shown(first, ".total strong") == ["1", "0"]
   choose(first, "Call it for Upland")
   start_night(second, 4)
@@ -358,7 +345,7 @@ test "the Assembly and its review fit a phone, and what's pressed comes into sig
   choose(tab, "How it works")
   expect is_in_sight(tab, "dialog h2")
   choose(tab, "Got it")
-  _ = review(tab)
+  see_review(tab)
   expect not tab.overflows_horizontally(css("html"))
 }
 

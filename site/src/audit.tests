@@ -3,7 +3,7 @@
 import json { Json }
 import random { Rng }
 import test_tabs { BrowserTab, css, wait }
-import ./editor { choose, run_for, shown, sit_down, start_night, watched }
+import ./editor { choose, open_assembly, run_for, shown, sit_down_at, watched }
 import ./night/evening { Move }
 import ./night/ledger { Ledger }
 import ./night/script { Script, script_for }
@@ -27,8 +27,7 @@ data Audit {
 }
 
 fn Audit.new(night: Int) -> Audit {
-  (tab, script) = (sit_down(), script_for(night))
-  start_night(tab, night)
+  (tab, script) = (sit_down_at(night, 0), script_for(night))
   var audit = Audit { tab, script, ledger: Ledger(script), calls: List.filled(15, none) }
   audit.check()
   audit
@@ -82,8 +81,7 @@ fn Audit.answer_assembly(edit self, label: Str) {
 
 // Opens the Assembly, and calls it if it can be called.
 fn Audit.call_assembly(edit self) {
-  @tab.click(css(".headline"))
-  wait(1s)
+  open_assembly(@tab)
   if shown(@tab, ".choices .call").first() is some(label) {
     @answer(label)
     @tab.click(css(".headline"))

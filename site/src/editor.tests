@@ -4,6 +4,8 @@ import json { Json }
 import test_tabs { BrowserTab, css, open_tab, wait }
 import ./night/evening { Move }
 
+pub const the_assembly = "The Assembly"
+
 pub fn sit_down() -> BrowserTab {
   tab = open_tab("/")
   wait(1s)
@@ -29,6 +31,14 @@ pub fn run_for(tab: BrowserTab, minutes: Int) {
   wait(1s)
 }
 
+pub fn run_to_end(tab: BrowserTab) { run_for(tab, 300) }
+
+// Ends the night, and opens the review.
+pub fn see_review(tab: BrowserTab) {
+  run_to_end(tab)
+  choose(tab, "See how you did")
+}
+
 // Returns a desk that has run this many minutes of the night, with no decisions.
 pub fn sit_down_at(night: Int, minutes: Int) -> BrowserTab {
   tab = sit_down()
@@ -42,12 +52,31 @@ pub fn open_assembly(tab: BrowserTab) {
   wait(1s)
 }
 
-// Opens the seat, calls it for its leader, runs the clock, and opens the seat again.
-pub fn call_leader_and_run(tab: BrowserTab, seat: Str, minutes: Int) {
-  choose(tab, "Open {seat}")
+// Here and below, `name` is a seat's, or `the_assembly`.
+fn open(tab: BrowserTab, name: Str) {
+  if name == the_assembly { open_assembly(tab) } else { choose(tab, "Open {name}") }
+}
+
+pub fn decide_in(tab: BrowserTab, name: Str, label: Str) {
+  open(tab, name)
+  choose(tab, label)
+}
+
+pub fn call_for(tab: BrowserTab, name: Str, winner: Str) {
+  decide_in(tab, name, "Call it for {winner}")
+}
+
+pub fn call_leader(tab: BrowserTab, name: Str) {
+  open(tab, name)
   tab.click(css(".choices .call"))
+  wait(1s)
+}
+
+// Calls it, runs the clock, and opens it again.
+pub fn call_and_run(tab: BrowserTab, name: Str, winner: Str, minutes: Int) {
+  call_for(tab, name, winner)
   run_for(tab, minutes)
-  choose(tab, "Open {seat}")
+  open(tab, name)
 }
 
 pub fn watch(tab: BrowserTab, seat: Str) {
@@ -56,9 +85,10 @@ pub fn watch(tab: BrowserTab, seat: Str) {
 
 pub fn shown(tab: BrowserTab, selector: Str) -> List<Text> { tab.texts(css(selector)) }
 
-pub fn card_of(tab: BrowserTab, name: Str) -> List<Text> {
+// Returns the lines of the card that match `part`, or no lines if it isn't in the queue.
+pub fn card_of(tab: BrowserTab, name: Str, part: Str = "*") -> List<Text> {
   place = shown(tab, ".entry strong").find(name) else return []
-  shown(tab, "li:nth-child({place + 1}) > .entry > *")
+  shown(tab, "li:nth-child({place + 1}) > .entry > {part}")
 }
 
 pub fn first_card(tab: BrowserTab) -> List<Text> {

@@ -1,6 +1,6 @@
 // Space and Enter decide only what the editor has moved to by keyboard.
 import test_tabs { BrowserTab, css, wait }
-import ./editor { choose, open_assembly, shown, sit_down, stored_moves }
+import ./editor { call_for, choose, shown, sit_down, stored_moves }
 
 with test_tabs
 
@@ -23,7 +23,7 @@ fn tab_to(tab: BrowserTab, label: Str) {
 
 test "Space and Enter decide nothing after a decision, but the letters and Tab still work" {
   tab = sit_down()
-  for label in ["Open The Ness", "Call it for Dara Moreau"] { choose(tab, label) }
+  call_for(tab, "The Ness", "Dara Moreau")
   press(tab, ["space", "space", "space", "enter"])
   expect shown(tab, ".race h2") == ["Dunmarsh"]
   expect stored_moves(tab).map(move => move.decision) == [:call(:upland)]
@@ -105,7 +105,7 @@ fn approach(tab: BrowserTab, button: Button, how: Approach) {
     :tab_and_open_another => tab.press("j")
     :tab_and_decide_in_another_tab => {
       other = sit_down()
-      for label in ["Open Ashcombe", "Call it for Bea Varga"] { choose(other, label) }
+      call_for(other, "Ashcombe", "Bea Varga")
       other.close()
     }
     :click | :hasty_click => tab.click(button.label)

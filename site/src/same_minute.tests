@@ -1,22 +1,16 @@
 // A race's reports in one minute are seen together, so nothing goes by what stood between them.
-import test_tabs { BrowserTab }
+import test_tabs
 import ./editor {
-  call_leader_and_run, card_of, choose, result_of, run_for, shown, sit_down, sit_down_at,
-  stored_moves,
+  call_and_run, card_of, choose, result_of, see_review, shown, sit_down, sit_down_at, stored_moves,
 }
 
 with test_tabs
-
-fn see_review(tab: BrowserTab) {
-  run_for(tab, 300)
-  choose(tab, "See how you did")
-}
 
 test "a race that was certain only between two reports is scored from when the desk showed it" {
   tab = sit_down_at(8659, 91)
   choose(tab, "Open Ashcombe")
   expect shown(tab, ".clock time, .need .figure") == ["11:31 PM", "75.1%"]
-  call_leader_and_run(tab, "Ashcombe", 1)
+  call_and_run(tab, "Ashcombe", "Yusuf Varga", 1)
   expect card_of(tab, "Ashcombe").first() == "Suspicious update"
   choose(tab, "Set it aside")
   choose(tab, "Open Ashcombe")
@@ -36,7 +30,7 @@ test "the review gives the minute at which the desk first showed Certain" {
 
 test "a call doesn't weaken from a best that was never on the screen" {
   tab = sit_down_at(41, 39)
-  call_leader_and_run(tab, "Kingsmead", 1)
+  call_and_run(tab, "Kingsmead", "Nadia Yardley", 1)
   expect shown(tab, ".clock time, .need .figure") == ["10:40 PM", "59.4%"]
   expect card_of(tab, "Kingsmead").first() == "Suspicious update"
   choose(tab, "Set it aside")

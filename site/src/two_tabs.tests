@@ -1,7 +1,9 @@
 // Two tabs share a night, and neither may undo what the editor did in the other.
 import random
-import test_tabs { BrowserTab, css, wait }
-import ./editor { choose, run_for, shown, sit_down, start_night, stored_moves, watch, watched }
+import test_tabs { BrowserTab }
+import ./editor {
+  choose, decide_in, run_for, shown, sit_down, start_night, stored_moves, watch, watched,
+}
 import ./night/evening { Move }
 import ./night/names { places }
 
@@ -14,10 +16,7 @@ fn desk_of(tab: BrowserTab) -> List<Text> {
 }
 
 fn decide_in_the_ness(tab: BrowserTab, labels: [Str]) {
-  for label in labels {
-    choose(tab, "Open The Ness")
-    choose(tab, label)
-  }
+  for label in labels { decide_in(tab, "The Ness", label) }
 }
 
 fn move_clock(tab: BrowserTab, is_skip: Bool) {

@@ -1,7 +1,8 @@
 // Which of its choices the desk urges.
 import test_tabs { BrowserTab, css }
 import ./editor {
-  call_leader_and_run, choose, first_card, open_assembly, run_for, shown, sit_down, sit_down_at,
+  call_and_run, choose, first_card, open_assembly, run_for, shown, sit_down, sit_down_at,
+  the_assembly,
 }
 
 with test_tabs
@@ -45,16 +46,9 @@ test "two votes aren't called a big lead" {
 
 const still_favored = "The figures still favor your call."
 
-fn call_assembly_and_run(tab: BrowserTab, minutes: Int) {
-  open_assembly(tab)
-  choose(tab, "Call it for Upland")
-  run_for(tab, minutes)
-  open_assembly(tab)
-}
-
 test "a weakened call that the figures favor urges Stand by, and can still be retracted" {
   tab = sit_down_at(6, 58)
-  call_leader_and_run(tab, "Millrace", 1)
+  call_and_run(tab, "Millrace", "Milo Farrow", 1)
   choose(tab, "Set it aside")
   expect first_card(tab) == ["Call weakened", "Millrace"]
   expect offer(tab) == (["Retract the call", "Stand by it"], ["Stand by it"])
@@ -70,7 +64,7 @@ test "a weakened call that the figures favor urges Stand by, and can still be re
 
 test "a report is asked about before the figures are said to favor the call" {
   tab = sit_down_at(32, 76)
-  call_leader_and_run(tab, "Larkfield", 1)
+  call_and_run(tab, "Larkfield", "Mara Eklund", 1)
   expect shown(tab, ".clock time, .urged") == ["11:17 PM", "Set it aside"]
   expect not tab.is_visible(still_favored)
   choose(tab, "Set it aside")
@@ -80,7 +74,7 @@ test "a report is asked about before the figures are said to favor the call" {
 
 test "a weakened Assembly that the figures favor urges Stand by, once its report is ruled on" {
   tab = sit_down_at(13, 159)
-  call_assembly_and_run(tab, 18)
+  call_and_run(tab, the_assembly, "Upland", 18)
   expect shown(tab, ".clock time, .prompt h3, .urged")
     == ["12:57 AM", "Your call for Upland has weakened", "Rule on The Ness"]
   expect not tab.is_visible(still_favored)
@@ -91,13 +85,13 @@ test "a weakened Assembly that the figures favor urges Stand by, once its report
 
 test "a weakened call that's no longer likely urges a retraction" {
   tab = sit_down()
-  call_leader_and_run(tab, "Wyeford", 42)
+  call_and_run(tab, "Wyeford", "Wren Farrow", 42)
   expect tab.has_text(css(".prompt"), "now needs 57.5% of what could remain, down from 59.1%.")
   expect offer(tab) == (["Retract the call", "Stand by it"], ["Retract the call"])
   expect not tab.is_visible(still_favored)
 
   run_for(tab, 50)
-  call_assembly_and_run(tab, 46)
+  call_and_run(tab, the_assembly, "Upland", 46)
   expect shown(tab, ".clock time, .prompt p")
     == ["12:18 AM", "Upland no longer has a large lead in eight races."]
   expect offer(tab) == (["Retract the call", "Stand by it"], ["Retract the call"])

@@ -1,6 +1,9 @@
 // Watching one race.
 import test_tabs { BrowserTab, css, wait }
-import ./editor { card_of, choose, run_for, shown, sit_down, start_night, watch, watched }
+import ./editor {
+  call_for, card_of, choose, open_assembly, run_for, run_to_end, see_review, shown, sit_down,
+  sit_down_at, start_night, the_assembly, watch, watched,
+}
 
 with test_tabs
 
@@ -26,8 +29,7 @@ test "a watched race has the first card, which isn't counted, and J visits it" {
 }
 
 test "a watched race gives its reason too, and a wait outlasts the watch" {
-  tab = sit_down()
-  run_for(tab, 92)
+  tab = sit_down_at(4, 92)
   watch(tab, "Port Ives")
   expect queue(tab)[..3] == ["Needs you · 12", "Port Ives", "Eastmoor"]
   expect tab.count(css(".entry")) == 12
@@ -82,8 +84,7 @@ test "V watches the open race at once, and does nothing while the Assembly is op
   for key in ["j", "v"] { tab.press(key) }
   expect watched(tab) == ["Old Alder"] and open_race(tab) == "Old Alder"
 
-  tab.click(css(".headline"))
-  wait(1s)
+  open_assembly(tab)
   before = tab.stored(:local, "night")
   tab.press("v")
   expect tab.count(css(".watch")) == 0 and tab.stored(:local, "night") == before
@@ -112,7 +113,7 @@ test "a save from before there was a watch opens with all of its moves, and noth
 test "a watched race doesn't hold up the review" {
   tab = sit_down()
   watch(tab, "Larkfield")
-  run_for(tab, 200)
+  run_to_end(tab)
   expect shown(tab, ".clock time") == ["12:52 AM"]
   expect queue(tab)[..3] == ["Needs you · 16", "Larkfield", "The Assembly"]
   expect card_of(tab, "Larkfield")[..2] == ["Watching", "Certain"]
@@ -130,7 +131,7 @@ test "once only the watched race is left, it isn't opened, and the next race com
   tab = sit_down()
   for label in ["Set it aside", "Set it aside"] { choose(tab, label) }
   watch(tab, "Larkfield")
-  for label in ["Open The Ness", "Call it for Dara Moreau"] { choose(tab, label) }
+  call_for(tab, "The Ness", "Dara Moreau")
   expect queue(tab) == ["Needs you · 0", "Larkfield"] and open_race(tab) == "The Ness"
   expect tab.has_text(css(".queue"), "The queue is clear.")
   run_for(tab, 1)
@@ -141,11 +142,11 @@ test "a weakened call is still first and next, and watching it doesn't warn of i
   tab = sit_down()
   watch(tab, "Larkfield")
   run_for(tab, 76)
-  for label in ["Open Old Alder", "Call it for Tess Abara"] { choose(tab, label) }
+  call_for(tab, "Old Alder", "Tess Abara")
   run_for(tab, 1)
   expect queue(tab)[1..3] == ["Old Alder", "Larkfield"]
   expect tab.is_visible("Your call in Old Alder has weakened.")
-  for label in ["Open The Ness", "Call it for Dara Moreau"] { choose(tab, label) }
+  call_for(tab, "The Ness", "Dara Moreau")
   expect open_race(tab) == "Old Alder"
 
   wait(10s)
@@ -177,9 +178,7 @@ test "skipping ahead also stops at the watched race's report, and opens it" {
 test "a skip to the watched race's report opens a weakened call first, and else that race" {
   (tab, is_called) = (sit_down(), each(false, true))
   run_for(tab, 76)
-  if is_called {
-    for label in ["Open Old Alder", "Call it for Tess Abara"] { choose(tab, label) }
-  }
+  if is_called { call_for(tab, "Old Alder", "Tess Abara") }
 
   watch(tab, each("Larkfield", "The Ness"))
   seat = watched(tab)[0]
@@ -195,11 +194,8 @@ test "a skip to the watched race's report opens a weakened call first, and else 
 
 // At 11:16 PM on night 20, Eastmoor and Ashcombe each have a report that awaits a ruling.
 test "a weakened Assembly stays first, and sends the editor to the watched race's report" {
-  tab = sit_down()
-  start_night(tab, 20)
-  tab.click(css(".headline"))
-  wait(1s)
-  choose(tab, "Call it for Upland")
+  tab = sit_down_at(20, 0)
+  call_for(tab, the_assembly, "Upland")
   run_for(tab, 76)
   for seat in ["Eastmoor", "Ashcombe"] {
     if seat == "Ashcombe" { watch(tab, seat) }
@@ -221,8 +217,7 @@ test "watching changes no score" {
   }
 
   for _ in 0..5 { choose(tab, "Skip ahead") }
-  run_for(tab, 200)
-  choose(tab, "See how you did")
+  see_review(tab)
   expect shown(tab, ".stats dd") == ["1 of 15", "100", "1", "−200"]
 }
 
@@ -235,8 +230,7 @@ test "the help explains watching, and lists its key" {
 
 test "watching fits a phone, and brings the last card into sight as the first" {
   set_time_limit(120s)
-  tab = sit_down()
-  run_for(tab, 92)
+  tab = sit_down_at(4, 92)
   tab.resize(360, 740)
   tab.click(css("li:last-child > .entry"))
   choose(tab, "Watch")

@@ -1,21 +1,12 @@
 // What the desk shows and asks once a call has weakened.
 import test_tabs { BrowserTab, css, wait }
-import ./editor { choose, first_card, run_for, shown, sit_down, start_night }
+import ./editor { call_and_run, call_leader, choose, first_card, shown, sit_down, sit_down_at }
 
 with test_tabs
 
-// Calls the seat, runs the clock, and opens the seat again.
-fn call_and_run(tab: BrowserTab, seat: Str, candidate: Str, minutes: Int) {
-  choose(tab, "Open {seat}")
-  choose(tab, "Call it for {candidate}")
-  run_for(tab, minutes)
-  choose(tab, "Open {seat}")
-}
-
 // At 10:04 PM on night 10, a clerk swaps the columns of a report in Port Ives.
 fn slip_in_port_ives() -> BrowserTab {
-  tab = sit_down()
-  start_night(tab, 10)
+  tab = sit_down_at(10, 0)
   call_and_run(tab, "Port Ives", "Idris Nakano", 4)
   tab
 }
@@ -81,13 +72,9 @@ test "each of the three choices has its usual key" {
 }
 
 test "several reports are put one at a time, and another weakened call doesn't cut in" {
-  tab = sit_down()
-  start_night(tab, 16)
+  tab = sit_down_at(16, 0)
   has_other_call = each(false, true)
-  if has_other_call {
-    choose(tab, "Open Kingsmead")
-    tab.click(css(".choices .call"))
-  }
+  if has_other_call { call_leader(tab, "Kingsmead") }
 
   call_and_run(tab, "Port Ives", "Mara Nakano", 55)
   expect shown(tab, ".doubt")[0].starts_with("Chapel End, polling day: ")
@@ -102,9 +89,7 @@ test "several reports are put one at a time, and another weakened call doesn't c
 }
 
 test "a certain call that a report puts in doubt can stay weakened without it" {
-  tab = sit_down()
-  start_night(tab, 13)
-  run_for(tab, 130)
+  tab = sit_down_at(13, 130)
   choose(tab, "Open The Ness")
   expect shown(tab, ".clock time, .outlook") == ["12:10 AM", "Certain"]
   call_and_run(tab, "The Ness", "Bea Sato", 47)
