@@ -1,7 +1,7 @@
 import test_tabs { css, wait }
 import ./editor {
-  call_for, call_leader, card_of, choose, result_of, run_for, run_to_end, see_review, shown,
-  sit_down, sit_down_at,
+  call_for, call_leader, card_of, choose, reload_from, result_of, run_for, run_to_end,
+  save_elsewhere, see_review, shown, sit_down, sit_down_at, stored_text,
 }
 
 with test_tabs
@@ -366,15 +366,14 @@ test "two tabs work the same night, and lose neither's calls" {
 test "a tab that hasn't heard of another's call doesn't write over it" {
   tab = sit_down()
   run_for(tab, 1)
-  before_call = tab.stored(:local, "night")
+  before_call = stored_text(tab)
   call_for(tab, "The Ness", "Dara Moreau")
-  after_call = tab.stored(:local, "night")
-  tab.store(:local, "night", before_call, is_heard: false)
-  tab.reload()
+  after_call = stored_text(tab)
+  reload_from(tab, before_call)
   choose(tab, "Open Ashcombe")
   expect shown(tab, ".hexagon.called").is_empty()
 
-  tab.store(:local, "night", after_call, is_heard: false)
+  save_elsewhere(tab, after_call, is_heard: false)
   choose(tab, each("Go live", "Skip ahead", "Call it for Bea Varga"))
   wait(5s)
   expect shown(tab, ".hexagon.called.upland strong") == ["The Ness"]
@@ -386,14 +385,13 @@ test "a tab that hasn't heard of another's call doesn't write over it" {
 test "a call outlasts another tab's tick in the same instant" {
   tab = sit_down()
   run_for(tab, 1)
-  before_tick = tab.stored(:local, "night")
+  before_tick = stored_text(tab)
   run_for(tab, 1)
-  after_tick = tab.stored(:local, "night")
-  tab.store(:local, "night", before_tick, is_heard: false)
-  tab.reload()
+  after_tick = stored_text(tab)
+  reload_from(tab, before_tick)
 
   call_for(tab, "The Ness", "Dara Moreau")
-  tab.store(:local, "night", after_tick)
+  save_elsewhere(tab, after_tick)
   expect shown(tab, ".clock time, .hexagon.called strong") == ["10:02 PM", "The Ness"]
   tab.reload()
   expect shown(tab, ".clock time, .hexagon.called strong") == ["10:02 PM", "The Ness"]
@@ -430,7 +428,7 @@ test "a tab that once failed to save doesn't erase a call that another tab has s
 test "a save that can't be read starts the first night" {
   tab = sit_down()
   choose(tab, "Skip ahead")
-  tab.store(:local, "night", "not a night")
+  save_elsewhere(tab, "not a night")
   tab.reload()
   expect shown(tab, ".clock time") == ["10:00 PM"]
 }

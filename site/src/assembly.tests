@@ -1,8 +1,9 @@
 // What the desk shows and asks about the Assembly.
 import test_tabs { BrowserTab, css, wait }
 import ./editor {
-  call_for, call_leader, card_of, choose, decide_in, first_card, open_assembly, run_for, run_to_end,
-  see_review, shown, sit_down, sit_down_at, start_night, the_assembly,
+  call_for, call_leader, card_of, choose, decide_in, first_card, open_assembly, reload_from,
+  run_for, run_to_end, see_review, shown, sit_down, sit_down_at, start_night, stored_text,
+  the_assembly,
 }
 import ./night/names { places }
 
@@ -79,13 +80,12 @@ test "eight called seats don't call the Assembly, even in a save from when they 
   moves = seats.map(id => `{"minute":120,"race":` + "{id}" + `,"decision":{"call":"upland"}}`)
   old_save = `{"night":4,"minute":120,"moves":[` + moves.join(",") + `],"started":0}`
   if each(false, true) {
-    tab.store(:local, "night", old_save, is_heard: false)
-    tab.reload()
+    reload_from(tab, old_save)
   } else {
     for id in seats { call_leader(tab, places[id].name) }
   }
 
-  expect tab.stored(:local, "night") == old_save and shown(tab, ".total strong") == ["0", "8"]
+  expect stored_text(tab) == old_save and shown(tab, ".total strong") == ["0", "8"]
   expect shown(tab, ".headline") == ["8 seats win the Aldermere Assembly · 7 uncalled"]
   expect outlook(tab)[1] == "Too soon" and choices(tab) == ["Call it for Upland"]
 }
@@ -218,11 +218,11 @@ test "a weakened call urges a ruling before a retraction, and can recover by it"
     "A suspicious report in Kingsmead awaits your ruling, so see to that first.",
   ]
 
-  before = tab.stored(:local, "night")
+  before = stored_text(tab)
   tab.press("b")
   if each(false, true) { tab.press("o") } else { tab.click("Rule on Kingsmead") }
   wait(1s)
-  expect shown(tab, ".race h2") == ["Kingsmead"] and tab.stored(:local, "night") == before
+  expect shown(tab, ".race h2") == ["Kingsmead"] and stored_text(tab) == before
   choose(tab, "Set it aside")
   expect outlook(tab)[1] == "Shaky for Harbor" and card_of(tab, "The Assembly").is_empty()
   expect shown(tab, ".headline") == ["Your desk calls the Assembly for Harbor"]

@@ -1,10 +1,8 @@
 // Works the page, and after each step reads it back against a plain model. Every call has to be one
 // that the editor made, every place that says "certain" has to be right, and so does each question.
-import json { Json }
 import random { Rng }
 import test_tabs { BrowserTab, css, wait }
-import ./editor { choose, open_assembly, run_for, shown, sit_down_at, watched }
-import ./night/evening { Move }
+import ./editor { choose, open_assembly, run_for, shown, sit_down_at, stored_progress, watched }
 import ./night/ledger { Ledger }
 import ./night/script { Script, script_for }
 import ./rules/votes { Party }
@@ -111,22 +109,15 @@ fn Audit.call_rashly(edit self, race: Size) {
   }
 }
 
-// All of the night follows from these, and desk.stet checks that against the page after each event.
-data Progress { night: Int, minute: Int, moves: List<Move> }
-Progress is Json
-
-fn Audit.progress(self) -> Progress {
-  json.decode<Progress>(@tab.stored(:local, "night") else panic("a started night is saved"))
-}
-
 fn Audit.toggle_watch(edit self) {
-  (open, before) = (@open_race(), @progress())
+  open = @open_race()
+  before = stored_progress(@tab) else panic("a started night is saved")
   if open is some(race) {
     @watched = if @watched == race { none } else { race }
   }
 
   @tab.press("v")
-  expect @open_race() == open and @progress() == before
+  expect @open_race() == open and stored_progress(@tab) == before
 }
 
 fn Audit.follow_clock(edit self) {

@@ -103,9 +103,26 @@ pub fn result_of(tab: BrowserTab, seat: Str) -> List<Text> {
 
 pub fn watched(tab: BrowserTab) -> List<Text> { shown(tab, ".watching ~ strong") }
 
-data Stored { moves: List<Move> }
-Stored is Json
+const save_key = "night"
 
-pub fn stored_moves(tab: BrowserTab) -> List<Move> {
-  json.decode<Stored>(tab.stored(:local, "night") else return []).moves
+pub fn stored_text(tab: BrowserTab) -> Text? { tab.stored(:local, save_key) }
+
+// Writes the save as another tab would. If that isn't heard, this tab has to find it for itself.
+pub fn save_elsewhere(tab: BrowserTab, text: Str?, is_heard: Bool = true) {
+  tab.store(:local, save_key, text, is_heard: is_heard)
 }
+
+// Puts this save in storage, and opens the page again.
+pub fn reload_from(tab: BrowserTab, text: Str?) {
+  save_elsewhere(tab, text, is_heard: false)
+  tab.reload()
+}
+
+// All of the night follows from these, and the page checks that after each event.
+pub data Progress { night: Int, minute: Int, moves: List<Move> }
+pub Progress is Json
+
+// Returns none if nothing has been saved.
+pub fn stored_progress(tab: BrowserTab) -> Progress? { json.decode<Progress>(try stored_text(tab)) }
+
+pub fn stored_moves(tab: BrowserTab) -> List<Move> { stored_progress(tab)?.moves else [] }

@@ -1,6 +1,6 @@
 // A ruling that comes just after a batch's new report was meant for the one before.
 import test_tabs { BrowserTab, css, wait }
-import ./editor { choose, shown, sit_down, stored_moves }
+import ./editor { choose, reload_from, save_elsewhere, shown, sit_down, stored_moves }
 import ./night/ledger { Ledger }
 import ./night/script { script_for }
 import ./views/words { batch_name }
@@ -44,8 +44,7 @@ fn save_at(minute: Int, watched: Size) -> Text {
 
 // Opens the race a minute earlier, and returns at the instant that the minute's reports come.
 fn bring_minute(tab: BrowserTab, race: Size, seat: Str, minute: Int, arrival: Arrival) {
-  tab.store(:local, "night", save_at(minute - 1, race), is_heard: false)
-  tab.reload()
+  reload_from(tab, save_at(minute - 1, race))
   choose(tab, "Open {seat}")
   match arrival {
     :live => {
@@ -57,7 +56,7 @@ fn bring_minute(tab: BrowserTab, race: Size, seat: Str, minute: Int, arrival: Ar
       wait(400ms)
     }
     :skip_ahead => tab.click("Skip ahead")
-    :another_tab => tab.store(:local, "night", save_at(minute, race))
+    :another_tab => save_elsewhere(tab, save_at(minute, race))
   }
 }
 

@@ -1,7 +1,8 @@
 // A race's reports in one minute are seen together, so nothing goes by what stood between them.
 import test_tabs
 import ./editor {
-  call_and_run, card_of, choose, result_of, see_review, shown, sit_down, sit_down_at, stored_moves,
+  call_and_run, card_of, choose, reload_from, result_of, see_review, shown, sit_down, sit_down_at,
+  stored_moves,
 }
 
 with test_tabs
@@ -47,8 +48,7 @@ test "a save opens with all of its moves, even a Stand by that wouldn't be offer
   ]
   old_save = `{"night":8659,"minute":212,"moves":[` + moves.join(",") + `],"started":1}`
   tab = sit_down()
-  tab.store(:local, "night", old_save, is_heard: false)
-  tab.reload()
+  reload_from(tab, old_save)
   choose(tab, "Open Ashcombe")
   expect shown(tab, ".prompt h3, .choices button, .need .figure")
     == ["You called it for Yusuf Varga at 11:31 PM", "Retract the call", "73.7%"]

@@ -2,7 +2,8 @@
 import random
 import test_tabs { BrowserTab }
 import ./editor {
-  choose, decide_in, run_for, shown, sit_down, start_night, stored_moves, watch, watched,
+  choose, decide_in, reload_from, run_for, save_elsewhere, shown, sit_down, start_night,
+  stored_moves, stored_text, watch, watched,
 }
 import ./night/evening { Move }
 import ./night/names { places }
@@ -38,17 +39,16 @@ test "no decision is undone by another tab's clock that missed it" {
   tab = sit_down()
   run_for(tab, 1)
   decide_in_the_ness(tab, earlier)
-  start = tab.stored(:local, "night")
+  start = stored_text(tab)
   move_clock(tab, is_skip)
-  (others_save, others_time) = (tab.stored(:local, "night"), shown(tab, ".clock time"))
+  (others_save, others_time) = (stored_text(tab), shown(tab, ".clock time"))
 
   // What's right is what one tab shows if it decides, and then runs its own clock as far.
   var desks = List<List<Text>>()
   for is_raced in [false, true] {
-    tab.store(:local, "night", start, is_heard: false)
-    tab.reload()
+    reload_from(tab, start)
     decide_in_the_ness(tab, racing)
-    if is_raced { tab.store(:local, "night", others_save) }
+    if is_raced { save_elsewhere(tab, others_save) }
     while not is_raced and shown(tab, ".clock time") != others_time { run_for(tab, 1) }
     desks.push(desk_of(tab))
   }
@@ -114,11 +114,10 @@ test "what a tab couldn't save is kept, if another tab has only run its clock" {
 // Returns the save that another tab would write after these presses, of which this one knows
 // nothing.
 fn save_after(tab: BrowserTab, labels: [Str]) -> Text? {
-  start = tab.stored(:local, "night")
+  start = stored_text(tab)
   for label in labels { choose(tab, label) }
-  others_save = tab.stored(:local, "night")
-  tab.store(:local, "night", start, is_heard: false)
-  tab.reload()
+  others_save = stored_text(tab)
+  reload_from(tab, start)
   others_save
 }
 
@@ -130,7 +129,7 @@ test "a watch and a decision both stand when their saves cross" {
   run_for(tab, 1)
   others_save = save_after(tab, theirs)
   for label in ours { choose(tab, label) }
-  tab.store(:local, "night", others_save)
+  save_elsewhere(tab, others_save)
   for _ in 0..2 {
     expect watched(tab) == ["Larkfield"] and shown(tab, ".hexagon.called strong") == ["The Ness"]
     tab.reload()
@@ -146,7 +145,7 @@ test "the latest press of Watch isn't undone by another tab's save that missed i
   watch(tab, "Larkfield")
   others_save = save_after(tab, theirs)
   for label in ours { choose(tab, label) }
-  tab.store(:local, "night", others_save)
+  save_elsewhere(tab, others_save)
   expect watched(tab) == left
   tab.reload()
   expect watched(tab) == left
@@ -155,7 +154,7 @@ test "the latest press of Watch isn't undone by another tab's save that missed i
 test "pressing Watch doesn't write over a call that this tab hasn't heard of" {
   tab = sit_down()
   run_for(tab, 1)
-  tab.store(:local, "night", save_after(tab, ["Open The Ness", call]), is_heard: false)
+  save_elsewhere(tab, save_after(tab, ["Open The Ness", call]), is_heard: false)
   choose(tab, "Watch")
   tab.reload()
   expect shown(tab, ".hexagon.called strong") == ["The Ness"]

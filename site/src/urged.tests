@@ -1,9 +1,6 @@
 // Which of its choices the desk urges.
 import test_tabs { BrowserTab, css }
-import ./editor {
-  call_and_run, choose, first_card, open_assembly, run_for, shown, sit_down, sit_down_at,
-  the_assembly,
-}
+import ./editor { call_and_run, choose, first_card, open_assembly, run_for, shown, sit_down, sit_down_at, the_assembly }
 
 with test_tabs
 

@@ -1,8 +1,8 @@
 // Watching one race.
 import test_tabs { BrowserTab, css, wait }
 import ./editor {
-  call_for, card_of, choose, open_assembly, run_for, run_to_end, see_review, shown, sit_down,
-  sit_down_at, start_night, the_assembly, watch, watched,
+  call_for, card_of, choose, open_assembly, reload_from, run_for, run_to_end, see_review, shown,
+  sit_down, sit_down_at, start_night, stored_text, the_assembly, watch, watched,
 }
 
 with test_tabs
@@ -85,9 +85,9 @@ test "V watches the open race at once, and does nothing while the Assembly is op
   expect watched(tab) == ["Old Alder"] and open_race(tab) == "Old Alder"
 
   open_assembly(tab)
-  before = tab.stored(:local, "night")
+  before = stored_text(tab)
   tab.press("v")
-  expect tab.count(css(".watch")) == 0 and tab.stored(:local, "night") == before
+  expect tab.count(css(".watch")) == 0 and stored_text(tab) == before
   expect watched(tab) == ["Old Alder"] and open_race(tab) == "The Assembly"
 
   choose(tab, "Open Old Alder")
@@ -103,8 +103,7 @@ test "a save from before there was a watch opens with all of its moves, and noth
     `{"minute":121,"decision":{"call":"upland"}}`,
   ]
   old_save = `{"night":4,"minute":121,"moves":[` + moves.join(",") + `],"started":0}`
-  tab.store(:local, "night", old_save, is_heard: false)
-  tab.reload()
+  reload_from(tab, old_save)
   expect shown(tab, ".clock time, .headline, .hexagon.called strong")
     == ["10:01 PM", "Your desk calls the Assembly for Upland", "The Ness"]
   expect queue(tab) == ["Needs you · 2", "Old Alder", "Kingsmead"] and watched(tab).is_empty()

@@ -1,6 +1,9 @@
 // What the desk shows and asks once a call has weakened.
 import test_tabs { BrowserTab, css, wait }
-import ./editor { call_and_run, call_leader, choose, first_card, shown, sit_down, sit_down_at }
+import ./editor {
+  call_and_run, call_leader, choose, first_card, reload_from, shown, sit_down, sit_down_at,
+  stored_text,
+}
 
 with test_tabs
 
@@ -22,9 +25,9 @@ test "a weakened call asks about its suspicious report before urging a retractio
     "The Downs, polling day: this report looks wrong. It gives Harbor 82.7%, where 21.0% is usual. Set it aside to leave it out of the count while the clerk checks.",
   ]
 
-  before = tab.stored(:local, "night")
+  before = stored_text(tab)
   tab.press("b")
-  expect tab.stored(:local, "night") == before
+  expect stored_text(tab) == before
 }
 
 test "setting the slip aside lets the call recover, and the prompt says what's left out" {
@@ -60,15 +63,14 @@ test "the call can be retracted at once, which leaves its report to be ruled on"
 test "each of the three choices has its usual key" {
   (key, label) = each(("s", "Set it aside"), ("k", "Keep it in"), ("r", "Retract the call"))
   tab = slip_in_port_ives()
-  start = tab.stored(:local, "night")
+  start = stored_text(tab)
   tab.press(key)
-  by_key = tab.stored(:local, "night")
+  by_key = stored_text(tab)
 
-  tab.store(:local, "night", start, is_heard: false)
-  tab.reload()
+  reload_from(tab, start)
   wait(1s)
   choose(tab, label)
-  expect tab.stored(:local, "night") == by_key and by_key != start
+  expect stored_text(tab) == by_key and by_key != start
 }
 
 test "several reports are put one at a time, and another weakened call doesn't cut in" {
@@ -114,13 +116,12 @@ test "a save opens with a Stand by that was made while a report awaited a ruling
   stand_by = `{"minute":124,"race":13,"decision":"stand_by"}`
   start = `{"night":10,"minute":124,"moves":[` + "{call},{stand_by}"
   tab = sit_down()
-  tab.store(:local, "night", start + `],"started":1803891602000}`, is_heard: false)
-  tab.reload()
+  reload_from(tab, start + `],"started":1803891602000}`)
   expect shown(tab, ".clock time, .hexagon.called.upland > *")
     == ["10:04 PM", "Port Ives", "Called"]
   expect first_card(tab) == ["Suspicious update", "Port Ives"]
   choose(tab, "Skip ahead")
-  expect (tab.stored(:local, "night") else "").contains("[{call},{stand_by}]")
+  expect (stored_text(tab) else "").contains("[{call},{stand_by}]")
 }
 
 // Ironvale's last report, at 12:18 AM, gives it to Femi Underhill.
