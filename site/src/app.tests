@@ -1,8 +1,6 @@
+// The clock, the queue, the open race, the tally and the keys.
 import test_tabs { css, wait }
-import ./editor {
-  call_for, call_leader, card_of, choose, reload_from, result_of, run_for, run_to_end,
-  save_elsewhere, see_review, shown, sit_down, sit_down_at, stored_text,
-}
+import ./editor { call_for, card_of, choose, run_for, shown, sit_down, sit_down_at }
 
 with test_tabs
 
@@ -158,18 +156,6 @@ test "once the queue is clear, the next race comes up by itself" {
   expect shown(tab, ".race h2") == ["Kingsmead"]
 }
 
-test "a call that weakens comes back first, and stands until the editor retracts it" {
-  tab = sit_down()
-  call_for(tab, "Ironvale", "Sam Lindqvist")
-  run_for(tab, 138)
-  expect shown(tab, ".entry strong")[0] == "Ironvale"
-  expect shown(tab, ".entry .reason")[0] == "Call wrong"
-  expect shown(tab, ".hexagon.called.upland > *") == ["Ironvale", "Wrong"]
-  choose(tab, "Open Ironvale")
-  choose(tab, "Retract the call")
-  expect shown(tab, ".hexagon.called").is_empty()
-}
-
 test "calls build the tally, and a retraction takes its seat back" {
   tab = sit_down()
   call_for(tab, "The Ness", "Dara Moreau")
@@ -184,49 +170,6 @@ test "calls build the tally, and a retraction takes its seat back" {
   choose(tab, "Skarrow, called for Upland")
   choose(tab, "Retract the call")
   expect shown(tab, ".total strong") == ["1", "1"]
-}
-
-test "the editor is warned of a weakened call, and can stand by it" {
-  tab = sit_down()
-  choose(tab, "Open Old Alder")
-  run_for(tab, 76)
-  choose(tab, "Call it for Tess Abara")
-  run_for(tab, 1)
-  expect tab.is_visible("Your call in Old Alder has weakened.")
-  expect tab.count(css(".seat.weakened")) == 1
-  expect shown(tab, ".hexagon.called.upland > *") == ["Old Alder", "Weakened"]
-  choose(tab, "Old Alder, called for Upland")
-  expect shown(tab, ".prompt h3, .prompt p")
-    == ["Your call for Tess Abara has weakened", "Elio Okafor now leads by 181."]
-  choose(tab, "Stand by it")
-  expect tab.count(css(".seat.weakened")) == 0 and shown(tab, ".total strong") == ["0", "1"]
-}
-
-test "a call comes back from a best that it reached while a report was set aside" {
-  tab = sit_down_at(11, 0)
-  call_leader(tab, "The Ness")
-  choose(tab, "The Ness, called for Harbor")
-  run_for(tab, 10)
-  choose(tab, "Set it aside")
-  choose(tab, "Open The Ness")
-  run_for(tab, 19)
-  expect shown(tab, ".clock time, .need .figure") == ["10:29 PM", "55.2%"]
-  expect tab.count(css(".seat.weakened")) == 0
-  run_for(tab, 11)
-  expect shown(tab, ".clock time, .need .figure") == ["10:40 PM", "51.9%"]
-  expect shown(tab, "li:first-child > .entry > :is(.reason, strong)")
-    == ["Call weakened", "The Ness"]
-  expect tab.has_text(css(".prompt"), "now needs 51.9% of what could remain, down from 55.2%.")
-}
-
-test "a weakened call comes up next, even if the open race has another question" {
-  tab = sit_down()
-  call_for(tab, "The Ness", "Dara Moreau")
-  call_for(tab, "Ironvale", "Sam Lindqvist")
-  run_for(tab, 138)
-  choose(tab, "Open The Ness")
-  choose(tab, "Retract the call")
-  expect shown(tab, ".entry strong").has("The Ness") and shown(tab, ".race h2") == ["Ironvale"]
 }
 
 test "the returns show each batch's report, or what could be in it" {
@@ -280,174 +223,6 @@ test "the chart draws the open race" {
   // Without this report the lead is 1,901, which is 15.2 below the middle.
   choose(tab, "Set aside Three Wells, polling day")
   expect (tab.attribute(css(".chart .lead"), "points") else "").ends_with(" 164.0,91.2")
-}
-
-// The Ness is certain at 11:40, with a lead of 4,962 and 3,837 out. Ironvale flips at 12:18.
-test "the review scores early calls, and counts a wrong one even if it's retracted" {
-  tab = sit_down()
-  call_for(tab, "The Ness", "Dara Moreau")
-  call_for(tab, "Ironvale", "Sam Lindqvist")
-  see_review(tab)
-  expect shown(tab, ".review > header > *")
-    == ["Night 4 · Harbor won 9, Upland 6", "One call you'd like back"]
-  expect shown(tab, ".stats dd") == ["1 of 15", "100", "1", "−200"]
-  expect shown(tab, ".stats dt")[2] == "Wrong calls, at −300 each"
-  expect result_of(tab, "The Ness")
-    == ["Dara Moreau +5,268", "10:00 PM", "11:40 PM", "", "Right, 100 min early"]
-  expect result_of(tab, "Ironvale") == ["Femi Underhill +179", "10:00 PM", "12:18 AM", "", "Wrong"]
-  expect tab.attribute(css(".upland > .span"), "style") == "left: 0%; right: 42%;"
-
-  for label in [
-    "Ironvale, called for Upland, call wrong",
-    "Retract the call",
-    "Call it for Femi Underhill",
-    "See how you did",
-  ] {
-    choose(tab, label)
-  }
-
-  expect shown(tab, ".stats dd") == ["2 of 15", "100", "1", "−200"]
-  expect result_of(tab, "Ironvale").last() == "Right, after a wrong call"
-}
-
-test "setting a true report aside doesn't change who really won" {
-  tab = sit_down()
-  run_to_end(tab)
-  for label in [
-    "Open Old Alder",
-    "Set aside Market Cross, mail",
-    "Call it for Tess Abara",
-    "See how you did",
-  ] {
-    choose(tab, label)
-  }
-
-  expect result_of(tab, "Old Alder").last() == "Wrong"
-}
-
-test "calling every race and the Assembly brings up the review" {
-  tab = sit_down()
-  run_to_end(tab)
-  for _ in 0..16 {
-    tab.click(css(".choices .call"))
-    wait(2s)
-  }
-
-  expect shown(tab, ".total strong") == ["9", "6"]
-  expect shown(tab, ".headline") == ["Your desk calls the Assembly for Harbor"]
-  expect shown(tab, ".review h2") == ["Never wrong, seldom first"]
-  expect shown(tab, ".stats dd") == ["15 of 15", "0", "0", "0"]
-}
-
-test "a reload keeps the time, the calls and what's set aside" {
-  tab = sit_down()
-  for label in ["Set it aside", "Open The Ness", "Call it for Dara Moreau", "Go live"] {
-    choose(tab, label)
-  }
-
-  wait(9s)
-  tab.reload()
-  expect shown(tab, ".clock > *") == ["10:05 PM", "Paused"]
-  expect shown(tab, ".total strong") == ["0", "1"]
-  choose(tab, "Open Dunmarsh")
-  expect shown(tab, ".candidate .votes") == ["3,655", "7,283"]
-}
-
-test "two tabs work the same night, and lose neither's calls" {
-  (first, second) = (sit_down(), sit_down())
-  for label in ["Go live", "Open The Ness", "Call it for Dara Moreau"] { choose(first, label) }
-  call_for(second, "Ashcombe", "Bea Varga")
-  wait(10s)
-  expect shown(first, ".total strong") == ["1", "1"]
-    and shown(second, ".total strong") == ["1", "1"]
-  expect shown(first, ".clock > *") == shown(second, ".clock > *")
-}
-
-test "a tab that hasn't heard of another's call doesn't write over it" {
-  tab = sit_down()
-  run_for(tab, 1)
-  before_call = stored_text(tab)
-  call_for(tab, "The Ness", "Dara Moreau")
-  after_call = stored_text(tab)
-  reload_from(tab, before_call)
-  choose(tab, "Open Ashcombe")
-  expect shown(tab, ".hexagon.called").is_empty()
-
-  save_elsewhere(tab, after_call, is_heard: false)
-  choose(tab, each("Go live", "Skip ahead", "Call it for Bea Varga"))
-  wait(5s)
-  expect shown(tab, ".hexagon.called.upland strong") == ["The Ness"]
-  tab.reload()
-  expect shown(tab, ".hexagon.called.upland strong") == ["The Ness"]
-}
-
-// A browser has no lock on its storage, so a tab's tick can land just after a call that it missed.
-test "a call outlasts another tab's tick in the same instant" {
-  tab = sit_down()
-  run_for(tab, 1)
-  before_tick = stored_text(tab)
-  run_for(tab, 1)
-  after_tick = stored_text(tab)
-  reload_from(tab, before_tick)
-
-  call_for(tab, "The Ness", "Dara Moreau")
-  save_elsewhere(tab, after_tick)
-  expect shown(tab, ".clock time, .hexagon.called strong") == ["10:02 PM", "The Ness"]
-  tab.reload()
-  expect shown(tab, ".clock time, .hexagon.called strong") == ["10:02 PM", "The Ness"]
-}
-
-test "calls stay on the page when they can't be saved" {
-  tab = sit_down()
-  run_for(tab, 1)
-  tab.set_storage_full(true)
-  call_for(tab, "The Ness", "Dara Moreau")
-  call_for(tab, "Ashcombe", "Bea Varga")
-  run_for(tab, 5)
-  expect shown(tab, ".clock time, .hexagon.called strong") == ["10:06 PM", "Ashcombe", "The Ness"]
-  tab.set_storage_full(false)
-  run_for(tab, 1)
-  tab.reload()
-  expect shown(tab, ".clock time, .hexagon.called strong") == ["10:07 PM", "Ashcombe", "The Ness"]
-}
-
-test "a tab that once failed to save doesn't erase a call that another tab has saved" {
-  (first, second) = (sit_down(), sit_down())
-  first.set_storage_full(true)
-  run_for(first, 1)
-  first.set_storage_full(false)
-  call_for(second, "Ashcombe", "Bea Varga")
-  second.close()
-
-  choose(first, "Skip ahead")
-  expect shown(first, ".hexagon.called strong") == ["Ashcombe"]
-  first.reload()
-  expect shown(first, ".hexagon.called strong") == ["Ashcombe"]
-}
-
-test "a save that can't be read starts the first night" {
-  tab = sit_down()
-  choose(tab, "Skip ahead")
-  save_elsewhere(tab, "not a night")
-  tab.reload()
-  expect shown(tab, ".clock time") == ["10:00 PM"]
-}
-
-test "a new night clears the calls, unless it's canceled" {
-  tab = sit_down()
-  for label in ["Open The Ness", "Call it for Dara Moreau", "New night"] { choose(tab, label) }
-  tab.type("Night number", "")
-  expect tab.is_disabled("Start")
-  choose(tab, "Cancel")
-  expect shown(tab, ".total strong") == ["0", "1"]
-
-  choose(tab, "New night")
-  tab.type("Night number", "11")
-  choose(tab, "Start")
-  tab.reload()
-  expect shown(tab, ".total strong") == ["0", "0"]
-  choose(tab, "New night")
-  expect tab.has_text(css("dialog"), "You're on night 11.")
 }
 
 test "the desk can be worked from the keyboard" {

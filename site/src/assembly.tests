@@ -1,10 +1,6 @@
 // What the desk shows and asks about the Assembly.
 import test_tabs { BrowserTab, css, wait }
-import ./editor {
-  call_for, call_leader, card_of, choose, decide_in, first_card, open_assembly, reload_from,
-  run_for, run_to_end, see_review, shown, sit_down, sit_down_at, start_night, stored_text,
-  the_assembly,
-}
+import ./editor { call_for, call_leader, card_of, choose, decide_in, first_card, open_assembly, reload_from, run_for, run_to_end, see_review, shown, sit_down, sit_down_at, start_night, stored_text, the_assembly }
 import ./night/names { places }
 
 with test_tabs

@@ -1,14 +1,72 @@
 // Two tabs share a night, and neither may undo what the editor did in the other.
 import random
-import test_tabs { BrowserTab }
+import test_tabs { BrowserTab, wait }
 import ./editor {
-  choose, decide_in, reload_from, run_for, save_elsewhere, shown, sit_down, start_night,
+  call_for, choose, decide_in, reload_from, run_for, save_elsewhere, shown, sit_down, start_night,
   stored_moves, stored_text, watch, watched,
 }
 import ./night/evening { Move }
 import ./night/names { places }
 
 with test_tabs
+
+test "two tabs work the same night, and lose neither's calls" {
+  (first, second) = (sit_down(), sit_down())
+  for label in ["Go live", "Open The Ness", "Call it for Dara Moreau"] { choose(first, label) }
+  call_for(second, "Ashcombe", "Bea Varga")
+  wait(10s)
+  expect shown(first, ".total strong") == ["1", "1"]
+    and shown(second, ".total strong") == ["1", "1"]
+  expect shown(first, ".clock > *") == shown(second, ".clock > *")
+}
+
+test "a tab that hasn't heard of another's call doesn't write over it" {
+  tab = sit_down()
+  run_for(tab, 1)
+  before_call = stored_text(tab)
+  call_for(tab, "The Ness", "Dara Moreau")
+  after_call = stored_text(tab)
+  reload_from(tab, before_call)
+  choose(tab, "Open Ashcombe")
+  expect shown(tab, ".hexagon.called").is_empty()
+
+  save_elsewhere(tab, after_call, is_heard: false)
+  choose(tab, each("Go live", "Skip ahead", "Call it for Bea Varga"))
+  wait(5s)
+  expect shown(tab, ".hexagon.called.upland strong") == ["The Ness"]
+  tab.reload()
+  expect shown(tab, ".hexagon.called.upland strong") == ["The Ness"]
+}
+
+// A browser has no lock on its storage, so a tab's tick can land just after a call that it missed.
+test "a call outlasts another tab's tick in the same instant" {
+  tab = sit_down()
+  run_for(tab, 1)
+  before_tick = stored_text(tab)
+  run_for(tab, 1)
+  after_tick = stored_text(tab)
+  reload_from(tab, before_tick)
+
+  call_for(tab, "The Ness", "Dara Moreau")
+  save_elsewhere(tab, after_tick)
+  expect shown(tab, ".clock time, .hexagon.called strong") == ["10:02 PM", "The Ness"]
+  tab.reload()
+  expect shown(tab, ".clock time, .hexagon.called strong") == ["10:02 PM", "The Ness"]
+}
+
+test "a tab that once failed to save doesn't erase a call that another tab has saved" {
+  (first, second) = (sit_down(), sit_down())
+  first.set_storage_full(true)
+  run_for(first, 1)
+  first.set_storage_full(false)
+  call_for(second, "Ashcombe", "Bea Varga")
+  second.close()
+
+  choose(first, "Skip ahead")
+  expect shown(first, ".hexagon.called strong") == ["Ashcombe"]
+  first.reload()
+  expect shown(first, ".hexagon.called strong") == ["Ashcombe"]
+}
 
 // All that the desk shows of the night, with The Ness open.
 fn desk_of(tab: BrowserTab) -> List<Text> {

@@ -1,9 +1,6 @@
 // Watching one race.
 import test_tabs { BrowserTab, css, wait }
-import ./editor {
-  call_for, card_of, choose, open_assembly, reload_from, run_for, run_to_end, see_review, shown,
-  sit_down, sit_down_at, start_night, stored_text, the_assembly, watch, watched,
-}
+import ./editor { call_for, card_of, choose, open_assembly, reload_from, run_for, run_to_end, see_review, shown, sit_down, sit_down_at, start_night, stored_text, the_assembly, watch, watched }
 
 with test_tabs
 
@@ -207,7 +204,7 @@ test "a weakened Assembly stays first, and sends the editor to the watched race'
   }
 }
 
-// These are the calls, and the figures, of the review's test in app.tests.
+// These are the calls, and the figures, of the first test in score.tests.
 test "watching changes no score" {
   tab = sit_down()
   for (seat, winner) in [("The Ness", "Dara Moreau"), ("Ironvale", "Sam Lindqvist")] {

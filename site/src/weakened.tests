@@ -1,11 +1,66 @@
 // What the desk shows and asks once a call has weakened.
 import test_tabs { BrowserTab, css, wait }
 import ./editor {
-  call_and_run, call_leader, choose, first_card, reload_from, shown, sit_down, sit_down_at,
-  stored_text,
+  call_and_run, call_for, call_leader, choose, first_card, reload_from, run_for, shown, sit_down,
+  sit_down_at, stored_text,
 }
 
 with test_tabs
+
+test "a call that weakens comes back first, and stands until the editor retracts it" {
+  tab = sit_down()
+  call_for(tab, "Ironvale", "Sam Lindqvist")
+  run_for(tab, 138)
+  expect shown(tab, ".entry strong")[0] == "Ironvale"
+  expect shown(tab, ".entry .reason")[0] == "Call wrong"
+  expect shown(tab, ".hexagon.called.upland > *") == ["Ironvale", "Wrong"]
+  choose(tab, "Open Ironvale")
+  choose(tab, "Retract the call")
+  expect shown(tab, ".hexagon.called").is_empty()
+}
+
+test "the editor is warned of a weakened call, and can stand by it" {
+  tab = sit_down()
+  choose(tab, "Open Old Alder")
+  run_for(tab, 76)
+  choose(tab, "Call it for Tess Abara")
+  run_for(tab, 1)
+  expect tab.is_visible("Your call in Old Alder has weakened.")
+  expect tab.count(css(".seat.weakened")) == 1
+  expect shown(tab, ".hexagon.called.upland > *") == ["Old Alder", "Weakened"]
+  choose(tab, "Old Alder, called for Upland")
+  expect shown(tab, ".prompt h3, .prompt p")
+    == ["Your call for Tess Abara has weakened", "Elio Okafor now leads by 181."]
+  choose(tab, "Stand by it")
+  expect tab.count(css(".seat.weakened")) == 0 and shown(tab, ".total strong") == ["0", "1"]
+}
+
+test "a call comes back from a best that it reached while a report was set aside" {
+  tab = sit_down_at(11, 0)
+  call_leader(tab, "The Ness")
+  choose(tab, "The Ness, called for Harbor")
+  run_for(tab, 10)
+  choose(tab, "Set it aside")
+  choose(tab, "Open The Ness")
+  run_for(tab, 19)
+  expect shown(tab, ".clock time, .need .figure") == ["10:29 PM", "55.2%"]
+  expect tab.count(css(".seat.weakened")) == 0
+  run_for(tab, 11)
+  expect shown(tab, ".clock time, .need .figure") == ["10:40 PM", "51.9%"]
+  expect shown(tab, "li:first-child > .entry > :is(.reason, strong)")
+    == ["Call weakened", "The Ness"]
+  expect tab.has_text(css(".prompt"), "now needs 51.9% of what could remain, down from 55.2%.")
+}
+
+test "a weakened call comes up next, even if the open race has another question" {
+  tab = sit_down()
+  call_for(tab, "The Ness", "Dara Moreau")
+  call_for(tab, "Ironvale", "Sam Lindqvist")
+  run_for(tab, 138)
+  choose(tab, "Open The Ness")
+  choose(tab, "Retract the call")
+  expect shown(tab, ".entry strong").has("The Ness") and shown(tab, ".race h2") == ["Ironvale"]
+}
 
 // At 10:04 PM on night 10, a clerk swaps the columns of a report in Port Ives.
 fn slip_in_port_ives() -> BrowserTab {

@@ -1,0 +1,62 @@
+// The review at the end of a night, and its score.
+import test_tabs { css, wait }
+import ./editor { call_for, choose, result_of, run_to_end, see_review, shown, sit_down }
+
+with test_tabs
+
+// The Ness is certain at 11:40, with a lead of 4,962 and 3,837 out. Ironvale flips at 12:18.
+test "the review scores early calls, and counts a wrong one even if it's retracted" {
+  tab = sit_down()
+  call_for(tab, "The Ness", "Dara Moreau")
+  call_for(tab, "Ironvale", "Sam Lindqvist")
+  see_review(tab)
+  expect shown(tab, ".review > header > *")
+    == ["Night 4 · Harbor won 9, Upland 6", "One call you'd like back"]
+  expect shown(tab, ".stats dd") == ["1 of 15", "100", "1", "−200"]
+  expect shown(tab, ".stats dt")[2] == "Wrong calls, at −300 each"
+  expect result_of(tab, "The Ness")
+    == ["Dara Moreau +5,268", "10:00 PM", "11:40 PM", "", "Right, 100 min early"]
+  expect result_of(tab, "Ironvale") == ["Femi Underhill +179", "10:00 PM", "12:18 AM", "", "Wrong"]
+  expect tab.attribute(css(".upland > .span"), "style") == "left: 0%; right: 42%;"
+
+  for label in [
+    "Ironvale, called for Upland, call wrong",
+    "Retract the call",
+    "Call it for Femi Underhill",
+    "See how you did",
+  ] {
+    choose(tab, label)
+  }
+
+  expect shown(tab, ".stats dd") == ["2 of 15", "100", "1", "−200"]
+  expect result_of(tab, "Ironvale").last() == "Right, after a wrong call"
+}
+
+test "setting a true report aside doesn't change who really won" {
+  tab = sit_down()
+  run_to_end(tab)
+  for label in [
+    "Open Old Alder",
+    "Set aside Market Cross, mail",
+    "Call it for Tess Abara",
+    "See how you did",
+  ] {
+    choose(tab, label)
+  }
+
+  expect result_of(tab, "Old Alder").last() == "Wrong"
+}
+
+test "calling every race and the Assembly brings up the review" {
+  tab = sit_down()
+  run_to_end(tab)
+  for _ in 0..16 {
+    tab.click(css(".choices .call"))
+    wait(2s)
+  }
+
+  expect shown(tab, ".total strong") == ["9", "6"]
+  expect shown(tab, ".headline") == ["Your desk calls the Assembly for Harbor"]
+  expect shown(tab, ".review h2") == ["Never wrong, seldom first"]
+  expect shown(tab, ".stats dd") == ["15 of 15", "0", "0", "0"]
+}
