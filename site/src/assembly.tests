@@ -1,6 +1,10 @@
 // What the desk shows and asks about the Assembly.
 import test_tabs { BrowserTab, css, wait }
-import ./editor { call_for, call_leader, card_of, choose, decide_in, first_card, open_assembly, reload_from, run_for, run_to_end, see_review, shown, sit_down, sit_down_at, start_night, stored_text, the_assembly }
+import ./editor {
+  call_and_run, call_for, call_leader, card_of, choose, decide_in, first_card, open_assembly,
+  reload_from, run_for, run_to_end, see_review, shown, sit_down, sit_down_at, start_night,
+  stored_text, the_assembly,
+}
 import ./night/names { places }
 
 with test_tabs
@@ -86,6 +90,25 @@ test "eight called seats don't call the Assembly, even in a save from when they 
   expect outlook(tab)[1] == "Too soon" and choices(tab) == ["Call it for Upland"]
 }
 
+test "nine called and certain seats still leave the Assembly for the editor to call" {
+  tab = sit_down()
+  run_to_end(tab)
+  seats = [
+    "High Fell", "Tern Bay", "Ashcombe", "Ironvale", "Larkfield", "Old Alder", "Millrace",
+    "Wyeford", "Port Ives",
+  ]
+  for seat in seats { call_leader(tab, seat) }
+  expect shown(tab, ".total.harbor :is(strong, small)") == ["9", "9 certain"]
+  expect shown(tab, ".headline") == ["8 seats win the Aldermere Assembly · 6 uncalled"]
+  expect first_card(tab) == ["Certain", "The Assembly"]
+  expect shown(tab, ".race h2, .prompt h3, .prompt p, .urged") == [
+    "The Assembly",
+    "Harbor can't be caught",
+    "Eight races are each certain for it.",
+    "Call it for Harbor",
+  ]
+}
+
 test "the Assembly is queued ahead of races with its reason, and a wait lasts until it changes" {
   tab = sit_down_at(4, 92)
   queue = shown(tab, ".entry strong")
@@ -146,6 +169,32 @@ test "losing what a suspicious report gave weakens the call only if the report w
   }
 
   expect card_of(tab, "The Assembly").first() == if is_kept { some("Call weakened") } else { none }
+}
+
+test "a call falls from likely when a report is set aside, but only if that was first kept" {
+  (tab, is_kept) = (sit_down_at(47, 54), each(false, true))
+  open_assembly(tab)
+  expect shown(tab, ".clock time, .prompt h3")
+    == ["10:54 PM", "Upland has a majority that may not last"]
+  call_and_run(tab, the_assembly, "Upland", 1)
+  if is_kept {
+    decide_in(tab, "Ashcombe", "Keep it in")
+    decide_in(tab, "Ashcombe", "Set aside Market Cross, mail")
+  } else {
+    decide_in(tab, "Ashcombe", "Set it aside")
+  }
+
+  choose(tab, "Open Ashcombe")
+  expect tab.is_visible("Restore Market Cross, mail")
+  expect outlook(tab)[0] == "10:55 PM"
+  if is_kept {
+    expect first_card(tab) == ["Call weakened", "The Assembly"]
+    expect shown(tab, ".prompt p")[0] == "The figures no longer make Upland likely in eight races."
+    expect shown(tab, ".urged") == ["Retract the call"]
+  } else {
+    expect card_of(tab, "The Assembly").is_empty()
+    expect shown(tab, ".prompt h3") == ["You called it for Upland at 10:54 PM"]
+  }
 }
 
 test "a wrong call can only be retracted, and the next one outlasts a reload" {

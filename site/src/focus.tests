@@ -1,6 +1,8 @@
 // Space and Enter decide only what the editor has moved to by keyboard.
 import test_tabs { BrowserTab, css, wait }
-import ./editor { call_for, choose, shown, sit_down, stored_moves }
+import ./editor {
+  call_and_run, call_for, choose, shown, sit_down, sit_down_at, stored_moves, the_assembly,
+}
 
 with test_tabs
 
@@ -62,6 +64,21 @@ test "a decision by letter leaves the focus alone if it isn't on a deciding butt
   choose(tab, "Skip ahead")
   press(tab, ["s"])
   expect tab.is_focused("Skip ahead") and stored_moves(tab).size == 1
+}
+
+// At 12:58 AM on night 55, a suspicious report in Kingsmead weakens a call for Harbor.
+test "Retract keeps the focus when Rule on appears before it, and only Retract is held up" {
+  tab = sit_down_at(55, 160)
+  call_and_run(tab, the_assembly, "Harbor", 17)
+  tab.click(css(".race h2"))
+  tab_to(tab, "Retract the call")
+  tab.press("p")
+  wait(2100ms)
+  expect shown(tab, ".choices button") == ["Rule on Kingsmead", "Retract the call"]
+  expect tab.is_focused("Retract the call")
+  tab.press("enter")
+  tab.press("o")
+  expect stored_moves(tab).size == 1 and shown(tab, ".race h2") == ["Kingsmead"]
 }
 
 // A button of each kind, with the key of another decision that's offered beside it.

@@ -1,6 +1,8 @@
 // What one tab saves, and what a reload or a new night leaves of it.
 import test_tabs { css, wait }
-import ./editor { call_for, choose, run_for, save_elsewhere, shown, sit_down }
+import ./editor {
+  call_for, choose, decide_in, run_for, save_elsewhere, shown, sit_down, stored_text, the_assembly,
+}
 
 with test_tabs
 
@@ -16,6 +18,25 @@ test "a reload keeps the time, the calls and what's set aside" {
   expect shown(tab, ".total strong") == ["0", "1"]
   choose(tab, "Open Dunmarsh")
   expect shown(tab, ".candidate .votes") == ["3,655", "7,283"]
+}
+
+test "each kind of move is stored as it always has been" {
+  tab = sit_down()
+  expect stored_text(tab) is none
+  decide_in(tab, "Dunmarsh", "Set it aside")
+  decide_in(tab, "Old Alder", "Keep it in")
+  decide_in(tab, "The Ness", "Wait")
+  for label in ["Call it for Upland", "Retract the call"] { decide_in(tab, the_assembly, label) }
+  choose(tab, "Skip ahead")
+  moves = [
+    `{"minute":120,"race":12,"decision":{"rule":[0,"set_aside"]}}`,
+    `{"minute":120,"race":7,"decision":{"rule":[8,"kept"]}}`,
+    `{"minute":120,"race":14,"decision":"wait"}`,
+    `{"minute":120,"decision":{"call":"upland"}}`,
+    `{"minute":120,"decision":"retract"}`,
+  ]
+  expect stored_text(tab)
+    == `{"night":4,"minute":121,"moves":[` + moves.join(",") + `],"started":0}`
 }
 
 test "calls stay on the page when they can't be saved" {

@@ -1,6 +1,10 @@
 // The review at the end of a night, and its score.
 import test_tabs { css, wait }
-import ./editor { call_for, choose, result_of, run_to_end, see_review, shown, sit_down }
+import ./editor {
+  call_for, call_leader, choose, result_of, run_to_end, see_review, shown, sit_down, start_night,
+  the_assembly,
+}
+import ./night/names { places }
 
 with test_tabs
 
@@ -59,4 +63,28 @@ test "calling every race and the Assembly brings up the review" {
   expect shown(tab, ".headline") == ["Your desk calls the Assembly for Harbor"]
   expect shown(tab, ".review h2") == ["Never wrong, seldom first"]
   expect shown(tab, ".stats dd") == ["15 of 15", "0", "0", "0"]
+}
+
+test "a night with no wrong call is first if it averages 30 minutes early for each race" {
+  (fourth, title, score) =
+    each(("The Ness", "First, and right", "452"), ("Wyeford", "Never wrong, seldom first", "448"))
+  tab = sit_down()
+  early = ["High Fell", "Larkfield", "Ashcombe", fourth]
+  for seat in early { call_leader(tab, seat) }
+  run_to_end(tab)
+  for place in places.filter(place => not early.has(place.name)) { call_leader(tab, place.name) }
+  call_for(tab, the_assembly, "Harbor")
+  wait(2s)
+  expect shown(tab, ".review h2, .stats dd") == [title, "15 of 15", score, "0", score]
+}
+
+test "a new night closes the review, whichever tab starts it" {
+  (tab, other) = (sit_down(), sit_down())
+  see_review(tab)
+  expect tab.count(css(".review")) == 1
+  start_night(each(tab, other), 11)
+  expect tab.count(css(".review")) == 0 and shown(tab, ".clock > *") == ["10:00 PM", "Paused"]
+
+  run_to_end(tab)
+  expect tab.count(css(".review")) == 0
 }

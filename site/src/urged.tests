@@ -1,6 +1,9 @@
 // Which of its choices the desk urges.
 import test_tabs { BrowserTab, css }
-import ./editor { call_and_run, choose, first_card, open_assembly, run_for, shown, sit_down, sit_down_at, the_assembly }
+import ./editor {
+  call_and_run, choose, decide_in, first_card, open_assembly, run_for, run_to_end, shown, sit_down,
+  sit_down_at, the_assembly,
+}
 
 with test_tabs
 
@@ -25,6 +28,14 @@ test "a shaky race urges a wait, and can still be called" {
   expect shown(tab, ".prompt h3") == ["Tess Abara has a lead that may not last"]
   tab.press("c")
   expect shown(tab, ".hexagon.called.upland strong") == ["Old Alder"]
+}
+
+test "a shaky race with nothing to wait for urges nothing" {
+  tab = sit_down()
+  run_to_end(tab)
+  decide_in(tab, "Tern Bay", "Set aside Far Acres, polling day")
+  expect shown(tab, ".outlook, .need .figure") == ["Shaky lead", "71.5%"]
+  expect offer(tab) == (["Call it for Milo Quill"], [])
 }
 
 test "a shaky Assembly urges a wait" {

@@ -1,6 +1,10 @@
 // Watching one race.
 import test_tabs { BrowserTab, css, wait }
-import ./editor { call_for, card_of, choose, open_assembly, reload_from, run_for, run_to_end, see_review, shown, sit_down, sit_down_at, start_night, stored_text, the_assembly, watch, watched }
+import ./editor {
+  call_and_run, call_for, card_of, choose, first_card, open_assembly, reload_from, run_for,
+  run_to_end, see_review, shown, sit_down, sit_down_at, start_night, stored_text, the_assembly,
+  watch, watched,
+}
 
 with test_tabs
 
@@ -186,6 +190,17 @@ test "a skip to the watched race's report opens a weakened call first, and else 
       break
     }
   }
+}
+
+test "a skip to the watched race's report opens the Assembly, if its call weakens then" {
+  tab = sit_down_at(4, 92)
+  call_and_run(tab, the_assembly, "Upland", 45)
+  watch(tab, "The Ness")
+  before = card_of(tab, "The Ness")
+  expect shown(tab, ".clock time") == ["12:17 AM"]
+  expect skip(tab) == ["12:18 AM", "The Assembly"] and card_of(tab, "The Ness") != before
+  expect first_card(tab) == ["Call weakened", "The Assembly"]
+  expect queue(tab)[1..4] == ["The Assembly", "The Ness", "Skarrow"]
 }
 
 // At 11:16 PM on night 20, Eastmoor and Ashcombe each have a report that awaits a ruling.

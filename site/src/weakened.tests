@@ -1,8 +1,8 @@
 // What the desk shows and asks once a call has weakened.
 import test_tabs { BrowserTab, css, wait }
 import ./editor {
-  call_and_run, call_for, call_leader, choose, first_card, reload_from, run_for, shown, sit_down,
-  sit_down_at, stored_text,
+  call_and_run, call_for, call_leader, choose, first_card, reload_from, result_of, run_for,
+  see_review, shown, sit_down, sit_down_at, stored_text,
 }
 
 with test_tabs
@@ -151,8 +151,13 @@ test "a certain call that a report puts in doubt can stay weakened without it" {
   expect shown(tab, ".clock time, .outlook") == ["12:10 AM", "Certain"]
   call_and_run(tab, "The Ness", "Bea Sato", 47)
   expect tab.has_text(css(".prompt"), "It has 4,110 votes, but only 3,177 ballots were issued.")
+  expect shown(tab, ".clock time, .prompt p")[..2]
+    == ["12:57 AM", "A suspicious report has put it in doubt."]
   choose(tab, "Set it aside")
   expect shown(tab, ".need h3, .need .figure") == ["Idris Abara needs", "85.0%"]
+  expect shown(tab, ".prompt p")[0]
+    == "Idris Abara now needs 85.0% of what could remain, down from 100% or more."
+  expect shown(tab, ".urged") == ["Stand by it"]
   expect first_card(tab) == ["Call weakened", "The Ness"]
   expect shown(tab, ".choices button") == ["Retract the call", "Stand by it"]
 }
@@ -192,4 +197,30 @@ test "a lost call is shown as wrong, without opening its race" {
     == "Ironvale, called for Upland, call wrong"
   expect shown(tab, ".total strong") == ["0", "1"]
   expect shown(tab, ".choices button") == ["Retract the call"]
+}
+
+test "a call is wrong if its race ends in a tie" {
+  tab = sit_down_at(1547, 90)
+  call_and_run(tab, "Kingsmead", "Noor Tran", 14)
+  expect first_card(tab) == ["Call wrong", "Kingsmead"]
+  expect shown(tab, ".clock time, .prompt h3, .prompt p, .choices button, .need h3") == [
+    "11:44 PM",
+    "Your call for Noor Tran is wrong",
+    "The count has ended in a tie.",
+    "Retract the call",
+    "Nobody trails",
+  ]
+  see_review(tab)
+  expect result_of(tab, "Kingsmead") == ["A tie", "11:30 PM", "Never", "", "Wrong"]
+  expect shown(tab, ".stats dd").last() == "−300"
+}
+
+test "a call can weaken though the other side's need hasn't fallen" {
+  tab = sit_down_at(24, 0)
+  call_and_run(tab, "Millrace", "Ravi Petrov", 60)
+  expect shown(tab, ".clock time, .prompt p, .urged") == [
+    "11:00 PM",
+    "Mara Lindqvist needs 62.8% of what could remain, and is now in with a chance of it.",
+    "Retract the call",
+  ]
 }
