@@ -62,7 +62,7 @@ test "the deciding seat is marked in the list, and on its card alone" {
   expect tab.count(css(".entry .deciding")) == 1
 }
 
-// Kingsmead ends in a tie at 12:31 AM.
+// Kingsmead ends in a tie at 11:44 PM.
 test "a final tie can leave neither party able to win" {
   tab = sit_down_at(1547, 151)
   expect outlook(tab)[..3] == ["12:31 AM", "Too soon", "Harbor can't reach eight"]

@@ -1,6 +1,9 @@
 // A race's reports in one minute are seen together, so nothing goes by what stood between them.
 import test_tabs
-import ./editor { call_and_run, card_of, choose, reload_from, result_of, see_review, shown, sit_down, sit_down_at, stored_moves }
+import ./editor {
+  call_and_run, card_of, choose, reload_from, result_of, see_review, shown, sit_down, sit_down_at,
+  stored_moves,
+}
 
 with test_tabs
 

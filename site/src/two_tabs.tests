@@ -1,7 +1,10 @@
 // Two tabs share a night, and neither may undo what the editor did in the other.
 import random
 import test_tabs { BrowserTab, wait }
-import ./editor { call_for, choose, decide_in, reload_from, run_for, save_elsewhere, shown, sit_down, start_night, stored_moves, stored_text, watch, watched }
+import ./editor {
+  call_for, choose, decide_in, reload_from, run_for, save_elsewhere, shown, sit_down, start_night,
+  stored_moves, stored_text, watch, watched,
+}
 import ./night/evening { Move }
 import ./night/names { places }
 

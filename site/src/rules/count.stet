@@ -145,8 +145,6 @@ pub fn Count.favors(self, party: Party) -> Bool {
 }
 
 pub fn Count.outlook(self) -> Outlook {
-  claim if result == :certain { @lead(:harbor).abs() > @most_out() }
-  claim (result == :certain) == (any party: Party { @is_certain_for(party) })
   claim (result == :certain) == (any party: Party { is_beyond_reach(@batches, party) })
   claim if result == :likely { not @has_suspicious() }
 

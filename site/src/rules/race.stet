@@ -177,7 +177,6 @@ pub fn Race.batch_to_rule_on(self) -> Size? {
 // Returns none if the race doesn't need the editor.
 pub fn Race.reason(self) -> Reason? {
   claim (result == Reason.weakened) == @has_weakened_call()
-  claim if result == Reason.certain { @count.lead(:harbor).abs() > @count.most_out() }
   claim if result == Reason.certain {
     any party: Party { is_beyond_reach(@count.batches, party) }
   }
@@ -215,11 +214,6 @@ pub fn Race.choices(self) -> List<Decision> {
 
   claim if not is_beaten and @has_weakened_call() and @batch_to_rule_on() is none {
     result == [:retract, :stand_by]
-  }
-
-  // The harm to rule out: a clerk's slip talks the editor out of a call that may be sound.
-  claim if result.first() is some(:retract) and not is_beaten {
-    every batch in @count.batches { not awaits_ruling(batch) }
   }
 
   claim if @batch_to_rule_on() is none {
