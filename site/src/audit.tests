@@ -49,7 +49,7 @@ fn Audit.has_certain_call(self, race: Size) -> Bool {
   @calls[race] is not none and @calls[race] == @ledger.certain_winner(race)
 }
 
-fn Audit.has_beaten_call(self, race: Size) -> Bool {
+fn Audit.has_wrong_call(self, race: Size) -> Bool {
   @calls[race] is some(party) and @ledger.has_lost(race, party)
 }
 
@@ -241,7 +241,7 @@ fn Audit.check_tally(self) {
     == called.map(seats => "{seats.count(race => @has_certain_call(race))} certain")
   for race, call in @calls {
     party = call else continue
-    verdict = if @has_beaten_call(race) { ", call wrong" } else { "" }
+    verdict = if @has_wrong_call(race) { ", call wrong" } else { "" }
     seat = ".seat[aria-label='{@name(race)}, called for {party.label}{verdict}']"
     expect @tab.count(css(seat)) == 1
     classes = (@tab.attribute(css(seat), "class") else "").words().list()
@@ -249,7 +249,7 @@ fn Audit.check_tally(self) {
     padlocks = @tab.count(css("{seat} svg")) - classes.count(name => name == "weakened")
     expect padlocks == if @has_certain_call(race) { 1 } else { 0 }
     is_crossed = @tab.count(css("{seat} path[d='{cross}']")) == 1
-    expect is_crossed == @has_beaten_call(race)
+    expect is_crossed == @has_wrong_call(race)
   }
 }
 
@@ -259,7 +259,7 @@ fn Audit.check_map_and_queue(self) {
   for race, call in @calls {
     is_certain = call is none and @ledger.certain_winner(race) is not none
     expect (statuses[race] == "Certain") == is_certain
-    is_wrong = @has_beaten_call(race)
+    is_wrong = @has_wrong_call(race)
     expect (statuses[race] is "Called" | "Weakened") == (call is not none and not is_wrong)
     expect (statuses[race] == "Wrong") == is_wrong
     card = queued.find(@name(race)).map(place => reasons[place])
@@ -310,13 +310,13 @@ fn Audit.check_open_race(self, race: Size) {
     == (@has_certain_call(race) and @ledger.batch_to_rule_on(race) is none)
 }
 
-data Question { is_weakened: Bool, is_beaten: Bool, has_report: Bool }
+data Question { is_weakened: Bool, is_wrong: Bool, has_report: Bool }
 
 // The model doesn't keep a call's best, so it takes the map's word that a call has weakened.
 fn Audit.question(self, race: Size) -> Question {
   Question {
     is_weakened: @calls[race] is not none and shown(@tab, ".hexagon small")[race] != "Called",
-    is_beaten: @has_beaten_call(race),
+    is_wrong: @has_wrong_call(race),
     has_report: @ledger.batch_to_rule_on(race) is not none,
   }
 }
@@ -335,7 +335,7 @@ fn Audit.gauge_favors_call(self, race: Size) -> Bool {
 fn Audit.check_question(self, race: Size) {
   asked = @question(race)
   choices = shown(@tab, ".choices button")
-  if asked.is_beaten {
+  if asked.is_wrong {
     expect choices == ["Retract the call"]
   } else if asked.is_weakened and asked.has_report {
     expect choices == ["Set it aside", "Keep it in", "Retract the call"]
@@ -352,16 +352,16 @@ fn Audit.check_question(self, race: Size) {
   }
 
   expect shown(@tab, ".prompt h3")[0].ends_with(" has weakened")
-    == (asked.is_weakened and not asked.is_beaten)
+    == (asked.is_weakened and not asked.is_wrong)
 
   // The report that's named is the one that the buttons rule on.
   for id, batch in @script.races[race].count.batches {
     is_named = @tab.has_text(css(".prompt"), "{batch_name(batch)}: this report looks wrong")
-    expect is_named == (not asked.is_beaten and @ledger.batch_to_rule_on(race) == id)
+    expect is_named == (not asked.is_wrong and @ledger.batch_to_rule_on(race) == id)
   }
 }
 
-// A toast comes when a call weakens, and when it's beaten, whether or not it had already weakened.
+// A toast comes when a call weakens, and when it becomes wrong, even if it had already weakened.
 fn Audit.skip_and_check_toasts(edit self) {
   wait(5s)
   before: List<Question> = List.filled_by(15, race => @question(race))
@@ -370,9 +370,9 @@ fn Audit.skip_and_check_toasts(edit self) {
   for race, was in before {
     now = @question(race)
     expect @tab.is_visible("Your call in {@name(race)} is wrong.")
-      == (now.is_beaten and not was.is_beaten)
+      == (now.is_wrong and not was.is_wrong)
     expect @tab.is_visible("Your call in {@name(race)} has weakened.")
-      == (now.is_weakened and not was.is_weakened and not now.is_beaten)
+      == (now.is_weakened and not was.is_weakened and not now.is_wrong)
   }
 }
 
@@ -412,9 +412,9 @@ test "an editor who calls everything at once keeps every call, and is never misl
   }
 }
 
-test "an editor who leaves reports unruled is told of each weakened call, and asked rightly" {
+test "an editor who puts off rulings is told of each weakened call, and asked rightly" {
   set_time_limit(4m)
-  (night, is_beaten) = each((16, false), (65, true))
+  (night, is_wrong) = each((16, false), (65, true))
   var audit = Audit(night), seen = Set<(Size, Question)>()
   for race in 0..15 { audit.call_rashly(race) }
   while not audit.is_over() {
@@ -428,7 +428,7 @@ test "an editor who leaves reports unruled is told of each weakened call, and as
     }
   }
 
-  expect seen.any(((_, met)) => met == Question { is_weakened: true, is_beaten, has_report: true })
+  expect seen.any(((_, met)) => met == Question { is_weakened: true, is_wrong, has_report: true })
 }
 
 type Step =

@@ -102,7 +102,7 @@ var sightings = Map<Size, Sighting>()
 // Another tab has saved, and this one has yet to follow it.
 var is_behind = false
 
-pub live returns = script_for(@night)
+pub live script = script_for(@night)
 pub live watched = @watch?.race
 pub live entries = queue_of(@tonight.races, @tonight.assembly, @watched)
 

@@ -42,7 +42,10 @@ fn Model.look(edit self, races: [Race]) {
   if @held != outlook(races) { @held = none }
   party = @party else return
   earned = races.map(
-    race => min(grade(race.count, party, true), grade(race.count.without_unruled(), party, true))
+    race => min(
+      grade(race.count, party, true),
+      grade(race.count.without_awaiting_ruling(), party, true),
+    )
   )
 
   @best = max(@best, eighth_best(earned))

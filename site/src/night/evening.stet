@@ -148,7 +148,7 @@ pub fn Evening.choices_for(self, contest: Contest) -> List<Decision> {
 }
 
 pub fn Evening.has_wrong_call(self, contest: Contest) -> Bool {
-  if contest is :race(id) { @races[id].has_beaten_call() } else { @assembly.has_wrong_call(@races) }
+  if contest is :race(id) { @races[id].has_wrong_call() } else { @assembly.has_wrong_call(@races) }
 }
 
 spec fn have_same_calls(a: [Race], b: [Race]) -> Bool {

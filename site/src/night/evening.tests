@@ -113,7 +113,7 @@ test "any night can be played again from its moves" (night: u8, steps: List<(u8,
   expect replay(script_for(night), evening.moves, evening.minute) == evening
 }
 
-test "a beaten call is still there when its night is played again" {
+test "a wrong call is still there when its night is played again" {
   moves = [Move { minute: 20, race: 0, decision: :call(:harbor) }]
   evening = replay(reversal(), moves, 30)
   expect evening.races[0].count.is_certain_for(:upland)

@@ -1,13 +1,13 @@
 // The editor's call of the Assembly. It reads the races' counts, and neither reads nor changes
 // their calls.
 import ./call { Minute }
-import ./certainty { is_beyond_reach, is_in_doubt }
+import ./certainty { is_beyond_reach }
 import ./control {
   Control, Step, can_reach_majority, control_of, has_certain_majority, leader_of, majority_step,
   most_races_are, need_of, step_in,
 }
 import ./count { Count }
-import ./race { Decision, Race, Reason }
+import ./race { Decision, Race, Reason, awaits_ruling }
 import ./votes { Party }
 
 // `best` is the party's best step since the editor made the call or last stood by it.
@@ -57,12 +57,12 @@ fn steps_by_figures(races: [Race], party: Party) -> List<Step> {
 // it aside would look like a weakening.
 fn earned_step_of(races: [Race], party: Party) -> Step {
   claim Int(result) <= Int(step_of(races, party))
-  claim if is_all_ruled_on(races) { result == step_of(races, party) }
+  claim if none_awaits_ruling(races) { result == step_of(races, party) }
 
   shown = steps_by_figures(races, party)
   earned: List<Step> = List.filled_by(
     races.size,
-    id => weaker_of(shown[id], step_by_figures(races[id].count.without_unruled(), party)),
+    id => weaker_of(shown[id], step_by_figures(races[id].count.without_awaiting_ruling(), party)),
   )
 
   prove every step: Step {
@@ -71,8 +71,8 @@ fn earned_step_of(races: [Race], party: Party) -> Step {
     fewer_reach(earned, shown, step)
   }
 
-  prove if is_all_ruled_on(races) {
-    every id in 0..races.size { races[id].count.without_unruled() == races[id].count }
+  prove if none_awaits_ruling(races) {
+    every id in 0..races.size { races[id].count.without_awaiting_ruling() == races[id].count }
   }
 
   majority_step(earned)
@@ -90,14 +90,14 @@ proof fn fewer_reach(lower: [Step], higher: [Step], step: Step) {
   if lower.size > 0 { fewer_reach(lower[1..], higher[1..], step) }
 }
 
-spec fn is_all_ruled_on(races: [Race]) -> Bool {
+spec fn none_awaits_ruling(races: [Race]) -> Bool {
   every race in races {
-    every batch in race.count.batches { not is_in_doubt(batch) or batch.ruling != :undecided }
+    every batch in race.count.batches { not awaits_ruling(batch) }
   }
 }
 
-fn awaits_ruling(races: [Race]) -> Bool {
-  claim result == not is_all_ruled_on(races)
+fn any_awaits_ruling(races: [Race]) -> Bool {
+  claim result == not none_awaits_ruling(races)
 
   races.any(race => race.batch_to_rule_on() is not none)
 }
@@ -113,7 +113,7 @@ pub spec fn Assembly.has_followed(self, earlier: Assembly, races: [Race]) -> Boo
   now = step_of(races, made.party)
   made == AssemblyCall { ..was, best: made.best }
     and Int(was.best) <= Int(made.best) <= max(Int(was.best), Int(now))
-    and (not is_all_ruled_on(races) or Int(made.best) >= Int(now))
+    and (not none_awaits_ruling(races) or Int(made.best) >= Int(now))
 }
 
 // Catches up with the races, once their counts have changed.
@@ -159,8 +159,8 @@ fn Assembly.has_favored_call(self, races: [Race]) -> Bool {
 }
 
 // The call has weakened, but a report that awaits a ruling may be to blame.
-pub fn Assembly.needs_ruling_first(self, races: [Race]) -> Bool {
-  @has_weakened_call(races) and not @has_wrong_call(races) and awaits_ruling(races)
+pub fn Assembly.asks_for_ruling(self, races: [Race]) -> Bool {
+  @has_weakened_call(races) and not @has_wrong_call(races) and any_awaits_ruling(races)
 }
 
 // Returns none if the Assembly doesn't need the editor.
@@ -189,7 +189,7 @@ pub fn Assembly.allows(self, decision: Decision, races: [Race]) -> Bool {
     :call(party) => @call is none and leader_of(races) == party
     :retract => @call is not none
     :stand_by =>
-      @has_weakened_call(races) and not @has_wrong_call(races) and not awaits_ruling(races)
+      @has_weakened_call(races) and not @has_wrong_call(races) and not any_awaits_ruling(races)
     :wait => @reason(races) is some(:likely | :shaky)
     :rule(_, _) => false
   }
@@ -231,8 +231,10 @@ pub fn Assembly.decide(edit self, decision: Decision, races: [Race], minute: Min
 pub fn Assembly.choices(self, races: [Race]) -> List<Decision> {
   claim every decision in result { @allows(decision, races) }
   claim result.has(:retract) == (@call is not none)
-  claim if @has_wrong_call(races) or @needs_ruling_first(races) { result == [:retract] }
-  claim if @has_weakened_call(races) and not @has_wrong_call(races) and not awaits_ruling(races) {
+  claim if @has_wrong_call(races) or @asks_for_ruling(races) { result == [:retract] }
+  claim if @has_weakened_call(races)
+      and not @has_wrong_call(races)
+      and not any_awaits_ruling(races) {
     result == [:retract, :stand_by]
   }
 
@@ -261,7 +263,7 @@ pub fn Assembly.urged(self, races: [Race]) -> Decision? {
 
   // A report that awaits a ruling is asked about first. After that, the figures decide.
   spec is_favored = @call is some(made) and step_of(races, made.party) is :likely | :certain
-  claim if @needs_ruling_first(races) {
+  claim if @asks_for_ruling(races) {
     result is none
   } else if @has_weakened_call(races) {
     result == if is_favored { Decision.stand_by } else { Decision.retract }
@@ -275,7 +277,7 @@ pub fn Assembly.urged(self, races: [Race]) -> Decision? {
   // The harm to rule out: the desk urges a call whose majority needs a race that's shaky.
   claim if result is some(:call(party)) { most_races_are(races, party, [:certain, :likely]) }
 
-  if @needs_ruling_first(races) { return none }
+  if @asks_for_ruling(races) { return none }
   choices = @choices(races)
   match try @reason(races) {
     :shaky => Decision.wait

@@ -79,10 +79,10 @@ test "a weakened call can't be stood by while any report awaits a ruling, or onc
   var races = decided_by(close_race())
   expect assembly.choices(races) == [:retract, :stand_by]
   expect races[2].receive(0, report(100, 900, revision: 2))
-  expect assembly.needs_ruling_first(races) and assembly.choices(races) == [:retract]
+  expect assembly.asks_for_ruling(races) and assembly.choices(races) == [:retract]
 
   races[0] = tied_race()
   races[1] = mirrored(certain_race())
   expect assembly.has_wrong_call(races) and assembly.reason(races) == Reason.weakened
-  expect not assembly.needs_ruling_first(races) and assembly.choices(races) == [:retract]
+  expect not assembly.asks_for_ruling(races) and assembly.choices(races) == [:retract]
 }

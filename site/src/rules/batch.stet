@@ -112,10 +112,10 @@ pub fn Batch.has_report_due(self) -> Bool {
   report.stage == :partial or @is_suspicious()
 }
 
-pub fn Batch.needs_ruling(self) -> Bool { @is_suspicious() and @ruling == :undecided }
+pub fn Batch.awaits_ruling(self) -> Bool { @is_suspicious() and @ruling == :undecided }
 
-pub fn Batch.without_unruled(self) -> Batch {
-  if @needs_ruling() { Batch { ..self, ruling: :set_aside } } else { self }
+pub fn Batch.without_awaiting_ruling(self) -> Batch {
+  if @awaits_ruling() { Batch { ..self, ruling: :set_aside } } else { self }
 }
 
 // Returns the party's lead in this batch if everything in doubt goes against it. A suspicious

@@ -43,9 +43,9 @@ expect suspicion_of(report(0, 0)) is none
 
 test "a suspicious report that's kept is counted, but is still in doubt" {
   var batch = thousand_ballots()
-  expect batch.receive(report(800, 100)) and batch.needs_ruling()
+  expect batch.receive(report(800, 100)) and batch.awaits_ruling()
   batch.rule(:kept)
-  expect not batch.needs_ruling()
+  expect not batch.awaits_ruling()
   expect batch.counted().lead(:harbor) == 700
   expect batch.worst_lead(:harbor) == -1000
 }

@@ -10,7 +10,7 @@ const weakening = 30
 pub type Minute = Int
 
 // These are in order, from the worst to the best.
-pub type Footing = beaten | not_ahead | ahead | favored | certain
+pub type Footing = wrong | not_ahead | ahead | favored | certain
 
 // `rival_needs` is the whole when no share of what's out would be enough.
 pub data Strength { footing: Footing, rival_needs: Share }
@@ -42,7 +42,7 @@ fn footing_of(party: Party, count: Count) -> Footing {
   if count.is_certain_for(party) { return :certain }
   if count.favors(party) { return :favored }
   if count.lead(party) > 0 { return :ahead }
-  if count.is_final() or count.is_certain_for(party.rival()) { :beaten } else { :not_ahead }
+  if count.is_final() or count.is_certain_for(party.rival()) { :wrong } else { :not_ahead }
 }
 
 // `best` has the best footing, and the most that the rival has needed, since the editor made the
@@ -60,12 +60,12 @@ pub fn Call.strengthened_by(self, count: Count) -> Call {
   claim result.best.rival_needs <= max(@best.rival_needs, seen.rival_needs)
   claim Int(result.best.footing) <= max(Int(@best.footing), Int(seen.footing))
 
-  now = weaker_of(strength_of(@party, count), strength_of(@party, count.without_unruled()))
+  now = weaker_of(strength_of(@party, count), strength_of(@party, count.without_awaiting_ruling()))
   Call { ..self, best: stronger_of(@best, now) }
 }
 
-// The page says that a beaten call is wrong, and that its rival can't be caught.
-pub fn Call.is_beaten(self, count: Count) -> Bool {
+// A call is wrong once its rival is certain, or the count has ended in a tie.
+pub fn Call.is_wrong(self, count: Count) -> Bool {
   spec is_final_tie =
     count.lead(@party) == 0 and count.most_out() == 0 and not count.has_suspicious()
   claim result == (is_beyond_reach(count.batches, @party.rival()) or is_final_tie)
@@ -74,7 +74,7 @@ pub fn Call.is_beaten(self, count: Count) -> Bool {
     undoubted_lead_is_safe(count.batches, @party.rival())
   }
 
-  footing_of(@party, count) == :beaten
+  footing_of(@party, count) == :wrong
 }
 
 pub fn Call.has_weakened(self, count: Count) -> Bool {
@@ -82,11 +82,11 @@ pub fn Call.has_weakened(self, count: Count) -> Bool {
   claim if @best.footing is :ahead | :favored | :certain and count.lead(@party) <= 0 { result }
   spec today = strength_of(@party, count)
   claim result
-    == (today.footing == :beaten
+    == (today.footing == :wrong
       or Int(today.footing) < Int(@best.footing)
       or @best.rival_needs - today.rival_needs >= 30)
 
   now = strength_of(@party, count)
   has_slipped = Int(now.footing) < Int(@best.footing)
-  @is_beaten(count) or has_slipped or now.rival_needs <= @best.rival_needs - weakening
+  @is_wrong(count) or has_slipped or now.rival_needs <= @best.rival_needs - weakening
 }

@@ -85,8 +85,8 @@ pub fn Count.rule(edit self, batch: Size, ruling: Ruling) {
 }
 
 // Returns the count as it would be if every suspicious report that awaits a ruling were set aside.
-pub fn Count.without_unruled(self) -> Count {
-  Count { batches: @batches.map(batch => batch.without_unruled()) }
+pub fn Count.without_awaiting_ruling(self) -> Count {
+  Count { batches: @batches.map(batch => batch.without_awaiting_ruling()) }
 }
 
 // Returns the share of what could remain that the party needs to draw level, if any would do.

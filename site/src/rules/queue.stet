@@ -122,7 +122,7 @@ pub fn race_to_rule_on(races: [Race], assembly: Assembly, watched: Size?) -> Siz
       and not assembly.has_wrong_call(races)
       and any race in races { race.batch_to_rule_on() is not none })
 
-  if not assembly.needs_ruling_first(races) { return none }
+  if not assembly.asks_for_ruling(races) { return none }
   queue = queue_of(races, assembly, watched)
   first = try queue.first_where(
     entry => entry.contest is :race(id) and races[id].batch_to_rule_on() is not none

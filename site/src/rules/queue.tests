@@ -24,7 +24,7 @@ test "the Assembly goes ahead of the races that have its reason" {
     == [:race(1), :race(2), :assembly, :race(0)]
 }
 
-test "a weakened Assembly comes first, and sends the editor to the queue's first unruled report" {
+test "a weakened Assembly comes first, and sends the editor to the queue's first race to rule on" {
   var races = [likely_race(), likely_race(), likely_race(), likely_race(), race_of([])]
   var assembly = Assembly()
   expect assembly.decide(:call(:harbor), races, 10)

@@ -35,7 +35,10 @@ pub spec fn Race.has_kept_up(self) -> Bool {
   }
 }
 
-spec fn awaits_ruling(batch: Batch) -> Bool { is_in_doubt(batch) and batch.ruling == :undecided }
+// This is for claims, which check `Batch.awaits_ruling` against it.
+pub spec fn awaits_ruling(batch: Batch) -> Bool {
+  is_in_doubt(batch) and batch.ruling == :undecided
+}
 
 // The `later` call has forgotten nothing of the `earlier` one's best.
 pub spec fn keeps_best(earlier: Call?, later: Call?) -> Bool {
@@ -102,7 +105,7 @@ pub fn Race.allows(self, decision: Decision) -> Bool {
   match decision {
     :call(party) => @call is none and @count.lead(party) > 0
     :retract => @call is not none
-    :stand_by => @call is some(made) and not made.is_beaten(@count)
+    :stand_by => @call is some(made) and not made.is_wrong(@count)
     :wait => @reason() is some(:certain | :likely | :shaky) and @count.has_report_due()
     :rule(batch, ruling) => {
       found = @count.batches.get(batch) else return false
@@ -153,7 +156,7 @@ pub fn Race.decide(edit self, decision: Decision, minute: Minute) -> Bool {
 
 pub fn Race.has_weakened_call(self) -> Bool { @call is some(made) and made.has_weakened(@count) }
 
-pub fn Race.has_beaten_call(self) -> Bool { @call is some(made) and made.is_beaten(@count) }
+pub fn Race.has_wrong_call(self) -> Bool { @call is some(made) and made.is_wrong(@count) }
 
 fn Race.has_favored_call(self) -> Bool { @call is some(made) and @count.favors(made.party) }
 
@@ -171,7 +174,7 @@ pub fn Race.batch_to_rule_on(self) -> Size? {
       and every earlier in 0..first { not awaits_ruling(@count.batches[earlier]) }
   }
 
-  @count.batches.find_where(batch => batch.needs_ruling())
+  @count.batches.find_where(batch => batch.awaits_ruling())
 }
 
 // Returns none if the race doesn't need the editor.
@@ -204,15 +207,15 @@ pub fn Race.choices(self) -> List<Decision> {
   claim every decision in result { @allows(decision) }
   claim if @has_weakened_call() { result.has(:retract) } else { not result.has(:stand_by) }
 
-  // A report that awaits a ruling is asked about first, unless the call is beaten whatever it says.
-  spec is_beaten = @call is some(made) and made.is_beaten(@count)
-  claim if is_beaten { result == [:retract] }
-  claim if not is_beaten and @batch_to_rule_on() is some(batch) {
+  // A report that awaits a ruling is asked about first, unless the call is wrong whatever it says.
+  spec is_wrong = @call is some(made) and made.is_wrong(@count)
+  claim if is_wrong { result == [:retract] }
+  claim if not is_wrong and @batch_to_rule_on() is some(batch) {
     result.starts_with([:rule(batch, :set_aside), :rule(batch, :kept)])
       and result.size == (if @has_weakened_call() { 3 } else { 2 })
   }
 
-  claim if not is_beaten and @has_weakened_call() and @batch_to_rule_on() is none {
+  claim if not is_wrong and @has_weakened_call() and @batch_to_rule_on() is none {
     result == [:retract, :stand_by]
   }
 
@@ -223,7 +226,7 @@ pub fn Race.choices(self) -> List<Decision> {
   }
 
   var choices: List<Decision> = [:retract]
-  if not @has_beaten_call() and @batch_to_rule_on() is some(batch) {
+  if not @has_wrong_call() and @batch_to_rule_on() is some(batch) {
     choices = [:rule(batch, :set_aside), :rule(batch, :kept)]
     if @has_weakened_call() { choices.push(:retract) }
   } else if @has_weakened_call() {
@@ -247,7 +250,7 @@ pub fn Race.urged(self) -> Decision? {
 
   // A report that awaits a ruling is asked about first. After that, the figures decide.
   spec is_favored = @call is some(made) and @count.favors(made.party)
-  claim if @has_beaten_call() {
+  claim if @has_wrong_call() {
     result == Decision.retract
   } else if @batch_to_rule_on() is some(batch) {
     result == Decision.rule(batch, :set_aside)

@@ -74,7 +74,7 @@ test "a call that the editor stands by comes back if it weakens again" {
   expect race.minute_with(2, report(340, 660)) and race.reason() == Reason.weakened
 }
 
-test "a beaten call stays until the editor retracts it" {
+test "a wrong call stays until the editor retracts it" {
   var race = called_race()
   expect race.minute_with(2, report(330, 670)) and race.minute_with(3, report(330, 670))
   expect race.called_for() == Party.harbor and race.reason() == Reason.weakened

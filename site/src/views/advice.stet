@@ -11,7 +11,7 @@ import ./words { batch_name, clock_time, percent }
 
 const lead_is_certain = "The lead is bigger than all the ballots that could remain."
 const call_is_certain = "The count has made it certain."
-const call_is_watched = "If the call weakens, it comes back to the top of the queue."
+const call_may_come_back = "If the call weakens, it comes back to the top of the queue."
 const majority_is_certain = "Eight races are each certain for it."
 
 // `doubt` is about a report that's to be ruled on, when the rest is about a weakened call.
@@ -79,14 +79,14 @@ fn on_suspicious(batch: Batch) -> Advice {
 fn on_call(race: Race, made: Call) -> Advice {
   Advice {
     headline: "You called it for {race.candidate(made.party)} at {clock_time(made.minute)}",
-    detail: if race.has_certain_call() { call_is_certain } else { call_is_watched },
+    detail: if race.has_certain_call() { call_is_certain } else { call_may_come_back },
   }
 }
 
 fn on_weakened_call(race: Race, made: Call) -> Advice {
   call = "Your call for {race.candidate(made.party)}"
   detail = how_it_weakened(race, made)
-  if made.is_beaten(race.count) { return Advice { headline: "{call} is wrong", detail } }
+  if made.is_wrong(race.count) { return Advice { headline: "{call} is wrong", detail } }
 
   report = race.batch_to_rule_on().map(batch => on_suspicious(race.count.batches[batch]))
   doubt = report.map(advice => "{advice.headline}. {advice.detail}")
@@ -97,7 +97,7 @@ fn how_it_weakened(race: Race, made: Call) -> Text {
   rival = race.candidate(made.party.rival())
   deficit = -race.count.lead(made.party)
   if race.count.outlook() == :tied { return "The count has ended in a tie." }
-  if made.is_beaten(race.count) {
+  if made.is_wrong(race.count) {
     return "{rival} leads by {deficit.with_commas()}, and can't be caught."
   }
 
@@ -149,7 +149,7 @@ pub fn advice_on_assembly(assembly: Assembly, races: [Race], watched: Size?) -> 
     detail: if control_of(races) == :certain(made.party) {
       call_is_certain
     } else {
-      call_is_watched
+      call_may_come_back
     },
   }
 }

@@ -47,7 +47,7 @@ fn title_of(graded: Review) -> Str {
 }
 
 pub view ReviewPanel() {
-  live graded = review_of(desk.tonight, desk.returns)
+  live graded = review_of(desk.tonight, desk.script)
 
   <main class="panel review">
     <header>

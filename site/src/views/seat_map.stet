@@ -37,7 +37,7 @@ fn go_to(race: Size) {
 }
 
 fn status(race: Race) -> Str {
-  if race.has_beaten_call() { return "Wrong" }
+  if race.has_wrong_call() { return "Wrong" }
   if race.has_weakened_call() { return "Weakened" }
   if race.call is none { race.count.outlook().label } else { "Called" }
 }

@@ -65,7 +65,7 @@ view PartyTotal(races: [Race], party: Party) {
 }
 
 view Seat(id: Size, race: Race) {
-  live is_wrong = race.has_beaten_call()
+  live is_wrong = race.has_wrong_call()
   live verdict = if @is_wrong { ", call wrong" } else { "" }
 
   if race.called_for() is some(party) {
