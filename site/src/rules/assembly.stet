@@ -4,7 +4,7 @@ import ./call { Minute }
 import ./certainty { is_beyond_reach }
 import ./control {
   Control, Step, can_reach_majority, control_of, has_certain_majority, leader_of, majority_step,
-  most_races_are, need_of, step_in,
+  most_races_are, need_of, seat_step_by_outlook,
 }
 import ./count { Count }
 import ./race { Decision, Race, Reason, awaits_ruling }
@@ -24,22 +24,22 @@ pub fn Assembly.new() -> Assembly { Assembly {} }
 pub fn Assembly.called_for(self) -> Party? { @call?.party }
 
 // For a call, likely goes by the figures alone, whether or not a report is suspicious.
-fn step_by_figures(count: Count, party: Party) -> Step {
+fn seat_step_by_figures(count: Count, party: Party) -> Step {
   claim (result == :certain) == is_beyond_reach(count.batches, party)
   claim (result is :likely | :certain) == count.favors(party)
   claim (result == :not_leading) == (count.lead(party) <= 0)
 
-  step = step_in(count, party)
+  step = seat_step_by_outlook(count, party)
   if step == :shaky and count.favors(party) { :likely } else { step }
 }
 
-pub fn step_of(races: [Race], party: Party) -> Step {
+pub fn majority_step_by_figures(races: [Race], party: Party) -> Step {
   claim (result == :certain) == has_certain_majority(races, party)
   claim (result is :likely | :certain)
     == (races.count(race => race.count.favors(party)) * 2 > races.size)
   claim (result != :not_leading) == (leader_of(races) == party)
 
-  steps = steps_by_figures(races, party)
+  steps = seat_steps_by_figures(races, party)
   prove steps.count(held => Int(held) >= Int(Step.certain))
     == races.count(race => is_beyond_reach(race.count.batches, party))
   prove steps.count(held => Int(held) >= Int(Step.likely))
@@ -49,20 +49,23 @@ pub fn step_of(races: [Race], party: Party) -> Step {
   majority_step(steps)
 }
 
-fn steps_by_figures(races: [Race], party: Party) -> List<Step> {
-  races.map(race => step_by_figures(race.count, party))
+fn seat_steps_by_figures(races: [Race], party: Party) -> List<Step> {
+  races.map(race => seat_step_by_figures(race.count, party))
 }
 
 // What a race gains from a suspicious report doesn't count until the editor keeps that, or setting
 // it aside would look like a weakening.
-fn earned_step_of(races: [Race], party: Party) -> Step {
-  claim Int(result) <= Int(step_of(races, party))
-  claim if none_awaits_ruling(races) { result == step_of(races, party) }
+fn earned_majority_step(races: [Race], party: Party) -> Step {
+  claim Int(result) <= Int(majority_step_by_figures(races, party))
+  claim if none_awaits_ruling(races) { result == majority_step_by_figures(races, party) }
 
-  shown = steps_by_figures(races, party)
+  shown = seat_steps_by_figures(races, party)
   earned: List<Step> = List.filled_by(
     races.size,
-    id => weaker_of(shown[id], step_by_figures(races[id].count.without_awaiting_ruling(), party)),
+    id => weaker_of(
+      shown[id],
+      seat_step_by_figures(races[id].count.without_awaiting_ruling(), party),
+    ),
   )
 
   prove every step: Step {
@@ -110,7 +113,7 @@ pub spec fn Assembly.has_followed(self, earlier: Assembly, races: [Race]) -> Boo
   if @waiting_on != (if is_held { earlier.waiting_on } else { none }) { return false }
   was = earlier.call else return @call is none
   made = @call else return false
-  now = step_of(races, made.party)
+  now = majority_step_by_figures(races, made.party)
   made == AssemblyCall { ..was, best: made.best }
     and Int(was.best) <= Int(made.best) <= max(Int(was.best), Int(now))
     and (not none_awaits_ruling(races) or Int(made.best) >= Int(now))
@@ -123,7 +126,7 @@ pub fn Assembly.follow(edit self, races: [Race]) {
 
   if @waiting_on is some(held) and held != control_of(races) { @waiting_on = none }
   if edit @call is some(made) {
-    earned = earned_step_of(races, made.party)
+    earned = earned_majority_step(races, made.party)
     if Int(earned) > Int(made.best) { made.best = earned }
   }
 }
@@ -148,14 +151,14 @@ pub fn Assembly.has_weakened_call(self, races: [Race]) -> Bool {
   claim result
     == (@call is some(made)
       and (not can_reach_majority(races, made.party)
-        or Int(step_of(races, made.party)) < Int(made.best)))
+        or Int(majority_step_by_figures(races, made.party)) < Int(made.best)))
 
   made = @call else return false
-  @has_wrong_call(races) or Int(step_of(races, made.party)) < Int(made.best)
+  @has_wrong_call(races) or Int(majority_step_by_figures(races, made.party)) < Int(made.best)
 }
 
 fn Assembly.has_favored_call(self, races: [Race]) -> Bool {
-  @call is some(made) and step_of(races, made.party) is :likely | :certain
+  @call is some(made) and majority_step_by_figures(races, made.party) is :likely | :certain
 }
 
 // The call has weakened, but a report that awaits a ruling may be to blame.
@@ -201,7 +204,7 @@ pub fn Assembly.decide(edit self, decision: Decision, races: [Race], minute: Min
   claim if not result { self == old self }
   claim if result { decision is not :rule(_, _) }
   claim if result and decision is :call(party) {
-    @call == AssemblyCall { party, minute, best: step_of(races, party) }
+    @call == AssemblyCall { party, minute, best: majority_step_by_figures(races, party) }
   }
 
   claim if result and decision is :retract { @call is none }
@@ -217,9 +220,15 @@ pub fn Assembly.decide(edit self, decision: Decision, races: [Race], minute: Min
   if not @allows(decision, races) { return false }
   @waiting_on = none
   match decision {
-    :call(party) => @call = AssemblyCall { party, minute, best: step_of(races, party) }
+    :call(party) => @call = AssemblyCall {
+      party,
+      minute,
+      best: majority_step_by_figures(races, party),
+    }
     :retract => @call = none
-    :stand_by => if edit @call is some(made) { made.best = step_of(races, made.party) }
+    :stand_by => if edit @call is some(made) {
+      made.best = majority_step_by_figures(races, made.party)
+    }
     :wait => @waiting_on = control_of(races)
     :rule(_, _) => panic("the Assembly has no reports of its own")
   }
@@ -262,7 +271,8 @@ pub fn Assembly.urged(self, races: [Race]) -> Decision? {
   claim (result == Decision.wait) == (@reason(races) == Reason.shaky)
 
   // A report that awaits a ruling is asked about first. After that, the figures decide.
-  spec is_favored = @call is some(made) and step_of(races, made.party) is :likely | :certain
+  spec is_favored =
+    @call is some(made) and majority_step_by_figures(races, made.party) is :likely | :certain
   claim if @asks_for_ruling(races) {
     result is none
   } else if @has_weakened_call(races) {

@@ -37,7 +37,7 @@ test "a call weakens below its best step, until the editor stands by it" {
   assembly.follow(decided_by(ladder[best]))
   races = decided_by(ladder[now])
   assembly.follow(races)
-  expect Int(step_of(races, :harbor)) == now
+  expect Int(majority_step_by_figures(races, :harbor)) == now
   expect assembly.has_weakened_call(races) == (now < best)
   expect assembly.decide(:stand_by, races, 20) == (now < best)
   expect not assembly.has_weakened_call(races)

@@ -9,8 +9,12 @@ const weakening = 30
 // Time is in minutes since the polls closed.
 pub type Minute = Int
 
-// These are in order, from the worst to the best.
-pub type Footing = wrong | not_ahead | ahead | favored | certain
+// How a race's call stands, from the worst to the best. Likely goes by the figures alone.
+//
+// The Assembly's call goes by `Step`, which has a rung for shaky. A race's call doesn't weaken just
+// by ceasing to be shaky, since its rival's need is a finer measure of that, so here a shaky lead
+// is only leading. And `Step` has no rung for wrong, which depends on the seats still open.
+pub type Footing = wrong | not_leading | leading | likely | certain
 
 // `rival_needs` is the whole when no share of what's out would be enough.
 pub data Strength { footing: Footing, rival_needs: Share }
@@ -22,7 +26,7 @@ pub spec fn Strength.is_at_least(self, other: Strength) -> Bool {
 pub fn strength_of(party: Party, count: Count) -> Strength {
   claim result.rival_needs == (share_to_catch_up(count.lead(party), count.most_out()) else whole)
   claim (result.footing == :certain) == is_beyond_reach(count.batches, party)
-  claim (result.footing is :ahead | :favored | :certain) == (count.lead(party) > 0)
+  claim (result.footing is :leading | :likely | :certain) == (count.lead(party) > 0)
 
   rival_needs = count.needed_share(party.rival()) else whole
   Strength { footing: footing_of(party, count), rival_needs }
@@ -40,9 +44,9 @@ fn stronger_of(a: Strength, b: Strength) -> Strength {
 
 fn footing_of(party: Party, count: Count) -> Footing {
   if count.is_certain_for(party) { return :certain }
-  if count.favors(party) { return :favored }
-  if count.lead(party) > 0 { return :ahead }
-  if count.is_final() or count.is_certain_for(party.rival()) { :wrong } else { :not_ahead }
+  if count.favors(party) { return :likely }
+  if count.lead(party) > 0 { return :leading }
+  if count.is_final() or count.is_certain_for(party.rival()) { :wrong } else { :not_leading }
 }
 
 // `best` has the best footing, and the most that the rival has needed, since the editor made the
@@ -79,7 +83,7 @@ pub fn Call.is_wrong(self, count: Count) -> Bool {
 
 pub fn Call.has_weakened(self, count: Count) -> Bool {
   claim if count.is_certain_for(@party.rival()) { result }
-  claim if @best.footing is :ahead | :favored | :certain and count.lead(@party) <= 0 { result }
+  claim if @best.footing is :leading | :likely | :certain and count.lead(@party) <= 0 { result }
   spec today = strength_of(@party, count)
   claim result
     == (today.footing == :wrong

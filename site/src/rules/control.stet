@@ -8,7 +8,9 @@ import ./votes { Party, whole }
 // The Assembly's outlook.
 pub type Control = too_soon | no_majority | shaky(Party) | likely(Party) | certain(Party)
 
-// How firmly a party holds one seat, or a majority. These are in order, from the worst to the best.
+// How firmly a party holds one seat, or a majority, from the worst to the best. By the outlook, a
+// suspicious report turns likely into shaky, and by the figures it doesn't. A race's own call goes
+// by `Footing`, which says how the two differ.
 pub type Step = not_leading | leading | shaky | likely | certain
 
 // What a party needs beyond its certain seats.
@@ -43,7 +45,7 @@ pub spec fn most_races_are(races: [Race], party: Party, outlooks: [Outlook]) -> 
   seats_with(races, party, outlooks) * 2 > races.size
 }
 
-pub fn step_in(count: Count, party: Party) -> Step {
+pub fn seat_step_by_outlook(count: Count, party: Party) -> Step {
   claim (result == :certain) == is_beyond_reach(count.batches, party)
   claim (result == :not_leading) == (count.lead(party) <= 0)
 
@@ -104,7 +106,7 @@ pub fn control_of(races: [Race]) -> Control {
   proof leads_are_within_reach(races, :harbor)
   proof leads_are_within_reach(races, :upland)
 
-  match (step_by_outlook(races, :harbor), step_by_outlook(races, :upland)) {
+  match (majority_step_by_outlook(races, :harbor), majority_step_by_outlook(races, :upland)) {
     (:certain, _) => :certain(:harbor)
     (:likely, _) => :likely(:harbor)
     (:shaky, _) => :shaky(:harbor)
@@ -119,14 +121,14 @@ pub fn control_of(races: [Race]) -> Control {
   }
 }
 
-fn step_by_outlook(races: [Race], party: Party) -> Step {
+fn majority_step_by_outlook(races: [Race], party: Party) -> Step {
   claim (result == :certain) == has_certain_majority(races, party)
   claim (result is :certain | :likely) == most_races_are(races, party, [:certain, :likely])
   claim (result is :certain | :likely | :shaky)
     == most_races_are(races, party, [:certain, :likely, :shaky])
   claim (result != :not_leading) == (seats_led(races, party) * 2 > races.size)
 
-  steps = races.map(race => step_in(race.count, party))
+  steps = races.map(race => seat_step_by_outlook(race.count, party))
   prove steps.count(held => Int(held) >= Int(Step.leading)) == seats_led(races, party)
   prove steps.count(held => Int(held) >= Int(Step.certain))
     == races.count(race => is_beyond_reach(race.count.batches, party))
@@ -195,6 +197,7 @@ pub fn deciding_seat(races: [Race]) -> Size { by_safety(races)[majority(races) -
 // Needing a correction ranks above needing every ballot.
 fn place_of(count: Count) -> (Int, Int) {
   leader = count.leader() else return (0, 0)
-  (step, need) = (Int(step_in(count, leader)), count.needed_share(leader.rival()) else (whole + 1))
+  step = Int(seat_step_by_outlook(count, leader))
+  need = count.needed_share(leader.rival()) else (whole + 1)
   if leader == :harbor { (-step, -need) } else { (step, need) }
 }

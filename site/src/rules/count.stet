@@ -136,7 +136,8 @@ pub fn Count.rests_on_doubt(self) -> Bool {
   @lead(leader) > @most_out() and not @is_certain_for(leader)
 }
 
-// Taken at face value, the party has a large lead that what's out isn't expected to threaten.
+// The party is likely or certain by the figures alone. Taken at face value, it has a large lead
+// that what's out isn't expected to threaten.
 pub fn Count.favors(self, party: Party) -> Bool {
   if @lead(party) <= 0 { return false }
   needed = @needed_share(party.rival()) else return true

@@ -1,5 +1,5 @@
 // What the desk tells the editor about a race, or the Assembly.
-import ../rules/assembly { Assembly, AssemblyCall, step_of }
+import ../rules/assembly { Assembly, AssemblyCall, majority_step_by_figures }
 import ../rules/batch { Batch }
 import ../rules/call { Call }
 import ../rules/control { control_of, has_certain_majority, leader_of }
@@ -186,7 +186,7 @@ fn on_control(races: [Race]) -> Advice {
 // Names the lowest step that the party has lost.
 fn how_it_slipped(made: AssemblyCall, races: [Race]) -> Text {
   party = made.party.label
-  match step_of(races, made.party) {
+  match majority_step_by_figures(races, made.party) {
     :not_leading => "{party} no longer leads in eight races."
     :leading => "{party} no longer has a large lead in eight races."
     :shaky => "The figures no longer make {party} likely in eight races."
