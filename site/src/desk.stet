@@ -1,7 +1,8 @@
 // The page's state: the night, its clock, what is open and what is watched.
-import json { Json }
+import json
 import storage
-import ./night/evening { Evening, Move, replay }
+import ./night/evening { Evening }
+import ./night/saved { Saved, Watch }
 import ./night/script { script_for }
 import ./rules/batch { Report, Ruling }
 import ./rules/control { deciding_seat }
@@ -9,13 +10,9 @@ import ./rules/queue { Contest, queue_of, race_to_rule_on }
 import ./rules/race { Decision, Reason }
 
 const save_key = "night"
-const first_night = 4
 
 // A press that comes this soon after a change was probably meant for what was there before.
 const time_to_notice = 500ms
-
-// The editor's shift starts at 10 PM, when there's enough in to work with.
-pub const shift_start = 120
 
 // `minute` is how long one of the night's minutes lasts.
 pub table Pace | label: Str | minute: Duration {
@@ -24,65 +21,11 @@ pub table Pace | label: Str | minute: Duration {
   frantic      | "5×"       | 400ms
 }
 
-// The editor's latest word on what to watch. `race` is none if they stopped watching. `pressed` is
-// when, in milliseconds, which tells whose word is later if two tabs differ.
-data Watch { race: Size?, pressed: Int = 0 }
-Watch is Json
+live slot = storage.slot(save_key, Saved {}, on.outside_change: load())
 
-fn is_later(watch: Watch?, other: Watch?) -> Bool {
-  watch is some(ours) and (other is not some(theirs) or ours.pressed > theirs.pressed)
-}
-
-// A night is saved as its number and the editor's moves, from which the rest can be played again.
-// `started` is when it was begun, in milliseconds, which tells two runs of one number apart.
-data Saved {
-  night: Int = first_night,
-  minute: Int = shift_start,
-  moves: List<Move> = [],
-  started: Int = 0,
-  watch: Watch? = none,
-}
-
-Saved is Json
-
-// Returns what a tab with this progress should carry on from, once it has `found` another's save.
-// A browser has no lock on its storage, so that may have been written without the latest moves.
-fn Saved.joined(self, found: Saved) -> Saved {
-  spec is_same_run = found.night == @night and found.started == @started
-
-  // The other tab's night is followed, and none of its moves or minutes is lost.
-  claim result.night == found.night and result.started == found.started
-  claim result.moves.starts_with(found.moves) and result.minute >= found.minute
-
-  // Its clock can't take a move back, and no move carries over to a night that it has started.
-  claim if is_same_run and @moves.starts_with(found.moves) { result.moves == @moves }
-  claim if not is_same_run { result == found }
-
-  // The watch is one of the two, and no press of it gives way to an earlier one or to none.
-  claim result.watch == @watch or result.watch == found.watch
-  claim every word in [@watch, found.watch] {
-    if is_same_run and word is some(said) {
-      result.watch is some(kept) and kept.pressed >= said.pressed
-    }
-  }
-
-  if found.night != @night or found.started != @started { return found }
-  latest = if is_later(@watch, found.watch) { @watch } else { found.watch }
-  if not @moves.starts_with(found.moves) { return Saved { ..found, watch: latest } }
-  Saved { ..self, minute: max(@minute, found.minute), watch: latest }
-}
-
-fn Saved.evening(self) -> Evening {
-  claim before replay(_, moves, minute) { moves == @moves and minute == @minute }
-
-  replay(script_for(@night), @moves, @minute)
-}
-
-live saved = storage.slot(save_key, Saved {}, on.outside_change: load())
-
-pub var night = @saved.value.night
-var started = @saved.value.started
-var watch = @saved.value.watch
+pub var night = @slot.value.night
+var started = @slot.value.started
+var watch = @slot.value.watch
 pub var tonight = saved_evening()
 pub var pace = Pace.steady
 pub var is_running = false
@@ -126,10 +69,10 @@ pub live referral: Size? = if @opened == :assembly {
 }
 
 // A reload would bring back the night just as it is.
-tested claim @saved.value.night == @night and saved_evening() == @tonight
-tested claim @saved.value.watch == @watch
+tested claim @slot.value.night == @night and saved_evening() == @tonight
+tested claim @slot.value.watch == @watch
 
-fn saved_evening() -> Evening { @saved.value.evening() }
+fn saved_evening() -> Evening { @slot.value.evening() }
 
 fn stored() -> Saved? { json.try_decode<Saved>(try Storage.get(:local, save_key)) }
 
@@ -143,14 +86,14 @@ fn progress() -> Saved {
   }
 }
 
-fn save() { @saved.set(progress()) }
+fn save() { @slot.set(progress()) }
 
 // Another tab has moved on, so this one stops its clock and follows, and saves what that one
 // missed.
 fn load() {
   latest = stored().map(found => progress().joined(found)) else Saved {}
   take_up(latest)
-  if latest != @saved.value { save() }
+  if latest != @slot.value { save() }
 }
 
 // Returns false if another tab has saved something that this one hasn't heard of. That may be a
@@ -161,8 +104,8 @@ fn is_up_to_date() -> Bool {
   found = stored() else return true
 
   // A new night that couldn't be saved has yet to replace the one before it.
-  if @saved.has_failed and found.started < @started { return true }
-  @is_behind = @saved.value.joined(found) != @saved.value
+  if @slot.has_failed and found.started < @started { return true }
+  @is_behind = @slot.value.joined(found) != @slot.value
   not @is_behind
 }
 
@@ -170,7 +113,7 @@ task catch_up {
   run while @is_behind
 
   // After a failed save, the slot holds on to what it couldn't write, and hears no other tab.
-  if @saved.has_failed { load() } else { @saved.read_again() }
+  if @slot.has_failed { load() } else { @slot.read_again() }
   @is_behind = false
 }
 

@@ -3,6 +3,7 @@ import fields
 import extra/data_table
 import ../desk
 import ../night/review { Outcome, Review, review_of, wrong_call_penalty }
+import ../night/saved { shift_start }
 import ../rules/assembly { AssemblyCall }
 import ../rules/call { Minute }
 import ../rules/race { Race }
@@ -166,7 +167,7 @@ view Timeline(race: Race, outcome: Outcome) {
 
 // Returns how far through the editor's shift a minute is. A race can be certain before it starts.
 fn shift_percent(minute: Minute) -> Int {
-  100 * max(0, minute - desk.shift_start) / (desk.tonight.minute - desk.shift_start)
+  100 * max(0, minute - shift_start) / (desk.tonight.minute - shift_start)
 }
 
 fn verdict_text(outcome: Outcome) -> Text {
