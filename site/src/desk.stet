@@ -2,7 +2,7 @@
 import json
 import storage
 import ./night/evening { Evening }
-import ./night/saved { Saved, Watch }
+import ./night/saved { Saved, SavedMove, Watch }
 import ./night/script { script_for }
 import ./rules/batch { Report, Ruling }
 import ./rules/control { deciding_seat }
@@ -80,7 +80,7 @@ fn progress() -> Saved {
   Saved {
     night: @night,
     minute: @tonight.minute,
-    moves: @tonight.moves,
+    moves: @tonight.moves.map(move => SavedMove(move)),
     started: @started,
     watch: @watch,
   }

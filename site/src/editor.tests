@@ -2,7 +2,7 @@
 // worked out by hand from its reports.
 import json { Json }
 import test_tabs { BrowserTab, css, open_tab, wait }
-import ./night/evening { Move }
+import ./night/saved { SavedMove }
 
 pub const the_assembly = "The Assembly"
 
@@ -119,10 +119,10 @@ pub fn reload_from(tab: BrowserTab, text: Str?) {
 }
 
 // All of the night follows from these, and the page checks that after each event.
-pub data Progress { night: Int, minute: Int, moves: List<Move> }
+pub data Progress { night: Int, minute: Int, moves: List<SavedMove> }
 pub Progress is Json
 
 // Returns none if nothing has been saved.
 pub fn stored_progress(tab: BrowserTab) -> Progress? { json.decode<Progress>(try stored_text(tab)) }
 
-pub fn stored_moves(tab: BrowserTab) -> List<Move> { stored_progress(tab)?.moves else [] }
+pub fn stored_moves(tab: BrowserTab) -> List<SavedMove> { stored_progress(tab)?.moves else [] }

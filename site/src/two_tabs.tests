@@ -5,7 +5,7 @@ import ./editor {
   call_for, choose, decide_in, reload_from, run_for, save_elsewhere, shown, sit_down, start_night,
   stored_moves, stored_text, watch, watched,
 }
-import ./night/evening { Move }
+import ./night/saved { SavedMove }
 import ./night/names { places }
 
 with test_tabs
@@ -130,7 +130,7 @@ type Step = decide | tick | skip_ahead | reload
 
 test "whichever tab acts, and whichever saves fail, a move that was saved stays saved" {
   set_time_limit(4m)
-  var rng = random.new(each(1, 2, 3)), kept = List<Move>()
+  var rng = random.new(each(1, 2, 3)), kept = List<SavedMove>()
   tabs = [sit_down(), sit_down()]
   for _ in 0..24 {
     tab = tabs[rng.below(2)]

@@ -1,5 +1,4 @@
 // A night in progress. The clock brings reports, and the editor makes decisions.
-import json { Json }
 import ../rules/assembly { Assembly }
 import ../rules/call { Minute }
 import ../rules/certainty { could_remain, is_beyond_reach, lead_in }
@@ -8,20 +7,8 @@ import ../rules/race { Decision, Race, Reason, has_earned_best, keeps_best }
 import ../rules/votes { Ballots, Party }
 import ./script { Dispatch, Script }
 
-// One of the editor's decisions. A night can be played again from these. `race` is none if it's
-// about the Assembly, so that saves from before that could be called are read as they were.
-pub data Move { minute: Minute, race: Size?, decision: Decision }
-pub Move is Json
-
-fn Move.new(minute: Minute, contest: Contest, decision: Decision) -> Move {
-  claim result.minute == minute and result.contest() == contest and result.decision == decision
-
-  Move { minute, race: if contest is :race(id) { id } else { none }, decision }
-}
-
-pub fn Move.contest(self) -> Contest {
-  if @race is some(id) { :race(id) } else { :assembly }
-}
+// One of the editor's decisions. A night can be played again from these.
+pub data Move { minute: Minute, contest: Contest, decision: Decision }
 
 // How a race stood after a ruling, or once a minute's reports were all in.
 pub data Point { minute: Minute, harbor_lead: Int, out: Ballots, is_certain: Bool }
@@ -37,8 +24,8 @@ pub type Evening {
   delivered: Size = 0,
 }
   // Each call is just the editor's last word on it, and only `decide` adds to their moves.
-  claim every id, race in @races { is_as_decided(race, last_word(@moves, id)) }
-  claim is_assembly_as_decided(@assembly, last_word(@moves, none))
+  claim every id, race in @races { is_as_decided(race, last_word(@moves, :race(id))) }
+  claim is_assembly_as_decided(@assembly, last_word(@moves, :assembly))
   claim every method except [decide] { @moves == old @moves }
   // No call's best lags behind what the editor sees.
   claim every race in @races { race.has_kept_up() }
@@ -62,11 +49,11 @@ pub type Evening {
   }
   claim every i in 0..@delivered { is_taken_in(@dispatches[i], @races) }
 
-// Returns the latest move that called the race, or the Assembly for none, or retracted its call.
-spec fn last_word(moves: [Move], race: Int?) -> Move? {
+// Returns the latest move that called the contest, or retracted its call.
+spec fn last_word(moves: [Move], contest: Contest) -> Move? {
   latest = moves.last() else return none
-  if latest.race == race and latest.decision is :call(_) | :retract { return latest }
-  last_word(moves[..moves.size - 1], race)
+  if latest.contest == contest and latest.decision is :call(_) | :retract { return latest }
+  last_word(moves[..moves.size - 1], contest)
 }
 
 spec fn is_as_decided(race: Race, word: Move?) -> Bool {
@@ -114,13 +101,15 @@ pub fn replay(script: Script, moves: [Move], minute: Minute) -> Evening {
   // It tries every move, and makes none of its own.
   claim Evening.decide.calls.size == moves.size
   claim every made in result.moves {
-    any given in moves { given.race == made.race and given.decision == made.decision }
+    any given in moves {
+      given.contest == made.contest and given.decision == made.decision
+    }
   }
 
   var evening = Evening(script)
   for move in moves {
     evening.run_until(move.minute)
-    _ = evening.decide(move.contest(), move.decision)
+    _ = evening.decide(move.contest, move.decision)
   }
 
   evening.run_until(minute)
@@ -261,7 +250,10 @@ pub fn Evening.decide(edit self, contest: Contest, decision: Decision) -> Bool {
     :assembly => (old @assembly).allows(decision, old @races)
   }
 
-  claim if result { @moves == old @moves + [Move(@minute, contest, decision)] }
+  claim if result {
+    @moves == old @moves + [Move { minute: @minute, contest, decision }]
+  }
+
   claim if not result { self == old self }
 
   match contest {
@@ -275,6 +267,6 @@ pub fn Evening.decide(edit self, contest: Contest, decision: Decision) -> Bool {
     :assembly => if not @assembly.decide(decision, @races, @minute) { return false }
   }
 
-  @moves.push(Move(@minute, contest, decision))
+  @moves.push(Move { minute: @minute, contest, decision })
   true
 }

@@ -114,7 +114,7 @@ test "any night can be played again from its moves" (night: u8, steps: List<(u8,
 }
 
 test "a wrong call is still there when its night is played again" {
-  moves = [Move { minute: 20, race: 0, decision: :call(:harbor) }]
+  moves = [Move { minute: 20, contest: :race(0), decision: :call(:harbor) }]
   evening = replay(reversal(), moves, 30)
   expect evening.races[0].count.is_certain_for(:upland)
   expect evening.races[0].called_for() == Party.harbor and evening.moves == moves

@@ -110,7 +110,7 @@ fn judge(call: (Party, Minute)?, winner: Party?, certain_at: Minute?) -> (Verdic
 
 fn wrong_calls_in(played: Evening, contest: Contest, winner: Party?) -> Int {
   played.moves.count(
-    move => move.contest() == contest and move.decision is :call(party) and winner != party
+    move => move.contest == contest and move.decision is :call(party) and winner != party
   )
 }
 

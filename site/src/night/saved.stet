@@ -1,5 +1,8 @@
 // What's saved of a night, and how two tabs' saves are joined.
 import json { Json }
+import ../rules/call { Minute }
+import ../rules/queue { Contest }
+import ../rules/race { Decision }
 import ./evening { Evening, Move, replay }
 import ./script { script_for }
 
@@ -7,6 +10,22 @@ const first_night = 4
 
 // The editor's shift starts at 10 PM, when there's enough in to work with.
 pub const shift_start = 120
+
+// A move in the shape that saves have, where one about the Assembly has no race.
+pub data SavedMove { minute: Minute, race: Size?, decision: Decision }
+pub SavedMove is Json
+
+pub fn SavedMove.new(move: Move) -> SavedMove {
+  claim result.move() == move
+
+  race = if move.contest is :race(id) { some(id) } else { none }
+  SavedMove { minute: move.minute, race, decision: move.decision }
+}
+
+fn SavedMove.move(self) -> Move {
+  contest: Contest = if @race is some(id) { :race(id) } else { :assembly }
+  Move { minute: @minute, contest, decision: @decision }
+}
 
 // The editor's latest word on what to watch. `race` is none if they stopped watching. `pressed` is
 // when, in milliseconds, which tells whose word is later if two tabs differ.
@@ -22,7 +41,7 @@ fn is_later(watch: Watch?, other: Watch?) -> Bool {
 pub data Saved {
   night: Int = first_night,
   minute: Int = shift_start,
-  moves: List<Move> = [],
+  moves: List<SavedMove> = [],
   started: Int = 0,
   watch: Watch? = none,
 }
@@ -57,7 +76,9 @@ pub fn Saved.joined(self, found: Saved) -> Saved {
 }
 
 pub fn Saved.evening(self) -> Evening {
-  claim before replay(_, moves, minute) { moves == @moves and minute == @minute }
+  claim before replay(_, moves, minute) {
+    moves == @moves.map(saved => saved.move()) and minute == @minute
+  }
 
-  replay(script_for(@night), @moves, @minute)
+  replay(script_for(@night), @moves.map(saved => saved.move()), @minute)
 }
