@@ -6,7 +6,7 @@ import ./night/saved { Saved, SavedMove, Watch }
 import ./night/script { script_for }
 import ./rules/batch { Report, Ruling }
 import ./rules/control { deciding_seat }
-import ./rules/queue { Contest, queue_of, race_to_rule_on }
+import ./rules/queue { Contest, queue_of }
 import ./rules/race { Decision, Reason }
 
 const save_key = "night"
@@ -53,19 +53,12 @@ pub live entries = queue_of(@tonight.races, @tonight.assembly, @watched)
 pub live pressing = @entries.filter(entry => entry.reason is not none)
 pub live decider = deciding_seat(@tonight.races)
 pub live reason = @tonight.reason_for(@opened)
-pub live choices = @tonight.choices_for(@opened)
+pub live choices = @tonight.choices_for(@opened, @watched)
 
 live open_reports: List<Report?> = if @opened is :race(id) {
   @tonight.races[id].count.batches.map(batch => batch.report)
 } else {
   []
-}
-
-// The race that the Assembly's prompt sends the editor to, ahead of those choices.
-pub live referral: Size? = if @opened == :assembly {
-  race_to_rule_on(@tonight.races, @tonight.assembly, @watched)
-} else {
-  none
 }
 
 // A reload would bring back the night just as it is.
@@ -194,7 +187,7 @@ task follow_queue {
 }
 
 task settle {
-  restart on @opened, @choices, @referral
+  restart on @opened, @choices
 
   @is_settling = true
   await sleep(time_to_notice)

@@ -3,7 +3,7 @@
 import random { Rng }
 import ../rules/batch { Ruling }
 import ../rules/count { Count }
-import ../rules/queue { queue_of, race_to_rule_on }
+import ../rules/queue { Choice, queue_of, race_to_rule_on }
 import ../rules/race { Decision, Race, Reason }
 import ../rules/votes { Party }
 import ./evening { Evening, replay }
@@ -58,59 +58,61 @@ fn Model.decide(edit self, decision: Decision, races: [Race]) {
   if @party is some(party) { @best = step(races, party) }
 }
 
-data Question {
-  reason: Reason?,
-  choices: List<Decision>,
-  urged: Decision? = none,
-  asks_for_ruling: Bool = false,
+data Question { reason: Reason?, choices: List<Choice>, urged: Choice? = none }
+
+fn weakened(choices: [Choice], urged: Choice) -> Question {
+  Question { reason: Reason.weakened, choices, urged }
 }
 
-fn Model.question(self, races: [Race]) -> Question {
+// `queued` has the races that are in the queue, in its order.
+fn Model.question(self, races: [Race], queued: [Size]) -> Question {
   if @party is some(party) {
+    (retract, stand_by) = (Choice.decide(:retract), Choice.decide(:stand_by))
     lost =
       races.count(race => race.count.outlook() == :tied or race.count.is_certain_for(party.rival()))
 
-    if lost > 7 {
-      return Question { reason: Reason.weakened, choices: [:retract], urged: Decision.retract }
-    }
-
-    if step(races, party) >= @best { return Question { reason: none, choices: [:retract] } }
+    if lost > 7 { return weakened([retract], retract) }
+    if step(races, party) >= @best { return Question { reason: none, choices: [retract] } }
     if races.any(race => race.batch_to_rule_on() is not none) {
-      return Question { reason: Reason.weakened, choices: [:retract], asks_for_ruling: true }
+      first = queued.first_where(id => races[id].batch_to_rule_on() is not none)
+      referral = Choice.refer_to(first else panic("a report that awaits a ruling is in the queue"))
+      return weakened([referral, retract], referral)
     }
 
-    urged = if step(races, party) >= 3 { Decision.stand_by } else { Decision.retract }
-    return Question { reason: Reason.weakened, choices: [:retract, :stand_by], urged }
+    return weakened([retract, stand_by], if step(races, party) >= 3 { stand_by } else { retract })
   }
 
   reason = if @held is none { outlook(races)?.1 } else { none }
-  var choices = List<Decision>()
+  var choices = List<Choice>()
   for party in Party.all {
-    if step(races, party) > 0 { choices.push(:call(party)) }
+    if step(races, party) > 0 { choices.push(:decide(:call(party))) }
   }
 
-  if reason is some(:likely | :shaky) { choices.push(:wait) }
-  urged = reason.map(given => if given == :shaky { Decision.wait } else { choices[0] })
+  if reason is some(:likely | :shaky) { choices.push(:decide(:wait)) }
+  urged = reason.map(given => if given == :shaky { Choice.decide(:wait) } else { choices[0] })
   Question { reason, choices, urged }
 }
 
-fn Model.check(self, evening: Evening) {
+// Returns the question that the two agree on.
+fn Model.check(self, evening: Evening) -> Question {
   queue = queue_of(evening.races, evening.assembly, none)
-  expect @question(evening.races) == Question {
+  queued = queue.filter_map(entry => if entry.contest is :race(id) { some(id) } else { none })
+  question = @question(evening.races, queued)
+  expect question == Question {
     reason: queue.first_where(entry => entry.contest == :assembly)?.reason,
-    choices: evening.choices_for(:assembly),
-    urged: evening.assembly.urged(evening.races),
-    asks_for_ruling: race_to_rule_on(evening.races, evening.assembly, none) is not none,
+    choices: evening.choices_for(:assembly, none),
+    urged: evening.urged_for(:assembly, none),
   }
 
   expect evening.assembly.called_for() == @party
+  question
 }
 
 // The editor sees to a race, and now and then sets aside or restores any of its reports.
 fn work_a_race(edit evening: Evening, edit rng: Rng) {
   race = race_to_rule_on(evening.races, evening.assembly, none) else rng.below(15)
   ruling = if rng.chance(0.5) { Ruling.kept } else { Ruling.set_aside }
-  offered = if rng.chance(0.8) { rng.choice(evening.choices_for(:race(race))) } else { none }
+  offered = if rng.chance(0.8) { rng.choice(evening.races[race].choices()) } else { none }
   _ = evening.decide(:race(race), offered else :rule(rng.below(12), ruling))
 }
 
@@ -123,29 +125,34 @@ test "whatever the editor does, the Assembly asks what a plain model does" {
     while not evening.is_over() {
       evening.tick()
       model.look(evening.races)
-      model.check(evening)
+      var question = model.check(evening)
       if rng.chance(0.3) {
         work_a_race(edit evening, edit rng)
         model.look(evening.races)
-        model.check(evening)
+        question = model.check(evening)
       }
 
-      question = model.question(evening.races)
       _ = asked.add(question)
+      decisions = question.choices.filter_map(choice => if choice is :decide(decision) {
+        some(decision)
+      } else {
+        none
+      })
+
       if rng.chance(if question.reason is none { 0.02 } else { 0.3 })
-          and rng.choice(question.choices) is some(decision) {
+          and rng.choice(decisions) is some(decision) {
         expect evening.decide(:assembly, decision)
         model.decide(decision, evening.races)
       }
 
-      model.check(evening)
+      _ = model.check(evening)
     }
 
     expect replay(script_for(night), evening.moves, evening.minute) == evening
   }
 
-  expect asked.any(question => question.asks_for_ruling)
+  expect asked.any(question => question.urged is some(:refer_to(_)))
   for decision in [Decision.stand_by, :retract, :wait] {
-    expect asked.any(question => question.urged == decision)
+    expect asked.any(question => question.urged == Choice.decide(decision))
   }
 }

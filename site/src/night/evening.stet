@@ -2,7 +2,7 @@
 import ../rules/assembly { Assembly }
 import ../rules/call { Minute }
 import ../rules/certainty { could_remain, is_beyond_reach, lead_in }
-import ../rules/queue { Contest }
+import ../rules/queue { Choice, Contest }
 import ../rules/race { Decision, Race, Reason, has_earned_best, keeps_best }
 import ../rules/votes { Ballots, Party }
 import ./script { Dispatch, Script }
@@ -132,8 +132,14 @@ pub fn Evening.reason_for(self, contest: Contest) -> Reason? {
   if contest is :race(id) { @races[id].reason() } else { @assembly.reason(@races) }
 }
 
-pub fn Evening.choices_for(self, contest: Contest) -> List<Decision> {
-  if contest is :race(id) { @races[id].choices() } else { @assembly.choices(@races) }
+pub fn Evening.choices_for(self, contest: Contest, watched: Size?) -> List<Choice> {
+  :race(id) = contest else return @assembly.choices(@races, watched)
+  @races[id].choices().map(decision => Choice.decide(decision))
+}
+
+pub fn Evening.urged_for(self, contest: Contest, watched: Size?) -> Choice? {
+  :race(id) = contest else return @assembly.urged(@races, watched)
+  @races[id].urged().map(decision => Choice.decide(decision))
 }
 
 pub fn Evening.has_wrong_call(self, contest: Contest) -> Bool {

@@ -7,6 +7,7 @@ import ./control {
   most_races_are, need_of, seat_step_by_outlook,
 }
 import ./count { Count }
+import ./queue { Choice, race_to_rule_on }
 import ./race { Decision, Race, Reason, awaits_ruling }
 import ./votes { Party }
 
@@ -236,62 +237,79 @@ pub fn Assembly.decide(edit self, decision: Decision, races: [Race], minute: Min
   true
 }
 
-// Returns the decisions to put to the editor.
-pub fn Assembly.choices(self, races: [Race]) -> List<Decision> {
-  claim every decision in result { @allows(decision, races) }
-  claim result.has(:retract) == (@call is not none)
-  claim if @has_wrong_call(races) or @asks_for_ruling(races) { result == [:retract] }
-  claim if @has_weakened_call(races)
-      and not @has_wrong_call(races)
-      and not any_awaits_ruling(races) {
-    result == [:retract, :stand_by]
+// Returns what to put to the editor. The watched race only bears on where a referral leads.
+pub fn Assembly.choices(self, races: [Race], watched: Size?) -> List<Choice> {
+  claim every choice in result {
+    match choice {
+      :decide(decision) => @allows(decision, races)
+      :refer_to(_) => @asks_for_ruling(races)
+    }
+  }
+
+  claim result.has(:decide(:retract)) == (@call is not none)
+  claim if @has_wrong_call(races) {
+    result == [:decide(:retract)]
+  } else if @asks_for_ruling(races) {
+    result is [:refer_to(id), :decide(:retract)] and races[id].batch_to_rule_on() is not none
+  } else if @has_weakened_call(races) {
+    result == [:decide(:retract), :decide(:stand_by)]
   }
 
   claim every party: Party {
-    result.has(:call(party)) == (@call is none and leader_of(races) == party)
+    result.has(:decide(:call(party))) == (@call is none and leader_of(races) == party)
   }
 
-  claim result.has(:wait) == (@reason(races) is some(:likely | :shaky))
-  claim if result.has(:wait) { control_of(races) is :likely(_) | :shaky(_) }
+  claim result.has(:decide(:wait)) == (@reason(races) is some(:likely | :shaky))
+  claim if result.has(:decide(:wait)) { control_of(races) is :likely(_) | :shaky(_) }
 
-  var choices: List<Decision> = [:retract, :stand_by]
-  if @call is none and leader_of(races) is some(leader) { choices = [:call(leader), :wait] }
-  choices.filter(decision => @allows(decision, races))
+  if race_to_rule_on(races, self, watched) is some(id) { return [:refer_to(id), :decide(:retract)] }
+  var decisions: List<Decision> = [:retract, :stand_by]
+  if @call is none and leader_of(races) is some(leader) { decisions = [:call(leader), :wait] }
+  decisions.filter(decision => @allows(decision, races)).map(decision => Choice.decide(decision))
 }
 
-// Returns the choice that the desk recommends. There's none while a ruling is needed first.
-pub fn Assembly.urged(self, races: [Race]) -> Decision? {
-  claim if result is some(decision) { @reason(races) is not none and @choices(races).has(decision) }
+// Returns the choice that the desk recommends, if there is one.
+pub fn Assembly.urged(self, races: [Race], watched: Size?) -> Choice? {
+  claim if result is some(choice) {
+    @reason(races) is not none and @choices(races, watched).has(choice)
+  }
 
   claim every party: Party {
-    (result == Decision.call(party))
+    (result == Choice.decide(:call(party)))
       == (@reason(races) is some(:likely | :certain) and control_of(races).party() == party)
   }
 
-  claim (result == Decision.wait) == (@reason(races) == Reason.shaky)
+  claim (result == Choice.decide(:wait)) == (@reason(races) == Reason.shaky)
 
   // A report that awaits a ruling is asked about first. After that, the figures decide.
   spec is_favored =
     @call is some(made) and majority_step_by_figures(races, made.party) is :likely | :certain
   claim if @asks_for_ruling(races) {
-    result is none
+    result is some(:refer_to(_))
   } else if @has_weakened_call(races) {
-    result == if is_favored { Decision.stand_by } else { Decision.retract }
+    result == Choice.decide(if is_favored { :stand_by } else { :retract })
   }
 
   // The harm to rule out: the desk talks the editor out of a call that it expects to win.
-  claim if result == Decision.retract and @call is some(made) {
+  claim if result == Choice.decide(:retract) and @call is some(made) {
     races.count(race => race.count.favors(made.party)) * 2 <= races.size
   }
 
   // The harm to rule out: the desk urges a call whose majority needs a race that's shaky.
-  claim if result is some(:call(party)) { most_races_are(races, party, [:certain, :likely]) }
+  claim if result is some(:decide(:call(party))) {
+    most_races_are(races, party, [:certain, :likely])
+  }
 
-  if @asks_for_ruling(races) { return none }
-  choices = @choices(races)
+  // A party that can't reach a majority doesn't lead in one, so the figures can't favor it.
+  prove if @has_wrong_call(races) and @call is some(made) {
+    leader_of(races) != made.party and not is_favored
+  }
+
+  choices = @choices(races, watched)
   match try @reason(races) {
-    :shaky => Decision.wait
-    :weakened if choices.has(:stand_by) and @has_favored_call(races) => Decision.stand_by
+    :shaky => Choice.decide(:wait)
+    :weakened if choices.has(:decide(:stand_by)) and @has_favored_call(races) =>
+      Choice.decide(:stand_by)
     else => choices.first()
   }
 }

@@ -12,10 +12,11 @@ fn called_for_harbor(races: [Race]) -> Assembly {
 }
 
 test "it can be called only for a party that leads in most races" {
-  expect Assembly().choices(decided_by(close_race())) == [:call(:harbor)]
-  expect Assembly().choices(decided_by(likely_race())) == [:call(:harbor), :wait]
-  expect Assembly().choices(decided_by(certain_race())) == [:call(:harbor)]
-  expect Assembly().choices(decided_by(race_of([]))).is_empty()
+  expect Assembly().choices(decided_by(close_race()), none) == [:decide(:call(:harbor))]
+  expect Assembly().choices(decided_by(likely_race()), none)
+    == [:decide(:call(:harbor)), :decide(:wait)]
+  expect Assembly().choices(decided_by(certain_race()), none) == [:decide(:call(:harbor))]
+  expect Assembly().choices(decided_by(race_of([])), none).is_empty()
   expect not Assembly().allows(:call(:upland), decided_by(close_race()))
 }
 
@@ -24,7 +25,8 @@ test "a wait ends when the outlook or its party changes, even if it changes back
   var assembly = Assembly()
   expect assembly.decide(:wait, races, 10)
   assembly.follow(decided_by(race_of([report(660, 340), report(660, 340)])))
-  expect assembly.reason(races) is none and assembly.choices(races) == [:call(:harbor)]
+  expect assembly.reason(races) is none
+    and assembly.choices(races, none) == [:decide(:call(:harbor))]
   assembly.follow(decided_by(each(close_race(), certain_race(), mirrored(likely_race()))))
   assembly.follow(races)
   expect assembly.reason(races) == Reason.likely
@@ -77,12 +79,14 @@ test "nor does such a gain count because another race's suspicious report is a l
 test "a weakened call can't be stood by while any report awaits a ruling, or once it's wrong" {
   assembly = called_for_harbor(decided_by(likely_race()))
   var races = decided_by(close_race())
-  expect assembly.choices(races) == [:retract, :stand_by]
+  expect assembly.choices(races, none) == [:decide(:retract), :decide(:stand_by)]
   expect races[2].receive(0, report(100, 900, revision: 2))
-  expect assembly.asks_for_ruling(races) and assembly.choices(races) == [:retract]
+  expect assembly.asks_for_ruling(races) and assembly.urged(races, none) == Choice.refer_to(2)
+  expect assembly.choices(races, none) == [:refer_to(2), :decide(:retract)]
 
   races[0] = tied_race()
   races[1] = mirrored(certain_race())
   expect assembly.has_wrong_call(races) and assembly.reason(races) == Reason.weakened
-  expect not assembly.asks_for_ruling(races) and assembly.choices(races) == [:retract]
+  expect not assembly.asks_for_ruling(races)
+    and assembly.choices(races, none) == [:decide(:retract)]
 }

@@ -1,10 +1,14 @@
 // What needs the editor, in the order that it should be seen.
 import ./assembly { Assembly }
-import ./race { Race, Reason }
+import ./race { Decision, Race, Reason }
 import ./votes { Share, whole }
 
 // Something that the editor can open and call.
 pub type Contest = race(Size) | assembly
+
+// What the editor is offered about a contest. A referral decides nothing. It opens a race whose
+// report should be ruled on first.
+pub type Choice = decide(Decision) | refer_to(race: Size)
 
 // `need` is the share that the trailing candidate needs, or the whole if none would do. The
 // Assembly has the whole. `reason` is none for a race that's there only because it's watched.

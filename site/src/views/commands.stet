@@ -1,42 +1,19 @@
 // The keyboard shortcuts.
 import widgets/shortcuts { Command, Keys }
 import ../desk
-import ../rules/race { Decision }
-import ./words { label_of, referral_label }
+import ../rules/queue { Choice }
+import ./words { label_of }
 
-pub type Order =
-  | decide(Decision)
-  | open(race: Size)
-  | toggle_clock
-  | skip_ahead
-  | step_down_queue
-  | toggle_watch
+pub type Order = choose(Choice) | toggle_clock | skip_ahead | step_down_queue | toggle_watch
 
-live available: List<Command<Order>> = if desk.is_reviewing {
-  []
-} else {
-  @referrals + @decisions + always
-}
+live available: List<Command<Order>> = if desk.is_reviewing { [] } else { @offered + always }
 
-live decisions: List<Command<Order>> = desk.choices.map(decision => Command {
-  id: Order.decide(decision),
-  label: label_of(decision, desk.opened, desk.tonight.races),
-  keys: key_for(decision),
+live offered: List<Command<Order>> = desk.choices.map(choice => Command {
+  id: Order.choose(choice),
+  label: label_of(choice, desk.opened, desk.tonight.races),
+  keys: key_for(choice),
 })
 
-live referrals: List<Command<Order>> = if desk.referral is some(race) {
-  [
-    Command {
-      id: Order.open(race),
-      label: referral_label(desk.tonight.races[race]),
-      keys: referral_key,
-    },
-  ]
-} else {
-  []
-}
-
-pub const referral_key: Keys = "o"
 pub const watch_key: Keys = "v"
 
 pub const always: List<Command<Order>> = [
@@ -46,22 +23,23 @@ pub const always: List<Command<Order>> = [
   Command { id: Order.toggle_watch, label: "Watch the open race, or stop", keys: watch_key },
 ]
 
-pub table key_for(decision: Decision) -> Keys {
-  :call(_)             => "c"
-  :wait                => "w"
-  :retract             => "r"
-  :stand_by            => "b"
-  :rule(_, :set_aside) => "s"
-  :rule(_, _)          => "k"
+pub table key_for(choice: Choice) -> Keys {
+  :decide(:call(_))             => "c"
+  :decide(:wait)                => "w"
+  :decide(:retract)             => "r"
+  :decide(:stand_by)            => "b"
+  :decide(:rule(_, :set_aside)) => "s"
+  :decide(:rule(_, _))          => "k"
+  :refer_to(_)                  => "o"
 }
 
 fn run(order: Order) {
   claim desk.decide.calls.size <= 1
-  claim before desk.decide(decision) { order == :decide(decision) }
+  claim before desk.decide(decision) { order == :choose(:decide(decision)) }
 
   match order {
-    :decide(decision) => desk.decide(decision)
-    :open(race) => desk.open(:race(race))
+    :choose(:decide(decision)) => desk.decide(decision)
+    :choose(:refer_to(race)) => desk.open(:race(race))
     :toggle_clock => desk.toggle_clock()
     :skip_ahead => desk.skip_ahead()
     :step_down_queue => desk.step_down_queue()

@@ -2,10 +2,11 @@
 import ../desk
 import ../rules/assembly { Assembly }
 import ../rules/control { leader_of }
+import ../rules/queue { Choice }
 import ../rules/race { Decision, Race }
 import ./advice { advice_on, advice_on_assembly }
-import ./commands { key_for, referral_key }
-import ./words { label_of, party_class, referral_label }
+import ./commands { key_for }
+import ./words { label_of, party_class }
 
 pub view Prompt(races: [Race], assembly: Assembly) {
   live advice = match desk.opened {
@@ -13,7 +14,7 @@ pub view Prompt(races: [Race], assembly: Assembly) {
     :assembly => advice_on_assembly(assembly, races, desk.watched)
   }
 
-  live urged = if desk.opened is :race(id) { races[id].urged() } else { assembly.urged(races) }
+  live urged = desk.tonight.urged_for(desk.opened, desk.watched)
   live leader = if desk.opened is :race(id) { races[id].count.leader() } else { leader_of(races) }
   live set_aside = match desk.opened {
     :race(id) => reports_set_aside(races[id])
@@ -24,7 +25,7 @@ pub view Prompt(races: [Race], assembly: Assembly) {
     <div>
       <h3>{@advice.headline}</h3>
       <p>{@advice.detail}</p>
-      if @urged == Decision.stand_by { <p>"The figures still favor your call."</p> }
+      if @urged == Choice.decide(:stand_by) { <p>"The figures still favor your call."</p> }
       if @advice.doubt is some(doubt) { <p class="doubt tone-suspicious">{doubt}</p> }
       if desk.opened is :race(id) {
         if races[id].is_waiting { <p class="caveat">"You're waiting for its next report."</p> }
@@ -43,16 +44,30 @@ pub view Prompt(races: [Race], assembly: Assembly) {
       class.settling={desk.is_settling}
       tabindex="-1"
     >
-      if desk.referral is some(id) {
-        <button class="urged" aria-keyshortcuts={referral_key} on.click={desk.open(:race(id))}>
-          {referral_label(races[id])}
-        </button>
-      }
-      for place, decision in desk.choices key place {
-        <DecisionButton decision={decision} is_urged={@urged == decision}/>
+      for place, choice in desk.choices key decisions_among(desk.choices[..place + 1]) {
+        <ChoiceButton choice={choice} is_urged={@urged == choice}/>
       }
     </div>
   </section>
+}
+
+// A button keeps the focus while it keeps its place among the decisions, so a referral that appears
+// before it doesn't take that away.
+fn decisions_among(choices: [Choice]) -> Int { choices.count(choice => choice is :decide(_)) }
+
+view ChoiceButton(choice: Choice, is_urged: Bool) {
+  live label = label_of(choice, desk.opened, desk.tonight.races)
+
+  match choice {
+    :decide(decision) => <DecisionButton decision={decision} label={@label} is_urged={is_urged}/>
+    :refer_to(race) => <button
+      class.urged={is_urged}
+      aria-keyshortcuts={key_for(choice)}
+      on.click={desk.open(:race(race))}
+    >
+      {@label}
+    </button>
+  }
 }
 
 fn reports_set_aside(race: Race) -> Int { race.count.batches.count(batch => batch.is_set_aside()) }
@@ -63,16 +78,16 @@ fn reports_set_aside(race: Race) -> Int { race.count.batches.count(batch => batc
 // the button is replaced after each decision, or when it would decide something else. Either way
 // the focus goes to the element round it, where Space scrolls and Tab carries on. Moving it before
 // the pointer is up could scroll the button away.
-pub view DecisionButton(decision: Decision, is_urged: Bool) {
+pub view DecisionButton(decision: Decision, label: Str, is_urged: Bool) {
   <button
     key={(desk.tonight.moves.size, desk.opened, decision)}
     class.call={decision is :call(_)}
     class.urged={is_urged}
-    aria-keyshortcuts={key_for(decision)}
+    aria-keyshortcuts={key_for(:decide(decision))}
     on.mousedown.prevent={}
     on.mouseup={Window.focus("choices")}
     on.click={desk.decide(decision)}
   >
-    {label_of(decision, desk.opened, desk.tonight.races)}
+    {label}
   </button>
 }

@@ -1,10 +1,10 @@
-// How times, shares, parties and decisions are written on the page.
+// How times, shares, parties and choices are written on the page.
 import ../rules/batch { Batch }
 import ../rules/call { Minute }
 import ../rules/certainty { is_beyond_reach }
 import ../rules/control { Control, need_of, seats_open }
-import ../rules/queue { Contest }
-import ../rules/race { Decision, Race }
+import ../rules/queue { Choice, Contest }
+import ../rules/race { Race }
 import ../rules/votes { Party, Share }
 
 const polls_close_hour = 20
@@ -100,16 +100,15 @@ pub fn batch_name(batch: Batch) -> Text {
   "{batch.district}, {batch.ballot_type.label.lower_ascii()}"
 }
 
-pub fn label_of(decision: Decision, contest: Contest, races: [Race]) -> Text {
-  match decision {
-    :call(party) if contest is :race(id) => "Call it for {races[id].candidate(party)}"
-    :call(party) => "Call it for {party.label}"
-    :wait => "Wait"
-    :retract => "Retract the call"
-    :stand_by => "Stand by it"
-    :rule(_, :set_aside) => "Set it aside"
-    :rule(_, _) => "Keep it in"
+pub fn label_of(choice: Choice, contest: Contest, races: [Race]) -> Text {
+  match choice {
+    :decide(:call(party)) if contest is :race(id) => "Call it for {races[id].candidate(party)}"
+    :decide(:call(party)) => "Call it for {party.label}"
+    :decide(:wait) => "Wait"
+    :decide(:retract) => "Retract the call"
+    :decide(:stand_by) => "Stand by it"
+    :decide(:rule(_, :set_aside)) => "Set it aside"
+    :decide(:rule(_, _)) => "Keep it in"
+    :refer_to(id) => "Rule on {races[id].seat.name}"
   }
 }
-
-pub fn referral_label(race: Race) -> Text { "Rule on {race.seat.name}" }
