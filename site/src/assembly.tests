@@ -145,6 +145,10 @@ test "a call makes the headline but no seat, and comes back first when it weaken
     == ["Your call for Upland has weakened", "Upland no longer has a large lead in eight races."]
   expect deciding_row(tab)
     == ["Larkfield", "Deciding seat", "Too soon", "Upland", "Marlowe needs 52.3%"]
+
+  // Upland still leads in eight races, but the outlook on its card is no longer for a party.
+  expect tab.count(css(".choices.upland")) == 1
+  expect shown(tab, "li:first-child > .entry.nobody > .lead") == ["Too soon"]
 }
 
 // The call for Upland has been stood by, and a suspicious report has just come from Larkfield.

@@ -2,6 +2,7 @@
 import ../rules/assembly { Assembly }
 import ../rules/call { Minute }
 import ../rules/certainty { could_remain, is_beyond_reach, lead_in }
+import ../rules/control { control_of, leader_of }
 import ../rules/queue { Choice, Contest }
 import ../rules/race { Decision, Race, Reason, has_earned_best, keeps_best }
 import ../rules/votes { Ballots, Party }
@@ -144,6 +145,25 @@ pub fn Evening.urged_for(self, contest: Contest, watched: Size?) -> Choice? {
 
 pub fn Evening.has_wrong_call(self, contest: Contest) -> Bool {
   if contest is :race(id) { @races[id].has_wrong_call() } else { @assembly.has_wrong_call(@races) }
+}
+
+pub fn Evening.is_waiting_on(self, contest: Contest) -> Bool {
+  if contest is :race(id) { @races[id].is_waiting } else { @assembly.waiting_on is not none }
+}
+
+pub fn Evening.reports_set_aside_in(self, contest: Contest) -> Int {
+  :race(id) = contest else return @races.sum(race => race.count.reports_set_aside())
+  @races[id].count.reports_set_aside()
+}
+
+// Returns the party that it could be called for.
+pub fn Evening.leader_in(self, contest: Contest) -> Party? {
+  if contest is :race(id) { @races[id].count.leader() } else { leader_of(@races) }
+}
+
+// Returns the party that its card's figures name. The Assembly's names none until it's Shaky.
+pub fn Evening.front_runner_in(self, contest: Contest) -> Party? {
+  if contest is :race(id) { @races[id].count.leader() } else { control_of(@races).party() }
 }
 
 spec fn have_same_calls(a: [Race], b: [Race]) -> Bool {

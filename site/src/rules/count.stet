@@ -46,6 +46,8 @@ pub fn Count.has_suspicious(self) -> Bool {
   @batches.any(batch => batch.is_suspicious())
 }
 
+pub fn Count.reports_set_aside(self) -> Int { @batches.count(batch => batch.is_set_aside()) }
+
 pub fn Count.has_report_due(self) -> Bool { @batches.any(batch => batch.has_report_due()) }
 
 // Every ballot is counted, and no clerk has a report to check.

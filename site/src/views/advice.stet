@@ -1,9 +1,10 @@
 // What the desk tells the editor about a race, or the Assembly.
+import ../night/evening { Evening }
 import ../rules/assembly { Assembly, AssemblyCall, majority_step_by_figures }
 import ../rules/batch { Batch }
 import ../rules/call { Call }
 import ../rules/control { control_of, has_certain_majority, leader_of }
-import ../rules/queue { race_to_rule_on }
+import ../rules/queue { Choice, Contest }
 import ../rules/race { Race }
 import ../rules/certainty { is_beyond_reach }
 import ../rules/votes { Party, whole }
@@ -14,10 +15,47 @@ const call_is_certain = "The count has made it certain."
 const call_may_come_back = "If the call weakens, it comes back to the top of the queue."
 const majority_is_certain = "Eight races are each certain for it."
 
-// `doubt` is about a report that's to be ruled on, when the rest is about a weakened call.
-pub data Advice { headline: Text, detail: Text, doubt: Text? = none }
+// All that the prompt says, in order. `doubt` is about a report that's to be ruled on, when the
+// rest is about a weakened call.
+pub data Advice {
+  headline: Text,
+  detail: Text,
+  reassurance: Text? = none,
+  doubt: Text? = none,
+  caveats: List<Text> = [],
+}
 
-pub fn advice_on(race: Race) -> Advice {
+pub fn advice_on(evening: Evening, contest: Contest, urged: Choice?) -> Advice {
+  // Whatever is added, what `on_race` and `on_assembly` claim of their words holds on the page.
+  spec own = match contest {
+    :race(id) => on_race(evening.races[id])
+    :assembly => on_assembly(evening.assembly, evening.races)
+  }
+
+  claim result.headline == own.headline and result.detail == own.detail
+
+  var (advice, awaited) = match contest {
+    :race(id) => (on_race(evening.races[id]), "its next report")
+    :assembly => (on_assembly(evening.assembly, evening.races), "its outlook to change")
+  }
+
+  if urged is some(:decide(:stand_by)) { advice.reassurance = "The figures still favor your call." }
+  if urged is some(:refer_to(id)) {
+    seat = evening.races[id].seat.name
+    advice.doubt = "A suspicious report in {seat} awaits your ruling, so see to that first."
+  }
+
+  if evening.is_waiting_on(contest) { advice.caveats.push("You're waiting for {awaited}.") }
+  set_aside = evening.reports_set_aside_in(contest)
+  if set_aside > 0 {
+    reports = set_aside.with_noun("report", "reports")
+    advice.caveats.push("These figures leave out {reports} that you set aside.")
+  }
+
+  advice
+}
+
+fn on_race(race: Race) -> Advice {
   claim if result.detail == lead_is_certain or result.headline.ends_with(" be caught") {
     any party: Party { is_beyond_reach(race.count.batches, party) }
   }
@@ -119,7 +157,7 @@ fn how_it_weakened(race: Race, made: Call) -> Text {
   "{rival} now needs {percent(needed)} of what could remain, down from {before}."
 }
 
-pub fn advice_on_assembly(assembly: Assembly, races: [Race], watched: Size?) -> Advice {
+fn on_assembly(assembly: Assembly, races: [Race]) -> Advice {
   claim if result.detail == majority_is_certain {
     any party: Party { has_certain_majority(races, party) }
   }
@@ -136,12 +174,10 @@ pub fn advice_on_assembly(assembly: Assembly, races: [Race], watched: Size?) -> 
   }
 
   if assembly.has_weakened_call(races) {
-    detail = how_it_slipped(made, races)
-    doubt = race_to_rule_on(races, assembly, watched).map(
-      id => "A suspicious report in {races[id].seat.name} awaits your ruling, so see to that first."
-    )
-
-    return Advice { headline: "Your call for {party} has weakened", detail, doubt }
+    return Advice {
+      headline: "Your call for {party} has weakened",
+      detail: how_it_slipped(made, races),
+    }
   }
 
   Advice {

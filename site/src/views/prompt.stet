@@ -1,42 +1,23 @@
 // The question about the open race or the Assembly, and the buttons that answer it.
 import ../desk
-import ../rules/assembly { Assembly }
-import ../rules/control { leader_of }
 import ../rules/queue { Choice }
-import ../rules/race { Decision, Race }
-import ./advice { advice_on, advice_on_assembly }
+import ../rules/race { Decision }
+import ./advice { advice_on }
 import ./commands { key_for }
 import ./words { label_of, party_class }
 
-pub view Prompt(races: [Race], assembly: Assembly) {
-  live advice = match desk.opened {
-    :race(id) => advice_on(races[id])
-    :assembly => advice_on_assembly(assembly, races, desk.watched)
-  }
-
+pub view Prompt() {
   live urged = desk.tonight.urged_for(desk.opened, desk.watched)
-  live leader = if desk.opened is :race(id) { races[id].count.leader() } else { leader_of(races) }
-  live set_aside = match desk.opened {
-    :race(id) => reports_set_aside(races[id])
-    :assembly => races.sum(reports_set_aside)
-  }
+  live advice = advice_on(desk.tonight, desk.opened, @urged)
+  live leader = desk.tonight.leader_in(desk.opened)
 
   <section class="prompt tone-{desk.reason?.name else "open"}">
     <div>
       <h3>{@advice.headline}</h3>
       <p>{@advice.detail}</p>
-      if @urged == Choice.decide(:stand_by) { <p>"The figures still favor your call."</p> }
+      if @advice.reassurance is some(reassurance) { <p>{reassurance}</p> }
       if @advice.doubt is some(doubt) { <p class="doubt tone-suspicious">{doubt}</p> }
-      if desk.opened is :race(id) {
-        if races[id].is_waiting { <p class="caveat">"You're waiting for its next report."</p> }
-      } else if assembly.waiting_on is not none {
-        <p class="caveat">"You're waiting for its outlook to change."</p>
-      }
-      if @set_aside > 0 {
-        <p class="caveat">
-          "These figures leave out {@set_aside.with_noun("report", "reports")} that you set aside."
-        </p>
-      }
+      for caveat in @advice.caveats { <p class="caveat">{caveat}</p> }
     </div>
     <div
       id="choices"
@@ -69,8 +50,6 @@ view ChoiceButton(choice: Choice, is_urged: Bool) {
     </button>
   }
 }
-
-fn reports_set_aside(race: Race) -> Int { race.count.batches.count(batch => batch.is_set_aside()) }
 
 // This may make a decision (see app.stet), so keep that to its click.
 //

@@ -4,7 +4,8 @@ import ../desk
 import ../rules/control { control_of }
 import ../rules/queue { Entry }
 import ../rules/race { Race, Reason }
-import ./words { control_line, lead_line, name_of, need_line, party_class, seats_line }
+import ../rules/votes { Party }
+import ./words { call_name, control_line, lead_line, name_of, need_line, party_class, seats_line }
 
 pub view QueuePanel() {
   // The list may have been scrolled far from where the watched race's card goes.
@@ -33,15 +34,8 @@ pub view QueuePanel() {
 
 view QueueCard(entry: Entry, races: [Race]) {
   live is_wrong = desk.tonight.has_wrong_call(entry.contest)
-  live call = match entry.contest {
-    :race(id) => "Your call in {races[id].seat.name}"
-    :assembly => "Your call for the Assembly"
-  }
-
-  live leader = match entry.contest {
-    :race(id) => races[id].count.leader()
-    :assembly => control_of(races).party()
-  }
+  live call = call_name(entry.contest, races)
+  live party = desk.tonight.front_runner_in(entry.contest)
 
   task warn_of_weakened_call {
     run while entry.reason == Reason.weakened
@@ -56,7 +50,7 @@ view QueueCard(entry: Entry, races: [Race]) {
   }
 
   <button
-    class="plain entry tone-{entry.reason?.name else "open"} {party_class(@leader)}"
+    class="plain entry tone-{entry.reason?.name else "open"} {party_class(@party)}"
     aria-current={desk.opened == entry.contest}
     on.click={desk.open(entry.contest)}
   >
@@ -69,16 +63,24 @@ view QueueCard(entry: Entry, races: [Race]) {
       </span>
     }
     <strong>{name_of(entry.contest, races)}</strong>
-    if entry.contest is :race(id) {
-      <span class="lead">{lead_line(races[id])}</span>
-      <small>"{races[id].count.most_out().with_commas()} could remain"</small>
-      if need_line(races[id]) is some(need) { <span class="rival">{need}</span> }
-      if id == desk.decider { <span class="deciding">"Deciding seat"</span> }
-    } else {
-      <span class="lead">{control_line(control_of(races))}</span>
-      if (desk.tonight.assembly.called_for() else @leader) is some(party) {
-        <span>{seats_line(races, party)}</span>
-      }
+    match entry.contest {
+      :race(id) => <RaceFigures race={races[id]} is_deciding={id == desk.decider}/>
+      :assembly => <AssemblyFigures
+        races={races}
+        party={desk.tonight.assembly.called_for() else @party}
+      />
     }
   </button>
+}
+
+view RaceFigures(race: Race, is_deciding: Bool) {
+  <span class="lead">{lead_line(race)}</span>
+  <small>"{race.count.most_out().with_commas()} could remain"</small>
+  if need_line(race) is some(need) { <span class="rival">{need}</span> }
+  if is_deciding { <span class="deciding">"Deciding seat"</span> }
+}
+
+view AssemblyFigures(races: [Race], party: Party?) {
+  <span class="lead">{control_line(control_of(races))}</span>
+  if party is some(shown) { <span>{seats_line(races, shown)}</span> }
 }

@@ -28,7 +28,7 @@ pub view OpenPanel() {
         <Badge tone={control_tone(control)} label={control_line(control)}/>
       }
     </header>
-    <Prompt races={@races} assembly={desk.tonight.assembly}/>
+    <Prompt/>
     if desk.opened is :race(id) {
       <RaceDetails id={id} race={@races[id]}/>
     } else {

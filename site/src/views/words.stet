@@ -64,6 +64,14 @@ pub fn name_of(contest: Contest, races: [Race]) -> Str {
   if contest is :race(id) { races[id].seat.name } else { "The Assembly" }
 }
 
+pub fn call_name(contest: Contest, races: [Race]) -> Text {
+  if contest is :race(id) {
+    "Your call in {races[id].seat.name}"
+  } else {
+    "Your call for the Assembly"
+  }
+}
+
 pub fn control_line(control: Control) -> Text {
   match control {
     :too_soon => "Too soon"
