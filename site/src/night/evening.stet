@@ -143,6 +143,18 @@ pub fn Evening.urged_for(self, contest: Contest, watched: Size?) -> Choice? {
   @races[id].urged().map(decision => Choice.decide(decision))
 }
 
+// Returns who it's called for, and when that call was made.
+pub fn Evening.call_in(self, contest: Contest) -> (Party, Minute)? {
+  claim if last_word(@moves, contest) is some(move) and move.decision is :call(party) {
+    result == (party, move.minute)
+  } else {
+    result is none
+  }
+
+  :race(id) = contest else return @assembly.call.map(made => (made.party, made.minute))
+  @races[id].call.map(made => (made.party, made.minute))
+}
+
 pub fn Evening.has_wrong_call(self, contest: Contest) -> Bool {
   if contest is :race(id) { @races[id].has_wrong_call() } else { @assembly.has_wrong_call(@races) }
 }

@@ -2,6 +2,7 @@
 import ../rules/call { Minute }
 import ../rules/control { control_of, leader_of }
 import ../rules/queue { Contest }
+import ../rules/race { Race }
 import ../rules/votes { Party }
 import ./evening { Evening, Point }
 import ./script { Script }
@@ -27,23 +28,32 @@ pub data Outcome {
 
 pub data Review { outcomes: List<Outcome>, assembly: Outcome }
 
+// How a contest really went.
+data Truth { winner: Party?, margin: Int, certain_at: Minute? }
+
 // The truth comes from a night with no editor, so setting reports aside can't change it.
 pub fn review_of(played: Evening, script: Script) -> Review {
-  var truth = Evening(script), certain_at: Minute? = none
-  while not truth.is_over() {
-    truth.tick()
-    if certain_at is none and control_of(truth.races) is :certain(_) { certain_at = truth.minute }
+  var unedited = Evening(script), certain_at: Minute? = none
+  while not unedited.is_over() {
+    unedited.tick()
+    if certain_at is none and control_of(unedited.races) is :certain(_) {
+      certain_at = unedited.minute
+    }
   }
 
   Review {
-    outcomes: List.filled_by(played.races.size, race => outcome_of(race, played, truth)),
-    assembly: assembly_outcome(played, truth, certain_at),
+    outcomes: List.filled_by(
+      played.races.size,
+      id => outcome_of(:race(id), played, truth_of_race(unedited.races[id], unedited.trails[id])),
+    ),
+    assembly: outcome_of(:assembly, played, truth_of_assembly(unedited.races, certain_at)),
   }
 }
 
-fn outcome_of(race: Size, played: Evening, truth: Evening) -> Outcome {
-  // A race is certain at the first point of its trail that says so, and only that earns points.
-  spec trail = truth.trails[race]
+fn truth_of_race(race: Race, trail: [Point]) -> Truth {
+  claim every party: Party { (result.winner == party) == (race.count.lead(party) > 0) }
+
+  // A race is certain at the first point of its trail that says so.
   claim (result.certain_at is none) == (every point in trail { not point.is_certain })
   claim if result.certain_at is some(minute) {
     any first in 0..trail.size {
@@ -53,59 +63,49 @@ fn outcome_of(race: Size, played: Evening, truth: Evening) -> Outcome {
     }
   }
 
-  claim if played.races[race].call is some(made)
-      and truth.races[race].count.lead(made.party) > 0
-      and result.certain_at is some(minute)
-      and made.minute < minute {
-    result.minutes_ahead == minute - made.minute
-  } else {
-    result.minutes_ahead == 0
-  }
-
-  count = truth.races[race].count
-  winner = count.leader()
-  certain_at = first_certain(truth.trails[race])
-  call = played.races[race].call.map(made => (made.party, made.minute))
-  (verdict, minutes_ahead) = judge(call, winner, certain_at)
-  Outcome {
-    winner,
-    margin: count.lead(:harbor).abs(),
-    certain_at,
-    verdict,
-    minutes_ahead,
-    wrong_calls: wrong_calls_in(played, :race(race), winner),
+  Truth {
+    winner: race.count.leader(),
+    margin: race.count.lead(:harbor).abs(),
+    certain_at: trail.first_where(point => point.is_certain)?.minute,
   }
 }
 
-fn assembly_outcome(played: Evening, truth: Evening, certain_at: Minute?) -> Outcome {
-  claim if played.assembly.call is some(made)
-      and leader_of(truth.races) == made.party
-      and certain_at is some(minute)
-      and made.minute < minute {
-    result.minutes_ahead == minute - made.minute
+fn truth_of_assembly(races: [Race], certain_at: Minute?) -> Truth {
+  claim result.winner == leader_of(races) and result.certain_at == certain_at
+
+  seats = Party.all.map(party => races.count(race => race.count.leader() == party))
+  Truth { winner: leader_of(races), margin: (seats[0] - seats[1]).abs(), certain_at }
+}
+
+fn outcome_of(contest: Contest, played: Evening, truth: Truth) -> Outcome {
+  claim result.certain_at == truth.certain_at
+
+  // Only a right call that came before certainty earns minutes.
+  claim if played.call_in(contest) is some((party, called_at))
+      and truth.winner == party
+      and truth.certain_at is some(minute)
+      and called_at < minute {
+    result.minutes_ahead == minute - called_at
   } else {
     result.minutes_ahead == 0
   }
 
-  winner = leader_of(truth.races)
-  seats = Party.all.map(party => truth.races.count(race => race.count.leader() == party))
-  call = played.assembly.call.map(made => (made.party, made.minute))
-  (verdict, minutes_ahead) = judge(call, winner, certain_at)
+  (verdict, minutes_ahead) = judge(played.call_in(contest), truth)
   Outcome {
-    winner,
-    margin: (seats[0] - seats[1]).abs(),
-    certain_at,
+    winner: truth.winner,
+    margin: truth.margin,
+    certain_at: truth.certain_at,
     verdict,
     minutes_ahead,
-    wrong_calls: wrong_calls_in(played, :assembly, winner),
+    wrong_calls: wrong_calls_in(played, contest, truth.winner),
   }
 }
 
 // Returns the verdict on the call that stands, and the minutes that it earns.
-fn judge(call: (Party, Minute)?, winner: Party?, certain_at: Minute?) -> (Verdict, Int) {
+fn judge(call: (Party, Minute)?, truth: Truth) -> (Verdict, Int) {
   (party, called_at) = call else return (:uncalled, 0)
-  if winner != party { return (:wrong, 0) }
-  (:right, if certain_at is some(minute) { max(0, minute - called_at) } else { 0 })
+  if truth.winner != party { return (:wrong, 0) }
+  (:right, if truth.certain_at is some(minute) { max(0, minute - called_at) } else { 0 })
 }
 
 fn wrong_calls_in(played: Evening, contest: Contest, winner: Party?) -> Int {
@@ -113,8 +113,6 @@ fn wrong_calls_in(played: Evening, contest: Contest, winner: Party?) -> Int {
     move => move.contest == contest and move.decision is :call(party) and winner != party
   )
 }
-
-fn first_certain(trail: [Point]) -> Minute? { trail.first_where(point => point.is_certain)?.minute }
 
 // These three are about the races alone.
 pub fn Review.right_calls(self) -> Int { @outcomes.count(outcome => outcome.verdict == :right) }
