@@ -4,15 +4,13 @@ import storage
 import ./night/evening { Evening }
 import ./night/saved { Saved, SavedMove, Watch }
 import ./night/script { script_for }
-import ./rules/batch { Report, Ruling }
+import ./rules/batch { Ruling }
 import ./rules/control { deciding_seat }
 import ./rules/queue { Contest, queue_of }
 import ./rules/race { Decision, Reason }
+import ./desk/haste { haste_guard }
 
 const save_key = "night"
-
-// A press that comes this soon after a change was probably meant for what was there before.
-const time_to_notice = 500ms
 
 // `minute` is how long one of the night's minutes lasts.
 pub table Pace | label: Str | minute: Duration {
@@ -35,13 +33,6 @@ pub var opened = Contest.race(0)
 // The editor picked what's open, so the queue shouldn't replace it.
 var is_browsing = false
 
-// The choices have only just changed, so a press was probably meant for the ones before.
-pub var is_settling = false
-
-// The report that the open race shows for each batch, and when it appeared.
-data Sighting { report: Report?, since: MonotonicTime }
-var sightings = Map<Size, Sighting>()
-
 // Another tab has saved, and this one has yet to follow it.
 var is_behind = false
 
@@ -55,11 +46,8 @@ pub live decider = deciding_seat(@tonight.races)
 pub live reason = @tonight.reason_for(@opened)
 pub live choices = @tonight.choices_for(@opened, @watched)
 
-live open_reports: List<Report?> = if @opened is :race(id) {
-  @tonight.races[id].count.batches.map(batch => batch.report)
-} else {
-  []
-}
+live guard = haste_guard(@opened, @choices, @tonight.races)
+pub live is_settling = @guard.is_settling
 
 // A reload would bring back the night just as it is.
 tested claim @slot.value.night == @night and saved_evening() == @tonight
@@ -186,37 +174,13 @@ task follow_queue {
   open_next()
 }
 
-task settle {
-  restart on @opened, @choices
-
-  @is_settling = true
-  await sleep(time_to_notice)
-  @is_settling = false
-}
-
-// This goes by what's shown, so it's the same for the clock, a skip and another tab's save.
-task sight_reports {
-  restart on @open_reports
-
-  for batch, report in @open_reports {
-    if @sightings.get(batch) is some(seen) and seen.report == report { continue }
-    @sightings[batch] = Sighting { report, since: Clock.monotonic() }
-  }
-}
-
-fn is_hasty(decision: Decision) -> Bool {
-  if @is_settling { return true }
-  :rule(batch, _) = decision else return false
-  @sightings.get(batch) is some(seen) and Clock.monotonic() - seen.since < time_to_notice
-}
-
 // Returns false if the decision was refused, came too soon to have been meant, or was about a night
 // that another tab has since changed.
 fn record(decision: Decision) -> Bool {
   claim Evening.decide.calls.size <= 1
   claim before Evening.decide(_, contest, made) { contest == old @opened and made == decision }
 
-  if is_hasty(decision) or not is_up_to_date() { return false }
+  if @guard.is_hasty(decision) or not is_up_to_date() { return false }
   if not @tonight.decide(@opened, decision) { return false }
   save()
   true
