@@ -1,6 +1,7 @@
 import widgets/toasts
 import widgets/tooltips
 import ./desk
+import ./desk/session
 import ./night/evening { Evening, replay }
 import ./night/review { review_of }
 import ./rules/assembly { Assembly }
@@ -27,17 +28,25 @@ claim never uses desk.decide except [DecisionButton, Keyboard]
 claim never uses desk.rule_on except [RulingButton]
 
 // Nor can the calls be changed by swapping the night for another, or by writing over the save.
-claim never uses Evening.new except [desk.saved_evening, desk.load, desk.start_night, review_of]
+claim never uses Evening.new except [
+  session.saved_evening,
+  session.load,
+  desk.start_night,
+  review_of,
+]
+
 claim never uses desk.start_night except [new_night.NewNight]
-claim never uses Storage.set except [desk.save]
+claim never uses Storage.set except [session.save]
 
 // Unless it has just taken up a night, a tab first checks for another tab's calls.
-claim before desk.save() { desk.is_up_to_date returned true or desk.take_up returned _ }
+claim before session.save() {
+  session.is_up_to_date returned true or session.take_up returned _
+}
 
 view Page() {
   <Keyboard>
     <Masthead/>
-    <TallyBoard races={desk.tonight.races} assembly={desk.tonight.assembly}/>
+    <TallyBoard races={session.tonight.races} assembly={session.tonight.assembly}/>
     if desk.is_reviewing { <ReviewPanel/> } else { <Floor/> }
     <toasts.ToastList/>
     <tooltips.Tooltips/>

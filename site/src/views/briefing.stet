@@ -1,13 +1,14 @@
 // What a new editor needs to know.
 import widgets/dialog
 import widgets/shortcuts
-import ../desk
+import ../desk/clock
+import ../desk/session
 import ../night/review { assembly_weight, wrong_call_penalty }
 import ../rules/count { large_need }
 import ./commands
 
 pub view Briefing() {
-  <section class="panel briefing" class.under-way={not desk.tonight.moves.is_empty()}>
+  <section class="panel briefing" class.under-way={not session.tonight.moves.is_empty()}>
     <h2 class="eyebrow">"You're the editor"</h2>
     <p>
       "A race joins the queue when its count might be decisive. "
@@ -23,7 +24,7 @@ view Help() {
   <button
     class="link"
     on.click={
-      desk.pause()
+      clock.pause()
       @is_open = true
     }
   >

@@ -1,6 +1,8 @@
 // The keyboard shortcuts.
 import widgets/shortcuts { Command, Keys }
 import ../desk
+import ../desk/clock
+import ../desk/session
 import ../rules/queue { Choice }
 import ./words { label_of }
 
@@ -10,7 +12,7 @@ live available: List<Command<Order>> = if desk.is_reviewing { [] } else { @offer
 
 live offered: List<Command<Order>> = desk.choices.map(choice => Command {
   id: Order.choose(choice),
-  label: label_of(choice, desk.opened, desk.tonight.races),
+  label: label_of(choice, desk.opened, session.tonight.races),
   keys: key_for(choice),
 })
 
@@ -40,7 +42,7 @@ fn run(order: Order) {
   match order {
     :choose(:decide(decision)) => desk.decide(decision)
     :choose(:refer_to(race)) => desk.open(:race(race))
-    :toggle_clock => desk.toggle_clock()
+    :toggle_clock => clock.toggle()
     :skip_ahead => desk.skip_ahead()
     :step_down_queue => desk.step_down_queue()
     :toggle_watch => desk.toggle_watch()

@@ -1,17 +1,19 @@
 import icons { Icon }
-import ../desk { Pace }
+import ../desk
+import ../desk/clock { Pace }
+import ../desk/session
 import ./new_night { NewNight }
 import ./words { clock_time }
 
 pub view Masthead() {
-  live is_over = desk.tonight.is_over()
+  live is_over = session.tonight.is_over()
 
   <header>
     <h1>"Call It " <span>"or Wait"</span></h1>
-    <p class="clock" class.on-air={desk.is_running and not @is_over}>
-      <time>{clock_time(desk.tonight.minute)}</time>
+    <p class="clock" class.on-air={clock.is_running and not @is_over}>
+      <time>{clock_time(session.tonight.minute)}</time>
       <span class="lamp">
-        if @is_over { "Final" } else if desk.is_running { "Live" } else { "Paused" }
+        if @is_over { "Final" } else if clock.is_running { "Live" } else { "Paused" }
       </span>
     </p>
     if @is_over {
@@ -27,8 +29,8 @@ pub view Masthead() {
 
 view ClockControls() {
   <div class="controls">
-    <button class="run" class.primary={not desk.is_running} on.click={desk.toggle_clock()}>
-      if desk.is_running {
+    <button class="run" class.primary={not clock.is_running} on.click={clock.toggle()}>
+      if clock.is_running {
         <Icon name={icons.pause}/>"Pause"
       } else {
         <Icon name={icons.play}/>"Go live"
@@ -36,7 +38,7 @@ view ClockControls() {
     </button>
     <div class="segmented" role="group" aria-label="Speed">
       for pace in Pace.all {
-        <button aria-pressed={pace == desk.pace} on.click={desk.set_pace(pace)}>
+        <button aria-pressed={pace == clock.pace} on.click={clock.set_pace(pace)}>
           {pace.label}
         </button>
       }

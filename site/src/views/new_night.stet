@@ -1,6 +1,8 @@
 import icons { Icon }
 import widgets/dialog
 import ../desk
+import ../desk/clock
+import ../desk/session
 
 // A suggested night's number is short enough to tell a friend.
 const most_suggested = 9999
@@ -12,7 +14,7 @@ pub view NewNight() {
     aria-label="New night"
     class={if desk.is_reviewing { "primary" } else { "ghost" }}
     on.click={
-      desk.pause()
+      clock.pause()
       @is_asking = true
     }
   >
@@ -32,7 +34,7 @@ view NightDialog(on.close) {
   <dialog.Dialog aria-label="Start a new night" on.close={on.close()}>
     <form on.submit={start()}>
       <h2>"Start a new night"</h2>
-      <p>"You're on night {desk.night}. Starting another clears your calls."</p>
+      <p>"You're on night {session.night}. Starting another clears your calls."</p>
       <label>"Night number" <input inputmode="numeric" value={edit @number}/></label>
       <p class="muted">
         "A number always brings the same returns, so a friend can work the same night."

@@ -1,5 +1,6 @@
 // The question about the open race or the Assembly, and the buttons that answer it.
 import ../desk
+import ../desk/session
 import ../rules/queue { Choice }
 import ../rules/race { Decision }
 import ./advice { advice_on }
@@ -7,9 +8,9 @@ import ./commands { key_for }
 import ./words { label_of, party_class }
 
 pub view Prompt() {
-  live urged = desk.tonight.urged_for(desk.opened, desk.watched)
-  live advice = advice_on(desk.tonight, desk.opened, @urged)
-  live leader = desk.tonight.leader_in(desk.opened)
+  live urged = session.tonight.urged_for(desk.opened, session.watched)
+  live advice = advice_on(session.tonight, desk.opened, @urged)
+  live leader = session.tonight.leader_in(desk.opened)
 
   <section class="prompt tone-{desk.reason?.name else "open"}">
     <div>
@@ -37,7 +38,7 @@ pub view Prompt() {
 fn decisions_among(choices: [Choice]) -> Int { choices.count(choice => choice is :decide(_)) }
 
 view ChoiceButton(choice: Choice, is_urged: Bool) {
-  live label = label_of(choice, desk.opened, desk.tonight.races)
+  live label = label_of(choice, desk.opened, session.tonight.races)
 
   match choice {
     :decide(decision) => <DecisionButton decision={decision} label={@label} is_urged={is_urged}/>
@@ -59,7 +60,7 @@ view ChoiceButton(choice: Choice, is_urged: Bool) {
 // the pointer is up could scroll the button away.
 pub view DecisionButton(decision: Decision, label: Str, is_urged: Bool) {
   <button
-    key={(desk.tonight.moves.size, desk.opened, decision)}
+    key={(session.tonight.moves.size, desk.opened, decision)}
     class.call={decision is :call(_)}
     class.urged={is_urged}
     aria-keyshortcuts={key_for(:decide(decision))}

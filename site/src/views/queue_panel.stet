@@ -1,6 +1,7 @@
 import icons { Icon }
 import widgets/toasts
 import ../desk
+import ../desk/session
 import ../rules/control { control_of }
 import ../rules/queue { Entry }
 import ../rules/race { Race, Reason }
@@ -10,8 +11,8 @@ import ./words { call_name, control_line, lead_line, name_of, need_line, party_c
 pub view QueuePanel() {
   // The list may have been scrolled far from where the watched race's card goes.
   task show_watched_card {
-    run while desk.watched is not none
-    restart on desk.watched
+    run while session.watched is not none
+    restart on session.watched
 
     Window.scroll("cards", 0, 0)
   }
@@ -20,22 +21,24 @@ pub view QueuePanel() {
     <h2 class="eyebrow">"Needs you · {desk.pressing.size}"</h2>
     <ol id="cards">
       for entry in desk.entries {
-        <li><QueueCard entry={entry} races={desk.tonight.races}/></li>
+        <li><QueueCard entry={entry} races={session.tonight.races}/></li>
       }
     </ol>
     if desk.pressing.is_empty() {
       <p class="quiet">
         "The queue is clear."
-        if not desk.tonight.is_over() { " Let the clock run, or skip ahead to the next decision." }
+        if not session.tonight.is_over() {
+          " Let the clock run, or skip ahead to the next decision."
+        }
       </p>
     }
   </section>
 }
 
 view QueueCard(entry: Entry, races: [Race]) {
-  live is_wrong = desk.tonight.has_wrong_call(entry.contest)
+  live is_wrong = session.tonight.has_wrong_call(entry.contest)
   live call = call_name(entry.contest, races)
-  live party = desk.tonight.front_runner_in(entry.contest)
+  live party = session.tonight.front_runner_in(entry.contest)
 
   task warn_of_weakened_call {
     run while entry.reason == Reason.weakened
@@ -67,7 +70,7 @@ view QueueCard(entry: Entry, races: [Race]) {
       :race(id) => <RaceFigures race={races[id]} is_deciding={id == desk.decider}/>
       :assembly => <AssemblyFigures
         races={races}
-        party={desk.tonight.assembly.called_for() else @party}
+        party={session.tonight.assembly.called_for() else @party}
       />
     }
   </button>

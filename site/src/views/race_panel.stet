@@ -1,6 +1,7 @@
 // The open race, or the Assembly in its place.
 import icons { Icon }
 import ../desk
+import ../desk/session
 import ../rules/control { control_of }
 import ../rules/race { Race }
 import ../rules/votes { Party }
@@ -14,7 +15,7 @@ import ./words { control_line, control_tone, name_of, party_class, percent }
 
 // The heading and the prompt stay in place whatever is open, so that the focus does too.
 pub view OpenPanel() {
-  live races = desk.tonight.races
+  live races = session.tonight.races
 
   <article class="panel race" id="race" tabindex="-1" aria-label="Open race">
     <header>
@@ -22,7 +23,7 @@ pub view OpenPanel() {
       if desk.opened is :race(id) {
         outlook = @races[id].count.outlook()
         <Badge tone={outlook.name} label={outlook.label}/>
-        <WatchButton is_on={desk.watched == id}/>
+        <WatchButton is_on={session.watched == id}/>
       } else {
         control = control_of(@races)
         <Badge tone={control_tone(control)} label={control_line(control)}/>
@@ -60,7 +61,7 @@ view RaceDetails(id: Size, race: Race) {
   </div>
   <div class="evidence">
     <NeedGauge race={race}/>
-    <LeadChart race={race} trail={desk.tonight.trails[id]} now={desk.tonight.minute}/>
+    <LeadChart race={race} trail={session.tonight.trails[id]} now={session.tonight.minute}/>
   </div>
   <ReturnsTable batches={race.count.batches}/>
 }

@@ -3,6 +3,7 @@ import fields
 import icons { Icon }
 import extra/data_table
 import ../desk
+import ../desk/session
 import ../rules/batch { BallotType, Batch, Report }
 import ../rules/votes { Party, Share, whole }
 import ./words { batch_name, party_class, percent }
@@ -74,7 +75,7 @@ pub view RulingButton(id: Size, batch: Batch) {
   live verb = if batch.is_set_aside() { "Restore" } else { "Set aside" }
 
   <button
-    key={(desk.tonight.moves.size, desk.opened)}
+    key={(session.tonight.moves.size, desk.opened)}
     class="ghost icon small"
     aria-label="{@verb} {batch_name(batch)}"
     data-tip="{@verb} this report"

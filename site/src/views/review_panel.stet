@@ -1,7 +1,7 @@
 // The morning after: how the editor did.
 import fields
 import extra/data_table
-import ../desk
+import ../desk/session
 import ../night/review { Outcome, Review, review_of, wrong_call_penalty }
 import ../night/saved { shift_start }
 import ../rules/assembly { AssemblyCall }
@@ -48,12 +48,12 @@ fn title_of(graded: Review) -> Str {
 }
 
 pub view ReviewPanel() {
-  live graded = review_of(desk.tonight, desk.script)
+  live graded = review_of(session.tonight, session.script)
 
   <main class="panel review">
     <header>
       <p class="eyebrow">
-        "Night {desk.night} · Harbor won {@graded.seats_won(:harbor)}, Upland {@graded.seats_won(:upland)}"
+        "Night {session.night} · Harbor won {@graded.seats_won(:harbor)}, Upland {@graded.seats_won(:upland)}"
       </p>
       <h2>{title_of(@graded)}</h2>
     </header>
@@ -70,8 +70,8 @@ pub view ReviewPanel() {
       </div>
       <div><dt>"Score"</dt><dd>{points(@graded.score())}</dd></div>
     </dl>
-    <AssemblyResult graded={@graded} call={desk.tonight.assembly.call}/>
-    <Results races={desk.tonight.races} outcomes={@graded.outcomes}/>
+    <AssemblyResult graded={@graded} call={session.tonight.assembly.call}/>
+    <Results races={session.tonight.races} outcomes={@graded.outcomes}/>
   </main>
 }
 
@@ -150,7 +150,7 @@ view Winner(race: Race, outcome: Outcome) {
 }
 
 view Timeline(race: Race, outcome: Outcome) {
-  live end = outcome.certain_at else desk.tonight.minute
+  live end = outcome.certain_at else session.tonight.minute
 
   <div class="timeline {party_class(outcome.winner)}" aria-hidden="true">
     if race.call is some(made) and made.minute < @end {
@@ -167,7 +167,7 @@ view Timeline(race: Race, outcome: Outcome) {
 
 // Returns how far through the editor's shift a minute is. A race can be certain before it starts.
 fn shift_percent(minute: Minute) -> Int {
-  100 * max(0, minute - shift_start) / (desk.tonight.minute - shift_start)
+  100 * max(0, minute - shift_start) / (session.tonight.minute - shift_start)
 }
 
 fn verdict_text(outcome: Outcome) -> Text {

@@ -1,5 +1,6 @@
 // Every race at a glance, as a map of hexagons.
 import ../desk
+import ../desk/session
 import ../night/names { places }
 import ../rules/race { Race }
 import ./words { party_class }
@@ -8,7 +9,7 @@ pub view SeatMap() {
   <section class="panel" aria-label="Every race">
     <h2 class="eyebrow">"Every race"</h2>
     <div class="map">
-      for id, race in desk.tonight.races key id { <Hexagon id={id} race={race}/> }
+      for id, race in session.tonight.races key id { <Hexagon id={id} race={race}/> }
     </div>
     <p class="legend">"A solid seat is called. A tint shows who leads."</p>
   </section>

@@ -1,12 +1,12 @@
 // The latest reports, as they come in.
-import ../desk
+import ../desk/session
 import ../night/script { Dispatch }
 import ./words { batch_name, clock_time, party_class }
 
 const lines_shown = 7
 
 pub view Wire() {
-  live arrived: List<Dispatch> = desk.tonight.arrived()
+  live arrived: List<Dispatch> = session.tonight.arrived()
   live latest = @arrived[max(0, @arrived.size - lines_shown)..].reversed()
 
   <section class="panel wire" aria-label="The wire">
@@ -20,7 +20,7 @@ pub view Wire() {
 }
 
 view WireLine(dispatch: Dispatch) {
-  live race = desk.tonight.races[dispatch.race]
+  live race = session.tonight.races[dispatch.race]
   live votes = dispatch.report.votes
 
   <li>
