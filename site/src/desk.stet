@@ -18,6 +18,8 @@ pub live entries = queue_of(session.tonight.races, session.tonight.assembly, ses
 
 // These leave out a race that's in the queue only because it's watched.
 pub live pressing = @entries.filter(entry => entry.reason is not none)
+
+live is_any_call_weakened = @entries.any(entry => entry.reason == Reason.weakened)
 pub live decider = deciding_seat(session.tonight.races)
 pub live reason = session.tonight.reason_for(@opened)
 pub live choices = session.tonight.choices_for(@opened, session.watched)
@@ -57,13 +59,18 @@ pub fn start_night(number: Int) {
   open_next()
 }
 
+// A report in the watched race opens it, unless a weakened call has to come first.
 pub fn skip_ahead() {
-  skip = session.skip_ahead()
-  if skip == :dropped { return }
-  open_next()
+  match session.skip_ahead() {
+    :dropped => {}
+    :stopped_at_report(id) if not @is_any_call_weakened => {
+      @opened = :race(id)
 
-  // That has opened a weakened call, or else the watched race if it has a reason.
-  if skip is :stopped_at_report(_) and @entries[0].reason is none { open(@entries[0].contest) }
+      // If it has no reason, the queue would replace it at once unless it counts as picked.
+      @is_browsing = @reason is none
+    }
+    else => open_next()
+  }
 }
 
 // Returns false if the decision came too soon to have been meant, or wasn't taken.
@@ -74,16 +81,20 @@ fn record(decision: Decision) -> Bool {
   not @guard.is_hasty(decision) and session.record(@opened, decision)
 }
 
-// Decides what's open. It stays open if it has another question, unless a call has weakened. A
-// weakened call keeps its turn through the rulings on its reports.
+// Decides what's open, and goes on to what's next unless there's more to ask about it.
 pub fn decide(decision: Decision) {
   claim Evening.decide.calls.size <= 1
   claim before Evening.decide(_, contest, made) { contest == old @opened and made == decision }
 
   was_weakened = @reason == Reason.weakened
   if not record(decision) { return }
-  if was_weakened and @reason == Reason.weakened { return }
-  if @reason is none or @entries[0].reason == Reason.weakened { open_next() }
+
+  // A weakened call keeps its turn through the rulings on its reports. Any other question gives way
+  // to the first weakened call.
+  keeps_its_turn = was_weakened and @reason == Reason.weakened
+  has_another_question = @reason is not none
+  stays_open = keeps_its_turn or (has_another_question and not @is_any_call_weakened)
+  if not stays_open { open_next() }
 }
 
 // Rules on any report in the open race, which stays open so that the editor sees the effect.
