@@ -1,295 +1,251 @@
 # Call It or Wait
 
 It's 10 PM on election night in made-up Aldermere, and you run a broadcaster's decision desk. Fifteen
-races are being counted, by district and ballot type. The queue brings you each one whose lead is large
-against the ballots still out, and shows the share that the trailing candidate would need.
+races are being counted, and a party needs eight of them to win the Assembly. The queue brings you each
+race whose lead is large against the ballots still out, and shows the share that the trailing candidate
+would need. Your job is to call each race, and the Assembly, as early as you dare without being wrong.
+
+## Running it
 
     stet run --watch    # serves it at http://127.0.0.1:8080, and needs Node 22.15 or later
     stet test           # a few of the tests need Chromium
     stet prove
     stet release        # writes the site to site/dist
 
-The page is written in Stet, and has no server. **Stet's pages are experimental,** and this one has
-been tried only in Chromium.
+The page is written in Stet, and has no server. Stet's pages are experimental, and this one has been
+tried only in Chromium.
 
-## How to use it
+## Working a night
 
-- **Go live** runs the clock, and **Skip ahead** jumps to the next thing that needs you, or to a call
-  becoming wrong. A night takes about six minutes at 1×.
-- **Call** the open race for its leader, or **wait** for its next report. The map opens any race.
-- **Set aside** a suspicious update, or keep it. Some are a clerk's slip, and some are real. The table
-  of returns can set aside or restore any report.
-- Calls build the seat tally. One that weakens comes back first, for you to **retract** or **stand by**.
-  If its race has a suspicious report, you're asked about that first.
-- **The headline opens the Assembly,** which is a call of its own. It shows the outlook, what each party
-  needs, and the races from Harbor's safest to Upland's, where the eighth is the deciding seat.
-- **Watch** pins the open race at the top of the queue, behind only weakened calls. Skip ahead then stops
-  at each of its reports too.
-- At the end, a right call earns a point for each minute that it beat certainty by. A wrong one costs
-  300, even if you retracted it. The Assembly counts three times as much.
+**Go live** runs the clock, and a night takes about six minutes at 1×. **Skip ahead** jumps to the next
+thing that needs you. A card in the queue or a seat on the map opens its race, and the headline opens the
+Assembly. The prompt then offers your choices, each with its key, and lights the one that the desk urges.
+Calls build the seat tally. "How it works" lists the other keys.
 
-The lit button is the one that the desk urges. Each decision's key is on its button, and "How it works"
-lists the rest. The night is saved in your browser. **New night** takes a number, and a number always
-brings the same returns.
+Your first visit opens night 4. If you've been before, press **New night** and start number 4.
 
-## The rules that it keeps
+1. Dunmarsh is open, with a report of 4,509 votes from 3,021 ballots. Press **Set it aside**, and do the
+   same for the odd report in Old Alder, which opens next.
+2. The Ness opens, and is Likely. Jonah Bellamy needs 60.6% of what could remain, and is expected to get
+   45.0%. Press **Call it for Dara Moreau**.
+3. Press **Go live**, and when the night ends at 12:52 AM, press **See how you did**. The Ness wasn't
+   certain until 11:40 PM, so you were 100 minutes early, and score 100.
+
+## The rules
+
+These always hold. A *batch* is one district's ballots of one type, and a *ruling* sets its report aside
+or keeps it in. A *decision* is a call, a retraction, a wait, a Stand by or a ruling.
 
 1. **A race is certain only when the lead exceeds the most ballots that could remain.** Those are the
    uncounted ballots that were issued for each unfinished batch, and all of a batch whose report is set
-   aside. A batch is one district's ballots of one type. The lead must also survive every suspicious
-   batch going wholly the other way, even one that you kept.
-2. **A corrected report replaces the earlier one, and is never added to it.**
-3. **Only the editor makes or retracts a call.** A beaten call stays in the tally until you retract it.
-   No ruling does either.
-4. **A weakened call always comes first, and you can always retract it at once.**
-5. **You're never urged to retract a call that isn't beaten while a report in its race awaits your
-   ruling.** The prompt says how the call has weakened, names the report, and offers Set it aside, Keep
-   it in and Retract the call. Reports come one at a time, and the race stays open after a ruling that
-   leaves its call weakened. Stand by it is offered once none awaits a ruling, though a saved night keeps
-   one that was made sooner. A beaten call offers only Retract the call.
-6. **The Assembly is certain only when eight races are each certain for that party,** whatever you've
+   aside. The lead must also survive every suspicious batch going wholly the other way, even one that
+   you kept.
+2. **A corrected report replaces the earlier one, and is never added to it.** Only a newer report is
+   taken, and it's counted whatever you ruled on the one before.
+3. **The Assembly is certain only when eight races are each certain for that party,** whatever you've
    called.
-7. **Only the editor calls or retracts the Assembly.** That changes no seat's call, and no seat's call
-   changes it. Rule 4 covers its call too, which goes ahead of a race's. So does rule 5, for a report in
-   any race: the prompt urges "Rule on Kingsmead", which opens the first such race in the queue, and then
-   offers Retract the call.
-8. **Watching changes no count, outlook, call, wait or score.**
-9. **The race that you watch has exactly one card,** until you stop watching it.
-10. **Call is never urged short of Likely,** for a race or the Assembly. At Shaky, Wait is urged, or nothing
-    if Wait isn't offered. What's urged is lit, and keeps its usual place and key.
-11. **Retract is never urged while the figures still favor your call.** If a weakened call is still Likely or
-    Certain by the figures alone, Stand by it is urged, and the prompt says "The figures still favor your
-    call." That goes for the Assembly too. By rule 5, a report that awaits your ruling is asked about first,
-    without that sentence.
+4. **Only you make or retract a call.** No report or ruling does, so even a wrong call stands until you
+   retract it. Calling or retracting a seat never changes the Assembly's call, nor the other way round.
+5. **A weakened call always comes first, and you can always retract it at once.**
+6. **Call is never urged short of Likely.** At Shaky the desk urges Wait, or nothing if Wait isn't offered.
+7. **Retract is never urged while a report awaits your ruling, unless the call is wrong.** For a race,
+   that means its own suspicious reports, and for the Assembly, those of any race.
+8. **Retract is never urged while the figures still favor your call.** For the Assembly, that means in eight
+   races. If such a call has weakened and no report awaits a ruling, the desk urges Stand by it, and says
+   "The figures still favor your call."
+9. **Watching changes no count, outlook, call, wait or score.**
+10. **The race that you watch has exactly one card,** until you stop watching it.
 
-These are the finer rules.
+### A race's outlook
 
-| | |
-|-|-|
-| A large lead | The trailing candidate needs 58% or more of what could remain, to draw level. |
-| Likely | The lead is large, that need is 6 points or more above their expected share, and no report is suspicious. Any other large lead that isn't certain is shaky. |
-| Suspicious | A report has more votes than ballots, or is 18 points or more from usual and its clerk hasn't checked it. |
-| The gauge | It takes every counted report at face value, but says "More than remain" only of a certain race. If just a suspicious report keeps the race from being certain, the trailing candidate needs "A correction", and the chart warns of it too. Where somebody leads, the race's card in the queue gives the same need, with the trailing candidate's surname. |
-| Weakened | Since its best, the other side needs 3 points less, or the call has slipped from certain, likely or ahead. Here likely goes by the figures alone, whether or not a report is suspicious. A beaten call is always weakened. |
-| Wrong | A beaten call: its rival is certain, or the count has ended in a tie. Its card, the map and a toast say so, even if it had already weakened, and its seat in the tally is crossed out and read as "call wrong". It's queued with the other weakened calls. |
-| A call's best | It starts from the figures that you called on, and rises after each ruling, and once all of a minute's reports are in. The one exception is what the call gains from a suspicious report, which counts only once you keep that report. The race is in the queue while it awaits your ruling. Standing by a call resets its best, but you can't stand by a beaten one. |
-| Certain at | The first minute at which the race is certain once all of that minute's reports are in, whatever you ruled. The chart goes by whole minutes too. |
-| A hasty press | For half a second after what's open or its choices change, decisions are ignored. For half a second after a batch gets a new report, so is any ruling on that batch, by any button or key, and that holds up no other press. A double click in the returns rules once. |
-| Space and Enter | They press a decision's button, or a ruling's in the returns, only if you've moved to it by keyboard since your last decision, in any tab. A click or a decision leaves the focus just before the buttons, where Space scrolls and Tab goes on to the first. So does opening something else, or a change in what the prompt's button would decide. |
-| Two tabs | They share a night. A tab that finds a newer save stops its clock and follows it, and drops the press or the minute that found it. If that save has only missed this tab's latest moves, they're put back. New night clears every tab's calls. |
+- The trailing candidate's **need** is the fewest ballots that draw level, as a share of what could
+  remain, rounded up to a tenth of a percent. A lead is **large** when the need is 58% or more.
+- The **figures favor** a leader whose lead exceeds what could remain, or is large with a need that's 6
+  points or more above the rival's expected share.
+- A report is **suspicious** if it has more votes than ballots, or is 18 points or more from usual and its
+  clerk hasn't checked it. Some are slips, and some are real.
+- A race that isn't Certain is **Likely** if the figures favor its leader and no report is suspicious. Any
+  other large lead is **Shaky**.
+- The gauge takes every counted report at face value, but says "More than remain" only of a certain race.
+  If just a suspicious report keeps the race from being certain, the need is "A correction", and the chart
+  warns of it too. The race's card gives the same need, with the trailing candidate's surname.
 
-And these are the Assembly's.
+### The Assembly's outlook
 
-| | |
-|-|-|
-| Its outlook | Certain for a party when eight races are certain for it, else Likely when eight are certain or likely, else Shaky when eight are certain, likely or shaky. No majority when neither party can reach eight, and otherwise Too soon. It comes from the counts and your rulings. |
-| A party's need | Eight, less its certain seats. A seat is open if it's neither certain nor finally tied, and a party can't reach eight if it needs more than are open. |
-| Safest | By outlook, and then by the trailing candidate's need, with "a correction" highest. Races that nobody leads go between the parties, and equals keep the map's order on both sides. The eighth is marked "Deciding seat", and so is its card. |
-| Calling | You can call it for a party that leads in eight races, and retract at any time. The headline gives your call until you retract it, and adds when it's weakened or wrong. |
-| In the queue | Uncalled, it's there while Shaky, Likely or Certain, ahead of races with the same reason. Wait holds it until its outlook or party changes, or you call it, and isn't offered at Certain. |
-| Weakened | Its party is below its best step. The steps are Certain, Likely, Shaky, leading in eight, and less. Likely goes by the figures alone. |
-| Wrong | Its party can't reach eight. A wrong call is always weakened, and offers only Retract the call. |
-| Its best | It starts from the figures that you called on, and rises after each ruling and each minute's reports. What a race gains from a suspicious report counts only once you keep that report. Standing by the call resets it. A step that comes and goes within one minute's reports isn't counted, since you never saw it. |
-| The review | It has a line of its own, with 3 points for each minute before it was first certain, and −900 for each wrong call. Score includes it, and the title counts a wrong or missing call like a race's. The other figures are about the races. |
+- Short of Certain, it's **Likely** for a party when eight races are certain or likely for it, or else
+  **Shaky** when eight are at least shaky. It's **No majority** when neither party can reach eight, and
+  otherwise **Too soon**. It comes from the counts and your rulings.
+- A party needs eight seats, less its certain ones. A seat is open if it's neither certain nor finally
+  tied, and a party can't reach eight if it needs more than are open.
+- Its list runs from Harbor's safest race to Upland's, by outlook and then by need, with "a correction"
+  highest. Races that nobody leads go between the parties, and equals keep the map's order on both sides.
+  The eighth is marked "Deciding seat", and so is its card.
 
-And these are for watching a race.
+### The queue
 
-| | |
-|-|-|
-| What you can watch | Any one race, called or not, and never the Assembly. Watching another replaces it. The press doesn't change what's open, and isn't a decision, so it's never ignored as hasty. |
-| Its card | It has the usual figures, and says "Watching", and its reason if it has one. It goes ahead of the suspicious updates and of all that's waiting to be called, even an Assembly with the same reason. By rule 4, weakened calls still come first. If its own call has weakened, it has its usual place among them. |
-| With a reason | It's in the queue like any other race, at its new place. So it can be opened next, and be the race that the Assembly's prompt sends you to rule on. |
-| With no reason | It isn't counted in "Needs you", isn't opened next after a decision, and doesn't hold up the review. J still visits it. |
-| Skip ahead | It also stops at each of the race's reports, and then opens it, unless a weakened call is ahead of it. If it has no reason, it stays open as if you had picked it. |
-| The save | The watch is saved with the night, and New night clears it. Tabs share it, and if their saves cross, the later press stands. It isn't one of your moves, so it never conflicts with a decision. |
+- It has the weakened calls, then the watched race, then the races with a suspicious report that awaits a
+  ruling, and then what's uncalled and Certain, Likely or Shaky, in that order. Within each group the
+  Assembly comes first, and then the race with the highest need.
+- **Wait** holds a race until its next report or your next decision there, and is offered only while a
+  batch is unfinished or suspicious. It holds the Assembly until its outlook or party changes, or you call
+  it, and isn't offered once that's Certain.
+- Skip ahead stops when something has a new reason to be in the queue, or a call becomes wrong.
+
+### Your choices
+
+You can call a race for its leader, and the Assembly for a party that leads in eight races. What's urged
+keeps its usual place and key. The table of returns can set aside or restore any report, and the prompt
+says how many its figures leave out. The first of these rows that fits gives the prompt's choices.
+
+| When | A race offers | The Assembly offers |
+|-|-|-|
+| The call is wrong. | It offers only Retract the call. | It offers the same. |
+| The call has weakened, and a report awaits a ruling. | It says how the call has weakened, names the report, and offers Set it aside (urged), Keep it in and Retract the call. | It offers "Rule on Kingsmead" (urged), which opens the queue's first such race, and Retract the call. |
+| The call has weakened. | It offers Retract the call (urged, but for rule 8) and Stand by it. | It offers the same. |
+| A report awaits a ruling. | It offers Set it aside (urged) and Keep it in. | This makes no difference to it. |
+| It's called. | It offers Retract the call. | It offers the same. |
+| It can be called. | It offers Call. If it has a reason to be in the queue, it also offers Wait, and urges Call but for rule 6. | It offers the same. |
+
+Reports come one at a time, and a race stays open after a ruling that leaves its call weakened.
+
+### When a call weakens
+
+- A call's **best** starts from the figures that you called on. It rises after each ruling, and once all
+  of a minute's reports are in, so nothing counts that came and went within a minute. What a race gains
+  from a suspicious report counts only once you keep that report. Standing by a call resets its best.
+- A call has **weakened** when it's below its best step. A race's steps are certain, likely, leading, and
+  less. The Assembly's also have shaky below likely, and it stands on the best step that eight races reach.
+  Here likely means that the figures favor the party, even if a report is suspicious. A race's call also
+  weakens when the other side needs 3 points less than at its best.
+- A call is **wrong** when its rival is certain or the count has ended in a tie, or for the Assembly, when
+  its party can't reach eight. A wrong call always counts as weakened.
+- A wrong call's card and a toast say so, even if it had already weakened. For a race the map does too,
+  and its seat in the tally is crossed out and read as "call wrong". The headline gives your call of the
+  Assembly, and adds when that's weakened or wrong.
+
+### Watching a race
+
+- **Watch** pins any one race, called or not, but never the Assembly. Watching another replaces it. The
+  press doesn't change what's open, and isn't a decision.
+- Its card has the usual figures, and says "Watching". If the race has a reason to be in the queue, the
+  card gives that too, and counts like any other at its new place. So it can be opened next, or be the race
+  that the Assembly sends you to rule on. If its call has weakened, it keeps its place among those.
+- With no reason, it isn't counted in "Needs you", isn't opened next after a decision, and doesn't hold up
+  the review. J still visits it.
+- Skip ahead also stops at each of its reports, and opens it unless a weakened call is ahead of it. If it
+  has no reason, it stays open as if you had picked it.
+
+### The review
+
+- A right call earns a point for each minute before **Certain at**. That's the first minute that ends with
+  the outlook Certain, whatever you ruled. The chart goes by whole minutes too.
+- Each wrong call costs 300, even if you retracted it.
+- The Assembly has a line of its own, and counts three times as much. The score includes it, and the title
+  counts its wrong or missing call like a race's. The other figures are about the races.
+
+### Presses and keys
+
+- For half a second after what's open or its choices change, decisions are ignored. For half a second
+  after a batch gets a new report, so is any ruling on that batch, by any button or key, and that holds up
+  no other press. A double click in the returns rules once.
+- Space and Enter press a decision's button, in the prompt or the returns, only if you've moved to it by
+  keyboard since your last decision in any tab. A click or a decision leaves the focus just before the
+  buttons, where Space scrolls and Tab goes on to the first. So does opening something else, or a change
+  in what the prompt's button would decide.
+
+### Saving, and two tabs
+
+- The night is saved in your browser, with the watch. A saved Stand by is kept even where the desk
+  wouldn't offer one.
+- **New night** takes a number, which always brings the same returns. It clears the calls and the watch in
+  every tab.
+- Tabs share a night. A tab that finds a newer save stops its clock and follows it, and drops the press or
+  the minute that found it. If that save has only missed this tab's latest moves, they're put back. If two
+  presses of Watch cross, the later one stands, and neither conflicts with a decision.
 
 ## Limits
 
-- **What a call gains from a suspicious report counts only once you keep that report.** So losing such a
-  gain gives no warning: the other side's need can fall from 95% to 78%, and the call weakens only if
-  that's below its best by the rule above.
+- **Losing a gain from a suspicious report gives no warning, unless you kept that report.** The other
+  side's need can fall from 95% to 78% without the call weakening.
 - **A complete, ordinary-looking report is trusted,** so none of its ballots could remain. The made-up
   clerks only make slips that get flagged, but a real one could overturn a certain race.
 - **Two tabs' conflicting decisions aren't merged.** If each has one that the other lacks, which takes
   full storage or two presses within milliseconds, the tab whose save stands wins.
-- **An older version of the page can't read a save with a decision about the Assembly,** and starts night
-  4 afresh. One from before Watch drops the watch when it saves. So reload any tab that was open before
-  this version.
-- **Calls can be lost while storage is full,** on a reload or once another tab decides something, and the
-  tab doesn't say so. After you dismiss "Your changes couldn't be saved", the next failure brings no notice.
+- **Calls can be lost while storage is full.** The page says that it couldn't save, and keeps them, but a
+  reload or another tab's decision then loses them without a word. After you dismiss that notice, the next
+  failure brings none.
 - **A save that can't be read starts night 4 without a word.** The page has no way to get it back, nor a
   night that New night has replaced.
+- **Loading an older version of the page can lose what's saved.** One that can't call the Assembly starts
+  night 4 if the save has a decision about it, and one without Watch drops the watch. An older tab that's
+  only been left open doesn't write over a save that it can't read.
 - **A retraction can't be undone,** even once the night is final. Calling again counts from the new time.
 - **A night with a tie can't be finished.** Its review still says "The viewers are still waiting", with at
   most 14 of 15. Fourteen of the 9,999 suggested nights have a tie.
+- **Some words for a tie are dim.** "Nobody won" in the review and a tied race's name in the Assembly's
+  list have a contrast of 3.4 to 1, and "A tie" has 3.9.
+- **Some things can be out of sight.** The watched card scrolls away with the queue, and J doesn't scroll
+  to the card that it opens. At some widths, such as 801, 844 and 1,201 px, the returns' Mail column is cut
+  off until you scroll sideways. With forced colors on white, the gauge's bar goes and the chart's line is
+  faint.
 
 ## What's proved
 
-The proofs are about the rules, and none says what the page draws. Nor is anything proved never to
-panic: a proof covers only code that runs to its end.
+The proofs are about the rules, and none says what the page draws. They cover only code that runs to its
+end, so nothing is proved never to panic.
 
-**Certainty.** site/src/rules/certainty.stet states rule 1 from the reports alone, apart from the code.
+- **Certainty.** A race, a called seat and the Assembly are rated certain exactly when rules 1 and 3 say,
+  and a call is wrong exactly as described. site/src/rules/certainty.stet states rule 1 apart from the
+  code. A certain candidate wins, provided that no batch ends with more votes than ballots, and that
+  reports which aren't suspicious are right as far as they go. The label can still go for a while, if a
+  suspicious report arrives.
+- **The count.** Each batch holds just the newest report that has arrived, and no decision changes a
+  report. The votes, what could remain, which reports are suspicious, and the needs are as described.
+- **Only you call.** Each call is your last word on it. A new decision can come only from its button or
+  the keyboard, at most once, and about whatever is open. A reload makes none that isn't in the save.
+- **The queue.** It has everything with a reason to be there, with weakened calls first, and has the
+  watched race exactly once. A call has weakened exactly when it's wrong or below its recorded best. That
+  best never rises above the figures, and keeps up with them while no report awaits a ruling.
+- **Your choices.** The desk offers only decisions that it will take, and always Retract for a weakened
+  call. It keeps rules 6 to 8, given the code's own test of whether the figures favor a party.
+- **The review.** A race's "Certain at" is the first certain entry in its record. Only a right call that
+  was made before that earns minutes, and it earns just the difference.
+- **Two tabs.** A tab looks at the stored save before it writes over it, unless it has just loaded or
+  started a night. Joining two saves keeps the later watch, and loses none of the other tab's decisions.
+  It loses none of this tab's either, unless that one has decisions that this lacks, or has started a night.
 
-- The votes, the ballots that could remain and which reports are suspicious are as described above. A
-  report that's set aside counts for nothing, and all of its batch's ballots could remain.
-- A race is rated Certain exactly when rule 1 holds, and its card's words end in "needs more than remain"
-  exactly then. The queue gives Certain as a reason, and the prompt says that a lead or a call is certain,
-  only then. That these words name the right candidate, or the Assembly's the right party, is only tested.
-  So is what the prompt says of a wrong call.
-- The tally counts a seat as certain exactly when rule 1 holds for the party that it's called for. A
-  call is beaten exactly when it holds for the rival, or the count has ended in a tie.
-- A lead is in doubt exactly when it exceeds what could remain but isn't certain, and its race then has a
-  suspicious report. That's when the gauge should say "A correction".
-- A certain candidate wins however the count ends, provided that no batch ends with more votes than
-  ballots, and that reports which aren't suspicious are right as far as they go. The label itself can
-  still go for a while, if a suspicious report arrives.
-- The chart and the review read a record of each race. Its last entry always has the race's present lead,
-  what's out, and whether it's certain. A minute adds at most that one entry, and changes no earlier one.
-  That a ruling changes none is only tested.
-
-**Corrections.**
-
-- A report is taken exactly when it's its batch's first, or newer than the one that's held. The earlier
-  report's votes then leave the totals as the new ones go in, and no other batch changes.
-- All night, each batch holds the newest of the reports that have arrived for it. The clock brings them in
-  order until one isn't yet due, and a newer one is counted whatever you ruled before. No decision changes
-  a report. That a clerk numbers a correction as newer is only tested.
-
-**Only the editor.**
-
-- Each race's call, and the Assembly's, is just what your last call or retraction there says. No report,
-  passing minute or skip ahead makes a decision. A decision changes no race but its own, and one about the
-  Assembly changes none. Of the decisions in a race, only a ruling touches the Assembly.
-- In the whole page, a new call or retraction can only come from the decision buttons or the keyboard. A
-  ruling can also come from its button in the returns. Each decision that they send is made at most once,
-  about whatever is open.
-- The page builds the night that it shows only from a save or by New night. A reload makes no decision
-  that isn't in the save. That it brings back every one, in order and at its own minute, is only tested.
-- A tab looks at the stored save before it writes over it, unless it has just loaded or started a night.
-  That it then notices another tab's newer save, and follows it, is only tested.
-- Merging another tab's save with this tab's night loses none of that tab's decisions. It loses none of
-  this one's either, unless that tab has decisions that this one lacks, or has started a night.
-
-These don't cover when the buttons and keys send a decision, or when New night starts one. Nor do they
-stop site/src/desk.stet from putting back a copy of an earlier night. Those are left to the page tests.
-The claims about the whole page also rest on Stet's experimental model of one.
-
-**The queue and the tally.**
-
-- The ballots that a trailing candidate needs are the fewest that draw level, and the share is that
-  number rounded up to a tenth of a percent.
-- An uncalled race is in the queue if its lead is over a sixth of what could remain, unless you're waiting
-  on it. That's a need of about 58.4%, a little above the rule's 58%. Any race with a suspicious report
-  that awaits your ruling is in the queue too.
-- Weakened calls are in the queue, ahead of everything else. A call is weakened exactly when it's beaten,
-  or has slipped or lost 3 points since its recorded best.
-- That best is at least as good as the figures after every minute or ruling that left no report awaiting a
-  ruling, back to when you made the call or stood by it. No minute or ruling raises it above the figures
-  that it ends on, so those between two reports in the same minute never count.
-- A race waits only when you tell it to, only while a batch is unfinished or suspicious, and only until
-  its next report or your next decision there.
-- A race offers only decisions that it will take. A weakened call can always be retracted, and that's
-  the only choice for a beaten one. Otherwise the first report that awaits a ruling is asked about
-  first, and Retract is never the first choice while there's one. Stand by is offered only for a weakened
-  call.
-- If none of a race's reports awaits a ruling, you can retract its call, or stand by that if it's weakened
-  but not beaten. If it has no call, you can call it for its leader and nobody else.
-- The called and uncalled seats add up to all the seats.
-
-**The Assembly.** "Eight" is proved as more than half of the races.
-
-- It's rated Certain for a party, and that party needs no more seats, exactly when rule 1 holds for it in
-  eight races. The queue gives Certain as its reason, and the prompt says that eight races or your call
-  are certain, only then. Likely and Shaky follow from the races' outlooks as described above.
-- A party can't reach eight exactly when eight or more seats are certain for its rival or finally tied. A
-  call is wrong exactly then, and there's No majority exactly when that's so of both parties. The need and
-  the open seats are as described above.
-- The list has every race once. Its order, and so the deciding seat, are only tested.
-- Uncalled, it's in the queue exactly when it's Shaky, Likely or Certain and you aren't waiting. A wait
-  starts only when you say, and a minute or a ruling ends it exactly when the outlook or its party has
-  changed. In the queue, only the watched race or one with a more urgent reason is ahead of it, and none
-  is when it has weakened.
-- A call is weakened exactly when it's wrong or its party is below its recorded best. No minute or ruling
-  lowers that best or raises it above the figures, and it keeps up with them while no report awaits a
-  ruling. Of the steps, Certain and leading in eight are proved to be as described. Likely, Shaky, and how
-  the best rises while a report awaits a ruling, are only tested.
-- It offers only decisions that it will take. You can call it for a party that leads in eight races and
-  no other, and always retract. Wait is offered only at Shaky or Likely, and a wrong call offers only
-  Retract. When a call is weakened but not wrong and a report awaits a ruling, you're sent to a race that
-  has one, and Stand by is withheld. That it's the queue's first such race is only tested.
-
-**What's urged,** for a race and for the Assembly.
-
-- It's one of the choices that are offered, and only for something that has a reason to be in the queue.
-- Call is urged exactly when that reason is Likely or Certain, and for the leader. So a race's call is
-  never urged if the rival is expected to get what they need, nor the Assembly's unless eight races are
-  likely or certain. Wait is urged exactly when the reason is Shaky and Wait is offered.
-- A wrong call urges Retract. Otherwise, while a report awaits a ruling, a race urges Set it aside, and a
-  weakened Assembly urges no decision. After that, a weakened call urges Stand by if the figures favor it,
-  and else Retract.
-- Retract is never urged while the figures favor the call, which for the Assembly means in eight races.
-
-These claims share the code's test of whether the figures favor a party. That it draws the line at 58% and
-6 points, and that the page lights the urged button, are only tested.
-
-**The review.**
-
-- Only a right call that was made before its "Certain at" earns minutes, and it earns just the difference.
-  Finding who really won, when the Assembly was first certain, and what wrong calls cost, are only tested.
-- A race's "Certain at" is the first certain entry in its record, which has nothing from between two
-  reports in the same minute.
-
-**Watching.**
-
-- The queue has the watched race exactly once, marks no other as watched, and has only weakened calls
-  ahead of it. Nothing else is there without a reason.
-- Watching takes nothing out of the queue, and changes no reason, nor how many cards have one. That
-  "Needs you" shows that number is only tested.
-- Pressing Watch makes no decision and passes no minute. The rest of rule 8 is only tested. Like a
-  decision, the press is dropped if it finds another tab's newer save, and this tab then follows that.
-- Skip ahead changes no call, and knows exactly when it has brought a report in the watched race. That it
-  stops there, and what it opens, are only tested.
-- Merging two tabs' saves of a night keeps the watch that was pressed later.
+The claims about the whole page rest on Stet's experimental model of one. They don't say when a button or
+a key sends a decision, or stop site/src/desk/session.stet from putting back a copy of an earlier night.
 
 ## What's only tested
 
-- All that the page shows, and that each button and key sends the right decision. Most page tests compare
-  night 4's figures with answers worked out by hand. site/src/audit.tests works seven nights against a
-  plain model, and reads back the calls, the open race's votes, the need on the gauge and on each card,
-  each place on the desk that says certain or wrong, what the prompt offers and urges, and its note of the
-  reports that you set aside. It reads back the headline, and the Assembly's card, needs and list too, and
-  the watched race's card and place. The model takes the page's word for whether a call has weakened, for
-  Likely and Shaky, and for the expected share.
-- The Assembly's call through 42 nights of random decisions, minute by minute, against a plain model that
-  keeps its own best and its own wait. That's site/src/night/assembly_model.tests.
-- What the prompt says of a report or of the figures, where Skip ahead stops, and the review's title.
-- That Space and Enter decide only what you've moved to, however you last came to a button. That's
-  site/src/focus.tests. That a new report holds up just its own batch's rulings, however it comes, is
-  site/src/new_report.tests.
-- That a watched race with no reason isn't opened next and doesn't hold up the review, and that watching
-  leaves the score alone.
-- That a reload brings back the same night. After every event in a page test, the save is played again
-  and compared with the night on the screen, and its watch with the desk's. Four tests open older saves.
-  Two have a Stand by that the desk wouldn't offer now, one has eight called seats, which used to call the
-  Assembly, and one is from just before Watch.
-- The expected share, where likely ends and shaky begins, that a large lead starts at just 58%, how a call's
-  best rises while a report awaits a ruling, that standing by resets it, and the rest of the queue's order.
-- That the made-up nights end with every count final, and never overturn a certain race. Their clerks
-  only make slips that get flagged.
-- The score's total, and two tabs sharing a night, even when their saves cross or fail.
+- Tests cover all that the page shows, and that each button and key sends the right decision, including the
+  rules for hasty presses and the focus. Most compare a night's figures with answers worked out by hand.
+- They alone cover the expected share, where large and likely begin, and how a call's best rises while a
+  report awaits a ruling. So too for the rest of the queue's order, the deciding seat, where Skip ahead
+  stops and what opens next, and most of rule 9.
+- They alone cover who really won, when the Assembly was first certain, the score's total and the review's
+  title, and that the made-up nights end with every count final and never overturn a certain race.
+- After every event in a page test, the save is played again and compared with the night on the screen.
+  Other tests open old saves, and share a night between two tabs whose saves cross or fail.
+- site/src/audit.tests works seven nights on the page against a plain model of the counts, though it takes
+  the page's word for weakening, Likely, Shaky and the expected share. site/src/night/assembly_model.tests
+  follows the Assembly's call through 42 nights against another.
 
-Two things are neither. A browser has no lock on its storage, so if two tabs each make a decision within
-a few milliseconds, one can be lost. And while storage is full, the page says so and keeps your calls,
-but they're lost if you reload, or decide something in another tab, before this one has saved again.
-
-No test reads a color. That "Too soon" and "Nobody leads" have a contrast of at least 4.8 to 1 on any
-card, open or not, was worked out from the style sheets.
+No test reads a color.
 
 ## The code
 
-site/src/rules has the rules, and site/src/night makes up, plays and scores a night. Neither has vars
-or views. site/src/desk.stet has the page's state, and site/src/views draws it.
+- site/src/rules has the rules, and site/src/night makes up, plays, scores and saves a night. Neither has
+  vars or views.
+- site/src/desk.stet has what's open. In site/src/desk, session.stet keeps the night and shares it between
+  tabs, clock.stet runs it, and haste.stet guards against hasty presses.
+- site/src/views draws it all, and site/src/app.stet claims who may decide and save.
+- The page tests are in site/src, and share the helpers in editor.tests.
 
-It uses Stet's look, icons, data table, dialog, toasts, tooltips and shortcuts. It leaves tabs, since the
-review only exists once the night is over, and one button leads there. Stet has no part for charts
+The spec functions and the plain models look like copies of the code on purpose. Don't merge one with the
+code that it checks, or a single slip would change both.
+
+The page uses Stet's look, icons, data table, dialog, toasts, tooltips and shortcuts. It leaves tabs, since
+the review only exists once the night is over, and one button leads there. Stet has no part for charts
 here, so the lead chart is plain SVG.

@@ -1,8 +1,26 @@
 // The clock, the queue, the open race, the tally and the keys.
 import test_tabs { css, wait }
-import ./editor { call_for, card_of, choose, run_for, shown, sit_down, sit_down_at }
+import ./editor {
+  call_for, card_of, choose, result_of, run_for, see_review, shown, sit_down, sit_down_at,
+}
 
 with test_tabs
+
+test "the example in README.md runs as shown" {
+  tab = if each(false, true) { sit_down_at(4, 0) } else { sit_down() }
+  expect tab.has_text(css(".prompt"), "It has 4,509 votes, but only 3,021 ballots were issued.")
+  for seat in ["Dunmarsh", "Old Alder"] {
+    expect shown(tab, ".race h2") == [seat]
+    choose(tab, "Set it aside")
+  }
+
+  expect shown(tab, ".race h2, .outlook, .need h3, .need .figure, .expectation strong")
+    == ["The Ness", "Likely", "Jonah Bellamy needs", "60.6%", "45.0%"]
+  choose(tab, "Call it for Dara Moreau")
+  see_review(tab)
+  expect shown(tab, ".clock time") == ["12:52 AM"] and shown(tab, ".stats dd").last() == "100"
+  expect result_of(tab, "The Ness")[2..] == ["11:40 PM", "", "Right, 100 min early"]
+}
 
 test "the clock runs only while the desk is live, at the chosen speed" {
   tab = sit_down()

@@ -16,7 +16,7 @@ pub type Step = not_leading | leading | shaky | likely | certain
 // What a party needs beyond its certain seats.
 pub type Need = has_majority | more(seats: Int) | out_of_reach
 
-// Rule 6 of README.md, for claims.
+// Rule 3 of README.md, for claims.
 pub spec fn has_certain_majority(races: [Race], party: Party) -> Bool {
   races.count(race => is_beyond_reach(race.count.batches, party)) * 2 > races.size
 }
