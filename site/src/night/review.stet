@@ -2,7 +2,6 @@
 import ../rules/call { Minute }
 import ../rules/control { control_of, leader_of }
 import ../rules/queue { Contest }
-import ../rules/race { Race }
 import ../rules/votes { Party }
 import ./evening { Evening, Point }
 import ./script { Script }
@@ -28,84 +27,86 @@ pub data Outcome {
 
 pub data Review { outcomes: List<Outcome>, assembly: Outcome }
 
-// How a contest really went.
-data Truth { winner: Party?, margin: Int, certain_at: Minute? }
+// The night as it goes with no editor, so that setting reports aside can't change it.
+data Truth { evening: Evening, assembly_certain_at: Minute? }
 
-// The truth comes from a night with no editor, so setting reports aside can't change it.
 pub fn review_of(played: Evening, script: Script) -> Review {
-  var unedited = Evening(script), certain_at: Minute? = none
-  while not unedited.is_over() {
-    unedited.tick()
-    if certain_at is none and control_of(unedited.races) is :certain(_) {
-      certain_at = unedited.minute
+  var evening = Evening(script), assembly_certain_at: Minute? = none
+  while not evening.is_over() {
+    evening.tick()
+    if assembly_certain_at is none and control_of(evening.races) is :certain(_) {
+      assembly_certain_at = evening.minute
     }
   }
 
+  truth = Truth { evening, assembly_certain_at }
   Review {
-    outcomes: List.filled_by(
-      played.races.size,
-      id => outcome_of(:race(id), played, truth_of_race(unedited.races[id], unedited.trails[id])),
-    ),
-    assembly: outcome_of(:assembly, played, truth_of_assembly(unedited.races, certain_at)),
+    outcomes: List.filled_by(played.races.size, id => outcome_of(:race(id), played, truth)),
+    assembly: outcome_of(:assembly, played, truth),
   }
 }
 
-fn truth_of_race(race: Race, trail: [Point]) -> Truth {
-  claim every party: Party { (result.winner == party) == (race.count.lead(party) > 0) }
+spec fn Truth.is_won_by(self, contest: Contest, party: Party) -> Bool {
+  :race(id) = contest else return leader_of(@evening.races) == party
+  @evening.races[id].count.lead(party) > 0
+}
 
+fn Truth.certain_at(self, contest: Contest) -> Minute? {
   // A race is certain at the first point of its trail that says so.
-  claim (result.certain_at is none) == (every point in trail { not point.is_certain })
-  claim if result.certain_at is some(minute) {
-    any first in 0..trail.size {
-      trail[first].is_certain
-        and trail[first].minute == minute
-        and every earlier in 0..first { not trail[earlier].is_certain }
-    }
+  claim match contest {
+    :race(id) => is_first_certain(result, @evening.trails[id])
+    :assembly => result == @assembly_certain_at
   }
 
-  Truth {
-    winner: race.count.leader(),
-    margin: race.count.lead(:harbor).abs(),
-    certain_at: trail.first_where(point => point.is_certain)?.minute,
+  :race(id) = contest else return @assembly_certain_at
+  @evening.trails[id].first_where(point => point.is_certain)?.minute
+}
+
+spec fn is_first_certain(certain_at: Minute?, trail: [Point]) -> Bool {
+  minute = certain_at else return every point in trail { not point.is_certain }
+  any first in 0..trail.size {
+    trail[first].is_certain
+      and trail[first].minute == minute
+      and every earlier in 0..first { not trail[earlier].is_certain }
   }
 }
 
-fn truth_of_assembly(races: [Race], certain_at: Minute?) -> Truth {
-  claim result.winner == leader_of(races) and result.certain_at == certain_at
-
-  seats = Party.all.map(party => races.count(race => race.count.leader() == party))
-  Truth { winner: leader_of(races), margin: (seats[0] - seats[1]).abs(), certain_at }
+fn Truth.margin_in(self, contest: Contest) -> Int {
+  if contest is :race(id) { return @evening.races[id].count.lead(:harbor).abs() }
+  seats = Party.all.map(party => @evening.races.count(race => race.count.leader() == party))
+  (seats[0] - seats[1]).abs()
 }
 
 fn outcome_of(contest: Contest, played: Evening, truth: Truth) -> Outcome {
-  claim result.certain_at == truth.certain_at
+  claim result.certain_at == truth.certain_at(contest)
 
   // Only a right call that came before certainty earns minutes.
   claim if played.call_in(contest) is some((party, called_at))
-      and truth.winner == party
-      and truth.certain_at is some(minute)
+      and truth.is_won_by(contest, party)
+      and result.certain_at is some(minute)
       and called_at < minute {
     result.minutes_ahead == minute - called_at
   } else {
     result.minutes_ahead == 0
   }
 
-  (verdict, minutes_ahead) = judge(played.call_in(contest), truth)
+  (winner, certain_at) = (truth.evening.leader_in(contest), truth.certain_at(contest))
+  (verdict, minutes_ahead) = judge(played.call_in(contest), winner, certain_at)
   Outcome {
-    winner: truth.winner,
-    margin: truth.margin,
-    certain_at: truth.certain_at,
+    winner,
+    margin: truth.margin_in(contest),
+    certain_at,
     verdict,
     minutes_ahead,
-    wrong_calls: wrong_calls_in(played, contest, truth.winner),
+    wrong_calls: wrong_calls_in(played, contest, winner),
   }
 }
 
 // Returns the verdict on the call that stands, and the minutes that it earns.
-fn judge(call: (Party, Minute)?, truth: Truth) -> (Verdict, Int) {
+fn judge(call: (Party, Minute)?, winner: Party?, certain_at: Minute?) -> (Verdict, Int) {
   (party, called_at) = call else return (:uncalled, 0)
-  if truth.winner != party { return (:wrong, 0) }
-  (:right, if truth.certain_at is some(minute) { max(0, minute - called_at) } else { 0 })
+  if winner != party { return (:wrong, 0) }
+  (:right, if certain_at is some(minute) { max(0, minute - called_at) } else { 0 })
 }
 
 fn wrong_calls_in(played: Evening, contest: Contest, winner: Party?) -> Int {
