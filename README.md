@@ -219,13 +219,12 @@ a key sends a decision, or stop site/src/desk/session.stet from putting back a c
 
 ## What's only tested
 
-- Tests cover all that the page shows, and that each button and key sends the right decision, including the
-  rules for hasty presses and the focus. Most compare a night's figures with answers worked out by hand.
-- They alone cover the expected share, where large and likely begin, and how a call's best rises while a
-  report awaits a ruling. So too for the rest of the queue's order, the deciding seat, where Skip ahead
-  stops and what opens next, and most of rule 9.
-- They alone cover who really won, when the Assembly was first certain, the score's total and the review's
-  title, and that the made-up nights end with every count final and never overturn a certain race.
+- What the page shows is only tested, and so is what each button and key sends, with the rules for hasty
+  presses and the focus. Most of these tests compare a night's figures with answers worked out by hand.
+- So are the expected share, where large and likely begin, how a call's best rises while a report awaits a
+  ruling, the rest of the queue's order, the deciding seat, where Skip ahead stops, and most of rule 9.
+- So are who really won, when the Assembly was first certain, the score's total and the review's title,
+  and that the made-up nights end with every count final and never overturn a certain race.
 - After every event in a page test, the save is played again and compared with the night on the screen.
   Other tests open old saves, and share a night between two tabs whose saves cross or fail.
 - site/src/audit.tests works seven nights on the page against a plain model of the counts, though it takes

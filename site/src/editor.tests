@@ -52,7 +52,7 @@ pub fn open_assembly(tab: BrowserTab) {
   wait(1s)
 }
 
-// Here and below, `name` is a seat's, or `the_assembly`.
+// For this and the next four, `name` is a seat's, or `the_assembly`.
 fn open(tab: BrowserTab, name: Str) {
   if name == the_assembly { open_assembly(tab) } else { choose(tab, "Open {name}") }
 }
