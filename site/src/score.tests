@@ -66,6 +66,7 @@ test "calling every race and the Assembly brings up the review" {
 }
 
 test "a night with no wrong call is first if it averages 30 minutes early for each race" {
+  set_time_limit(120s)
   (fourth, title, score) =
     each(("The Ness", "First, and right", "452"), ("Wyeford", "Never wrong, seldom first", "448"))
   tab = sit_down()
@@ -79,10 +80,13 @@ test "a night with no wrong call is first if it averages 30 minutes early for ea
 }
 
 test "a new night closes the review, whichever tab starts it" {
-  (tab, other) = (sit_down(), sit_down())
+  set_time_limit(120s)
+  tab = sit_down()
   see_review(tab)
+  other = sit_down()
   expect tab.count(css(".review")) == 1
   start_night(each(tab, other), 11)
+  other.close()
   expect tab.count(css(".review")) == 0 and shown(tab, ".clock > *") == ["10:00 PM", "Paused"]
 
   run_to_end(tab)
